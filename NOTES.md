@@ -1,0 +1,19 @@
+# Notes
+
+## Open questions
+- **What if the reading that uses up the budget is also the one that meets the goal?** SPEC.md says
+  that running out of budget is never reported as settled, and that's taken literally. The run ends
+  as out of budget, and the report still has the estimate, marked as unconfirmed.
+- **When have the readings "kept shifting"?** Any shift might be a long warm-up, so a run never
+  gives up early. It says that they kept shifting if they clearly still are when the budget ends.
+
+## Rules that must always hold
+1. Every reading that I report is counted exactly once, as warm-up, kept or left over.
+2. Warm-up is always my first readings, with no gaps.
+3. I'm only told "settled" with at least my minimum number of groups, and an interval within my goal.
+4. Running out of budget is never reported as settled.
+5. I'm never asked for more readings or repetitions than my budget allows, or for a batch once my
+   time is spent.
+6. A reading that's too short for my timer never gets into the estimate.
+7. The interval holds the true mean about as often as its confidence says, even if my readings
+   start cold or depend on each other.
