@@ -1,0 +1,48 @@
+import random
+
+// A series that wobbles around 10, plus `extra` of each position.
+fn wobbling(size: Size, extra: fn(Int) -> F64) -> List<F64> {
+  List.filled_by(size, at => 10.0 + F64(at % 2) + extra(at))
+}
+
+test "a steady series has no warm-up" {
+  expect find(wobbling(100, _ => 0.0)) == WarmUp { size: 0, is_over: true }
+  expect find(List.filled(each(1, 2, 100), 0.1)) == WarmUp { size: 0, is_over: true }
+}
+
+test "a slow or a fast start is trimmed, with half as much again" {
+  jump = each(5.0, -5.0)
+  values = wobbling(100, at => if at < 20 { jump } else { 0.0 })
+  expect find(values) == WarmUp { size: 30, is_over: true }
+}
+
+test "an enormous first value doesn't hide the rest of the warm-up" {
+  values = wobbling(100, at => if at == 0 { 1e30 } else if at < 20 { 5.0 } else { 0.0 })
+  expect find(values).size == 30
+}
+
+test "little of a gradual warm-up is left in" {
+  var rng = random.new(each(0..10))
+  found = find(List.filled_by(2000, at => 100.0 * (F64(at) / -50.0).exp() + rng.normal()))
+  expect found.is_over and 280 < found.size < 500
+}
+
+test "a warm-up that takes half of the series isn't over" {
+  expect find(wobbling(100, at => F64(at))) == WarmUp { size: 50, is_over: false }
+  expect not find(wobbling(100, at => if at < 40 { 5.0 } else { 0.0 })).is_over
+}
+
+// The rule as it's defined, in two passes.
+fn marginal_error(values: [F64]) -> F64 {
+  count = F64(values.size)
+  var mean = 0.0, squares = 0.0
+  for value in values { mean += value / count }
+  for value in values { squares += (value - mean).powi(2) }
+  squares / count / count
+}
+
+test "no cut in the first half leaves a more precise mean than the best" (first: i8, rest: [i8]) {
+  values = [F64(first)] + rest.map(n => F64(n))
+  best = marginal_error(values[best_cut(values)..])
+  for cut in 0..=values.size / 2 { expect best <= marginal_error(values[cut..]) + 1e-9 }
+}
