@@ -1,0 +1,127 @@
+// Merges neighboring values into groups until the groups' means look independent.
+//
+// The thresholds here were chosen by simulation, and tests/coverage.tests holds them to account.
+import ./series { Summary }
+import ./student
+
+// The most correlation that groups may have and still count as independent.
+const independent_correlation = 0.2
+
+// A few groups often look independent by chance. So groups a quarter of their size, which are
+// enough to tell, must already be no more correlated than this.
+const quarter_correlation = 0.4
+
+// A trend casts doubt on a mean beyond the first of these, and is a clear shift beyond the second.
+// These three are in standard deviations of what chance would give.
+const doubtful_trend = 2.0
+const shifting_trend = 3.0
+const shifting_correlation = 2.6
+
+pub type Finding =
+  | independent(F64)  // It holds the half width of the interval around the mean.
+  | too_few           // There aren't enough values to test the groups.
+  | correlated
+  | shifting(Spread)
+
+// The lowest and highest of the groups' means.
+pub data Spread { lowest: F64, highest: F64 }
+
+// The groups cover the first `size * count` values, and `mean` is the mean of just those.
+pub data Groups { size: Size, count: Size, mean: F64, finding: Finding }
+
+// One way to group the values.
+data Level { size: Size, means: List<F64>, summary: Summary }
+
+// Returns none if there aren't enough values for `min_groups` groups of one.
+pub fn merge(values: [F64], min_groups: Int, confidence: F64) -> Groups? {
+  require min_groups >= 2
+
+  claim (result is none) == (values.size < min_groups)
+  claim if result is some(groups) {
+    groups.count >= min_groups
+      and groups.size >= 1
+      and groups.size * groups.count <= values.size < groups.size * (groups.count + 1)
+  }
+
+  if values.size < min_groups { return none }
+  levels = doubling_levels(values, min_groups)
+  var chosen = levels.size - 1
+  finding = objection(levels) else {
+    // Smaller groups are used if they, and all the larger ones, look independent too.
+    if levels[chosen].summary.correlation >= -independent_correlation {
+      while chosen > 0 and levels[chosen - 1].looks_independent() { chosen -= 1 }
+    }
+
+    // A slow wobble may only show in larger groups, so the widest of the intervals is used.
+    var widest = 0.0
+    for level in levels[chosen..] { widest = max(widest, level.half_width(confidence)) }
+    Finding.independent(widest)
+  }
+
+  level = levels[chosen]
+  Groups { size: level.size, count: level.means.size, mean: level.summary.mean, finding }
+}
+
+// Groups of 1, 2, 4 and so on, for as long as there are enough of them.
+fn doubling_levels(values: [F64], min_groups: Int) -> List<Level> {
+  require 2 <= min_groups <= values.size
+
+  claim not result.is_empty()
+  claim every level in result {
+    level.means.size >= min_groups
+      and level.size >= 1
+      and level.size * level.means.size <= values.size < level.size * (level.means.size + 1)
+  }
+
+  var levels = List<Level>(), means = copy values, size = 1
+  while means.size >= min_groups {
+    decreases means.size
+    invariant size >= 1 and size * means.size <= values.size < size * (means.size + 1)
+
+    // Each is halved first, since their sum could overflow.
+    merged = List.filled_by(means.size / 2, at => means[2 * at] / 2.0 + means[2 * at + 1] / 2.0)
+    summary = series.summarize(means)
+    levels.push(Level { size, means: replace(edit means, merged), summary })
+    size *= 2
+  }
+
+  levels
+}
+
+// Says why even the largest groups can't be treated as independent, if they can't. Negative
+// correlation is no objection, since it only makes an interval wider than it has to be.
+fn objection(levels: [Level]) -> Finding? {
+  require not levels.is_empty()
+
+  largest = levels[levels.size - 1]
+  Summary { correlation, trend, .. } = largest.summary
+  chance = series.chance_correlation(largest.means.size)
+  if correlation > shifting_correlation * chance or trend.abs() > shifting_trend {
+    return :shifting(largest.spread())
+  }
+
+  quarters = levels.get(levels.size - 3) else return :too_few
+  is_doubtful = correlation > independent_correlation
+    or trend.abs() > doubtful_trend
+    or quarters.summary.correlation > quarter_correlation
+
+  if is_doubtful { :correlated } else { none }
+}
+
+fn Level.looks_independent(self) -> Bool {
+  limit = min(independent_correlation, 2.0 * series.chance_correlation(@means.size))
+  @summary.correlation.abs() <= limit
+}
+
+// Student's interval, widened as for a first-order autoregression by any correlation that's left.
+fn Level.half_width(self, confidence: F64) -> F64 {
+  correlation = max(@summary.correlation, 0.0)
+  widening = ((1.0 + correlation) / (1.0 - correlation)).sqrt()
+  student.critical_value(confidence, @means.size - 1) * widening * @summary.standard_error
+}
+
+fn Level.spread(self) -> Spread {
+  var lowest = F64.infinity(), highest = -F64.infinity()
+  for mean in @means { (lowest, highest) = (min(lowest, mean), max(highest, mean)) }
+  Spread { lowest, highest }
+}
