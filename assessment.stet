@@ -1,0 +1,73 @@
+// Judges the readings so far.
+part of settle
+
+// The mean result of one repetition, and a confidence interval around it.
+pub data Estimate { mean: F64, half_width: F64 }
+
+pub fn Estimate.low(self) -> F64 { @mean - @half_width }
+pub fn Estimate.high(self) -> F64 { @mean + @half_width }
+
+// The lowest and highest mean of any group.
+pub type Spread = groups.Spread
+
+// What stood between the readings and a settled estimate.
+pub type Obstacle =
+  | too_few_readings       // There weren't enough after the warm-up to make groups and test them.
+  | long_warm_up           // The warm-up took more than half of the readings.
+  | still_correlated       // Even the largest groups didn't look independent.
+  | zero_mean              // The mean is exactly 0, so a relative goal allows no interval.
+  | too_wide(Estimate)     // The interval is sound, but wider than the goal.
+  | unconfirmed(Estimate)  // The interval is within the goal, but had yet to be confirmed.
+
+type Status = on_target(Estimate) | shifting(Spread) | held_back(Obstacle)
+
+data Assessment { tally: Tally, status: Status }
+
+// The rule that a settled run has to meet. It's written apart from the code that decides.
+spec fn is_success(estimate: Estimate, tally: Tally, options: Options) -> Bool {
+  is_within_goal = match options.goal {
+    :relative(share) => estimate.half_width <= share * estimate.mean.abs()
+    :absolute(amount) => estimate.half_width <= amount
+  }
+
+  is_within_goal
+    and estimate.half_width.is_finite()
+    and tally.groups >= options.min_groups
+    and tally.group_size >= 1
+}
+
+// `values` has the result per repetition of each reading.
+fn assess(values: [F64], options: Options) -> Assessment {
+  require not values.is_empty()
+
+  claim result.tally.readings == values.size
+  claim if result.status is :on_target(estimate) { is_success(estimate, result.tally, options) }
+
+  start = warm_up.find(values)
+  merged = groups.merge(values[start.size..], options.min_groups, options.confidence)
+    else return Assessment {
+      tally: tally_of(values.size, start.size),
+      status: :held_back(:too_few_readings),
+    }
+
+  status: Status = match merged.finding {
+    :shifting(spread) => :shifting(spread)
+    :too_few => :held_back(:too_few_readings)
+    :correlated => :held_back(:still_correlated)
+    :independent(_) if not start.is_over => :held_back(:long_warm_up)
+    :independent(half_width) => compare(Estimate { mean: merged.mean, half_width }, options.goal)
+  }
+
+  Assessment { tally: tally_of(values.size, start.size, merged.count, merged.size), status }
+}
+
+fn compare(estimate: Estimate, goal: Goal) -> Status {
+  // Otherwise a count of rare events would settle at exactly 0 before the first had happened.
+  if goal is :relative(_) and estimate.mean == 0.0 { return :held_back(:zero_mean) }
+
+  if estimate.half_width.is_finite() and estimate.half_width <= goal.allowance(estimate.mean) {
+    :on_target(estimate)
+  } else {
+    :held_back(:too_wide(estimate))
+  }
+}

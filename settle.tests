@@ -1,0 +1,37 @@
+test "a tally gives each reading one role" {
+  tally = tally_of(8, 2, 2, 2)
+  expect List.filled_by(8, at => tally.role(at)?.name else "none").join(" ")
+    == "warm_up warm_up kept kept kept kept left_over left_over"
+
+  expect tally.role(each(-1, 8)) is none
+}
+
+test "a cold start is left out of the estimate" {
+  found = assess(List.filled_by(200, at => if at < 20 { 9.0 } else { 4.0 }), Options {})
+  expect found.status == :on_target(Estimate { mean: 4.0, half_width: 0.0 })
+  expect found.tally == tally_of(200, 30, 170, 1)
+}
+
+test "readings that are too few to group are left over" {
+  found = assess(List.filled(19, 4.0), Options {})
+  expect found == Assessment { tally: tally_of(19, 0), status: :held_back(:too_few_readings) }
+  expect found.tally.left_over == 19
+}
+
+test "a warm-up that takes most of the readings holds the estimate back" {
+  found = assess(List.filled_by(200, at => if at < 90 { 9.0 } else { 4.0 }), Options {})
+  expect found.status == :held_back(:long_warm_up)
+}
+
+test "zeros meet an absolute goal, but not a relative one" {
+  zeros = List.filled(100, 0.0)
+  expect assess(zeros, Options {}).status == :held_back(:zero_mean)
+  expect assess(zeros, Options { goal: :absolute(0.1) }).status is :on_target(_)
+}
+
+test "an interval may reach the goal, on either side of zero, but not pass it" {
+  mean = each(8.0, -8.0)
+  goal = each(Goal.relative(0.25), Goal.absolute(2.0))
+  expect compare(Estimate { mean, half_width: 2.0 }, goal) is :on_target(_)
+  expect compare(Estimate { mean, half_width: 2.001 }, goal) is :held_back(:too_wide(_))
+}
