@@ -2,6 +2,7 @@
 part of settle
 
 pub type Positive = F64 where it > 0.0 and it.is_finite()
+pub type Count = Int where it >= 1
 pub type Confidence = F64 where 0.0 < it < 1.0
 
 // With fewer groups, a drift can hardly be told from chance.
@@ -11,12 +12,26 @@ pub type GroupCount = Int where it >= 10
 // `:absolute(x)` is in the units of one repetition's result.
 pub type Goal = relative(Positive) | absolute(Positive)
 
+// A run that hasn't settled ends at whichever of these it reaches first.
+pub data Budget {
+  // The last batch can run past this, since its time is only known afterward.
+  seconds: Positive = 30.0,
+  readings: Count = 1_000_000,
+  repetitions: Count = 1_000_000_000_000,
+}
+
 pub data Options {
   goal: Goal = :relative(0.01),
   confidence: Confidence = 0.95,
   // The interval always comes from at least this many groups. Testing them for independence takes
   // four times as many readings.
   min_groups: GroupCount = 20,
+  // Readings aren't judged until there are this many. Raise it if the warm-up may hold steady for a
+  // long time, or if rare events matter, since readings can't show what hasn't happened yet.
+  min_readings: Count = 100,
+  // The repetitions in the first batch.
+  first_batch: Count = 1,
+  budget: Budget = Budget {},
 }
 
 fn Goal.allowance(self, mean: F64) -> F64 {

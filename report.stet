@@ -1,0 +1,20 @@
+// How a run ended.
+part of settle
+
+// The part of the budget that ran out.
+pub type Limit = seconds | readings | repetitions
+
+pub type Outcome =
+  | settled(Estimate)
+  | kept_shifting(Limit, Spread)  // The budget ran out while the readings were clearly moving.
+  | out_of_budget(Limit, Obstacle)
+
+pub data Report {
+  outcome: Outcome,
+  tally: Tally,
+  // The repetitions in each kept reading.
+  batch: Count,
+  // These are for the whole run, including its warm-up.
+  repetitions: Int,
+  seconds: F64,
+}

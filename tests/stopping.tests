@@ -1,0 +1,93 @@
+// When a run stops, and what it says, as a user sees it.
+import random
+import settle { Budget, Estimate, Options, Report, Sampler }
+
+// Runs a simulation in which `value` gives each reading from its position.
+fn run(options: Options, value: fn(Int) -> F64) -> Report {
+  var at = -1
+  settle.measure(options, repetitions => {
+    at += 1
+    value(at) * F64(repetitions)
+  })
+}
+
+fn with_budget(budget: Budget) -> Options { Options { budget } }
+
+test "steady readings settle at the second look" {
+  report = run(Options { ..with_budget(Budget {}), first_batch: 4 }, _ => -2.5)
+  expect report.outcome == :settled(Estimate { mean: -2.5, half_width: 0.0 })
+  expect (report.tally.readings, report.tally.kept) == (125, 125)
+  expect (report.batch, report.repetitions) == (4, 500)
+}
+
+test "nothing settles before the minimum readings, which can outlast a steady warm-up" {
+  options = Options { ..with_budget(Budget {}), min_readings: 1000 }
+  report = run(options, at => if at < 200 { 9.0 } else { 4.0 })
+  expect report.outcome == :settled(Estimate { mean: 4.0, half_width: 0.0 })
+  expect (report.tally.readings, report.tally.warm_up) == (1250, 300)
+}
+
+test "a look that's off target undoes the one before it" {
+  report = run(with_budget(Budget {}), at => if at < 110 { 9.0 } else { 4.0 })
+  expect report.outcome == :settled(Estimate { mean: 4.0, half_width: 0.0 })
+  expect (report.tally.readings, report.tally.warm_up) == (484, 165)
+}
+
+test "the reading that uses up the budget can't settle the run" {
+  estimate = Estimate { mean: 3.0, half_width: 0.0 }
+  expect run(with_budget(Budget { readings: 125 }), _ => 3.0).outcome
+    == :out_of_budget(:readings, :unconfirmed(estimate))
+
+  expect run(with_budget(Budget { repetitions: 125 }), _ => 3.0).outcome
+    == :out_of_budget(:repetitions, :unconfirmed(estimate))
+
+  expect run(with_budget(Budget { readings: 126 }), _ => 3.0).outcome == :settled(estimate)
+}
+
+test "a drift is reported as shifting, once the budget is spent" {
+  report = run(with_budget(Budget { readings: 160 }), at => F64(at))
+  expect report.outcome == :kept_shifting(:readings, settle.Spread { lowest: 81.5, highest: 157.5 })
+}
+
+test "a goal that's out of reach still gives the interval that was reached" {
+  var rng = random.new(1)
+  report = run(with_budget(Budget { readings: 1000 }), _ => 10.0 + 5.0 * rng.normal())
+  expect report.outcome is :out_of_budget(:readings, :too_wide(estimate))
+    and estimate.low() < 10.0 < estimate.high()
+    and 0.25 < estimate.half_width < 0.5
+}
+
+test "a batch that doesn't fit the budget is never asked for" {
+  first_batch = each(7, 11)
+  report = run(Options { ..with_budget(Budget { repetitions: 10 }), first_batch }, _ => 1.0)
+  expect report.outcome == :out_of_budget(:repetitions, :too_few_readings)
+  expect report.repetitions == if first_batch == 7 { 7 } else { 0 }
+}
+
+test "extra time is charged to the budget, and a finished run takes no more readings" {
+  var sampler = Sampler.new(with_budget(Budget { seconds: 3.0 }))
+  for _ in 0..3 { sampler.record(50.0, extra_seconds: 1.0) }
+  expect sampler.next is :done(report)
+    and report.outcome == :out_of_budget(:seconds, :too_few_readings)
+    and report.seconds == 3.0
+
+  expect sampler.record(50.0) fails :already_done
+}
+
+test "a bad reading is refused, and the run can go on" {
+  var sampler = Sampler.new(with_budget(Budget {}))
+  bad = each(F64.nan(), F64.infinity(), -F64.infinity())
+  expect sampler.record(bad) fails :not_finite
+  expect sampler.record(1.0, bad) fails :not_finite
+  expect sampler.record(1.0, -1.0) fails :negative_time
+  sampler.record(2.0)
+  expect sampler.readings() == [settle.Reading { repetitions: 1, total: 2.0 }]
+}
+
+type Jammed {}
+
+fn jam() -> F64 { fail Jammed {} }
+
+test "a batch's own failure ends the run" {
+  expect settle.measure(with_budget(Budget {}), _ => jam()) fails Jammed {}
+}
