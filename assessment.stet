@@ -12,6 +12,7 @@ pub type Spread = groups.Spread
 
 // What stood between the readings and a settled estimate.
 pub type Obstacle =
+  | too_short              // The batches were still too short for the timer.
   | too_few_readings       // There weren't enough after the warm-up to make groups and test them.
   | long_warm_up           // The warm-up took more than half of the readings.
   | still_correlated       // Even the largest groups didn't look independent.
@@ -36,8 +37,9 @@ spec fn is_success(estimate: Estimate, tally: Tally, options: Options) -> Bool {
     and tally.group_size >= 1
 }
 
-// `values` has the result per repetition of each reading.
-fn assess(values: [F64], options: Options) -> Assessment {
+// `values` has the result per repetition of each reading, and `rounding` is how far out the timer
+// may have put them.
+fn assess(values: [F64], options: Options, rounding: F64 = 0.0) -> Assessment {
   require not values.is_empty()
 
   claim result.tally.readings == values.size
@@ -55,7 +57,9 @@ fn assess(values: [F64], options: Options) -> Assessment {
     :too_few => :held_back(:too_few_readings)
     :correlated => :held_back(:still_correlated)
     :independent(_) if not start.is_over => :held_back(:long_warm_up)
-    :independent(half_width) => compare(Estimate { mean: merged.mean, half_width }, options.goal)
+    :independent(half_width) => {
+      compare(Estimate { mean: merged.mean, half_width: half_width + rounding }, options.goal)
+    }
   }
 
   Assessment { tally: tally_of(values.size, start.size, merged.count, merged.size), status }

@@ -12,6 +12,10 @@ pub type GroupCount = Int where it >= 10
 // `:absolute(x)` is in the units of one repetition's result.
 pub type Goal = relative(Positive) | absolute(Positive)
 
+// Where readings come from. A timer's are in seconds, and its case holds its resolution, such as
+// 1e-6. A simulation's are exact numbers in any unit, so its batches never have to grow.
+pub type Source = timer(Positive) | simulation
+
 // A run that hasn't settled ends at whichever of these it reaches first.
 pub data Budget {
   // The last batch can run past this, since its time is only known afterward.
@@ -21,6 +25,7 @@ pub data Budget {
 }
 
 pub data Options {
+  source: Source,
   goal: Goal = :relative(0.01),
   confidence: Confidence = 0.95,
   // The interval always comes from at least this many groups. Testing them for independence takes
@@ -31,6 +36,8 @@ pub data Options {
   min_readings: Count = 100,
   // The repetitions in the first batch.
   first_batch: Count = 1,
+  // A timed batch grows until it lasts this many times the resolution, or more for a tight goal.
+  min_ticks: Count = 1000,
   budget: Budget = Budget {},
 }
 

@@ -4,6 +4,8 @@ part of settle
 // The result of one batch, added up over its repetitions.
 pub data Reading { repetitions: Count, total: F64 }
 
+pub fn Reading.per_repetition(self) -> F64 { @total / F64(@repetitions) }
+
 // `:run` holds the number of repetitions to run next.
 pub type Step = run(Count) | done(Report)
 
@@ -33,13 +35,18 @@ type Progress {
   readings: List<Reading> = [],
   repetitions: Int = 0,
   seconds: F64 = 0.0,
-  // How many readings there will be at the next assessment, and whether the last was on target.
+  // The readings up to the last that was too short for the timer. They're all warm-up.
+  discarded: Size = 0,
+  // How many later readings there will be at the next look, and whether the last was on target.
   next_look: Int,
   was_on_target: Bool = false,
 }
   claim @repetitions == @readings.sum(reading => reading.repetitions)
   claim 0 <= @repetitions <= @options.budget.repetitions
-  claim @readings.size <= @options.budget.readings
+  claim @discarded <= @readings.size <= @options.budget.readings
+  claim every at in @discarded..@readings.size {
+    @readings[at].repetitions == @batch and dwarfs_resolution(@readings[at], @options)
+  }
 
 spec fn Progress.can_afford(self, batch: Int) -> Bool {
   budget = @options.budget
@@ -51,8 +58,12 @@ spec fn Progress.can_afford(self, batch: Int) -> Bool {
 spec fn Progress.justifies(self, report: Report) -> Bool {
   report.tally.readings == @readings.size
     and report.repetitions == @repetitions
+    and report.tally.warm_up >= @discarded
+    and report.batch == @batch
     and match report.outcome {
       :settled(estimate) => is_success(estimate, report.tally, @options) and @can_afford(@batch)
+      // This may be because a larger batch is needed, and wouldn't fit.
+      :out_of_budget(_, :too_short) => report.tally.kept == 0
       :kept_shifting(_, _) | :out_of_budget(_, _) => not @can_afford(@batch)
     }
 }
@@ -68,47 +79,66 @@ pub fn Sampler.new(options: Options) -> Sampler {
 // Every reading so far, in order. A report's tally says what became of each.
 pub fn Sampler.readings(self) -> [Reading] { @progress.readings }
 
-// Records the result of the batch that `next` asked for, added up over its repetitions.
-// `extra_seconds` is charged to the budget.
+// Records the result of the batch that `next` asked for, added up over its repetitions. A timer's
+// reading is charged to the budget's seconds. So is `extra_seconds`, which is for any other time
+// that the batch took, such as its setup, or all of a simulation's.
 pub fn Sampler.record(edit self, total: F64, extra_seconds: F64 = 0.0) fails Refusal {
+  spec is_timed = (old @progress).options.source is :timer(_)
+
   claim fails
     == (old @next is :done(_)
       or not total.is_finite()
       or not extra_seconds.is_finite()
-      or extra_seconds < 0.0)
+      or extra_seconds < 0.0
+      or (is_timed and total < 0.0))
 
   claim if fails { identical(self, old self) }
   claim identical(@progress.options, old @progress.options)
   claim if succeeds and old @next is :run(repetitions) {
     identical(@progress.readings, old @progress.readings + [Reading { repetitions, total }])
-      and identical(@progress.seconds, old @progress.seconds + extra_seconds)
+      and identical(
+        @progress.seconds,
+        old @progress.seconds + (if is_timed { total } else { 0.0 }) + extra_seconds,
+      )
   }
 
   :run(repetitions) = @next else fail :already_done
   if not total.is_finite() or not extra_seconds.is_finite() { fail :not_finite }
-  if extra_seconds < 0.0 { fail :negative_time }
+  timed_seconds = if @progress.options.source is :timer(_) { total } else { 0.0 }
+  if timed_seconds < 0.0 or extra_seconds < 0.0 { fail :negative_time }
 
-  @progress.add(Reading { repetitions, total }, extra_seconds)
-  @next = @progress.decide()
+  @next =
+    @progress.add(Reading { repetitions, total }, @progress.seconds + timed_seconds + extra_seconds)
 }
 
-fn Progress.add(edit self, reading: Reading, seconds: F64) {
-  proved require @can_afford(reading.repetitions)
+// Adds a reading, after which the run has taken `seconds` in all.
+fn Progress.add(edit self, reading: Reading, seconds: F64) -> Step {
+  proved require reading.repetitions == @batch and @can_afford(@batch)
 
   @readings.push(reading)
   @repetitions += reading.repetitions
-  @seconds += seconds
+  @seconds = seconds
+  factor = growth(reading, @options) else return @decide()
+
+  // Even after many long readings, a short one means that the work has sped up, so start over.
+  @discarded = @readings.size
+  @next_look = @options.min_readings
+  @was_on_target = false
+  if @limit_for_growth(factor, reading.total) is some(limit) { return :done(@give_up(limit)) }
+  @batch *= factor
+  :run(@batch)
 }
 
 fn Progress.decide(edit self) -> Step {
   // The budget is tested first, so a run that has used it up can't settle.
   if @limit_reached() is some(limit) { return :done(@give_up(limit)) }
-  if @readings.size < @next_look { return :run(@batch) }
+  usable = @readings.size - @discarded
+  if usable < @next_look { return :run(@batch) }
 
   // Looks are a quarter further apart each time, so their total cost is in proportion to the
   // readings. Each is a chance to be fooled, so it takes two in a row to settle.
   Assessment { tally, status } = @assessment()
-  @next_look = @readings.size + @readings.size.ceil_div(4)
+  @next_look = usable + usable.ceil_div(4)
   is_confirmed = replace(edit @was_on_target, status is :on_target(_))
   if is_confirmed and status is :on_target(estimate) {
     return :done(@report(:settled(estimate), tally))
@@ -124,6 +154,14 @@ fn Progress.limit_reached(self) -> Limit? {
   if @seconds < budget.seconds { none } else { :seconds }
 }
 
+// The limit, if any, that rules out a batch `factor` times as large as one that took `seconds`.
+fn Progress.limit_for_growth(self, factor: Count, seconds: F64) -> Limit? {
+  if @limit_reached() is some(limit) { return limit }
+  budget = @options.budget
+  if @batch > (budget.repetitions - @repetitions) / factor { return :repetitions }
+  if @seconds + seconds * F64(factor) < budget.seconds { none } else { :seconds }
+}
+
 fn Progress.give_up(self, limit: Limit) -> Report {
   Assessment { tally, status } = @assessment()
   outcome: Outcome = match status {
@@ -136,11 +174,14 @@ fn Progress.give_up(self, limit: Limit) -> Report {
 }
 
 fn Progress.assessment(self) -> Assessment {
-  if @readings.is_empty() {
-    return Assessment { tally: tally_of(0, 0), status: :held_back(:too_few_readings) }
+  values = @readings[@discarded..].map(reading => reading.per_repetition())
+  if values.is_empty() {
+    obstacle: Obstacle = if @discarded > 0 { :too_short } else { :too_few_readings }
+    return Assessment { tally: tally_of(@discarded, @discarded), status: :held_back(obstacle) }
   }
 
-  assess(@readings.map(reading => reading.total / F64(reading.repetitions)), @options)
+  Assessment { tally, status } = assess(values, @options, rounding_error(@batch, @options))
+  Assessment { tally: tally.after_warm_up(@discarded), status }
 }
 
 fn Progress.report(self, outcome: Outcome, tally: Tally) -> Report {

@@ -2,7 +2,7 @@
 
 pub module
 
-part options, tally, assessment, report, sampler
+part options, tally, batch, assessment, report, sampler
 
 import ./stats/groups
 import ./stats/warm_up

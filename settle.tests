@@ -1,3 +1,5 @@
+const exact = Options { source: :simulation }
+
 test "a tally gives each reading one role" {
   tally = tally_of(8, 2, 2, 2)
   expect List.filled_by(8, at => tally.role(at)?.name else "none").join(" ")
@@ -7,26 +9,26 @@ test "a tally gives each reading one role" {
 }
 
 test "a cold start is left out of the estimate" {
-  found = assess(List.filled_by(200, at => if at < 20 { 9.0 } else { 4.0 }), Options {})
+  found = assess(List.filled_by(200, at => if at < 20 { 9.0 } else { 4.0 }), exact)
   expect found.status == :on_target(Estimate { mean: 4.0, half_width: 0.0 })
   expect found.tally == tally_of(200, 30, 170, 1)
 }
 
 test "readings that are too few to group are left over" {
-  found = assess(List.filled(19, 4.0), Options {})
+  found = assess(List.filled(19, 4.0), exact)
   expect found == Assessment { tally: tally_of(19, 0), status: :held_back(:too_few_readings) }
   expect found.tally.left_over == 19
 }
 
 test "a warm-up that takes most of the readings holds the estimate back" {
-  found = assess(List.filled_by(200, at => if at < 90 { 9.0 } else { 4.0 }), Options {})
+  found = assess(List.filled_by(200, at => if at < 90 { 9.0 } else { 4.0 }), exact)
   expect found.status == :held_back(:long_warm_up)
 }
 
 test "zeros meet an absolute goal, but not a relative one" {
   zeros = List.filled(100, 0.0)
-  expect assess(zeros, Options {}).status == :held_back(:zero_mean)
-  expect assess(zeros, Options { goal: :absolute(0.1) }).status is :on_target(_)
+  expect assess(zeros, exact).status == :held_back(:zero_mean)
+  expect assess(zeros, Options { ..exact, goal: :absolute(0.1) }).status is :on_target(_)
 }
 
 test "an interval may reach the goal, on either side of zero, but not pass it" {

@@ -23,6 +23,11 @@ fn tally_of(readings: Size, warm_up: Size, groups: Size = 0, group_size: Size = 
   Tally { readings, warm_up, kept, left_over: readings - warm_up - kept, groups, group_size }
 }
 
+// The same tally, with `count` more readings of warm-up before it.
+fn Tally.after_warm_up(self, count: Size) -> Tally {
+  Tally { ..self, readings: count + @readings, warm_up: count + @warm_up }
+}
+
 // What became of a reading, counting from 0. It's none if there was no such reading.
 pub fn Tally.role(self, reading: Int) -> Role? {
   claim (result is none) == (reading < 0 or reading >= @readings)

@@ -11,7 +11,7 @@ fn run(options: Options, value: fn(Int) -> F64) -> Report {
   })
 }
 
-fn with_budget(budget: Budget) -> Options { Options { budget } }
+fn with_budget(budget: Budget) -> Options { Options { source: :simulation, budget } }
 
 test "steady readings settle at the second look" {
   report = run(Options { ..with_budget(Budget {}), first_batch: 4 }, _ => -2.5)

@@ -1,0 +1,41 @@
+// Sizes batches so that they dwarf the timer's resolution.
+part of settle
+
+// One tick of the timer may take up at most this share of the goal.
+const tick_share_of_goal = 0.1
+
+// A short reading says little about how long a repetition takes, so a batch grows by steps.
+const max_growth = 10
+
+// The rule that every kept reading has to meet. It's written apart from the code that decides.
+spec fn dwarfs_resolution(reading: Reading, options: Options) -> Bool {
+  if options.source is :timer(resolution) { reading.total >= resolution * F64(options.min_ticks) }
+}
+
+// Returns how many times larger the next batch should be, or none if this reading is long enough.
+fn growth(reading: Reading, options: Options) -> Int? {
+  claim if result is some(factor) {
+    2 <= factor <= max_growth
+  } else {
+    dwarfs_resolution(reading, options)
+  }
+
+  :timer(resolution) = options.source else return none
+  shortest = resolution * F64(options.min_ticks)
+  tick = rounding_error(reading.repetitions, options)
+  largest_tick = tick_share_of_goal * options.goal.allowance(reading.per_repetition())
+  if reading.total >= shortest and tick <= largest_tick { return none }
+
+  // Aim for twice what's needed, so that a slightly faster reading doesn't start the run over.
+  shortfall = max((shortest / reading.total).abs(), tick / largest_tick)
+  (2.0 * shortfall).ceil().to_int_clamped(2, max_growth)
+}
+
+// How far the timer's ticks can put one repetition's time out. Averaging may not reduce it, since
+// every reading can be rounded the same way.
+fn rounding_error(batch: Count, options: Options) -> F64 {
+  match options.source {
+    :timer(resolution) => resolution / F64(batch)
+    :simulation => 0.0
+  }
+}
