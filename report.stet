@@ -12,6 +12,10 @@ pub type Outcome =
 pub data Report {
   outcome: Outcome,
   tally: Tally,
+  source: Source,
+  // The mean of whatever readings came after the warm-up, for a run that ended with no estimate.
+  // Nothing is known about how far out it is.
+  rough_mean: F64?,
   // The repetitions in each kept reading.
   batch: Count,
   // These are for the whole run, including its warm-up.

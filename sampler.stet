@@ -174,7 +174,7 @@ fn Progress.give_up(self, limit: Limit) -> Report {
 }
 
 fn Progress.assessment(self) -> Assessment {
-  values = @readings[@discarded..].map(reading => reading.per_repetition())
+  values = @values_from(@discarded)
   if values.is_empty() {
     obstacle: Obstacle = if @discarded > 0 { :too_short } else { :too_few_readings }
     return Assessment { tally: tally_of(@discarded, @discarded), status: :held_back(obstacle) }
@@ -184,8 +184,22 @@ fn Progress.assessment(self) -> Assessment {
   Assessment { tally: tally.after_warm_up(@discarded), status }
 }
 
+fn Progress.values_from(self, first: Size) -> List<F64> {
+  @readings[first..].map(reading => reading.per_repetition())
+}
+
 fn Progress.report(self, outcome: Outcome, tally: Tally) -> Report {
-  Report { outcome, tally, batch: @batch, repetitions: @repetitions, seconds: @seconds }
+  values = @values_from(tally.warm_up)
+  rough_mean = if values.is_empty() { none } else { some(series.summarize(values).mean) }
+  Report {
+    outcome,
+    tally,
+    source: @options.source,
+    rough_mean,
+    batch: @batch,
+    repetitions: @repetitions,
+    seconds: @seconds,
+  }
 }
 
 // Does a whole run. `run_batch` is given a number of repetitions, and returns their total.

@@ -2,7 +2,8 @@
 
 pub module
 
-part options, tally, batch, assessment, report, sampler
+part options, tally, batch, assessment, report, wording, sampler
 
 import ./stats/groups
+import ./stats/series
 import ./stats/warm_up

@@ -1,0 +1,62 @@
+// What a report says when it's printed.
+import settle { Budget, Estimate, Options, Outcome, Report, Source }
+
+// Returns the first line for a run of three readings of 2, if it had ended this way.
+fn headline(source: Source, outcome: Outcome) -> Text {
+  report = settle.measure(Options { source, budget: Budget { readings: 3 } }, _ => 2.0)
+  "{Report { ..report, outcome }}".lines()[0]
+}
+
+fn settled(source: Source, mean: F64, half_width: F64) -> Text {
+  headline(source, :settled(Estimate { mean, half_width }))
+}
+
+test "a report says how the run ended, and what became of the readings" {
+  report = settle.measure(Options { source: :timer(1e-6) }, count => F64(count) * 2.5e-7)
+  expect "{report}" == """
+    Settled at 250 ± 0.12 ns.
+    129 readings: 4 warm-up, 125 kept in 125 groups of 1, 0 left over. Batch size 8,000.
+    """
+}
+
+test "a run that's too short to judge still gives a rough mean" {
+  expect "{settle.measure(Options { source: :timer(1e-6) }, _ => 40.0)}" == """
+    Not settled: the budget of seconds ran out. There were too few readings to judge. Their rough mean is 40 s.
+    1 reading: 0 warm-up, 0 kept, 1 left over. Batch size 1.
+    """
+}
+
+test settled {
+  :timer(1e-9), 1.234567e-5, 4.56e-8 => "Settled at 12.346 ± 0.046 µs."
+  :timer(1e-9), 0.0307, 0.0002       => "Settled at 30.7 ± 0.2 ms."
+  :simulation, -98765.4, 321.0       => "Settled at -98770 ± 320."
+  :simulation, 0.1, 0.0              => "Settled at 0.1 ± 0."
+  :simulation, 0.0, 0.0              => "Settled at 0 ± 0."
+}
+
+const estimate = Estimate { mean: 2.0, half_width: 0.5 }
+
+test "each way of not settling is explained" {
+  (obstacle, words) = each(
+    (settle.Obstacle.too_short, "The batches were still too short for the timer and the goal."),
+    (:long_warm_up, "The warm-up took more than half of the readings. Their rough mean is 2."),
+    (:still_correlated, "The readings still depended on each other. Their rough mean is 2."),
+    (:zero_mean, "The mean is 0, which needs an absolute goal."),
+    (:too_wide(estimate), "2 ± 0.5 is wider than the goal."),
+    (:unconfirmed(estimate), "2 ± 0.5 is within the goal, but unconfirmed."),
+  )
+
+  expect headline(:simulation, :out_of_budget(:readings, obstacle))
+    == "Not settled: the budget of readings ran out. {words}"
+}
+
+test "the ends of a small shift are shown with enough digits to differ" {
+  spread = settle.Spread { lowest: 1000.0123, highest: 1000.0456 }
+  expect headline(:simulation, :kept_shifting(:seconds, spread))
+    == "Not settled: the readings kept shifting, between 1000.012 and 1000.046, "
+      + "until the budget of seconds ran out."
+}
+
+test "any numbers can be printed" (source: Source, outcome: Outcome) {
+  expect headline(source, outcome).starts_with("Settled") == (outcome is :settled(_))
+}

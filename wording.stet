@@ -1,0 +1,77 @@
+// Explains a report in words.
+part of settle
+
+Report is Shown {
+  fn text(self) -> Text { "{@outcome_text()}\n{@tally_text()}" }
+}
+
+fn Report.outcome_text(self) -> Text {
+  match @outcome {
+    :settled(estimate) => "Settled at {@interval_text(estimate)}."
+    :kept_shifting(limit, spread) => {
+      gap = spread.highest - spread.lowest
+      range = "between {@amount_text(spread.lowest, gap)} and {@amount_text(spread.highest, gap)}"
+      "Not settled: the readings kept shifting, {range}, until the budget of {limit.name} ran out."
+    }
+    :out_of_budget(limit, obstacle) => {
+      "Not settled: the budget of {limit.name} ran out. {@obstacle_text(obstacle)}"
+    }
+  }
+}
+
+fn Report.obstacle_text(self, obstacle: Obstacle) -> Text {
+  rough = @rough_mean.map(mean => " Their rough mean is {@amount_text(mean, mean)}.") else ""
+  match obstacle {
+    :too_short => "The batches were still too short for the timer and the goal."
+    :too_few_readings => "There were too few readings to judge.{rough}"
+    :long_warm_up => "The warm-up took more than half of the readings.{rough}"
+    :still_correlated => "The readings still depended on each other.{rough}"
+    :zero_mean => "The mean is 0, which needs an absolute goal."
+    :too_wide(estimate) => "{@interval_text(estimate)} is wider than the goal."
+    :unconfirmed(estimate) => "{@interval_text(estimate)} is within the goal, but unconfirmed."
+  }
+}
+
+fn Report.tally_text(self) -> Text {
+  Tally { readings, warm_up, kept, left_over, groups, group_size } = @tally
+  var text = "{readings.with_noun("reading")}: {warm_up.with_commas()} warm-up, "
+  text += "{kept.with_commas()} kept"
+  if kept > 0 {
+    text += " in {groups.with_noun("group")} of {group_size.with_commas()}"
+  }
+
+  text + ", {left_over.with_commas()} left over. Batch size {@batch.with_commas()}."
+}
+
+fn Report.interval_text(self, estimate: Estimate) -> Text {
+  Estimate { mean, half_width } = estimate
+  (power, unit) = @unit_for(mean)
+  "{rounded(mean, digits_to_show(mean, half_width), power)} ± {rounded(half_width, 2, power)}{unit}"
+}
+
+fn Report.amount_text(self, amount: F64, difference: F64) -> Text {
+  (power, unit) = @unit_for(amount)
+  "{rounded(amount, digits_to_show(amount, difference), power)}{unit}"
+}
+
+// The unit to show an amount in, and the power of ten that converts it.
+fn Report.unit_for(self, amount: F64) -> (Int, Text) {
+  if @source is :simulation { return (0, "") }
+  if amount < 1e-6 { return (9, " ns") }
+  if amount < 1e-3 { return (6, " µs") }
+  if amount < 1.0 { (3, " ms") } else { (0, " s") }
+}
+
+// Enough significant digits of `amount` to show two of `difference`, and at least three.
+fn digits_to_show(amount: F64, difference: F64) -> Int {
+  (amount.abs().log10().floor() - difference.abs().log10().floor() + 2.0).to_int_clamped(3, 15)
+}
+
+// `amount` times 10^`power`, to that many significant digits. It's worked out in decimal, so that
+// no stray digits appear.
+fn rounded(amount: F64, significant: Int, power: Int) -> F64 {
+  (digits, exponent) = amount.decimal_digits() else return amount
+  dropped = max("{digits.abs()}".size - significant, 0)
+  kept = digits.mul_div(1, Int(10).pow(dropped), :half_even) else panic("a quotient fits")
+  F64.from_decimal(kept, exponent + dropped + power)
+}
