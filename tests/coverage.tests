@@ -1,0 +1,114 @@
+// Runs the package many times on processes whose true mean is known, and counts how often its 95%
+// interval holds that mean. The seeds are fixed, so the counts never vary.
+import random { Rng }
+import settle { Budget, Goal, Options }
+
+const runs = 1000
+
+type Process =
+  | normal(F64)  // It holds the standard deviation.
+  | exponential
+  | sticky(F64, F64)  // The same, and then the correlation of each reading with the one before.
+  | fading_start
+  | slow_plateau
+  | queue
+  | rare_spikes
+  | drift
+  | random_walk
+
+type Simulation { process: Process, rng: Rng, state: F64 = 0.0, steps: Int = 0 }
+
+// Each process that has a mean has a mean of 100.
+fn Simulation.step(edit self) -> F64 {
+  @steps += 1
+  match @process {
+    :normal(deviation) => 100.0 + deviation * @rng.normal()
+    :exponential => 100.0 * @exponential()
+    :sticky(deviation, correlation) => {
+      @state = correlation * @state + (1.0 - correlation * correlation).sqrt() * @rng.normal()
+      100.0 + deviation * @state
+    }
+    :fading_start => 100.0 + 100.0 * (F64(@steps) / -50.0).exp() + @rng.normal()
+    :slow_plateau => (if @steps < 70 { 130.0 } else { 100.0 }) + @rng.normal()
+    // The wait for one server that's busy half of the time, which is one service time on average.
+    :queue => {
+      @state = max(0.0, @state + 100.0 * @exponential() - 200.0 * @exponential())
+      @state
+    }
+    :rare_spikes => 98.0 + @rng.normal() + if @rng.chance(0.02) { 100.0 } else { 0.0 }
+    :drift => 100.0 + 0.05 * F64(@steps) + @rng.normal()
+    :random_walk => {
+      @state += @rng.normal()
+      1000.0 + @state
+    }
+  }
+}
+
+fn Simulation.exponential(edit self) -> F64 { -(1.0 - @rng.float()).ln() }
+
+data Counts { settled: Int = 0, covered: Int = 0, shifting: Int = 0 }
+
+fn count_outcomes(process: Process, options: Options) -> Counts {
+  var counts = Counts {}
+  for seed in 0..runs {
+    var simulation = Simulation { process, rng: random.new(seed) }
+    match settle.measure(options, _ => simulation.step()).outcome {
+      :settled(estimate) => {
+        counts.settled += 1
+        if estimate.low() <= 100.0 <= estimate.high() { counts.covered += 1 }
+      }
+      :kept_shifting(_, _) => counts.shifting += 1
+      :out_of_budget(_, _) => {}
+    }
+  }
+
+  counts
+}
+
+// Chance alone varies a count of 950 by about 7.
+test "intervals hold the true mean about as often as they say" {
+  set_time_limit(120s)
+  (process, share) = each(
+    (Process.normal(1.0), 0.01),
+    (:normal(20.0), 0.02),
+    (:exponential, 0.1),
+    (:sticky(1.0, 0.5), 0.01),
+    (:sticky(1.0, 0.9), 0.01),
+    (:sticky(8.0, 0.9), 0.01),
+    (:sticky(1.0, -0.8), 0.01),
+    (:fading_start, 0.01),
+    (:slow_plateau, 0.01),
+    (:queue, 0.15),
+  )
+
+  counts = count_outcomes(process, Options { source: :simulation, goal: :relative(share) })
+  expect counts.settled == runs
+  expect counts.covered >= 920
+}
+
+// A spike that hasn't come yet can't be seen, and an early one looks like warm-up.
+test "rare spikes are missed by a short run, and covered with a higher minimum of readings" {
+  set_time_limit(120s)
+  options = Options { source: :simulation, goal: :relative(0.02) }
+  expect 750 <= count_outcomes(:rare_spikes, options).covered <= 850
+  expect count_outcomes(:rare_spikes, Options { ..options, min_readings: 1000 }).covered >= 920
+}
+
+test "a lower confidence gives intervals that miss more often" {
+  counts = count_outcomes(:normal(1.0), Options { source: :simulation, confidence: 0.5 })
+  expect 460 <= counts.covered <= 580
+}
+
+const brief = Options { source: :simulation, budget: Budget { readings: 2000 } }
+
+test "readings that have no steady mean are reported as shifting" {
+  set_time_limit(120s)
+  counts = count_outcomes(each(Process.drift, Process.random_walk), brief)
+  expect counts.settled <= 10 and counts.shifting >= 900
+}
+
+test "steady readings that miss their goal are seldom called shifting" {
+  set_time_limit(120s)
+  counts = count_outcomes(:normal(1.0), Options { ..brief, goal: Goal.relative(1e-6) })
+  expect counts.settled == 0 and counts.shifting <= 20
+}
