@@ -84,6 +84,21 @@ test "a bad reading is refused, and the run can go on" {
   expect sampler.readings() == [settle.Reading { repetitions: 1, total: 2.0 }]
 }
 
+test "refusals say what was wrong" {
+  expect settle.Refusal.all.map(refusal => "{refusal}") == [
+    "the run has already ended",
+    "a reading has to be a finite number",
+    "a time can't be negative",
+  ]
+}
+
+test "the default budget ends a drift after a million readings" {
+  set_time_limit(120s)
+  report = run(with_budget(Budget {}), at => F64(at))
+  expect report.outcome is :kept_shifting(:readings, _)
+  expect (report.tally.readings, report.tally.warm_up) == (1_000_000, 500_000)
+}
+
 type Jammed {}
 
 fn jam() -> F64 { fail Jammed {} }
