@@ -1,4 +1,10 @@
 // Decides how many repetitions of a benchmark or a simulation to run, and when to stop.
+//
+//     report = settle.measure(settle.Options { source: :timer(1e-6) }, count => seconds_for(count))
+//
+// Batches grow until they dwarf the timer's resolution. Then the warm-up is trimmed, and
+// neighboring readings are merged until they look independent. The report has an estimate and an
+// interval, or the reason why there's none. To drive the loop yourself, use a `Sampler`.
 
 pub module
 
