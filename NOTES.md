@@ -17,3 +17,16 @@
 6. A reading that's too short for my timer never gets into the estimate.
 7. The interval holds the true mean about as often as its confidence says, even if my readings
    start cold or depend on each other.
+
+## Other rules
+- Left-over readings are the newest ones, which didn't fill a group. With too few readings to make
+  the minimum number of groups, all that follow the warm-up are left over.
+- A too-short reading starts the run over however late it comes, and `min_readings` counts from there.
+- A batch also grows until one tick of the timer is at most a tenth of the goal.
+- A run ends at once if the next batch won't fit in the repetitions that are left, or if a grown
+  batch is expected to outlast the seconds that are left. The last batch may still overrun them.
+- A run doesn't settle while the warm-up would take more than half of the readings at its batch size.
+- Readings that move together never settle, even if they move by less than the goal.
+- A mean of exactly 0 never meets a relative goal. Otherwise, identical readings do settle.
+- A simulation's readings may be negative.
+- If several limits are reached together, the report names readings first, and then repetitions.
