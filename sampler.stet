@@ -204,8 +204,12 @@ fn Progress.report(self, outcome: Outcome, tally: Tally) -> Report {
 
 // Does a whole run. `run_batch` is given a number of repetitions, and returns their total.
 pub fn measure<E>(options: Options, run_batch: fn(Int) -> F64 fails E) -> Report fails E | Refusal {
+  claim terminates
+
   var sampler = Sampler.new(options)
   loop {
+    decreases sampler.progress.options.budget.readings - sampler.readings().size
+
     match sampler.next {
       :run(repetitions) => sampler.record(run_batch(repetitions))
       :done(report) => return report
