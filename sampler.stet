@@ -58,6 +58,8 @@ spec fn Progress.can_afford(self, batch: Int) -> Bool {
 spec fn Progress.justifies(self, report: Report) -> Bool {
   report.tally.readings == @readings.size
     and report.repetitions == @repetitions
+    and identical(report.seconds, @seconds)
+    and identical(report.source, @options.source)
     and report.tally.warm_up >= @discarded
     and report.batch == @batch
     and match report.outcome {
@@ -204,15 +206,44 @@ fn Progress.report(self, outcome: Outcome, tally: Tally) -> Report {
 
 // Does a whole run. `run_batch` is given a number of repetitions, and returns their total.
 pub fn measure<E>(options: Options, run_batch: fn(Int) -> F64 fails E) -> Report fails E | Refusal {
+  spec budget = options.budget
+
   claim terminates
+  claim before Sampler.new(given) { identical(given, options) }
+
+  // Each batch has the size that the sampler asked for, and its total is recorded once, unchanged.
+  claim call_batch.calls.size <= budget.readings
+  claim if succeeds { result.tally.readings == call_batch.calls.size }
+  claim before Sampler.record(sampler, total, extra_seconds) {
+    last call_batch(repetitions) returned measured
+      and sampler.next is :run(asked)
+      and repetitions == asked
+      and identical(total, measured)
+      and extra_seconds == 0.0
+  }
+
+  // A settled run meets the caller's own options, and has some of each limit to spare.
+  claim if succeeds and result.outcome is :settled(estimate) {
+    is_success(estimate, result.tally, options)
+      and result.tally.readings < budget.readings
+      and result.repetitions < budget.repetitions
+      and result.seconds < budget.seconds
+  }
 
   var sampler = Sampler.new(options)
   loop {
     decreases sampler.progress.options.budget.readings - sampler.readings().size
+    invariant identical(sampler.progress.options, options)
+    invariant call_batch.calls.size == sampler.readings().size
 
     match sampler.next {
-      :run(repetitions) => sampler.record(run_batch(repetitions))
+      :run(repetitions) => sampler.record(call_batch(repetitions, run_batch))
       :done(report) => return report
     }
   }
+}
+
+// A claim can't name the calls of a parameter, so `measure` runs every batch through this.
+fn call_batch<E>(repetitions: Count, run_batch: fn(Int) -> F64 fails E) -> F64 fails E {
+  run_batch(repetitions)
 }

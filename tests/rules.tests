@@ -83,6 +83,15 @@ test "every run keeps the rules" (setup: Setup, phases: [Phase], last: Phase, se
   expect sampler.readings() == given
   expect (report.repetitions, report.seconds) == (repetitions, seconds)
   check_report(report, given, options)
+
+  // `measure` asks for the same batches, and makes the same report of the same totals.
+  var asked = List<Int>()
+  measured = settle.measure(options, batch => {
+    asked.push(batch)
+    given[asked.size - 1].total
+  })
+
+  expect measured == report and asked == given.map(reading => Int(reading.repetitions))
 }
 
 test "no options or finite readings cause a panic" (options: Options, totals: [F64], seed: Int) {

@@ -27,6 +27,15 @@ test "nothing settles before the minimum readings, which can outlast a steady wa
   expect (report.tally.readings, report.tally.warm_up) == (1250, 300)
 }
 
+test "a run waits for the minimum number of groups that was asked for" {
+  // Testing groups takes four times as many readings. The first looks with enough are at 48, 94 and
+  // 232, and the next one settles.
+  (min_groups, readings) = each((10, 60), (20, 118), (50, 290))
+  report = run(Options { ..with_budget(Budget {}), min_groups, min_readings: 1 }, _ => 4.0)
+  expect report.outcome is :settled(_)
+  expect (report.tally.readings, report.tally.groups) == (readings, readings)
+}
+
 test "a look that's off target undoes the one before it" {
   report = run(with_budget(Budget {}), at => if at < 110 { 9.0 } else { 4.0 })
   expect report.outcome == :settled(Estimate { mean: 4.0, half_width: 0.0 })

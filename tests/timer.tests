@@ -74,4 +74,5 @@ test "a negative time is refused" {
   var sampler = Sampler.new(timer)
   expect sampler.record(-0.001) fails :negative_time
   expect sampler.readings().is_empty()
+  expect settle.measure(timer, _ => -0.001) fails settle.Refusal.negative_time
 }
