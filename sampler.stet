@@ -104,6 +104,11 @@ pub fn Sampler.record(edit self, total: F64, extra_seconds: F64 = 0.0) fails Ref
       )
   }
 
+  // Every interval is worked out for the confidence that was asked for.
+  claim before student.critical_value(confidence, _) {
+    identical(confidence, old @progress.options.confidence)
+  }
+
   :run(repetitions) = @next else fail :already_done
   if not total.is_finite() or not extra_seconds.is_finite() { fail :not_finite }
   timed_seconds = if @progress.options.source is :timer(_) { total } else { 0.0 }

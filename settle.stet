@@ -12,4 +12,5 @@ part options, tally, batch, assessment, report, wording, sampler
 
 import ./stats/groups
 import ./stats/series
+import ./stats/student
 import ./stats/warm_up

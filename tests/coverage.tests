@@ -99,6 +99,12 @@ test "a lower confidence gives intervals that miss more often" {
   expect 460 <= counts.covered <= 580
 }
 
+test "a higher confidence gives intervals that miss less often" {
+  set_time_limit(120s)
+  options = Options { source: :simulation, confidence: 0.99 }
+  expect count_outcomes(each(Process.normal(1.0), :sticky(1.0, 0.5)), options).covered >= 980
+}
+
 const brief = Options { source: :simulation, budget: Budget { readings: 2000 } }
 
 test "readings that have no steady mean are reported as shifting" {

@@ -66,6 +66,20 @@ test "a goal that's out of reach still gives the interval that was reached" {
     and 0.25 < estimate.half_width < 0.5
 }
 
+test "the interval is Student's, at the confidence that was asked for" {
+  // These are from a printed table, for 19 degrees of freedom.
+  (confidence, critical_value) =
+    each((0.5, 0.6876), (0.9, 1.7291), (0.95, 2.0930), (0.99, 2.8609), (0.999, 3.8834))
+
+  // The means of groups of four are 9 and 11 in turn, so their standard error is 1 / sqrt(19).
+  options = Options { ..with_budget(Budget { readings: 80 }), confidence }
+  report = run(options, at => [12.0, 6.0, 12.0, 6.0, 14.0, 8.0, 14.0, 8.0][at % 8])
+  expect (report.tally.groups, report.tally.group_size) == (20, 4)
+  expect report.outcome is :out_of_budget(:readings, :too_wide(estimate))
+    and estimate.mean == 10.0
+    and (estimate.half_width * F64(19).sqrt() - critical_value).abs() < 0.0001
+}
+
 test "a batch that doesn't fit the budget is never asked for" {
   first_batch = each(7, 11)
   report = run(Options { ..with_budget(Budget { repetitions: 10 }), first_batch }, _ => 1.0)
