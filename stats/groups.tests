@@ -1,3 +1,4 @@
+import math { tau }
 import random
 
 fn noise(seed: Int, size: Size) -> List<F64> {
@@ -6,6 +7,13 @@ fn noise(seed: Int, size: Size) -> List<F64> {
 }
 
 fn merged(values: [F64]) -> Groups { merge(values, 20, 0.95) else panic("too few values") }
+
+table kind(finding: Finding) -> Str {
+  :independent(_) => "independent"
+  :too_few        => "too_few"
+  :correlated     => "correlated"
+  :shifting(_)    => "shifting"
+}
 
 test "groups need the minimum number of values, and four times that to be tested" {
   expect merge(List.filled(19, 1.0), 20, 0.95) is none
@@ -58,6 +66,42 @@ test "a drift or a step is a shift" {
     == :shifting(Spread { lowest: 3.0, highest: 5.0 })
 }
 
+// 80 values whose groups of four have these 20 means. The values in a group zigzag so widely that
+// single ones show no positive correlation.
+fn in_groups_of_four(means: [F64]) -> List<F64> {
+  means.flat_map(mean => List.filled_by(4, at => mean + if at % 2 == 0 { 10.0 } else { -10.0 }))
+}
+
+test "a mild trend casts doubt, and a strong one is a shift, whether it rises or falls" {
+  direction = each(1.0, -1.0)
+  (slope, trend, finding) = each(
+    (0.071, 1.95, "independent"),
+    (0.077, 2.05, "correlated"),
+    (0.144, 2.95, "correlated"),
+    (0.154, 3.05, "shifting"),
+  )
+
+  // The means zigzag too, so that only their trend can be held against them.
+  means = List.filled_by(20, at => direction * (slope * F64(at) + F64(2 * (at % 2))))
+  summary = series.summarize(means)
+  expect (summary.trend - direction * trend).abs() < 0.02 and summary.correlation < 0.2
+  expect kind(merged(in_groups_of_four(means)).finding) == finding
+}
+
+test "a mild wave casts doubt, and a strong one is a shift" {
+  (height, correlation, finding) = each(
+    (0.93, 0.18, "independent"),
+    (0.98, 0.22, "correlated"),
+    (1.6, 0.53, "correlated"),
+    (1.75, 0.57, "shifting"),
+  )
+
+  means = List.filled_by(20, at => height * (tau * (F64(at) - 9.5) / 10.0).cos() + F64(at % 2))
+  summary = series.summarize(means)
+  expect (summary.correlation - correlation).abs() < 0.01 and summary.trend.abs() < 1.0
+  expect kind(merged(in_groups_of_four(means)).finding) == finding
+}
+
 test "large groups that look independent aren't trusted if their quarters are very correlated" {
   expect merged(List.filled_by(80, at => F64(at / 4 % 2))).finding == :correlated
 }
@@ -67,4 +111,16 @@ test "the mean is that of the values in the groups" (numbers: [i16]) {
   groups = merge(values, 2, 0.95) else return
   kept = groups.size * groups.count
   expect (groups.mean - F64(numbers[..kept].sum(n => Int(n))) / F64(kept)).abs() < 1e-9
+}
+
+test "falling values are judged as rising ones are" (numbers: [i8]) {
+  rising = merge(numbers.map(n => F64(n)), 2, 0.95) else return
+  falling = merge(numbers.map(n => -F64(n)), 2, 0.95) else panic("too few values")
+  expect (falling.size, falling.count, -falling.mean) == (rising.size, rising.count, rising.mean)
+  expect falling.finding
+    == if rising.finding is :shifting(spread) {
+      :shifting(Spread { lowest: -spread.highest, highest: -spread.lowest })
+    } else {
+      rising.finding
+    }
 }

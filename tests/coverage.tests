@@ -13,7 +13,7 @@ type Process =
   | slow_plateau
   | queue
   | rare_spikes
-  | drift
+  | drift(F64)  // It holds the change with each reading.
   | random_walk
 
 type Simulation { process: Process, rng: Rng, state: F64 = 0.0, steps: Int = 0 }
@@ -36,7 +36,7 @@ fn Simulation.step(edit self) -> F64 {
       @state
     }
     :rare_spikes => 98.0 + @rng.normal() + if @rng.chance(0.02) { 100.0 } else { 0.0 }
-    :drift => 100.0 + 0.05 * F64(@steps) + @rng.normal()
+    :drift(slope) => 100.0 + slope * F64(@steps) + @rng.normal()
     :random_walk => {
       @state += @rng.normal()
       1000.0 + @state
@@ -109,7 +109,7 @@ const brief = Options { source: :simulation, budget: Budget { readings: 2000 } }
 
 test "readings that have no steady mean are reported as shifting" {
   set_time_limit(120s)
-  counts = count_outcomes(each(Process.drift, Process.random_walk), brief)
+  counts = count_outcomes(each(Process.drift(0.05), :drift(-0.05), :random_walk), brief)
   expect counts.settled <= 10 and counts.shifting >= 900
 }
 
