@@ -40,6 +40,14 @@ fn phase_at(phases: [Phase], last: Phase, reading: Int) -> Phase {
   last
 }
 
+// Only an empty list of readings has no mean.
+fn is_mean_of(claimed: F64?, readings: [Reading]) -> Bool {
+  mean = claimed else return readings.is_empty()
+  var total = 0.0
+  for reading in readings { total += reading.total }
+  (mean - total / F64(readings.sum(reading => Int(reading.repetitions)))).abs() < 1e-9
+}
+
 fn check_report(report: Report, given: [Reading], options: Options) {
   tally = report.tally
   expect tally.readings == given.size
@@ -52,10 +60,13 @@ fn check_report(report: Report, given: [Reading], options: Options) {
   expect kept.all(reading => reading.repetitions == report.batch)
   if options.source is :timer(_) { expect kept.all(reading => reading.total >= 100.0) }
 
+  expect is_mean_of(report.rough_mean, given[tally.warm_up..])
+  if report.outcome is :out_of_budget(_, :too_wide(estimate) | :unconfirmed(estimate)) {
+    expect is_mean_of(estimate.mean, kept)
+  }
+
   :settled(estimate) = report.outcome else return
-  var total = 0.0
-  for reading in kept { total += reading.total }
-  expect (estimate.mean - total / F64(kept.size * report.batch)).abs() < 1e-9
+  expect is_mean_of(estimate.mean, kept)
   expect tally.groups >= options.min_groups and tally.left_over < tally.group_size
   expect estimate.half_width
     <= if options.goal is :relative(_) { 0.05 * estimate.mean } else { 0.5 }

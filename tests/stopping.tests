@@ -58,6 +58,13 @@ test "a drift is reported as shifting, once the budget is spent" {
   expect report.outcome == :kept_shifting(:readings, settle.Spread { lowest: 81.5, highest: 157.5 })
 }
 
+test "the rough mean has the left-over readings, and none of the warm-up" {
+  options = with_budget(Budget { readings: 10 })
+  report = run(Options { ..options, first_batch: 4 }, at => if at < 2 { 90.0 } else { F64(at % 2) })
+  expect (report.tally.warm_up, report.tally.left_over) == (3, 7)
+  expect report.rough_mean is some(mean) and mean.is_near(4.0 / 7.0, 1e-12)
+}
+
 test "a goal that's out of reach still gives the interval that was reached" {
   var rng = random.new(1)
   report = run(with_budget(Budget { readings: 1000 }), _ => 10.0 + 5.0 * rng.normal())
