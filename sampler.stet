@@ -65,9 +65,31 @@ spec fn Progress.justifies(self, report: Report) -> Bool {
     and match report.outcome {
       :settled(estimate) => is_success(estimate, report.tally, @options) and @can_afford(@batch)
       // This may be because a larger batch is needed, and wouldn't fit.
-      :out_of_budget(_, :too_short) => report.tally.kept == 0
-      :kept_shifting(_, _) | :out_of_budget(_, _) => not @can_afford(@batch)
+      :out_of_budget(limit, :too_short) => report.tally.kept == 0 and @is_stopped_by(limit)
+      :kept_shifting(limit, _) | :out_of_budget(limit, _) => {
+        not @can_afford(@batch) and @is_stopped_by(limit)
+      }
     }
+}
+
+// Whether `limit` rules out the next batch, and no limit that's named before it does.
+spec fn Progress.is_stopped_by(self, limit: Limit) -> Bool {
+  budget = @options.budget
+  (batch, expected_seconds) = if @readings.last() is some(last)
+      and growth(last, @options) is some(factor) {
+    (@batch * factor, @seconds + last.total * F64(factor))
+  } else {
+    (@batch, @seconds)
+  }
+
+  has_readings = @readings.size < budget.readings
+  has_repetitions = @repetitions + batch <= budget.repetitions
+  has_seconds = @seconds < budget.seconds and expected_seconds < budget.seconds
+  match limit {
+    :readings => not has_readings
+    :repetitions => has_readings and not has_repetitions
+    :seconds => has_readings and has_repetitions and not has_seconds
+  }
 }
 
 pub fn Sampler.new(options: Options) -> Sampler {
@@ -163,8 +185,8 @@ fn Progress.limit_reached(self) -> Limit? {
 
 // The limit, if any, that rules out a batch `factor` times as large as one that took `seconds`.
 fn Progress.limit_for_growth(self, factor: Count, seconds: F64) -> Limit? {
-  if @limit_reached() is some(limit) { return limit }
   budget = @options.budget
+  if @readings.size >= budget.readings { return :readings }
   if @batch > (budget.repetitions - @repetitions) / factor { return :repetitions }
   if @seconds + seconds * F64(factor) < budget.seconds { none } else { :seconds }
 }

@@ -53,6 +53,16 @@ test "the reading that uses up the budget can't settle the run" {
   expect run(with_budget(Budget { readings: 126 }), _ => 3.0).outcome == :settled(estimate)
 }
 
+test "of limits that are reached together, readings are named first, and then repetitions" {
+  (readings, repetitions, limit) =
+    each((3, 3, settle.Limit.readings), (3, 9, :readings), (9, 3, :repetitions), (9, 9, :seconds))
+
+  var sampler = Sampler.new(with_budget(Budget { readings, repetitions, seconds: 3.0 }))
+  for _ in 0..3 { sampler.record(50.0, extra_seconds: 1.0) }
+  expect sampler.next is :done(report)
+    and report.outcome == :out_of_budget(limit, :too_few_readings)
+}
+
 test "a drift is reported as shifting, once the budget is spent" {
   report = run(with_budget(Budget { readings: 160 }), at => F64(at))
   expect report.outcome == :kept_shifting(:readings, settle.Spread { lowest: 81.5, highest: 157.5 })

@@ -64,6 +64,17 @@ test "a batch isn't grown to more than the time that's left" {
   expect report.outcome == :out_of_budget(:seconds, :too_short)
 }
 
+test "limits are named in the same order when the batch has to grow" {
+  // The first batch uses up the seconds, and the second would be of 10.
+  (readings, repetitions, limit) =
+    each((1, 10, settle.Limit.readings), (9, 10, :repetitions), (9, 11, :seconds))
+
+  var sampler =
+    Sampler.new(Options { ..timer, budget: Budget { readings, repetitions, seconds: 1.0 } })
+  sampler.record(0.0, extra_seconds: 1.0)
+  expect sampler.next is :done(report) and report.outcome == :out_of_budget(limit, :too_short)
+}
+
 test "a timer's readings are charged to the budget" {
   report = run(timer, _ => 4.0).report
   expect report.outcome == :out_of_budget(:seconds, :too_few_readings)
