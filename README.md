@@ -68,7 +68,8 @@ work that takes more than about 0.2 s.
 
 1. A reading that's too short for the timer makes the batch 2 to 10 times as large. It and all the
    readings before it are warm-up.
-2. More warm-up is found by the marginal standard error rule (MSER), with a margin of a half.
+2. More warm-up is found by the marginal standard error rule (MSER), with a margin of a half. A lone
+   spike only counts as warm-up in the first twentieth of the readings, since it may be a rare event.
 3. The rest are merged in pairs, repeatedly, and tested for correlation and trend. The interval is
    Student's, widened for any correlation that's left and for the timer's rounding.
 4. It looks each time that the readings grow by a quarter, and settles after two good looks in a row.
@@ -107,4 +108,4 @@ tests/coverage.tests counts how often the 95% interval holds a known mean, in 1,
 | Correlated by 0.5 or 0.9 with the one before | 94% to 96% |
 | After a gradual or a sudden warm-up | 96% to 97% |
 | Waits in a queue | 92% |
-| With a large spike in 1 of 50 | 80%, or 96% with `min_readings: 1000` |
+| With a large spike in 1 of 50 | 85%, or 96% with `min_readings: 1000` |

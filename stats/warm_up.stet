@@ -1,6 +1,14 @@
 // Finds how many values at the start of a series are unrepresentative.
 import ./series
 
+// A spike stands out from both of its neighbors by this many ordinary steps. Normal noise almost
+// never does.
+const spike_steps = 5.0
+
+// A spike only counts as warm-up in the first twentieth of the series. If spikes come at random,
+// there's about one chance in 20 that the second is so much later than the first.
+const spike_wait = 20
+
 pub data WarmUp {
   size: Size,
   // False if the warm-up would take more than half of the series, and `size` was cut to that half.
@@ -14,22 +22,44 @@ pub fn find(values: [F64]) -> WarmUp {
 
   // The best cut leaves in the tail of a gradual warm-up, once that's smaller than the noise. The
   // tail is all on one side, so it would bias the mean, and half as much again is trimmed.
-  cut = best_cut(values)
+  cut = best_cut(without_late_spikes(values))
   wanted = cut + cut / 2
   WarmUp { size: min(wanted, values.size / 2), is_over: wanted <= values.size / 2 }
+}
+
+// Cutting off a spike always leaves a more precise mean, but if it's a rare event, it belongs in
+// the mean. So each one that a cut could reach is leveled with its nearer neighbor, unless it came
+// at the very start.
+fn without_late_spikes(values: [F64]) -> List<F64> {
+  claim result.size == values.size
+
+  half = values.size / 2
+  var steps = 0.0
+  for at in half + 1..values.size { steps += (values[at] - values[at - 1]).abs() }
+  limit = spike_steps * steps / F64(values.size - half - 1)
+
+  var leveled = copy values
+  for at in max(values.size / spike_wait, 1)..half {
+    (before, after) = (values[at - 1], values[at + 1])
+    middle = max(min(before, after), min(max(before, after), values[at]))
+    if (values[at] - middle).abs() > limit { leveled[at] = middle }
+  }
+
+  leveled
 }
 
 // White's marginal standard error rule (MSER): the cut that leaves the most precise mean, and the
 // earliest one in a tie. Only the first half is searched, since a short tail is often precise by
 // chance.
-fn best_cut(values: [F64]) -> Size {
+fn best_cut(take values: List<F64>) -> Size {
   require not values.is_empty()
 
-  claim result <= values.size / 2
+  claim result <= (old values).size / 2
 
   // This is Welford's running variance, from the end. The series is reversed before it's scaled so
   // that its origin is the last value, since a huge first one would round the rest away.
-  newest_first = series.scale(values.reversed()).offsets
+  values.reverse()
+  newest_first = series.scale(values).offsets
   var mean = 0.0, squares = 0.0, best: Size = 0, least_error = F64.infinity()
   for at, value in newest_first {
     count = F64(at + 1)

@@ -32,6 +32,25 @@ test "a warm-up that takes half of the series isn't over" {
   expect not find(wobbling(100, at => if at < 40 { 5.0 } else { 0.0 })).is_over
 }
 
+test "a lone spike is only warm-up in the first twentieth of the series" {
+  jump = each(50.0, -50.0)
+  (size, spike_at, trimmed) =
+    each((100, 0, 1), (100, 4, 7), (100, 5, 0), (100, 49, 0), (619, 30, 0), (620, 30, 46))
+
+  values = wobbling(size, at => if at == spike_at { jump } else { 0.0 })
+  expect find(values) == WarmUp { size: trimmed, is_over: true }
+}
+
+test "a slow start is still trimmed if a spike follows it" {
+  values = wobbling(100, at => if at < 10 { 5.0 } else if at == 40 { 50.0 } else { 0.0 })
+  expect find(values) == WarmUp { size: 15, is_over: true }
+}
+
+test "only a value that's over five ordinary steps beyond both neighbors is a spike" {
+  expect without_late_spikes([3.0, 2.0, 7.5, 1.0, 0.0, 1.0, 0.0, 1.0])[..4] == [3.0, 2.0, 2.0, 1.0]
+  expect without_late_spikes([3.0, 2.0, 7.0, 1.0, 0.0, 1.0, 0.0, 1.0])[..4] == [3.0, 2.0, 7.0, 1.0]
+}
+
 // The rule as it's defined, in two passes.
 fn marginal_error(values: [F64]) -> F64 {
   count = F64(values.size)

@@ -86,11 +86,11 @@ test "intervals hold the true mean about as often as they say" {
   expect counts.covered >= 920
 }
 
-// A spike that hasn't come yet can't be seen, and an early one looks like warm-up.
+// A spike that hasn't come yet can't be seen, and one at the very start looks like warm-up.
 test "rare spikes are missed by a short run, and covered with a higher minimum of readings" {
   set_time_limit(120s)
   options = Options { source: :simulation, goal: :relative(0.02) }
-  expect 750 <= count_outcomes(:rare_spikes, options).covered <= 850
+  expect 820 <= count_outcomes(:rare_spikes, options).covered <= 870
   expect count_outcomes(:rare_spikes, Options { ..options, min_readings: 1000 }).covered >= 920
 }
 

@@ -42,6 +42,14 @@ test "a look that's off target undoes the one before it" {
   expect (report.tally.readings, report.tally.warm_up) == (484, 165)
 }
 
+test "a lone event among zeros is kept, and isn't taken for warm-up" {
+  options = Options { ..with_budget(Budget { readings: 200 }), goal: :absolute(0.005) }
+  report = run(options, at => if at == 30 { 1.0 } else { 0.0 })
+  expect report.tally.role(30) == :kept
+  expect report.outcome is :out_of_budget(:readings, :too_wide(estimate))
+    and estimate.low() < 0.01 < estimate.high()
+}
+
 test "the reading that uses up the budget can't settle the run" {
   estimate = Estimate { mean: 3.0, half_width: 0.0 }
   expect run(with_budget(Budget { readings: 125 }), _ => 3.0).outcome
