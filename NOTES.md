@@ -6,6 +6,9 @@
   as out of budget, and the report still has the estimate, marked as unconfirmed.
 - **When have the readings "kept shifting"?** Any shift might be a long warm-up, so a run never
   gives up early. It says that they kept shifting if they clearly still are when the budget ends.
+- **Should readings that are all 0 settle at 0 ± 0?** They may be a rare event that hasn't come yet,
+  so rule 7 says no. They're taken for a count, which is the safer guess: a goal of 0.005 takes 757
+  readings. The cost is that zeros never meet a goal below about 3 / repetitions, whatever the unit.
 
 ## Rules that must always hold
 1. Every reading that I report is counted exactly once, as warm-up, kept or left over.
@@ -27,6 +30,7 @@
   batch is expected to outlast the seconds that are left. The last batch may still overrun them.
 - A run doesn't settle while the warm-up would take more than half of the readings at its batch size.
 - Readings that move together never settle, even if they move by less than the goal.
-- A mean of exactly 0 never meets a relative goal. Otherwise, identical readings do settle.
+- A mean of exactly 0 never meets a relative goal. Readings that are all 0 meet an absolute goal once
+  three missed events of 1 each would be within it (at 95%). Other identical readings do settle.
 - A simulation's readings may be negative.
 - If several limits are reached together, the report names readings first, and then repetitions.

@@ -71,7 +71,8 @@ work that takes more than about 0.2 s.
 2. More warm-up is found by the marginal standard error rule (MSER), with a margin of a half. A lone
    spike only counts as warm-up in the first twentieth of the readings, since it may be a rare event.
 3. The rest are merged in pairs, repeatedly, and tested for correlation and trend. The interval is
-   Student's, widened for any correlation that's left and for the timer's rounding.
+   Student's, widened for any correlation that's left and for the timer's rounding. If most readings
+   are 0, it also allows for rare events that the run may have missed (the rule of three).
 4. It looks each time that the readings grow by a quarter, and settles after two good looks in a row.
 
 No method can see what the readings haven't shown yet. A warm-up that holds steady past the first two
@@ -107,5 +108,6 @@ tests/coverage.tests counts how often the 95% interval holds a known mean, in 1,
 | Independent, normal or exponential | 95% to 97% |
 | Correlated by 0.5 or 0.9 with the one before | 94% to 96% |
 | After a gradual or a sudden warm-up | 96% to 97% |
-| Waits in a queue | 92% |
+| Waits in a queue | 94% |
+| A rare event, which is 1 and otherwise 0 | 96% or more |
 | With a large spike in 1 of 50 | 85%, or 96% with `min_readings: 1000` |

@@ -37,9 +37,8 @@ spec fn is_success(estimate: Estimate, tally: Tally, options: Options) -> Bool {
     and tally.group_size >= 1
 }
 
-// `values` has the result per repetition of each reading, and `rounding` is how far out the timer
-// may have put them.
-fn assess(values: [F64], options: Options, rounding: F64 = 0.0) -> Assessment {
+// `values` has the result per repetition of each reading, and `batch` is the repetitions in each.
+fn assess(values: [F64], options: Options, batch: Count = 1) -> Assessment {
   require not values.is_empty()
 
   claim result.tally.readings == values.size
@@ -58,11 +57,27 @@ fn assess(values: [F64], options: Options, rounding: F64 = 0.0) -> Assessment {
     :correlated => :held_back(:still_correlated)
     :independent(_) if not start.is_over => :held_back(:long_warm_up)
     :independent(half_width) => {
-      compare(Estimate { mean: merged.mean, half_width: half_width + rounding }, options.goal)
+      kept = values[start.size..start.size + merged.count * merged.size]
+      margin = rounding_error(batch, options) + rare_event_error(kept, batch, options.confidence)
+      compare(Estimate { mean: merged.mean, half_width: half_width + margin }, options.goal)
     }
   }
 
   Assessment { tally: tally_of(values.size, start.size, merged.count, merged.size), status }
+}
+
+// Values that are mostly 0 look like a count of rare events, and Student's interval is too narrow
+// for one that has seen few or none. This is the "rule of three": at 95% confidence, a run may have
+// missed three events by chance. An event is taken to be the largest value so far, or else a total
+// of 1.
+fn rare_event_error(values: [F64], batch: Count, confidence: Confidence) -> F64 {
+  if values.count(value => value == 0.0) <= values.size / 2 { return 0.0 }
+
+  var largest = 0.0
+  for value in values { largest = max(largest, value.abs()) }
+  event = if largest > 0.0 { largest } else { 1.0 / F64(batch) }
+  missed = -(1.0 - confidence).ln()
+  event / F64(values.size) * missed
 }
 
 fn compare(estimate: Estimate, goal: Goal) -> Status {

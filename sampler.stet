@@ -209,7 +209,7 @@ fn Progress.assessment(self) -> Assessment {
     return Assessment { tally: tally_of(@discarded, @discarded), status: :held_back(obstacle) }
   }
 
-  Assessment { tally, status } = assess(values, @options, rounding_error(@batch, @options))
+  Assessment { tally, status } = assess(values, @options, @batch)
   Assessment { tally: tally.after_warm_up(@discarded), status }
 }
 

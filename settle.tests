@@ -31,6 +31,13 @@ test "zeros meet an absolute goal, but not a relative one" {
   expect assess(zeros, Options { ..exact, goal: :absolute(0.1) }).status is :on_target(_)
 }
 
+test "values that are mostly 0 allow for three missed events of the largest size" {
+  unit = each(1.0, -1.0, 1e-9)
+  mostly_zero = [0.0, 8.0, 0.0, 2.0, 0.0].map(value => value * unit)
+  expect (rare_event_error(mostly_zero, 7, 0.95) / unit.abs() - 2.9957 * 8.0 / 5.0).abs() < 0.001
+  expect rare_event_error(mostly_zero[..4], 7, 0.95) == 0.0
+}
+
 test "an interval may reach the goal, on either side of zero, but not pass it" {
   mean = each(8.0, -8.0)
   goal = each(Goal.relative(0.25), Goal.absolute(2.0))

@@ -13,12 +13,17 @@ type Process =
   | slow_plateau
   | queue
   | rare_spikes
-  | drift(F64)  // It holds the change with each reading.
+  | events(F64)  // It holds the chance that a reading is 1, and not 0.
+  | drift(F64)   // It holds the change with each reading.
   | random_walk
+
+// The true mean, if the process has one.
+fn Process.mean(self) -> F64 {
+  if self is :events(chance) { chance } else { 100.0 }
+}
 
 type Simulation { process: Process, rng: Rng, state: F64 = 0.0, steps: Int = 0 }
 
-// Each process that has a mean has a mean of 100.
 fn Simulation.step(edit self) -> F64 {
   @steps += 1
   match @process {
@@ -36,6 +41,7 @@ fn Simulation.step(edit self) -> F64 {
       @state
     }
     :rare_spikes => 98.0 + @rng.normal() + if @rng.chance(0.02) { 100.0 } else { 0.0 }
+    :events(chance) => if @rng.chance(chance) { 1.0 } else { 0.0 }
     :drift(slope) => 100.0 + slope * F64(@steps) + @rng.normal()
     :random_walk => {
       @state += @rng.normal()
@@ -55,7 +61,7 @@ fn count_outcomes(process: Process, options: Options) -> Counts {
     match settle.measure(options, _ => simulation.step()).outcome {
       :settled(estimate) => {
         counts.settled += 1
-        if estimate.low() <= 100.0 <= estimate.high() { counts.covered += 1 }
+        if estimate.low() <= process.mean() <= estimate.high() { counts.covered += 1 }
       }
       :kept_shifting(_, _) => counts.shifting += 1
       :out_of_budget(_, _) => {}
@@ -84,6 +90,20 @@ test "intervals hold the true mean about as often as they say" {
   counts = count_outcomes(process, Options { source: :simulation, goal: :relative(share) })
   expect counts.settled == runs
   expect counts.covered >= 920
+}
+
+test "intervals hold the rate of a rare event, even if none comes at first" {
+  set_time_limit(120s)
+  (chance, goal) = each(
+    (0.01, Goal.absolute(0.005)),
+    (0.01, :absolute(0.01)),
+    (0.003, :absolute(0.005)),
+    (0.01, :relative(0.5)),
+  )
+
+  counts = count_outcomes(:events(chance), Options { source: :simulation, goal })
+  expect counts.settled == runs
+  expect counts.covered >= 940
 }
 
 // A spike that hasn't come yet can't be seen, and one at the very start looks like warm-up.

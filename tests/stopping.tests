@@ -50,6 +50,18 @@ test "a lone event among zeros is kept, and isn't taken for warm-up" {
     and estimate.low() < 0.01 < estimate.high()
 }
 
+test "zeros only settle once three missed events would be within the goal" {
+  (first_batch, confidence, readings, missed) =
+    each((1, 0.95, 757, 2.9957), (1, 0.99, 1184, 4.6052), (10, 0.95, 125, 2.9957))
+
+  options = Options { source: :simulation, goal: :absolute(0.005), confidence, first_batch }
+  report = run(options, _ => 0.0)
+  expect report.tally.readings == readings
+  expect report.outcome is :settled(estimate)
+    and estimate.mean == 0.0
+    and (estimate.half_width * F64(report.repetitions) - missed).abs() < 0.0001
+}
+
 test "the reading that uses up the budget can't settle the run" {
   estimate = Estimate { mean: 3.0, half_width: 0.0 }
   expect run(with_budget(Budget { readings: 125 }), _ => 3.0).outcome
