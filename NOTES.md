@@ -1,6 +1,12 @@
 # Notes
 
 ## Open questions
+- **Should runs be longer by default, to keep rule 7 more often?** It isn't met when a run settles
+  before a slow wobble or a rare reading has shown itself. With the defaults, a 95% interval holds the
+  mean 64% of the time for a 1% wobble under 5% noise, 85% with a spike in 1 reading of 50, and 63%
+  with a 0 in 100 among ones. Those runs look just like steady ones, so only more readings help. A
+  `min_readings` of 5,000 would cover all three, but would make the shortest run 50 times as long, and
+  a slower wobble would still beat it. So the default stays at 100, and README.md says when to raise it.
 - **What if the reading that uses up the budget is also the one that meets the goal?** SPEC.md says
   that running out of budget is never reported as settled, and that's taken literally. The run ends
   as out of budget, and the report still has the estimate, marked as unconfirmed.
@@ -19,7 +25,8 @@
    time is spent.
 6. A reading that's too short for my timer never gets into the estimate.
 7. The interval holds the true mean about as often as its confidence says, even if my readings
-   start cold or depend on each other.
+   start cold or depend on each other. Today that needs `min_readings` to outlast any slow wobble,
+   rare spike or steady warm-up (see the first open question).
 
 ## Other rules
 - Left-over readings are the newest ones, which didn't fill a group. With too few readings to make

@@ -77,8 +77,9 @@ work that takes more than about 0.2 s.
 
 No method can see what the readings haven't shown yet. A warm-up that holds steady past the first two
 looks, a rare spike, or a slow wobble beneath larger noise can all settle on a wrong answer. Raise
-`min_readings` to outlast them. The interval is also for this run alone, and another process on
-another day may differ by more.
+`min_readings` to some 20 times the gap between spikes, or the time that a wobble lasts. To measure a
+rate near 1, count the rare outcome instead. The interval is also for this run alone, and another
+process on another day may differ by more.
 
 ## What's proved
 
@@ -111,3 +112,5 @@ tests/coverage.tests counts how often the 95% interval holds a known mean, in 1,
 | Waits in a queue | 94% |
 | A rare event, which is 1 and otherwise 0 | 96% or more |
 | With a large spike in 1 of 50 | 85%, or 96% with `min_readings: 1000` |
+| With a 0 in 100 among ones | 63%, or 95% with `min_readings: 2000` |
+| With 5% noise over a 1% wobble that's correlated by 0.995 | 64%, or 95% of 200 runs with `min_readings: 5000` |

@@ -13,6 +13,7 @@ type Process =
   | slow_plateau
   | queue
   | rare_spikes
+  | hidden_wobble
   | events(F64)  // It holds the chance that a reading is 1, and not 0.
   | drift(F64)   // It holds the change with each reading.
   | random_walk
@@ -41,6 +42,12 @@ fn Simulation.step(edit self) -> F64 {
       @state
     }
     :rare_spikes => 98.0 + @rng.normal() + if @rng.chance(0.02) { 100.0 } else { 0.0 }
+    // Noise of 5% over a wobble of 1%, which takes some 200 readings to forget where it was.
+    :hidden_wobble => {
+      correlation = if @steps == 1 { 0.0 } else { 0.995 }
+      @state = correlation * @state + (1.0 - correlation * correlation).sqrt() * @rng.normal()
+      100.0 + @state + 5.0 * @rng.normal()
+    }
     :events(chance) => if @rng.chance(chance) { 1.0 } else { 0.0 }
     :drift(slope) => 100.0 + slope * F64(@steps) + @rng.normal()
     :random_walk => {
@@ -54,9 +61,9 @@ fn Simulation.exponential(edit self) -> F64 { -(1.0 - @rng.float()).ln() }
 
 data Counts { settled: Int = 0, covered: Int = 0, shifting: Int = 0 }
 
-fn count_outcomes(process: Process, options: Options) -> Counts {
+fn count_outcomes(process: Process, options: Options, seeds: Int = runs) -> Counts {
   var counts = Counts {}
-  for seed in 0..runs {
+  for seed in 0..seeds {
     var simulation = Simulation { process, rng: random.new(seed) }
     match settle.measure(options, _ => simulation.step()).outcome {
       :settled(estimate) => {
@@ -112,6 +119,25 @@ test "rare spikes are missed by a short run, and covered with a higher minimum o
   options = Options { source: :simulation, goal: :relative(0.02) }
   expect 820 <= count_outcomes(:rare_spikes, options).covered <= 870
   expect count_outcomes(:rare_spikes, Options { ..options, min_readings: 1000 }).covered >= 920
+}
+
+// These two record where rule 7 of NOTES.md isn't met with the default options. The first readings
+// look like those of a steady process with another mean, so only a longer run can tell.
+test "a wobble under larger noise is missed by a short run, and covered by a long one" {
+  set_time_limit(120s)
+  options = Options { source: :simulation }
+  expect 620 <= count_outcomes(:hidden_wobble, options).covered <= 670
+
+  // Each of these takes about 70,000 readings, so there are fewer.
+  long = count_outcomes(:hidden_wobble, Options { ..options, min_readings: 5000 }, seeds: 200)
+  expect long.settled >= 195 and long.covered >= 184
+}
+
+test "a rare 0 among ones is missed by a short run, and covered by a long one" {
+  set_time_limit(120s)
+  options = Options { source: :simulation, goal: :absolute(0.005) }
+  expect 600 <= count_outcomes(:events(0.99), options).covered <= 660
+  expect count_outcomes(:events(0.99), Options { ..options, min_readings: 2000 }).covered >= 920
 }
 
 test "a lower confidence gives intervals that miss more often" {
