@@ -27,7 +27,7 @@ data Assessment { tally: Tally, status: Status }
 // The rule that a settled run has to meet. It's written apart from the code that decides.
 spec fn is_success(estimate: Estimate, tally: Tally, options: Options) -> Bool {
   is_within_goal = match options.goal {
-    :relative(share) => estimate.half_width <= share * estimate.mean.abs()
+    :relative(share) => estimate.mean != 0.0 and estimate.half_width <= share * estimate.mean.abs()
     :absolute(amount) => estimate.half_width <= amount
   }
 
@@ -35,6 +35,7 @@ spec fn is_success(estimate: Estimate, tally: Tally, options: Options) -> Bool {
     and estimate.half_width.is_finite()
     and tally.groups >= options.min_groups
     and tally.group_size >= 1
+    and tally.left_over < tally.group_size
 }
 
 // `values` has the result per repetition of each reading, and `batch` is the repetitions in each.
@@ -42,6 +43,7 @@ fn assess(values: [F64], options: Options, batch: Count = 1) -> Assessment {
   require not values.is_empty()
 
   claim result.tally.readings == values.size
+  claim result.tally.warm_up <= values.size / 2
   claim if result.status is :on_target(estimate) { is_success(estimate, result.tally, options) }
 
   start = warm_up.find(values)

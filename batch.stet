@@ -9,16 +9,21 @@ const max_growth = 10
 
 // The rule that every kept reading has to meet. It's written apart from the code that decides.
 spec fn dwarfs_resolution(reading: Reading, options: Options) -> Bool {
-  if options.source is :timer(resolution) { reading.total >= resolution * F64(options.min_ticks) }
+  batch = F64(reading.repetitions)
+  goal = match options.goal {
+    :relative(share) => share * (reading.total / batch).abs()
+    :absolute(amount) => amount
+  }
+
+  if options.source is :timer(resolution) {
+    reading.total >= resolution * F64(options.min_ticks) and resolution / batch <= 0.1 * goal
+  }
 }
 
 // Returns how many times larger the next batch should be, or none if this reading is long enough.
 fn growth(reading: Reading, options: Options) -> Int? {
-  claim if result is some(factor) {
-    2 <= factor <= max_growth
-  } else {
-    dwarfs_resolution(reading, options)
-  }
+  claim (result is none) == dwarfs_resolution(reading, options)
+  claim if result is some(factor) { 2 <= factor <= 10 }
 
   :timer(resolution) = options.source else return none
   shortest = resolution * F64(options.min_ticks)

@@ -6,6 +6,8 @@ pub type OutOfTotals {}
 
 // Measures work whose batches have these totals, in order.
 pub fn replay(options: Options, totals: [F64]) -> Report {
+  claim never panics
+
   // A run gets its report, unless a total is missing or invalid.
   claim if totals.size >= options.budget.readings
       and every total in totals { total.is_finite() and total >= 0.0 } {

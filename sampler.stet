@@ -44,6 +44,7 @@ type Progress {
   claim @repetitions == @readings.sum(reading => reading.repetitions)
   claim 0 <= @repetitions <= @options.budget.repetitions
   claim @discarded <= @readings.size <= @options.budget.readings
+  claim @next_look >= @options.min_readings + if @was_on_target { 1 } else { 0 }
   claim every at in @discarded..@readings.size {
     @readings[at].repetitions == @batch and dwarfs_resolution(@readings[at], @options)
   }
@@ -62,8 +63,15 @@ spec fn Progress.justifies(self, report: Report) -> Bool {
     and identical(report.source, @options.source)
     and report.tally.warm_up >= @discarded
     and report.batch == @batch
+    and (report.rough_mean is none) == (report.tally.warm_up == @readings.size)
     and match report.outcome {
-      :settled(estimate) => is_success(estimate, report.tally, @options) and @can_afford(@batch)
+      :settled(estimate) => {
+        usable = @readings.size - @discarded
+        is_success(estimate, report.tally, @options)
+          and @can_afford(@batch)
+          and usable > @options.min_readings
+          and report.tally.warm_up - @discarded <= usable / 2
+      }
       // This may be because a larger batch is needed, and wouldn't fit.
       :out_of_budget(limit, :too_short) => report.tally.kept == 0 and @is_stopped_by(limit)
       :kept_shifting(limit, _) | :out_of_budget(limit, _) => {
@@ -93,6 +101,7 @@ spec fn Progress.is_stopped_by(self, limit: Limit) -> Bool {
 }
 
 pub fn Sampler.new(options: Options) -> Sampler {
+  claim never panics
   claim result.readings().is_empty() and identical(result.progress.options, options)
 
   var progress = Progress { options, batch: options.first_batch, next_look: options.min_readings }
@@ -116,6 +125,7 @@ pub fn Sampler.record(edit self, total: F64, extra_seconds: F64 = 0.0) fails Ref
       or extra_seconds < 0.0
       or (is_timed and total < 0.0))
 
+  claim never panics
   claim if fails { identical(self, old self) }
   claim identical(@progress.options, old @progress.options)
   claim if succeeds and old @next is :run(repetitions) {
