@@ -38,6 +38,25 @@ test "values that are mostly 0 allow for three missed events of the largest size
   expect rare_event_error(mostly_zero[..4], 7, 0.95) == 0.0
 }
 
+test "a warm-up isn't taken for the size of a rare event" {
+  values = List.filled_by(130, at => if at < 20 { 9.0 } else { 0.0 })
+  expect assess(values, Options { ..exact, goal: :absolute(0.1) }).status is :on_target(estimate)
+    and (estimate.half_width - 0.03).abs() < 0.0001
+}
+
+test "the defaults are those that the README gives" {
+  expect exact == Options {
+    source: :simulation,
+    goal: :relative(0.01),
+    confidence: 0.95,
+    min_groups: 20,
+    min_readings: 100,
+    first_batch: 1,
+    min_ticks: 1000,
+    budget: Budget { seconds: 30.0, readings: 1_000_000, repetitions: 1_000_000_000_000 },
+  }
+}
+
 test "an interval may reach the goal, on either side of zero, but not pass it" {
   mean = each(8.0, -8.0)
   goal = each(Goal.relative(0.25), Goal.absolute(2.0))

@@ -106,6 +106,30 @@ test "large groups that look independent aren't trusted if their quarters are ve
   expect merged(List.filled_by(80, at => F64(at / 4 % 2))).finding == :correlated
 }
 
+test "quarters may be correlated by up to 0.4" {
+  (height, correlation, finding) = each((2.8, 0.37, "independent"), (3.5, 0.42, "correlated"))
+  values = List.filled_by(80, at => height * F64(at / 4 % 2) + F64(at % 2))
+  expect (series.summarize(values).correlation - correlation).abs() < 0.02
+  expect kind(merged(values).finding) == finding
+}
+
+fn level_with(count: Size, correlation: F64) -> Level {
+  summary = Summary { mean: 0.0, standard_error: 1.0, correlation, trend: 0.0 }
+  Level { size: 1, means: List.filled(count, 0.0), summary }
+}
+
+test "smaller groups are only used if their correlation is under 0.2, and could be chance" {
+  sign = each(1.0, -1.0)
+  (count, limit) = each((40, 0.2), (400, 0.1))
+  expect level_with(count, sign * (limit - 0.005)).looks_independent()
+  expect not level_with(count, sign * (limit + 0.005)).looks_independent()
+}
+
+test "correlation that's left widens an interval, and never narrows it" {
+  (correlation, widening) = each((0.2, F64(1.5).sqrt()), (0.0, 1.0), (-0.2, 1.0))
+  expect (level_with(20, correlation).half_width(0.95) - 2.0930 * widening).abs() < 0.0001
+}
+
 test "the mean is that of the values in the groups" (numbers: [i16]) {
   values = numbers.map(n => F64(n))
   groups = merge(values, 2, 0.95) else return

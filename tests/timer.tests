@@ -58,6 +58,13 @@ test "work that takes no time uses up the repetitions, without overflow" {
   expect report.tally.warm_up == report.tally.readings
 }
 
+test "a reading of no time makes the batch ten times as large, whatever the goal" {
+  var sampler =
+    Sampler.new(Options { ..timer, goal: each(settle.Goal.relative(0.5), :absolute(1.0)) })
+  sampler.record(each(0.0, -0.0))
+  expect sampler.next == :run(10)
+}
+
 test "a batch isn't grown to more than the time that's left" {
   Run { batches, report } = run(Options { ..timer, goal: :relative(1e-9) }, _ => 0.1)
   expect batches == [1, 10, 100]
