@@ -86,21 +86,35 @@ process on another day may differ by more.
 These hold for every `Sampler`, whatever its options and readings:
 
 - Its report counts each recorded reading exactly once, as warm-up, kept or left over, and the warm-up
-  is a prefix.
-- It only says settled with at least the minimum number of groups, and an interval within the goal.
+  is a prefix. The report's repetitions and seconds are the totals of what was recorded.
+- It only says settled with at least the minimum number of groups, an interval within the goal, more
+  than `min_readings` readings since the last that was too short, and less than a group left over.
 - It never says settled once any part of the budget has run out.
 - It never asks for more readings or repetitions than the budget has, or for a batch once the seconds
   are spent.
-- Every kept reading has the report's batch size, and with a timer it lasted at least `min_ticks`.
+- It only gives up if the next batch doesn't fit the budget, and it names the first limit that's in
+  the way: readings, then repetitions, then seconds. A batch that has to grow would be 2 to 10 times
+  as large. The choice of that factor is only tested.
+- Every kept reading has the report's batch size. With a timer it lasted at least `min_ticks`, and one
+  tick was at most a tenth of the goal.
+- `record` only looks up Student's critical value for the confidence that you asked for.
 - `record` refuses exactly the numbers that aren't finite, negative times, and readings after the end.
   A refusal changes nothing.
+- `Sampler.new` and `record` never panic, unless memory runs out.
+
+`measure` gives its `Sampler` your options unchanged, and records one total for each batch that's asked
+for. If it says settled, that's with your minimum groups, within your goal and inside your budget. It
+ends, and doesn't panic, as long as that's true of your function. A proof only covers the functions
+that `measure` is given, so proved.stet gives it one that returns any totals, and can fail at any point.
+The proof stops at `call_batch`, the one line that calls your function, which is only tested.
 
 ## What's only tested
 
 The statistics are only tested: where the warm-up ends, that the estimate is the mean of the kept
-readings, how wide the interval is, that steady readings do settle, and which reason a report gives.
-So are `measure`, the wording of reports, and that extreme numbers cause no panic. The options' ranges
-are checked at run time, and one that's out of range is a panic.
+readings and `rough_mean` that of all after the warm-up, how wide the interval is, that steady readings
+do settle, and whether a report says that they kept shifting or names an obstacle. So is the wording of
+reports, and that printing one causes no panic. The options' ranges are checked at run time, and one
+that's out of range is a panic.
 
 tests/coverage.tests counts how often the 95% interval holds a known mean, in 1,000 runs of each:
 
@@ -114,3 +128,6 @@ tests/coverage.tests counts how often the 95% interval holds a known mean, in 1,
 | With a large spike in 1 of 50 | 85%, or 96% with `min_readings: 1000` |
 | With a 0 in 100 among ones | 63%, or 95% with `min_readings: 2000` |
 | With 5% noise over a 1% wobble that's correlated by 0.995 | 64%, or 95% of 200 runs with `min_readings: 5000` |
+
+The last three rows fall short with the default `min_readings`, which is an open question in NOTES.md.
+A 99% interval held the mean in 98% to 99% of runs, on normal readings and ones correlated by 0.5.
