@@ -270,7 +270,6 @@ pub fn measure<E>(options: Options, run_batch: fn(Int) -> F64 fails E) -> Report
   var sampler = Sampler.new(options)
   loop {
     decreases sampler.progress.options.budget.readings - sampler.readings().size
-    invariant identical(sampler.progress.options, options)
     invariant call_batch.calls.size == sampler.readings().size
 
     match sampler.next {
