@@ -50,6 +50,15 @@ test "a lone event among zeros is kept, and isn't taken for warm-up" {
     and estimate.low() < 0.01 < estimate.high()
 }
 
+test "a burst after steady readings is kept, and isn't taken for warm-up" {
+  second = each(31, 32)
+  report = run(with_budget(Budget { readings: 200 }), at => {
+    if at == 30 or at == second { 1000.0 } else { 4.0 }
+  })
+
+  expect report.tally.warm_up == 0 and report.outcome is not :settled(_)
+}
+
 test "zeros only settle once three missed events would be within the goal" {
   (first_batch, confidence, readings, missed) =
     each((1, 0.95, 757, 2.9957), (1, 0.99, 1184, 4.6052), (10, 0.95, 125, 2.9957))
