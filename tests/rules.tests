@@ -121,6 +121,26 @@ test "no options or finite readings cause a panic" (options: Options, totals: [F
   }
 }
 
+// The report of a run that sees all of these readings before it's judged.
+fn report_of(values: [F64], options: Options = Options { source: :simulation }) -> Report {
+  count = settle.Count(values.size)
+  var used = 0
+  settle.measure(
+    Options { ..options, min_readings: count, budget: Budget { readings: count } },
+    _ => {
+      used += 1
+      values[used - 1]
+    },
+  )
+}
+
+test "a steady start is never warm-up" (level: i8, wait: u8, burst: [i8], spare: u8) {
+  size = 100 + 4 * (burst.size + wait) + spare
+  start = size / 20 + 1 + wait
+  values = List.filled_by(size, at => F64(burst.get(at - start) else level))
+  expect report_of(values).tally.warm_up == 0
+}
+
 test "the size of the readings' unit makes no difference" {
   factor = F64(1).ldexp(each(-900, 1000))
   reports = [1.0, factor].map(unit => {
