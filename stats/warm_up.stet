@@ -5,8 +5,8 @@ import ./series
 // never does.
 const spike_steps = 5.0
 
-// A spike only counts as warm-up in the first twentieth of the series. If spikes come at random,
-// there's about one chance in 20 that the second is so much later than the first.
+// A spike or a burst only starts a warm-up in the first twentieth of the series. If they come at
+// random, there's about one chance in 20 that the second is so much later than the first.
 const spike_wait = 20
 
 pub data WarmUp {
@@ -28,8 +28,8 @@ pub fn find(values: [F64]) -> WarmUp {
 }
 
 // Cutting off a spike always leaves a more precise mean, but if it's a rare event, it belongs in
-// the mean. So each one that a cut could reach is leveled with its nearer neighbor, unless it came
-// at the very start.
+// the mean, and its variance would hide a slow start. So each one that a cut could reach is leveled
+// with its nearer neighbor, unless it came at the very start.
 fn without_late_spikes(values: [F64]) -> List<F64> {
   claim result.size == values.size
 
@@ -51,26 +51,43 @@ fn without_late_spikes(values: [F64]) -> List<F64> {
 // White's marginal standard error rule (MSER): the cut that leaves the most precise mean, and the
 // earliest one in a tie. Only the first half is searched, since a short tail is often precise by
 // chance.
-fn best_cut(take values: List<F64>) -> Size {
+fn best_cut(values: [F64]) -> Size {
   require not values.is_empty()
 
-  claim result <= (old values).size / 2
+  claim result <= values.size / 2
+
+  variances = variances_after_cuts(values)
+  var best: Size = 0, calmest: Size = 0, least_error = F64.infinity()
+  for cut in 0..=values.size / 2 {
+    // Cutting into a warm-up keeps lowering the variance. Once that has stopped for as long as it
+    // went on, the values are steady, and a burst that comes later belongs in the mean.
+    if cut > max(values.size / spike_wait, max(2 * calmest, 1)) { break }
+    if variances[cut] < variances[calmest] { calmest = cut }
+
+    error = variances[cut] / F64(values.size - cut)
+    if error < least_error { (best, least_error) = (cut, error) }
+  }
+
+  best
+}
+
+// The variance of the values from each position on, in a unit that's only good for comparing them.
+fn variances_after_cuts(values: [F64]) -> List<F64> {
+  require not values.is_empty()
+
+  claim result.size == values.size
 
   // This is Welford's running variance, from the end. The series is reversed before it's scaled so
   // that its origin is the last value, since a huge first one would round the rest away.
-  values.reverse()
-  newest_first = series.scale(values).offsets
-  var mean = 0.0, squares = 0.0, best: Size = 0, least_error = F64.infinity()
+  newest_first = series.scale(values.reversed()).offsets
+  var mean = 0.0, squares = 0.0, variances = List.filled(values.size, 0.0)
   for at, value in newest_first {
     count = F64(at + 1)
     step = value - mean
     mean += step / count
     squares += step * (value - mean)
-
-    cut = values.size - 1 - at
-    error = squares / (count * count)
-    if cut <= values.size / 2 and error <= least_error { (best, least_error) = (cut, error) }
+    variances[values.size - 1 - at] = squares / count
   }
 
-  best
+  variances
 }

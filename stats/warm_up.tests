@@ -60,8 +60,25 @@ fn marginal_error(values: [F64]) -> F64 {
   squares / count / count
 }
 
-test "no cut in the first half leaves a more precise mean than the best" (first: i8, rest: [i8]) {
+test "no cut within reach leaves a more precise mean than the best" (first: i8, rest: [i8]) {
   values = [F64(first)] + rest.map(n => F64(n))
-  best = marginal_error(values[best_cut(values)..])
-  for cut in 0..=values.size / 2 { expect best <= marginal_error(values[cut..]) + 1e-9 }
+  best = best_cut(values)
+  reach = max(values.size / 20, max(2 * best, 1))
+  for cut in 0..=min(reach, values.size / 2) {
+    expect marginal_error(values[best..]) <= marginal_error(values[cut..]) + 1e-9
+  }
+}
+
+test "a slow start of any length under half is within reach" (length: u8, spare: u8) {
+  values = List.filled(length, 9.0) + List.filled(Int(length) + 1 + spare, 4.0)
+  expect best_cut(values) == length
+}
+
+test "a burst is only warm-up if it follows a slow start by less than that start's length" {
+  (burst_at, cut) = each((19, 21), (20, 10))
+  values = List.filled_by(200, at => {
+    if at < 10 or burst_at <= at < burst_at + 2 { 9.0 } else { 4.0 }
+  })
+
+  expect best_cut(values) == cut
 }
