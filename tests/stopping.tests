@@ -42,6 +42,14 @@ test "a look that's off target undoes the one before it" {
   expect (report.tally.readings, report.tally.warm_up) == (484, 165)
 }
 
+test "a long warm-up is trimmed, even if it's smaller than the noise" {
+  var rng = random.new(1)
+  options = Options { ..with_budget(Budget { readings: 20_000 }), min_readings: 2000 }
+  report = run(options, at => (if at < 500 { 103.0 } else { 100.0 }) + 5.0 * rng.normal())
+  expect report.tally.warm_up >= 500
+  expect report.outcome is :settled(estimate) and estimate.low() <= 100.0 <= estimate.high()
+}
+
 test "a lone event among zeros is kept, and isn't taken for warm-up" {
   options = Options { ..with_budget(Budget { readings: 200 }), goal: :absolute(0.005) }
   report = run(options, at => if at == 30 { 1.0 } else { 0.0 })
