@@ -9,8 +9,9 @@ type Process =
   | normal(F64)  // It holds the standard deviation.
   | exponential
   | sticky(F64, F64)  // The same, and then the correlation of each reading with the one before.
-  | fading_start
-  | slow_plateau
+  // These two hold a warm-up's height, in deviations of the noise, and its length in readings.
+  | fading_start(F64, F64)
+  | slow_plateau(F64, F64)
   | queue
   | rare_spikes
   | hidden_wobble
@@ -34,8 +35,9 @@ fn Simulation.step(edit self) -> F64 {
       @state = correlation * @state + (1.0 - correlation * correlation).sqrt() * @rng.normal()
       100.0 + deviation * @state
     }
-    :fading_start => 100.0 + 100.0 * (F64(@steps) / -50.0).exp() + @rng.normal()
-    :slow_plateau => (if @steps < 70 { 130.0 } else { 100.0 }) + @rng.normal()
+    :fading_start(height, length) => 100.0 + height * (-F64(@steps) / length).exp() + @rng.normal()
+    :slow_plateau(height, length) =>
+      100.0 + (if F64(@steps) < length { height } else { 0.0 }) + @rng.normal()
     // The wait for one server that's busy half of the time, which is one service time on average.
     :queue => {
       @state = max(0.0, @state + 100.0 * @exponential() - 200.0 * @exponential())
@@ -89,14 +91,25 @@ test "intervals hold the true mean about as often as they say" {
     (:sticky(1.0, 0.9), 0.01),
     (:sticky(8.0, 0.9), 0.01),
     (:sticky(1.0, -0.8), 0.01),
-    (:fading_start, 0.01),
-    (:slow_plateau, 0.01),
+    (:fading_start(100.0, 50.0), 0.01),
+    (:slow_plateau(30.0, 70.0), 0.01),
     (:queue, 0.15),
   )
 
   counts = count_outcomes(process, Options { source: :simulation, goal: :relative(share) })
   expect counts.settled == runs
   expect counts.covered >= 920
+}
+
+test "a run gets past a warm-up of any height, length or shape" {
+  set_time_limit(120s)
+  height = each(0.6, -3.0, 10.0)
+  length = each(50.0, 300.0)
+  process = each(Process.fading_start(height, length), :slow_plateau(height, length))
+  options = Options { source: :simulation, min_readings: 2000, budget: Budget { readings: 30_000 } }
+  counts = count_outcomes(process, options, seeds: 200)
+  expect counts.settled >= 180
+  expect 100 * counts.covered >= 88 * counts.settled
 }
 
 test "intervals hold the rate of a rare event, even if none comes at first" {
