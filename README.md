@@ -68,9 +68,9 @@ work that takes more than about 0.2 s.
 
 1. A reading that's too short for the timer makes the batch 2 to 10 times as large. It and all the
    readings before it are warm-up.
-2. More warm-up is found by the marginal standard error rule (MSER), with a margin of a half. A spike
-   or a burst may be a rare event, so after a steady start it only counts as warm-up in the first
-   twentieth of the readings.
+2. More warm-up is found by the marginal standard error rule (MSER), first in single readings and
+   then in groups, with a margin of a half. A spike or a burst may be a rare event, so after a steady
+   start it only counts as warm-up in the first twentieth of the readings.
 3. The rest are merged in pairs, repeatedly, and tested for correlation and trend. The interval is
    Student's, widened for any correlation that's left and for the timer's rounding. If most readings
    are 0, it also allows for rare events that the run may have missed (the rule of three).

@@ -20,9 +20,12 @@ pub fn find(values: [F64]) -> WarmUp {
 
   claim result.size <= values.size / 2
 
-  // The best cut leaves in the tail of a gradual warm-up, once that's smaller than the noise. The
-  // tail is all on one side, so it would bias the mean, and half as much again is trimmed.
-  cut = best_cut(without_late_spikes(values))
+  leveled = without_late_spikes(values)
+  clear = best_cut(leveled)
+  cut = clear + faint_cut(leveled[clear..])
+
+  // The cuts still leave in the last of a gradual warm-up's tail. It's all on one side, so it would
+  // bias the mean, and half as much again is trimmed.
   wanted = cut + cut / 2
   WarmUp { size: min(wanted, values.size / 2), is_over: wanted <= values.size / 2 }
 }
@@ -46,6 +49,20 @@ fn without_late_spikes(values: [F64]) -> List<F64> {
   }
 
   leveled
+}
+
+// The best cut leaves in any warm-up that's smaller than the noise, however long it lasts. That
+// shows in the means of groups, which are less noisy. The first group is no longer than a spike's
+// wait.
+fn faint_cut(values: [F64]) -> Size {
+  require not values.is_empty()
+
+  size = max(min(values.size.isqrt(), values.size / spike_wait), 1)
+  means = List.filled_by(
+    values.size / size,
+    at => series.summarize(values[at * size..(at + 1) * size]).mean,
+  )
+  size * best_cut(means)
 }
 
 // White's marginal standard error rule (MSER): the cut that leaves the most precise mean, and the

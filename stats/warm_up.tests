@@ -17,14 +17,17 @@ test "a slow or a fast start is trimmed, with half as much again" {
 }
 
 test "an enormous first value doesn't hide the rest of the warm-up" {
-  values = wobbling(100, at => if at == 0 { 1e30 } else if at < 20 { 5.0 } else { 0.0 })
-  expect find(values).size == 30
+  first = each(1e30, 1e300)
+  values = wobbling(100, at => if at == 0 { first } else if at < 20 { 5.0 } else { 0.0 })
+
+  // The larger one makes the others' squares underflow, so they're cut in whole groups of four.
+  expect find(values).size == if first == 1e30 { 30 } else { 31 }
 }
 
 test "little of a gradual warm-up is left in" {
   var rng = random.new(each(0..10))
   found = find(List.filled_by(2000, at => 100.0 * (F64(at) / -50.0).exp() + rng.normal()))
-  expect found.is_over and 280 < found.size < 500
+  expect found.is_over and 420 < found.size < 600
 }
 
 test "a warm-up that takes half of the series isn't over" {
