@@ -79,6 +79,11 @@ test "zeros only settle once three missed events would be within the goal" {
     and (estimate.half_width * F64(report.repetitions) - missed).abs() < 0.0001
 }
 
+test "a run of successes doesn't settle at a rate of exactly 1" {
+  report = run(Options { source: :simulation, goal: :absolute(0.005) }, _ => 1.0)
+  expect report.outcome is :settled(estimate) and estimate.mean == 1.0 and estimate.low() < 0.997
+}
+
 test "the reading that uses up the budget can't settle the run" {
   estimate = Estimate { mean: 3.0, half_width: 0.0 }
   expect run(with_budget(Budget { readings: 125 }), _ => 3.0).outcome
