@@ -141,6 +141,26 @@ test "a steady start is never warm-up" (level: i8, wait: u8, burst: [i8], spare:
   expect report_of(values).tally.warm_up == 0
 }
 
+// The half width that a run of these readings reached, if it got as far as an interval.
+fn half_width_of(values: [F64]) -> F64? {
+  match report_of(values, Options { source: :simulation, goal: :absolute(1e-9) }).outcome {
+    :out_of_budget(_, :too_wide(estimate) | :unconfirmed(estimate)) => estimate.half_width
+    else => none
+  }
+}
+
+test "a rate is as uncertain whether successes or failures are counted" (failed: [u8]) {
+  failures = List.filled_by(256, at => if failed.has(u8(at)) { 1.0 } else { 0.0 })
+  successes = failures.map(failure => 1.0 - failure)
+  expect ((half_width_of(successes) else -1.0) - (half_width_of(failures) else -1.0)).abs() < 1e-9
+}
+
+test "a rare event is as uncertain on top of any usual value" (usual: i8, event: i8, wait: u8) {
+  events = List.filled_by(400, at => if at == 100 + Int(wait) { F64(event) + 0.5 } else { 0.0 })
+  raised = events.map(value => F64(usual) + value)
+  expect ((half_width_of(raised) else -1.0) - (half_width_of(events) else -1.0)).abs() < 1e-9
+}
+
 test "the size of the readings' unit makes no difference" {
   factor = F64(1).ldexp(each(-900, 1000))
   reports = [1.0, factor].map(unit => {
