@@ -3,18 +3,19 @@
 ## Open questions
 - **Should runs be longer by default, to keep rule 7 more often?** It isn't met when a run settles
   before a slow wobble or a rare reading has shown itself. With the defaults, a 95% interval holds the
-  mean 64% of the time for a 1% wobble under 5% noise, 85% with a spike in 1 reading of 50, and 63%
-  with a 0 in 100 among ones. Those runs look just like steady ones, so only more readings help. A
-  `min_readings` of 5,000 would cover all three, but would make the shortest run 50 times as long, and
+  mean 64% of the time for a 1% wobble under 5% noise, and 85% with a spike in 1 reading of 50.
+  Those runs look just like steady ones, so only more readings help. A
+  `min_readings` of 5,000 would cover both, but would make the shortest run 50 times as long, and
   a slower wobble would still beat it. So the default stays at 100, and README.md says when to raise it.
 - **What if the reading that uses up the budget is also the one that meets the goal?** SPEC.md says
   that running out of budget is never reported as settled, and that's taken literally. The run ends
   as out of budget, and the report still has the estimate, marked as unconfirmed.
 - **When have the readings "kept shifting"?** Any shift might be a long warm-up, so a run never
   gives up early. It says that they kept shifting if they clearly still are when the budget ends.
-- **Should readings that are all 0 settle at 0 ± 0?** They may be a rare event that hasn't come yet,
-  so rule 7 says no. They're taken for a count, which is the safer guess: a goal of 0.005 takes 757
-  readings. The cost is that zeros never meet a goal below about 3 / repetitions, whatever the unit.
+- **Should a simulation's readings that are all 0, or all 1, settle at ± 0?** They may be a trial whose
+  other outcome hasn't come yet, so rule 7 says no. They're taken for one, which is the safer guess: a
+  goal of 0.005 takes 757 readings. The cost is that they never meet a goal below about 3 / repetitions,
+  whatever the unit. Any other constant settles at ± 0, even a rate that's given as 100 percent.
 
 ## Rules that must always hold
 1. Every reading that I report is counted exactly once, as warm-up, kept or left over.
@@ -37,7 +38,7 @@
   batch is expected to outlast the seconds that are left. The last batch may still overrun them.
 - A run doesn't settle while the warm-up would take more than half of the readings at its batch size.
 - Readings that move together never settle, even if they move by less than the goal.
-- A mean of exactly 0 never meets a relative goal. Readings that are all 0 meet an absolute goal once
-  three missed events of 1 each would be within it (at 95%). Other identical readings do settle.
+- A mean of exactly 0 never meets a relative goal. A simulation's readings that are all 0 or all 1
+  meet a goal once three missed events of 1 each would be within it (at 95%).
 - A simulation's readings may be negative.
 - If several limits are reached together, the report names readings first, and then repetitions.

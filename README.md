@@ -73,14 +73,13 @@ work that takes more than about 0.2 s.
    start it only counts as warm-up in the first twentieth of the readings.
 3. The rest are merged in pairs, repeatedly, and tested for correlation and trend. The interval is
    Student's, widened for any correlation that's left and for the timer's rounding. If most readings
-   are 0, it also allows for rare events that the run may have missed (the rule of three).
+   are the same, it also allows for rare events that the run may have missed (the rule of three).
 4. It looks each time that the readings grow by a quarter, and settles after two good looks in a row.
 
 No method can see what the readings haven't shown yet. A warm-up that holds steady past the first two
 looks, a rare spike, or a slow wobble beneath larger noise can all settle on a wrong answer. Raise
-`min_readings` to some 20 times the gap between spikes, or the time that a wobble lasts. To measure a
-rate near 1, count the rare outcome instead. The interval is also for this run alone, and another
-process on another day may differ by more.
+`min_readings` to some 20 times the gap between spikes, or the time that a wobble lasts. The interval
+is also for this run alone, and another process on another day may differ by more.
 
 ## What's proved
 
@@ -125,10 +124,9 @@ tests/coverage.tests counts how often the 95% interval holds a known mean, in 1,
 | Correlated by 0.5 or 0.9 with the one before | 94% to 96% |
 | After a gradual or a sudden warm-up | 96% to 97% |
 | Waits in a queue | 94% |
-| A rare event, which is 1 and otherwise 0 | 96% or more |
+| A rare 1 among zeros, or a rare 0 among ones | 96% or more |
 | With a large spike in 1 of 50 | 85%, or 96% with `min_readings: 1000` |
-| With a 0 in 100 among ones | 63%, or 95% with `min_readings: 2000` |
 | With 5% noise over a 1% wobble that's correlated by 0.995 | 64%, or 95% of 200 runs with `min_readings: 5000` |
 
-The last three rows fall short with the default `min_readings`, which is an open question in NOTES.md.
+The last two rows fall short with the default `min_readings`, which is an open question in NOTES.md.
 A 99% interval held the mean in 98% to 99% of runs, on normal readings and ones correlated by 0.5.

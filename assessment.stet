@@ -60,7 +60,7 @@ fn assess(values: [F64], options: Options, batch: Count = 1) -> Assessment {
     :independent(_) if not start.is_over => :held_back(:long_warm_up)
     :independent(half_width) => {
       kept = values[start.size..start.size + merged.count * merged.size]
-      margin = rounding_error(batch, options) + rare_event_error(kept, batch, options.confidence)
+      margin = rounding_error(batch, options) + rare_event_error(kept, batch, options)
       compare(Estimate { mean: merged.mean, half_width: half_width + margin }, options.goal)
     }
   }
@@ -68,17 +68,20 @@ fn assess(values: [F64], options: Options, batch: Count = 1) -> Assessment {
   Assessment { tally: tally_of(values.size, start.size, merged.count, merged.size), status }
 }
 
-// Values that are mostly 0 look like a count of rare events, and Student's interval is too narrow
-// for one that has seen few or none. This is the "rule of three": at 95% confidence, a run may have
-// missed three events by chance. An event is taken to be the largest value so far, or else a total
-// of 1.
-fn rare_event_error(values: [F64], batch: Count, confidence: Confidence) -> F64 {
-  if values.count(value => value == 0.0) <= values.size / 2 { return 0.0 }
+// Values that are mostly the same look like a count of rare events, and Student's interval is too
+// narrow for one that has seen few or none. This is the "rule of three": at 95% confidence, a run
+// may have missed three events by chance. An event is taken to be the largest departure so far.
+fn rare_event_error(values: [F64], batch: Count, options: Options) -> F64 {
+  usual = series.majority(values) else return 0.0
+  var event = 0.0
+  for value in values { event = max(event, (value - usual).abs()) }
 
-  var largest = 0.0
-  for value in values { largest = max(largest, value.abs()) }
-  event = if largest > 0.0 { largest } else { 1.0 / F64(batch) }
-  missed = -(1.0 - confidence).ln()
+  // A simulation that only gives 0 or 1 may be a trial whose other outcome hasn't come yet.
+  if event == 0.0 and options.source is :simulation and (usual == 0.0 or usual == 1.0) {
+    event = 1.0 / F64(batch)
+  }
+
+  missed = -(1.0 - options.confidence).ln()
   event / F64(values.size) * missed
 }
 

@@ -34,8 +34,15 @@ test "zeros meet an absolute goal, but not a relative one" {
 test "values that are mostly 0 allow for three missed events of the largest size" {
   unit = each(1.0, -1.0, 1e-9)
   mostly_zero = [0.0, 8.0, 0.0, 2.0, 0.0].map(value => value * unit)
-  expect (rare_event_error(mostly_zero, 7, 0.95) / unit.abs() - 2.9957 * 8.0 / 5.0).abs() < 0.001
-  expect rare_event_error(mostly_zero[..4], 7, 0.95) == 0.0
+  expect (rare_event_error(mostly_zero, 7, exact) / unit.abs() - 2.9957 * 8.0 / 5.0).abs() < 0.001
+  expect rare_event_error(mostly_zero[..4], 7, exact) == 0.0
+}
+
+test "only a simulation's zeros or ones are taken for a trial" {
+  timed = Options { source: :timer(1e-3) }
+  expect (rare_event_error(List.filled(5, each(0.0, 1.0)), 7, exact) - 2.9957 / 35.0).abs() < 1e-5
+  expect rare_event_error(List.filled(5, each(-1.0, 0.5, 2.0)), 7, exact) == 0.0
+  expect rare_event_error(List.filled(5, 1.0), 1, timed) == 0.0
 }
 
 test "a warm-up isn't taken for the size of a rare event" {

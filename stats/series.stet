@@ -60,6 +60,17 @@ pub fn summarize(values: [F64]) -> Summary {
   }
 }
 
+// The value that over half of the series has, if there is one. This is Boyer and Moore's vote.
+pub fn majority(values: [F64]) -> F64? {
+  var leader = 0.0, lead = 0
+  for value in values {
+    if lead == 0 { leader = value }
+    lead += if value == leader { 1 } else { -1 }
+  }
+
+  if values.count(value => value == leader) > values.size / 2 { leader } else { none }
+}
+
 // The standard deviation of `Summary.correlation` among series of `count` independent values.
 pub fn chance_correlation(count: Int) -> F64 {
   require count >= 2

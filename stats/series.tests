@@ -33,3 +33,9 @@ test "on independent values, correlation and trend vary as much as they're said 
   expect 0.93 < correlations < 1.07
   expect 0.93 < trends < 1.07
 }
+
+test "the majority is the value that over half have" (numbers: [u8]) {
+  values = numbers.map(n => F64(n % 3))
+  expect majority(values)
+    == [0.0, 1.0, 2.0].filter(one => 2 * values.count(value => value == one) > values.size).first()
+}

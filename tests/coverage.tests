@@ -134,7 +134,7 @@ test "rare spikes are missed by a short run, and covered with a higher minimum o
   expect count_outcomes(:rare_spikes, Options { ..options, min_readings: 1000 }).covered >= 920
 }
 
-// These two record where rule 7 of NOTES.md isn't met with the default options. The first readings
+// This records where rule 7 of NOTES.md isn't met with the default options. The first readings
 // look like those of a steady process with another mean, so only a longer run can tell.
 test "a wobble under larger noise is missed by a short run, and covered by a long one" {
   set_time_limit(120s)
@@ -146,10 +146,10 @@ test "a wobble under larger noise is missed by a short run, and covered by a lon
   expect long.settled >= 195 and long.covered >= 184
 }
 
-test "a rare 0 among ones is missed by a short run, and covered by a long one" {
+test "a rare 0 among ones is covered, by a short run or a long one" {
   set_time_limit(120s)
   options = Options { source: :simulation, goal: :absolute(0.005) }
-  expect 600 <= count_outcomes(:events(0.99), options).covered <= 660
+  expect count_outcomes(:events(0.99), options).covered >= 940
   expect count_outcomes(:events(0.99), Options { ..options, min_readings: 2000 }).covered >= 920
 }
 
