@@ -110,6 +110,17 @@ test "a drift is reported as shifting, once the budget is spent" {
   expect report.outcome == :kept_shifting(:readings, settle.Spread { lowest: 81.5, highest: 157.5 })
 }
 
+test "steady readings that are too correlated for so many groups aren't called shifting" {
+  var rng = random.new(1), state = 0.0
+  options = Options { ..with_budget(Budget { readings: 3000 }), min_groups: 500 }
+  report = run(options, _ => {
+    state = 0.5 * state + rng.normal()
+    100.0 + state
+  })
+
+  expect report.outcome == :out_of_budget(:readings, :still_correlated)
+}
+
 test "the rough mean has the left-over readings, and none of the warm-up" {
   options = with_budget(Budget { readings: 10 })
   report = run(Options { ..options, first_batch: 4 }, at => if at < 2 { 90.0 } else { F64(at % 2) })
