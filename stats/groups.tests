@@ -148,3 +148,22 @@ test "falling values are judged as rising ones are" (numbers: [i8]) {
       rising.finding
     }
 }
+
+// Noise over a wobble, whose height and persistence are drawn.
+test "more groups never make values shift, or pass for independent" (
+  seed: Int,
+  height: u8,
+  memory: u8,
+  extra: u8,
+) {
+  var rng = random.new(seed), wobble = 0.0
+  values = List.filled_by(1200, _ => {
+    wobble = (1.0 - 1.0 / (1.0 + F64(memory))) * wobble + rng.normal()
+    wobble * F64(height) / 1000.0 + rng.normal()
+  })
+
+  usual = merged(values).finding
+  strict = (merge(values, 21 + Int(extra), 0.95) else panic("too few values")).finding
+  expect (strict is :shifting(_)) == (usual is :shifting(_))
+  expect usual is :independent(_) or strict is not :independent(_)
+}
