@@ -38,6 +38,8 @@
   batch is expected to outlast the seconds that are left. The last batch may still overrun them.
 - A run doesn't settle while the warm-up would take more than half of the readings at its batch size.
 - Readings that move together never settle, even if they move by less than the goal.
+- A `min_groups` above 20 doesn't change whether readings count as shifting. They must also look
+  independent when merged down to about 20 groups.
 - A mean of exactly 0 never meets a relative goal. A simulation's readings that are all 0 or all 1
   meet a goal once three missed events of 1 each would be within it (at 95%).
 - A simulation's readings may be negative.

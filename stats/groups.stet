@@ -17,6 +17,10 @@ const doubtful_trend = 2.0
 const shifting_trend = 3.0
 const shifting_correlation = 2.6
 
+// However many groups are asked for, they're also tested when merged down to about this many. Only
+// such large groups can tell a shift from correlation, or show a slow wobble.
+const fewest_tested = 20
+
 pub type Finding =
   | independent(F64)  // It holds the half width of the interval around the mean.
   | too_few           // There aren't enough values to test the groups.
@@ -46,7 +50,7 @@ pub fn merge(values: [F64], min_groups: Int, confidence: F64) -> Groups? {
   if values.size < min_groups { return none }
   levels = doubling_levels(values, min_groups)
   var chosen = levels.size - 1
-  finding = objection(levels) else {
+  finding = objection(levels, min_groups) else {
     // Smaller groups are used if they, and all the larger ones, look independent too.
     if levels[chosen].summary.correlation >= -independent_correlation {
       while chosen > 0 and levels[chosen - 1].looks_independent() { chosen -= 1 }
@@ -88,24 +92,32 @@ fn doubling_levels(values: [F64], min_groups: Int) -> List<Level> {
   levels
 }
 
-// Says why even the largest groups can't be treated as independent, if they can't. Negative
-// correlation is no objection, since it only makes an interval wider than it has to be.
-fn objection(levels: [Level]) -> Finding? {
+// Says why even the largest groups can't be treated as independent, if they can't.
+fn objection(levels: [Level], min_groups: Int) -> Finding? {
   require not levels.is_empty()
 
-  largest = levels[levels.size - 1]
-  Summary { correlation, trend, .. } = largest.summary
-  chance = series.chance_correlation(largest.means.size)
-  if correlation > shifting_correlation * chance or trend.abs() > shifting_trend {
-    return :shifting(largest.spread())
-  }
+  quarters = levels[max(levels.size - 3, 0)]
+  coarser = doubling_levels(quarters.means, min(min_groups, fewest_tested))
+  if coarser[coarser.size - 1].is_shifting() { return :shifting(levels[levels.size - 1].spread()) }
+  doubt(levels) else doubt(coarser)
+}
 
+// Negative correlation is no cause for doubt, since it only makes an interval wider than it has to
+// be.
+fn doubt(levels: [Level]) -> Finding? {
   quarters = levels.get(levels.size - 3) else return :too_few
-  is_doubtful = correlation > independent_correlation
-    or trend.abs() > doubtful_trend
+  largest = levels[levels.size - 1]
+  is_doubtful = largest.is_shifting()
+    or largest.summary.correlation > independent_correlation
+    or largest.summary.trend.abs() > doubtful_trend
     or quarters.summary.correlation > quarter_correlation
 
   if is_doubtful { :correlated } else { none }
+}
+
+fn Level.is_shifting(self) -> Bool {
+  @summary.correlation > shifting_correlation * series.chance_correlation(@means.size)
+    or @summary.trend.abs() > shifting_trend
 }
 
 fn Level.looks_independent(self) -> Bool {
