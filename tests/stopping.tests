@@ -27,6 +27,12 @@ test "nothing settles before the minimum readings, which can outlast a steady wa
   expect (report.tally.readings, report.tally.warm_up) == (1250, 300)
 }
 
+test "a run that ends before the minimum readings gives no interval" {
+  options = Options { ..with_budget(Budget { readings: 150 }), min_readings: 1000 }
+  report = run(options, at => if at < 200 { 9.0 } else { 4.0 })
+  expect report.outcome == :out_of_budget(:readings, :too_few_readings)
+}
+
 test "a run waits for the minimum number of groups that was asked for" {
   // Testing groups takes four times as many readings. The first looks with enough are at 48, 94 and
   // 232, and the next one settles.
