@@ -45,6 +45,9 @@ fn assess(values: [F64], options: Options, batch: Count = 1) -> Assessment {
   claim result.tally.readings == values.size
   claim result.tally.warm_up <= values.size / 2
   claim if result.status is :on_target(estimate) { is_success(estimate, result.tally, options) }
+  claim if result.status is :on_target(_) | :held_back(:too_wide(_) | :unconfirmed(_)) {
+    values.size >= options.min_readings and result.tally.groups >= options.min_groups
+  }
 
   start = warm_up.find(values)
   merged = groups.merge(values[start.size..], options.min_groups, options.confidence)

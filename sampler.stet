@@ -64,6 +64,10 @@ spec fn Progress.justifies(self, report: Report) -> Bool {
     and report.tally.warm_up >= @discarded
     and report.batch == @batch
     and (report.rough_mean is none) == (report.tally.warm_up == @readings.size)
+    and if report.outcome is :out_of_budget(_, :too_wide(_) | :unconfirmed(_)) {
+      @readings.size - @discarded >= @options.min_readings
+        and report.tally.groups >= @options.min_groups
+    }
     and match report.outcome {
       :settled(estimate) => {
         usable = @readings.size - @discarded
