@@ -49,7 +49,7 @@ measures a simulated queue. Build it with `stet build demo/main.stet -o tmp/demo
 | `goal` | `:relative(0.01)` | How far the interval may reach on each side. It can also be `:absolute(amount)` |
 | `confidence` | 0.95 | How often the interval should hold the true mean |
 | `min_groups` | 20 | The fewest groups behind an interval. It's at least 10, and a run needs four times as many readings |
-| `min_readings` | 100 | The readings to take before the first look at them |
+| `min_readings` | 100 | The fewest readings behind an interval, and when the first look is |
 | `first_batch` | 1 | The repetitions in the first batch. A simulation's batches all have this many |
 | `min_ticks` | 1000 | How many times the timer's resolution a kept reading has to last |
 | `budget` | 30 seconds, 10^6 readings, 10^12 repetitions | The run ends at the first of these. Its seconds are a timer's readings, plus any `extra_seconds` that you give `record` |
@@ -89,6 +89,8 @@ These hold for every `Sampler`, whatever its options and readings:
   is a prefix. The report's repetitions and seconds are the totals of what was recorded.
 - It only says settled with at least the minimum number of groups, an interval within the goal, more
   than `min_readings` readings since the last that was too short, and less than a group left over.
+- An interval that's too wide or unconfirmed also has the minimum groups, and at least `min_readings`
+  readings since the last that was too short.
 - It never says settled once any part of the budget has run out.
 - It never asks for more readings or repetitions than the budget has, or for a batch once the seconds
   are spent.

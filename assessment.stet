@@ -13,7 +13,7 @@ pub type Spread = groups.Spread
 // What stood between the readings and a settled estimate.
 pub type Obstacle =
   | too_short              // The batches were still too short for the timer.
-  | too_few_readings       // There weren't enough after the warm-up to make groups and test them.
+  | too_few_readings       // There were fewer than the minimum, or too few to make and test groups.
   | long_warm_up           // The warm-up took more than half of the readings.
   | still_correlated       // Even the largest groups didn't look independent.
   | zero_mean              // The mean is exactly 0, so a relative goal allows no interval.
@@ -60,6 +60,7 @@ fn assess(values: [F64], options: Options, batch: Count = 1) -> Assessment {
     :shifting(spread) => :shifting(spread)
     :too_few => :held_back(:too_few_readings)
     :correlated => :held_back(:still_correlated)
+    :independent(_) if values.size < options.min_readings => :held_back(:too_few_readings)
     :independent(_) if not start.is_over => :held_back(:long_warm_up)
     :independent(half_width) => {
       kept = values[start.size..start.size + merged.count * merged.size]

@@ -31,8 +31,8 @@ pub data Options {
   // The interval always comes from at least this many groups. Testing them for independence takes
   // four times as many readings.
   min_groups: GroupCount = 20,
-  // Readings aren't judged until there are this many. Raise it if the warm-up may hold steady for a
-  // long time, or if rare events matter, since readings can't show what hasn't happened yet.
+  // There's no interval until there are this many readings. Raise it if the warm-up may hold steady
+  // for a long time, or if rare events matter, since readings can't show what hasn't happened yet.
   min_readings: Count = 100,
   // The repetitions in the first batch.
   first_batch: Count = 1,

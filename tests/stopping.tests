@@ -148,7 +148,7 @@ test "the interval is Student's, at the confidence that was asked for" {
     each((0.5, 0.6876), (0.9, 1.7291), (0.95, 2.0930), (0.99, 2.8609), (0.999, 3.8834))
 
   // The means of groups of four are 9 and 11 in turn, so their standard error is 1 / sqrt(19).
-  options = Options { ..with_budget(Budget { readings: 80 }), confidence }
+  options = Options { ..with_budget(Budget { readings: 80 }), min_readings: 80, confidence }
   report = run(options, at => [12.0, 6.0, 12.0, 6.0, 14.0, 8.0, 14.0, 8.0][at % 8])
   expect (report.tally.groups, report.tally.group_size) == (20, 4)
   expect report.outcome is :out_of_budget(:readings, :too_wide(estimate))
