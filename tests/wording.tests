@@ -34,6 +34,11 @@ test settled {
   :simulation, 0.0, 0.0              => "Settled at 0 ± 0."
 }
 
+test "the largest number isn't rounded up to infinity" {
+  expect settled(:simulation, F64.max_value(), 1e306)
+    == "Settled at 1.7976931348623157e+308 ± 1e+306."
+}
+
 const estimate = Estimate { mean: 2.0, half_width: 0.5 }
 
 test "each way of not settling is explained" {
@@ -55,6 +60,12 @@ test "the ends of a small shift are shown with enough digits to differ" {
   expect headline(:simulation, :kept_shifting(:seconds, spread))
     == "Not settled: the readings kept shifting, between 1000.012 and 1000.046, "
       + "until the budget of seconds ran out."
+}
+
+test "the ends of the smallest shift differ too" {
+  spread = settle.Spread { lowest: 0.3, highest: 0.1 + 0.2 }
+  expect headline(:simulation, :kept_shifting(:seconds, spread))
+    .contains("0.3 and 0.30000000000000004")
 }
 
 test "any numbers can be printed" (source: Source, outcome: Outcome) {
