@@ -71,3 +71,11 @@ test "the ends of the smallest shift differ too" {
 test "any numbers can be printed" (source: Source, outcome: Outcome) {
   expect headline(source, outcome).starts_with("Settled") == (outcome is :settled(_))
 }
+
+test "a printed interval is close to the report's" (mean: F64, width: F64) {
+  if not mean.is_finite() or not width.is_finite() { return }
+  half_width = width.abs()
+  words = settled(:simulation, mean, half_width).trim_suffix(".").words().list()
+  expect words[2].to_float() is some(printed) and (printed - mean).abs() <= 0.1 * half_width
+  expect words[4].to_float() is some(reach) and (reach - half_width).abs() <= 0.1 * half_width
+}
