@@ -62,9 +62,10 @@ fn Report.unit_for(self, amount: F64) -> (Int, Text) {
   if amount < 1.0 { (3, " ms") } else { (0, " s") }
 }
 
-// Enough significant digits of `amount` to show two of `difference`, and at least three.
+// Enough significant digits of `amount` to show two of `difference`, and at least three. Seventeen
+// tell any two numbers apart.
 fn digits_to_show(amount: F64, difference: F64) -> Int {
-  (amount.abs().log10().floor() - difference.abs().log10().floor() + 2.0).to_int_clamped(3, 15)
+  (amount.abs().log10().floor() - difference.abs().log10().floor() + 2.0).to_int_clamped(3, 17)
 }
 
 // `amount` times 10^`power`, to that many significant digits. It's worked out in decimal, so that
@@ -73,5 +74,6 @@ fn rounded(amount: F64, significant: Int, power: Int) -> F64 {
   (digits, exponent) = amount.decimal_digits() else return amount
   dropped = max("{digits.abs()}".size - significant, 0)
   kept = digits.mul_div(1, Int(10).pow(dropped), :half_even) else panic("a quotient fits")
-  F64.from_decimal(kept, exponent + dropped + power)
+  shown = F64.from_decimal(kept, exponent + dropped + power)
+  if shown.is_finite() { shown } else { amount }  // The very largest numbers can't be rounded up.
 }
