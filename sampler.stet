@@ -107,6 +107,7 @@ spec fn Progress.is_stopped_by(self, limit: Limit) -> Bool {
 pub fn Sampler.new(options: Options) -> Sampler {
   claim never panics
   claim result.readings().is_empty() and identical(result.progress.options, options)
+  claim result.progress.seconds == 0.0 and result.progress.batch == options.first_batch
 
   var progress = Progress { options, batch: options.first_batch, next_look: options.min_readings }
   next = progress.decide()
