@@ -70,3 +70,8 @@ test "an interval may reach the goal, on either side of zero, but not pass it" {
   expect compare(Estimate { mean, half_width: 2.0 }, goal) is :on_target(_)
   expect compare(Estimate { mean, half_width: 2.001 }, goal) is :held_back(:too_wide(_))
 }
+
+test "an interval reaches as far below its mean as above" {
+  estimate = Estimate { mean: -8.0, half_width: 2.0 }
+  expect (estimate.low(), estimate.high()) == (-10.0, -6.0)
+}

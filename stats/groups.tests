@@ -57,6 +57,11 @@ test "values that alternate are merged into pairs, and an odd one is left out" {
     == Groups { size: 2, count: 50, mean: 0.5, finding: :independent(0.0) }
 }
 
+test "a shift's spread is that of the groups that were asked for" {
+  expect merge(List.filled_by(160, at => F64(at)), 80, 0.95)?.finding
+    == :shifting(Spread { lowest: 0.5, highest: 158.5 })
+}
+
 test "a drift or a step is a shift" {
   expect merged(List.filled_by(80, at => F64(at))).finding
     == :shifting(Spread { lowest: 1.5, highest: 77.5 })
@@ -123,6 +128,11 @@ test "smaller groups are only used if their correlation is under 0.2, and could 
   (count, limit) = each((40, 0.2), (400, 0.1))
   expect level_with(count, sign * (limit - 0.005)).looks_independent()
   expect not level_with(count, sign * (limit + 0.005)).looks_independent()
+}
+
+test "among many groups, a correlation under 0.2 casts doubt if it's beyond chance" {
+  levels = List.filled(3, level_with(each(400, 100), 0.15))
+  expect (doubt(levels) is some(:correlated)) == (levels[0].means.size == 400)
 }
 
 test "correlation that's left widens an interval, and never narrows it" {

@@ -49,6 +49,11 @@ test "a slow start is still trimmed if a spike follows it" {
   expect find(values) == WarmUp { size: 15, is_over: true }
 }
 
+test "a faint slow start is still trimmed if a spike follows it" {
+  values = wobbling(400, at => if at < 40 { 0.25 } else if at == 150 { 50.0 } else { 0.0 })
+  expect find(values) == WarmUp { size: 60, is_over: true }
+}
+
 test "only a value that's over five ordinary steps beyond both neighbors is a spike" {
   expect without_late_spikes([3.0, 2.0, 7.5, 1.0, 0.0, 1.0, 0.0, 1.0])[..4] == [3.0, 2.0, 2.0, 1.0]
   expect without_late_spikes([3.0, 2.0, 7.0, 1.0, 0.0, 1.0, 0.0, 1.0])[..4] == [3.0, 2.0, 7.0, 1.0]

@@ -118,6 +118,9 @@ test "no options or finite readings cause a panic" (options: Options, totals: [F
   if sampler.next is :done(report) {
     expect report.tally.readings == sampler.readings().size
     expect not "{report}".contains("NaN")
+    if report.outcome is :settled(estimate) {
+      expect estimate.mean.is_finite() and estimate.half_width >= 0.0
+    }
   }
 }
 

@@ -28,6 +28,7 @@ test "a run that's too short to judge still gives a rough mean" {
 
 test settled {
   :timer(1e-9), 1.234567e-5, 4.56e-8 => "Settled at 12.346 ± 0.046 µs."
+  :timer(1e-9), 0.00307, 0.00002     => "Settled at 3.07 ± 0.02 ms."
   :timer(1e-9), 0.0307, 0.0002       => "Settled at 30.7 ± 0.2 ms."
   :simulation, -98765.4, 321.0       => "Settled at -98770 ± 320."
   :simulation, 0.1, 0.0              => "Settled at 0.1 ± 0."
