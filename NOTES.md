@@ -2,11 +2,12 @@
 
 ## Open questions
 - **Should runs be longer by default, to keep rule 7 more often?** It isn't met when a run settles
-  before a slow wobble or a rare reading has shown itself. With the defaults, a 95% interval holds the
-  mean 64% of the time for a 1% wobble under 5% noise, and 85% with a spike in 1 reading of 50.
-  Those runs look just like steady ones, so only more readings help. A
-  `min_readings` of 5,000 would cover both, but would make the shortest run 50 times as long, and
-  a slower wobble would still beat it. So the default stays at 100, and README.md says when to raise it.
+  before a slow wobble, a slow warm-up or a rare reading has shown itself. With the defaults, a 95%
+  interval holds the mean 85% of the time with rare spikes, 63% with a hidden wobble, 50% with rare
+  bursts, and 4% after a faint, slow warm-up (README.md has the table). Those runs look just like steady
+  ones, so only more readings help. A `min_readings` of 5,000 brings each case to 90% or more, but makes
+  the shortest run 50 times as long, and a slower wobble would still beat it. So the default stays at
+  100, and README.md says when to raise it.
 - **What if the reading that uses up the budget is also the one that meets the goal?** SPEC.md says
   that running out of budget is never reported as settled, and that's taken literally. The run ends
   as out of budget, and the report still has the estimate, marked as unconfirmed.
@@ -27,7 +28,7 @@
 6. A reading that's too short for my timer never gets into the estimate.
 7. The interval holds the true mean about as often as its confidence says, even if my readings
    start cold or depend on each other. Today that needs `min_readings` to outlast any slow wobble,
-   rare spike or steady warm-up (see the first open question).
+   rare spike, long tail or slow warm-up (see the first open question).
 
 ## Other rules
 - Left-over readings are the newest ones, which didn't fill a group. With too few readings to make

@@ -76,10 +76,11 @@ work that takes more than about 0.2 s.
    are the same, it also allows for rare events that the run may have missed (the rule of three).
 4. It looks each time that the readings grow by a quarter, and settles after two good looks in a row.
 
-No method can see what the readings haven't shown yet. A warm-up that holds steady past the first two
-looks, a rare spike, or a slow wobble beneath larger noise can all settle on a wrong answer. Raise
-`min_readings` to some 20 times the gap between spikes, or the time that a wobble lasts. The interval
-is also for this run alone, and another process on another day may differ by more.
+No method can see what the readings haven't shown yet. A warm-up that hardly moves in the first two
+looks, a rare spike or burst, a long tail, or a slow wobble beneath larger noise can all settle on a
+wrong answer. Raise `min_readings` to some 20 times the gap between spikes, or the time that a wobble
+or a warm-up lasts. The interval is also for this run alone, and another process on another day may
+differ by more.
 
 ## What's proved
 
@@ -122,13 +123,18 @@ tests/coverage.tests counts how often the 95% interval holds a known mean, in 1,
 
 | Readings | Held the mean |
 |-|-|
-| Independent, normal or exponential | 95% to 97% |
-| Correlated by 0.5 or 0.9 with the one before | 94% to 96% |
-| After a gradual or a sudden warm-up | 96% to 97% |
-| Waits in a queue | 94% |
+| Independent, normal or exponential | 96% to 97% |
+| Correlated by 0.5 or 0.9 with the one before | 93% to 96% |
+| After a gradual or a sudden warm-up that's far larger than the noise | 97% |
+| After one of 0.6 to 10 times the noise, with `min_readings: 2000` | 92% to 98% of 200 runs |
+| Waits for a server that's 50% busy | 94% |
 | A rare 1 among zeros, or a rare 0 among ones | 96% or more |
-| With a large spike in 1 of 50 | 85%, or 96% with `min_readings: 1000` |
-| With 5% noise over a 1% wobble that's correlated by 0.995 | 64%, or 95% of 200 runs with `min_readings: 5000` |
+| With a large spike in 1 of 50 | 85%, or 97% with `min_readings: 1000` |
+| With a long tail (lognormal), and a goal of 50% | 86%, or 95% with `min_readings: 5000` |
+| Waits for a server that's 80% busy, and a goal of 30% | 83%, or 90% with `min_readings: 5000` |
+| With 5% noise over a 1% wobble that's correlated by 0.995 | 63%, or 95% of 200 runs with `min_readings: 5000` |
+| Losses that come in a burst every 200 | 50%, or 93% with `min_readings: 5000` |
+| After a warm-up as large as the noise, which fades over 500 | 4%, or 95% with `min_readings: 5000` |
 
-The last two rows fall short with the default `min_readings`, which is an open question in NOTES.md.
+The last six rows fall short with the default `min_readings`, which is an open question in NOTES.md.
 A 99% interval held the mean in 98% to 99% of runs, on normal readings and ones correlated by 0.5.

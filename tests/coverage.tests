@@ -12,7 +12,9 @@ type Process =
   // These two hold a warm-up's height, in deviations of the noise, and its length in readings.
   | fading_start(F64, F64)
   | slow_plateau(F64, F64)
-  | queue
+  | queue(F64)  // It holds the share of the time that the server is busy.
+  | long_tail
+  | bursts
   | rare_spikes
   | hidden_wobble
   | events(F64)  // It holds the chance that a reading is 1, and not 0.
@@ -21,7 +23,11 @@ type Process =
 
 // The true mean, if the process has one.
 fn Process.mean(self) -> F64 {
-  if self is :events(chance) { chance } else { 100.0 }
+  match self {
+    :events(chance) => chance
+    :bursts => 1.0 / 41.0
+    else => 100.0
+  }
 }
 
 type Simulation { process: Process, rng: Rng, state: F64 = 0.0, steps: Int = 0 }
@@ -38,9 +44,17 @@ fn Simulation.step(edit self) -> F64 {
     :fading_start(height, length) => 100.0 + height * (-F64(@steps) / length).exp() + @rng.normal()
     :slow_plateau(height, length) =>
       100.0 + (if F64(@steps) < length { height } else { 0.0 }) + @rng.normal()
-    // The wait for one server that's busy half of the time, which is one service time on average.
-    :queue => {
-      @state = max(0.0, @state + 100.0 * @exponential() - 200.0 * @exponential())
+    // The wait for one server, which is load / (1 - load) service times on average.
+    :queue(load) => {
+      service = 100.0 * (1.0 - load) / load
+      @state = max(0.0, @state + service * @exponential() - service / load * @exponential())
+      @state
+    }
+    // This is lognormal, and its mean is three times its median.
+    :long_tail => 100.0 * (1.5 * @rng.normal() - 1.5 * 1.5 / 2.0).exp()
+    // Losses come about every 200 readings, and last about five.
+    :bursts => {
+      @state = if @rng.chance(if @state == 1.0 { 0.8 } else { 0.005 }) { 1.0 } else { 0.0 }
       @state
     }
     :rare_spikes => 98.0 + @rng.normal() + if @rng.chance(0.02) { 100.0 } else { 0.0 }
@@ -93,7 +107,7 @@ test "intervals hold the true mean about as often as they say" {
     (:sticky(1.0, -0.8), 0.01),
     (:fading_start(100.0, 50.0), 0.01),
     (:slow_plateau(30.0, 70.0), 0.01),
-    (:queue, 0.15),
+    (:queue(0.5), 0.15),
   )
 
   counts = count_outcomes(process, Options { source: :simulation, goal: :relative(share) })
@@ -134,7 +148,7 @@ test "rare spikes are missed by a short run, and covered with a higher minimum o
   expect count_outcomes(:rare_spikes, Options { ..options, min_readings: 1000 }).covered >= 920
 }
 
-// This records where rule 7 of NOTES.md isn't met with the default options. The first readings
+// These two record where rule 7 of NOTES.md isn't met with the default options. The first readings
 // look like those of a steady process with another mean, so only a longer run can tell.
 test "a wobble under larger noise is missed by a short run, and covered by a long one" {
   set_time_limit(120s)
@@ -144,6 +158,20 @@ test "a wobble under larger noise is missed by a short run, and covered by a lon
   // Each of these takes about 70,000 readings, so there are fewer.
   long = count_outcomes(:hidden_wobble, Options { ..options, min_readings: 5000 }, seeds: 200)
   expect long.settled >= 195 and long.covered >= 184
+}
+
+test "long tails, bursts and slow fades are missed by a short run, and mostly covered by a long one" {
+  set_time_limit(120s)
+  (process, goal, short, long) = each(
+    (Process.long_tail, Goal.relative(0.5), 860, 950),
+    (:queue(0.8), :relative(0.3), 830, 900),
+    (:bursts, :absolute(0.02), 500, 930),
+    (:fading_start(1.0, 500.0), :relative(0.01), 40, 950),
+  )
+
+  options = Options { source: :simulation, goal }
+  expect (count_outcomes(process, options).covered - short).abs() <= 20
+  expect count_outcomes(process, Options { ..options, min_readings: 5000 }).covered >= long - 20
 }
 
 test "a rare 0 among ones is covered, by a short run or a long one" {
