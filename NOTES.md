@@ -8,11 +8,16 @@
   ones, so only more readings help. A `min_readings` of 5,000 brings each case to 90% or more, but makes
   the shortest run 50 times as long, and a slower wobble would still beat it. So the default stays at
   100, and README.md says when to raise it.
+- **Should `measure` hold a simulation to the budget's seconds?** It doesn't, so one that runs for an
+  hour can settle under a budget of 30 seconds. Reading the clock would mend that, but every user would
+  have to grant it, and a seeded simulation would no longer always give the same report.
 - **What if the reading that uses up the budget is also the one that meets the goal?** SPEC.md says
   that running out of budget is never reported as settled, and that's taken literally. The run ends
   as out of budget, and the report still has the estimate, marked as unconfirmed.
 - **When have the readings "kept shifting"?** Any shift might be a long warm-up, so a run never
-  gives up early. It says that they kept shifting if they clearly still are when the budget ends.
+  gives up early. It says that they kept shifting if they clearly still are when the budget ends. That
+  includes a shift that's far smaller than the goal, so a real benchmark on a busy machine often
+  doesn't settle. The alternative is to settle once every group's mean is within the goal.
 - **Should a simulation's readings that are all 0, or all 1, settle at ± 0?** They may be a trial whose
   other outcome hasn't come yet, so rule 7 says no. They're taken for one, which is the safer guess: a
   goal of 0.005 takes 757 readings. The cost is that they never meet a goal below about 3 / repetitions,
@@ -32,7 +37,8 @@
 
 ## Other rules
 - Left-over readings are the newest ones, which didn't fill a group. With too few readings to make
-  the minimum number of groups, all that follow the warm-up are left over.
+  the minimum number of groups, all that follow the warm-up are left over. A jump that only shows in
+  left-over readings doesn't stop a run from settling.
 - A too-short reading starts the run over however late it comes, and `min_readings` counts from there.
 - A batch also grows until one tick of the timer is at most a tenth of the goal.
 - A run ends at once if the next batch won't fit in the repetitions that are left, or if a grown

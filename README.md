@@ -62,7 +62,10 @@ measures a simulated queue. Build it with `stet build demo/main.stet -o tmp/demo
 
 `report.tally` counts the readings that were warm-up, kept and left over, and its `role(n)` says which
 the nth was. With the defaults a run takes at least 125 readings, so raise the budget's seconds for
-work that takes more than about 0.2 s.
+work that takes more than about 0.2 s, or for a timer that's coarser than about 0.1 ms.
+
+`measure` has no clock, so it never charges a simulation any seconds. To limit a simulation's time,
+use a `Sampler` and give `record` each batch's `extra_seconds`.
 
 ## How it decides
 
@@ -106,10 +109,11 @@ These hold for every `Sampler`, whatever its options and readings:
 - `Sampler.new` and `record` never panic, unless memory runs out.
 
 `measure` gives its `Sampler` your options unchanged, and records one total for each batch that's asked
-for. If it says settled, that's with your minimum groups, within your goal and inside your budget. It
-ends, and doesn't panic, as long as that's true of your function. A proof only covers the functions
-that `measure` is given, so proved.stet gives it one that returns any totals, and can fail at any point.
-The proof stops at `call_batch`, the one line that calls your function, which is only tested.
+for. If it says settled, that's with your minimum groups, within your goal and inside your budget, of
+which only a timer spends the seconds. It ends, and doesn't panic, as long as that's true of your
+function. A proof only covers the functions that `measure` is given, so proved.stet gives it one that
+returns any totals, and can fail at any point. The proof stops at `call_batch`, the one line that calls
+your function, which is only tested. So is that `measure` returns its `Sampler`'s report unchanged.
 
 ## What's only tested
 

@@ -18,7 +18,8 @@ pub type Source = timer(Positive) | simulation
 
 // A run that hasn't settled ends at whichever of these it reaches first.
 pub data Budget {
-  // The last batch can run past this, since its time is only known afterward.
+  // These are a timer's readings, plus any `extra_seconds`, so `measure` spends none on a
+  // simulation. The last batch can run past this, since its time is only known afterward.
   seconds: Positive = 30.0,
   readings: Count = 1_000_000,
   repetitions: Count = 1_000_000_000_000,
