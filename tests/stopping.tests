@@ -90,6 +90,21 @@ test "a run of successes doesn't settle at a rate of exactly 1" {
   expect report.outcome is :settled(estimate) and estimate.mean == 1.0 and estimate.low() < 0.997
 }
 
+// Its mean is 2.
+fn rare_loss(at: Int) -> F64 {
+  if at % 500 == 499 { 1000.0 } else { 0.0 }
+}
+
+test "a simulation doesn't settle before its rare loss has come" {
+  options = Options { ..with_budget(Budget { readings: 400 }), goal: :absolute(0.5) }
+  expect run(options, rare_loss).outcome is not :settled(_)
+}
+
+test "a trial that's counted as 100 or 0 doesn't settle before it has failed" {
+  options = Options { ..with_budget(Budget { readings: 2000 }), goal: :absolute(0.5) }
+  expect run(options, _ => 100.0).outcome is not :settled(_)
+}
+
 test "the reading that uses up the budget can't settle the run" {
   estimate = Estimate { mean: 3.0, half_width: 0.0 }
   expect run(with_budget(Budget { readings: 125 }), _ => 3.0).outcome
