@@ -2,6 +2,7 @@
 part of settle
 
 pub type Positive = F64 where it > 0.0 and it.is_finite()
+pub type NonNegative = F64 where it >= 0.0 and it.is_finite()
 pub type Count = Int where it >= 1
 pub type Confidence = F64 where 0.0 < it < 1.0
 
@@ -35,6 +36,9 @@ pub data Options {
   // There's no interval until there are this many readings. Raise it if the warm-up may hold steady
   // for a long time, or if rare events matter, since readings can't show what hasn't happened yet.
   min_readings: Count = 100,
+  // How far one rare event would move one repetition's result, or 0 if there are no such events.
+  // Without it, a simulation whose readings never vary has no interval. A timer's runs ignore it.
+  event_size: NonNegative? = none,
   // The repetitions in the first batch.
   first_batch: Count = 1,
   // A timed batch grows until it lasts this many times the resolution, or more for a tight goal.

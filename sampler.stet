@@ -68,6 +68,9 @@ spec fn Progress.justifies(self, report: Report) -> Bool {
       @readings.size - @discarded >= @options.min_readings
         and report.tally.groups >= @options.min_groups
     }
+    and if report.outcome is :settled(_) | :out_of_budget(_, :too_wide(_) | :unconfirmed(_)) {
+      @has_a_scale(report.tally)
+    }
     and match report.outcome {
       :settled(estimate) => {
         usable = @readings.size - @discarded
@@ -81,6 +84,16 @@ spec fn Progress.justifies(self, report: Report) -> Bool {
       :kept_shifting(limit, _) | :out_of_budget(limit, _) => {
         not @can_afford(@batch) and @is_stopped_by(limit)
       }
+    }
+}
+
+// Whether anything says how far out the mean may be: a timer's tick, the size of an event, or a
+// difference between kept readings.
+spec fn Progress.has_a_scale(self, tally: Tally) -> Bool {
+  @options.source is :timer(_)
+    or @options.event_size is not none
+    or any at in tally.warm_up..tally.warm_up + tally.kept {
+      @readings[at].per_repetition() != @readings[tally.warm_up].per_repetition()
     }
 }
 

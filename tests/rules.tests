@@ -144,6 +144,17 @@ test "a steady start is never warm-up" (level: i8, wait: u8, burst: [i8], spare:
   expect report_of(values).tally.warm_up == 0
 }
 
+test "readings that never varied give no interval, whatever their value" (
+  value: F64,
+  cold: u8,
+  goal: Goal,
+) {
+  if not value.is_finite() { return }
+  values = List.filled(cold, value / 2.0) + List.filled(100 + 3 * Int(cold), value)
+  expect report_of(values, Options { source: :simulation, goal }).outcome is not :settled(_)
+    | :out_of_budget(_, :too_wide(_) | :unconfirmed(_))
+}
+
 // The half width that a run of these readings reached, if it got as far as an interval.
 fn half_width_of(values: [F64]) -> F64? {
   match report_of(values, Options { source: :simulation, goal: :absolute(1e-9) }).outcome {
