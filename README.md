@@ -50,6 +50,7 @@ measures a simulated queue. Build it with `stet build demo/main.stet -o tmp/demo
 | `confidence` | 0.95 | How often the interval should hold the true mean |
 | `min_groups` | 20 | The fewest groups behind an interval. It's at least 10, and a run needs four times as many readings |
 | `min_readings` | 100 | The fewest readings behind an interval, and when the first look is |
+| `event_size` | none | How far one rare event would move one repetition's result, for a simulation. It's finite, and 0 or more |
 | `first_batch` | 1 | The repetitions in the first batch. A simulation's batches all have this many |
 | `min_ticks` | 1000 | How many times the timer's resolution a kept reading has to last |
 | `budget` | 30 seconds, 10^6 readings, 10^12 repetitions | The run ends at the first of these. Its seconds are a timer's readings, plus any `extra_seconds` that you give `record` |
@@ -66,6 +67,22 @@ work that takes more than about 0.2 s, or for a timer that's coarser than about 
 
 `measure` has no clock, so it never charges a simulation any seconds. To limit a simulation's time,
 use a `Sampler` and give `record` each batch's `extra_seconds`.
+
+### Rare events
+
+Readings can't say how large an event is until one has come. So a simulation whose kept readings are
+all the same has no interval, whatever their value, and goes on. If its budget ends so, the obstacle
+is `:never_varied`. To let it settle, give `event_size`: 100 for a trial that counts as 100 or 0, or
+0 for a true constant, which then settles at ± 0.
+
+When over half of the kept readings are the same, the interval allows for events that the run may have
+missed, which is three of them at 95%. Each is taken to be `event_size` divided by the batch, or the
+largest departure seen if that's larger.
+
+The rule has a limit. Any difference between kept readings lifts it, so a run can still settle after
+a small event and before a large one. If no value has a majority, as with noise in every reading,
+there's no allowance even with `event_size`. Raise `min_readings` for those. A size that's too small
+gives an interval that's too narrow, so if losses come in bursts, give the size of a whole burst.
 
 ## How it decides
 
@@ -95,6 +112,7 @@ These hold for every `Sampler`, whatever its options and readings:
   than `min_readings` readings since the last that was too short, and less than a group left over.
 - An interval that's too wide or unconfirmed also has the minimum groups, and at least `min_readings`
   readings since the last that was too short.
+- Without `event_size`, a simulation only gets an interval, settled or not, if its kept readings differ.
 - It never says settled once any part of the budget has run out.
 - It never asks for more readings or repetitions than the budget has, or for a batch once the seconds
   are spent.
@@ -132,13 +150,13 @@ tests/coverage.tests counts how often the 95% interval holds a known mean, in 1,
 | After a gradual or a sudden warm-up that's far larger than the noise | 97% |
 | After one of 0.6 to 10 times the noise, with `min_readings: 2000` | 92% to 98% of 200 runs |
 | Waits for a server that's 50% busy | 94% |
-| A rare 1 among zeros, or a rare 0 among ones | 96% or more |
+| A rare 1 among zeros, or a rare 0 among ones or hundreds | 96% or more |
 | With a large spike in 1 of 50 | 85%, or 97% with `min_readings: 1000` |
 | With a long tail (lognormal), and a goal of 50% | 86%, or 95% with `min_readings: 5000` |
 | Waits for a server that's 80% busy, and a goal of 30% | 83%, or 90% with `min_readings: 5000` |
 | With 5% noise over a 1% wobble that's correlated by 0.995 | 63%, or 95% of 200 runs with `min_readings: 5000` |
-| Losses that come in a burst every 200 | 50%, or 93% with `min_readings: 5000` |
+| Losses that come in a burst every 200 | 76% (50% if `event_size` is one loss), or 93% with `min_readings: 5000` |
 | After a warm-up as large as the noise, which fades over 500 | 4%, or 95% with `min_readings: 5000` |
 
-The last six rows fall short with the default `min_readings`, which is an open question in NOTES.md.
+The last six rows fall short with the default `min_readings`, which is the limit of rule 7 in NOTES.md.
 A 99% interval held the mean in 98% to 99% of runs, on normal readings and ones correlated by 0.5.

@@ -17,6 +17,7 @@ pub type Obstacle =
   | long_warm_up           // The warm-up took more than half of the readings.
   | still_correlated       // Even the largest groups didn't look independent.
   | zero_mean              // The mean is exactly 0, so a relative goal allows no interval.
+  | never_varied           // A simulation's kept readings were all the same, with no `event_size`.
   | too_wide(Estimate)     // The interval is sound, but wider than the goal.
   | unconfirmed(Estimate)  // The interval is within the goal, but had yet to be confirmed.
 
@@ -49,6 +50,13 @@ fn assess(values: [F64], options: Options, batch: Count = 1) -> Assessment {
     values.size >= options.min_readings and result.tally.groups >= options.min_groups
   }
 
+  claim if result.status is :on_target(_) | :held_back(:too_wide(_) | :unconfirmed(_))
+      and options.source is :simulation
+      and options.event_size is none {
+    first = result.tally.warm_up
+    any at in first..first + result.tally.kept { values[at] != values[first] }
+  }
+
   start = warm_up.find(values)
   merged = groups.merge(values[start.size..], options.min_groups, options.confidence)
     else return Assessment {
@@ -64,25 +72,39 @@ fn assess(values: [F64], options: Options, batch: Count = 1) -> Assessment {
     :independent(_) if not start.is_over => :held_back(:long_warm_up)
     :independent(half_width) => {
       kept = values[start.size..start.size + merged.count * merged.size]
-      margin = rounding_error(batch, options) + rare_event_error(kept, batch, options)
-      compare(Estimate { mean: merged.mean, half_width: half_width + margin }, options.goal)
+      judge(Estimate { mean: merged.mean, half_width }, kept, batch, options)
     }
   }
 
   Assessment { tally: tally_of(values.size, start.size, merged.count, merged.size), status }
 }
 
+// Widens an estimate of the `kept` values for what they can't show, and compares it with the goal.
+fn judge(estimate: Estimate, kept: [F64], batch: Count, options: Options) -> Status {
+  // A count of rare events is exactly 0 until the first has happened.
+  if options.goal is :relative(_) and estimate.mean == 0.0 { return :held_back(:zero_mean) }
+
+  // Such values may be waiting for an event of any size, so no interval would be wide enough.
+  if options.source is :simulation
+      and options.event_size is none
+      and kept.all(value => value == kept[0]) {
+    return :held_back(:never_varied)
+  }
+
+  margin = rounding_error(batch, options) + rare_event_error(kept, batch, options)
+  compare(Estimate { ..estimate, half_width: estimate.half_width + margin }, options.goal)
+}
+
 // Values that are mostly the same look like a count of rare events, and Student's interval is too
 // narrow for one that has seen few or none. This is the "rule of three": at 95% confidence, a run
-// may have missed three events by chance. An event is taken to be the largest departure so far.
+// may have missed three events by chance. An event is taken to be the largest departure so far,
+// or what one of the size that was given would add to a batch's mean, if that's larger.
 fn rare_event_error(values: [F64], batch: Count, options: Options) -> F64 {
   usual = series.majority(values) else return 0.0
   var event = 0.0
   for value in values { event = max(event, (value - usual).abs()) }
-
-  // A simulation that only gives 0 or 1 may be a trial whose other outcome hasn't come yet.
-  if event == 0.0 and options.source is :simulation and (usual == 0.0 or usual == 1.0) {
-    event = 1.0 / F64(batch)
+  if options.source is :simulation and options.event_size is some(size) {
+    event = max(event, size / F64(batch))
   }
 
   missed = -(1.0 - options.confidence).ln()
@@ -90,9 +112,6 @@ fn rare_event_error(values: [F64], batch: Count, options: Options) -> F64 {
 }
 
 fn compare(estimate: Estimate, goal: Goal) -> Status {
-  // Otherwise a count of rare events would settle at exactly 0 before the first had happened.
-  if goal is :relative(_) and estimate.mean == 0.0 { return :held_back(:zero_mean) }
-
   if estimate.half_width.is_finite() and estimate.half_width <= goal.allowance(estimate.mean) {
     :on_target(estimate)
   } else {

@@ -1,4 +1,4 @@
-const exact = Options { source: :simulation }
+const exact = Options { source: :simulation, event_size: 0.0 }
 
 test "a tally gives each reading one role" {
   tally = tally_of(8, 2, 2, 2)
@@ -38,26 +38,37 @@ test "values that are mostly 0 allow for three missed events of the largest size
   expect rare_event_error(mostly_zero[..4], 7, exact) == 0.0
 }
 
-test "only a simulation's zeros or ones are taken for a trial" {
-  timed = Options { source: :timer(1e-3) }
-  expect (rare_event_error(List.filled(5, each(0.0, 1.0)), 7, exact) - 2.9957 / 35.0).abs() < 1e-5
-  expect rare_event_error(List.filled(5, each(-1.0, 0.5, 2.0)), 7, exact) == 0.0
+test "an event is the size that was given over the batch, or the largest departure if that's more" {
+  usual = each(0.0, 1.0, -1.0, 0.5, 100.0)
+  (event_size, departure, event) =
+    each((0.0, 0.0, 0.0), (21.0, 0.0, 3.0), (21.0, -2.0, 3.0), (21.0, -4.0, 4.0), (0.0, 4.0, 4.0))
+
+  values = List.filled(4, usual) + [usual + departure]
+  error = rare_event_error(values, 7, Options { ..exact, event_size })
+  expect error.is_near(2.995732 * event / 5.0, 1e-6)
+}
+
+test "a timer's values, and ones with no usual value, take no notice of an event's size" {
+  timed = Options { source: :timer(1e-3), event_size: 5.0 }
   expect rare_event_error(List.filled(5, 1.0), 1, timed) == 0.0
+  expect rare_event_error([1.0, 2.0, 3.0], 1, Options { ..exact, event_size: 5.0 }) == 0.0
 }
 
 test "a warm-up isn't taken for the size of a rare event" {
   values = List.filled_by(130, at => if at < 20 { 9.0 } else { 0.0 })
-  expect assess(values, Options { ..exact, goal: :absolute(0.1) }).status is :on_target(estimate)
+  options = Options { ..exact, goal: :absolute(0.1), event_size: 1.0 }
+  expect assess(values, options).status is :on_target(estimate)
     and (estimate.half_width - 0.03).abs() < 0.0001
 }
 
 test "the defaults are those that the README gives" {
-  expect exact == Options {
+  expect Options { source: :simulation } == Options {
     source: :simulation,
     goal: :relative(0.01),
     confidence: 0.95,
     min_groups: 20,
     min_readings: 100,
+    event_size: none,
     first_batch: 1,
     min_ticks: 1000,
     budget: Budget { seconds: 30.0, readings: 1_000_000, repetitions: 1_000_000_000_000 },

@@ -27,6 +27,9 @@ fn Report.obstacle_text(self, obstacle: Obstacle) -> Text {
     :long_warm_up => "The warm-up took more than half of the readings.{rough}"
     :still_correlated => "The readings still depended on each other.{rough}"
     :zero_mean => "The mean is 0, which needs an absolute goal."
+    :never_varied => {
+      "The readings never varied, so give the size of an event that may not have come yet."
+    }
     :too_wide(estimate) => "{@interval_text(estimate)} is wider than the goal."
     :unconfirmed(estimate) => "{@interval_text(estimate)} is within the goal, but unconfirmed."
   }

@@ -17,14 +17,16 @@ type Process =
   | bursts
   | rare_spikes
   | hidden_wobble
-  | events(F64)  // It holds the chance that a reading is 1, and not 0.
-  | drift(F64)   // It holds the change with each reading.
+  | events(F64)    // It holds the chance that a reading is 1, and not 0.
+  | percent_trial  // It's 100, or 0 once in 100 readings.
+  | drift(F64)     // It holds the change with each reading.
   | random_walk
 
 // The true mean, if the process has one.
 fn Process.mean(self) -> F64 {
   match self {
     :events(chance) => chance
+    :percent_trial => 99.0
     :bursts => 1.0 / 41.0
     else => 100.0
   }
@@ -65,6 +67,7 @@ fn Simulation.step(edit self) -> F64 {
       100.0 + @state + 5.0 * @rng.normal()
     }
     :events(chance) => if @rng.chance(chance) { 1.0 } else { 0.0 }
+    :percent_trial => if @rng.chance(0.99) { 100.0 } else { 0.0 }
     :drift(slope) => 100.0 + slope * F64(@steps) + @rng.normal()
     :random_walk => {
       @state += @rng.normal()
@@ -135,7 +138,8 @@ test "intervals hold the rate of a rare event, even if none comes at first" {
     (0.01, :relative(0.5)),
   )
 
-  counts = count_outcomes(:events(chance), Options { source: :simulation, goal })
+  options = Options { source: :simulation, goal }
+  counts = count_outcomes(:events(chance), each(options, Options { ..options, event_size: 1.0 }))
   expect counts.settled == runs
   expect counts.covered >= 940
 }
@@ -165,7 +169,7 @@ test "long tails, bursts and slow fades are missed by a short run, and mostly co
   (process, goal, short, long) = each(
     (Process.long_tail, Goal.relative(0.5), 860, 950),
     (:queue(0.8), :relative(0.3), 830, 900),
-    (:bursts, :absolute(0.02), 500, 930),
+    (:bursts, :absolute(0.02), 760, 930),
     (:fading_start(1.0, 500.0), :relative(0.01), 40, 950),
   )
 
@@ -174,11 +178,24 @@ test "long tails, bursts and slow fades are missed by a short run, and mostly co
   expect count_outcomes(process, Options { ..options, min_readings: 5000 }).covered >= long - 20
 }
 
+test "bursts are missed more often if an event's size is that of one loss, and not of a burst" {
+  options = Options { source: :simulation, goal: :absolute(0.02), event_size: 1.0 }
+  expect (count_outcomes(:bursts, options).covered - 500).abs() <= 20
+}
+
 test "a rare 0 among ones is covered, by a short run or a long one" {
   set_time_limit(120s)
   options = Options { source: :simulation, goal: :absolute(0.005) }
   expect count_outcomes(:events(0.99), options).covered >= 940
   expect count_outcomes(:events(0.99), Options { ..options, min_readings: 2000 }).covered >= 920
+}
+
+test "a trial that's counted as 100 or 0 is covered, with an event's size or without" {
+  set_time_limit(120s)
+  options = Options { source: :simulation, goal: :absolute(0.5) }
+  counts = count_outcomes(:percent_trial, each(options, Options { ..options, event_size: 100.0 }))
+  expect counts.settled == runs
+  expect counts.covered >= 940
 }
 
 test "a lower confidence gives intervals that miss more often" {

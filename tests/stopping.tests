@@ -11,7 +11,15 @@ fn run(options: Options, value: fn(Int) -> F64) -> Report {
   })
 }
 
-fn with_budget(budget: Budget) -> Options { Options { source: :simulation, budget } }
+// These simulations have no rare events, so a constant can settle.
+fn with_budget(budget: Budget) -> Options {
+  Options { source: :simulation, event_size: 0.0, budget }
+}
+
+// The options of a simulation that may have rare events of an unknown size.
+fn unsized(readings: settle.Count) -> Options {
+  Options { source: :simulation, goal: :absolute(0.5), budget: Budget { readings } }
+}
 
 test "steady readings settle at the second look" {
   report = run(Options { ..with_budget(Budget {}), first_batch: 4 }, _ => -2.5)
@@ -77,7 +85,14 @@ test "zeros only settle once three missed events would be within the goal" {
   (first_batch, confidence, readings, missed) =
     each((1, 0.95, 757, 2.9957), (1, 0.99, 1184, 4.6052), (10, 0.95, 125, 2.9957))
 
-  options = Options { source: :simulation, goal: :absolute(0.005), confidence, first_batch }
+  options = Options {
+    source: :simulation,
+    goal: :absolute(0.005),
+    confidence,
+    event_size: 1.0,
+    first_batch,
+  }
+
   report = run(options, _ => 0.0)
   expect report.tally.readings == readings
   expect report.outcome is :settled(estimate)
@@ -86,7 +101,7 @@ test "zeros only settle once three missed events would be within the goal" {
 }
 
 test "a run of successes doesn't settle at a rate of exactly 1" {
-  report = run(Options { source: :simulation, goal: :absolute(0.005) }, _ => 1.0)
+  report = run(Options { source: :simulation, goal: :absolute(0.005), event_size: 1.0 }, _ => 1.0)
   expect report.outcome is :settled(estimate) and estimate.mean == 1.0 and estimate.low() < 0.997
 }
 
@@ -96,13 +111,47 @@ fn rare_loss(at: Int) -> F64 {
 }
 
 test "a simulation doesn't settle before its rare loss has come" {
-  options = Options { ..with_budget(Budget { readings: 400 }), goal: :absolute(0.5) }
-  expect run(options, rare_loss).outcome is not :settled(_)
+  expect run(unsized(400), rare_loss).outcome == :out_of_budget(:readings, :never_varied)
+
+  report = run(unsized(16_000), rare_loss)
+  expect report.tally.readings == 13_794
+  expect report.outcome is :settled(estimate)
+    and estimate.mean == 1.953125
+    and (estimate.half_width - 0.2250).abs() < 0.00005
 }
 
 test "a trial that's counted as 100 or 0 doesn't settle before it has failed" {
-  options = Options { ..with_budget(Budget { readings: 2000 }), goal: :absolute(0.5) }
-  expect run(options, _ => 100.0).outcome is not :settled(_)
+  expect run(unsized(2000), _ => 100.0).outcome == :out_of_budget(:readings, :never_varied)
+}
+
+test "with an event's size, a constant settles once three missed events would be within the goal" {
+  (value, event_size, readings, half_width) =
+    each((100.0, 100.0, 757, 0.3957), (7.0, 0.0, 125, 0.0))
+  report = run(Options { ..unsized(2000), event_size }, _ => value)
+  expect report.tally.readings == readings
+  expect report.outcome is :settled(estimate)
+    and estimate.mean == value
+    and (estimate.half_width - half_width).abs() <= 0.0001 * half_width
+}
+
+test "readings that only varied in the warm-up, or in what's left over, never varied" {
+  odd_one = each(0, 160)
+  report = run(unsized(161), at => if at == odd_one { 5.0 } else { 4.0 })
+  expect report.tally.role(odd_one) != :kept
+  expect report.outcome == :out_of_budget(:readings, :never_varied)
+}
+
+test "every other obstacle comes before readings that never varied" {
+  expect run(unsized(99), _ => 4.0).outcome == :out_of_budget(:readings, :too_few_readings)
+  expect run(Options { ..unsized(200), goal: :relative(0.01) }, _ => 0.0).outcome
+    == :out_of_budget(:readings, :zero_mean)
+
+  expect run(unsized(200), at => if at < 90 { 9.0 } else { 4.0 }).outcome
+    == :out_of_budget(:readings, :long_warm_up)
+
+  // The jump is in the left-over readings, which are only seen when smaller groups are tested.
+  report = run(unsized(103), at => if at < 100 { 4.0 } else { 5.0 })
+  expect report.tally.kept == 100 and report.outcome == :out_of_budget(:readings, :still_correlated)
 }
 
 test "the reading that uses up the budget can't settle the run" {

@@ -34,6 +34,12 @@ test "the interval allows for a timer that rounds every reading the same way" {
     and estimate.half_width == 1e-6
 }
 
+test "a timer needs no event size, and ignores one" {
+  report = run(each(timer, Options { ..timer, event_size: 1.0 }), _ => 0.002).report
+  expect report.tally.readings == 125
+  expect report.outcome == :settled(settle.Estimate { mean: 0.002, half_width: 1e-6 })
+}
+
 test "a slow start doesn't leave the batches too short" {
   cold = each(1, 110)
   Run { batches, report } = run(timer, at => if at < cold { 0.005 } else { 3e-5 })
