@@ -36,7 +36,7 @@ A report prints like one of these:
     Settled at 423.2 ± 1.2 ns.
     1,854 readings: 367 warm-up, 1,472 kept in 46 groups of 32, 15 left over. Batch size 5,000.
 
-    Not settled: the readings kept shifting, between 400 ns and 417 ns, until the budget of seconds ran out.
+    Not settled: the readings kept shifting, between 400 ns and 417 ns, until the budget of seconds ran out. Their rough mean is 408 ns.
     1,462 readings: 626 warm-up, 832 kept in 26 groups of 32, 4 left over. Batch size 5,000.
 
 To run the loop yourself, make a `Sampler`. While its `next` is `:run(repetitions)`, run that many and

@@ -12,6 +12,7 @@ fn Report.outcome_text(self) -> Text {
       gap = spread.highest - spread.lowest
       range = "between {@amount_text(spread.lowest, gap)} and {@amount_text(spread.highest, gap)}"
       "Not settled: the readings kept shifting, {range}, until the budget of {limit.name} ran out."
+        + @rough_text(gap)
     }
     :out_of_budget(limit, obstacle) => {
       "Not settled: the budget of {limit.name} ran out. {@obstacle_text(obstacle)}"
@@ -20,7 +21,7 @@ fn Report.outcome_text(self) -> Text {
 }
 
 fn Report.obstacle_text(self, obstacle: Obstacle) -> Text {
-  rough = @rough_mean.map(mean => " Their rough mean is {@amount_text(mean, mean)}.") else ""
+  rough = @rough_text()
   match obstacle {
     :too_short => "The batches were still too short for the timer and the goal."
     :too_few_readings => "There were too few readings to judge.{rough}"
@@ -33,6 +34,12 @@ fn Report.obstacle_text(self, obstacle: Obstacle) -> Text {
     :too_wide(estimate) => "{@interval_text(estimate)} is wider than the goal."
     :unconfirmed(estimate) => "{@interval_text(estimate)} is within the goal, but unconfirmed."
   }
+}
+
+// The rough mean has enough digits to show `difference`, if there is one.
+fn Report.rough_text(self, difference: F64? = none) -> Text {
+  mean = @rough_mean else return ""
+  " Their rough mean is {@amount_text(mean, difference else mean)}."
 }
 
 fn Report.tally_text(self) -> Text {

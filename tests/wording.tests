@@ -64,7 +64,20 @@ test "the ends of a small shift are shown with enough digits to differ" {
   spread = settle.Spread { lowest: 1000.0123, highest: 1000.0456 }
   expect headline(:simulation, :kept_shifting(:seconds, spread))
     == "Not settled: the readings kept shifting, between 1000.012 and 1000.046, "
-      + "until the budget of seconds ran out."
+      + "until the budget of seconds ran out. Their rough mean is 2."
+}
+
+test "a shift's rough mean has the same digits as its range" {
+  (source, lowest, highest, rough_mean, words) = each(
+    (Source.simulation, 1000.0123, 1000.0456, 1000.03456, "1000.035"),
+    (:simulation, 900.0, 1100.0, 1023.456, "1020"),
+    (:timer(1e-9), 3.28e-7, 3.47e-7, 3.3456e-7, "335 ns"),
+  )
+
+  report = settle.measure(Options { source, budget: Budget { readings: 3 } }, _ => 2.0)
+  outcome = Outcome.kept_shifting(:seconds, settle.Spread { lowest, highest })
+  expect "{Report { ..report, outcome, rough_mean }}".lines()[0]
+    .ends_with("ran out. Their rough mean is {words}.")
 }
 
 test "the ends of the smallest shift differ too" {
