@@ -65,7 +65,7 @@ fn assess(values: [F64], options: Options, batch: Count = 1) -> Assessment {
     }
 
   status: Status = match merged.finding {
-    :shifting(spread) => :shifting(spread)
+    :shifting => :shifting(merged.spread)
     :too_few => :held_back(:too_few_readings)
     :correlated => :held_back(:still_correlated)
     :independent(_) if values.size < options.min_readings => :held_back(:too_few_readings)

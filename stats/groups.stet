@@ -25,13 +25,13 @@ pub type Finding =
   | independent(F64)  // It holds the half width of the interval around the mean.
   | too_few           // There aren't enough values to test the groups.
   | correlated
-  | shifting(Spread)
+  | shifting
 
 // The lowest and highest of the groups' means.
 pub data Spread { lowest: F64, highest: F64 }
 
 // The groups cover the first `size * count` values, and `mean` is the mean of just those.
-pub data Groups { size: Size, count: Size, mean: F64, finding: Finding }
+pub data Groups { size: Size, count: Size, mean: F64, spread: Spread, finding: Finding }
 
 // One way to group the values.
 data Level { size: Size, means: List<F64>, summary: Summary }
@@ -63,7 +63,13 @@ pub fn merge(values: [F64], min_groups: Int, confidence: F64) -> Groups? {
   }
 
   level = levels[chosen]
-  Groups { size: level.size, count: level.means.size, mean: level.summary.mean, finding }
+  Groups {
+    size: level.size,
+    count: level.means.size,
+    mean: level.summary.mean,
+    spread: level.spread(),
+    finding,
+  }
 }
 
 // Groups of 1, 2, 4 and so on, for as long as there are enough of them.
@@ -98,7 +104,7 @@ fn objection(levels: [Level], min_groups: Int) -> Finding? {
 
   quarters = levels[max(levels.size - 3, 0)]
   coarser = doubling_levels(quarters.means, min(min_groups, fewest_tested))
-  if coarser[coarser.size - 1].is_shifting() { return :shifting(levels[levels.size - 1].spread()) }
+  if coarser[coarser.size - 1].is_shifting() { return :shifting }
   doubt(levels) else doubt(coarser)
 }
 

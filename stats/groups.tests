@@ -8,18 +8,27 @@ fn noise(seed: Int, size: Size) -> List<F64> {
 
 fn merged(values: [F64]) -> Groups { merge(values, 20, 0.95) else panic("too few values") }
 
+fn shift_of(groups: Groups) -> Spread? {
+  if groups.finding is :shifting { groups.spread } else { none }
+}
+
 table kind(finding: Finding) -> Str {
   :independent(_) => "independent"
   :too_few        => "too_few"
   :correlated     => "correlated"
-  :shifting(_)    => "shifting"
+  :shifting       => "shifting"
 }
 
 test "groups need the minimum number of values, and four times that to be tested" {
   expect merge(List.filled(19, 1.0), 20, 0.95) is none
   expect merged(List.filled(each(20, 79), 1.0)).finding == :too_few
-  expect merged(List.filled(80, 1.0))
-    == Groups { size: 1, count: 80, mean: 1.0, finding: :independent(0.0) }
+  expect merged(List.filled(80, 1.0)) == Groups {
+    size: 1,
+    count: 80,
+    mean: 1.0,
+    spread: Spread { lowest: 1.0, highest: 1.0 },
+    finding: :independent(0.0),
+  }
 }
 
 // The width from 25 groups varies by about 15% from one sample to the next, so it's the average
@@ -53,22 +62,27 @@ test "values that come in runs of 16 are merged into groups at least that large"
 }
 
 test "values that alternate are merged into pairs, and an odd one is left out" {
-  expect merged(List.filled_by(101, at => F64(at % 2)))
-    == Groups { size: 2, count: 50, mean: 0.5, finding: :independent(0.0) }
+  expect merged(List.filled_by(101, at => F64(at % 2))) == Groups {
+    size: 2,
+    count: 50,
+    mean: 0.5,
+    spread: Spread { lowest: 0.5, highest: 0.5 },
+    finding: :independent(0.0),
+  }
 }
 
 test "a shift's spread is that of the groups that were asked for" {
-  expect merge(List.filled_by(160, at => F64(at)), 80, 0.95)?.finding
-    == :shifting(Spread { lowest: 0.5, highest: 158.5 })
+  groups = merge(List.filled_by(160, at => F64(at)), 80, 0.95) else panic("too few values")
+  expect shift_of(groups) == Spread { lowest: 0.5, highest: 158.5 }
 }
 
 test "a drift or a step is a shift" {
-  expect merged(List.filled_by(80, at => F64(at))).finding
-    == :shifting(Spread { lowest: 1.5, highest: 77.5 })
+  expect shift_of(merged(List.filled_by(80, at => F64(at))))
+    == Spread { lowest: 1.5, highest: 77.5 }
 
   step_at = each(8, 40, 72)
-  expect merged(List.filled_by(80, at => if at < step_at { 5.0 } else { 3.0 })).finding
-    == :shifting(Spread { lowest: 3.0, highest: 5.0 })
+  expect shift_of(merged(List.filled_by(80, at => if at < step_at { 5.0 } else { 3.0 })))
+    == Spread { lowest: 3.0, highest: 5.0 }
 }
 
 // 80 values whose groups of four have these 20 means. The values in a group zigzag so widely that
@@ -147,16 +161,21 @@ test "the mean is that of the values in the groups" (numbers: [i16]) {
   expect (groups.mean - F64(numbers[..kept].sum(n => Int(n))) / F64(kept)).abs() < 1e-9
 }
 
+test "the spread is that of the groups' means, whatever the finding" (numbers: [i16]) {
+  groups = merge(numbers.map(n => F64(n)), 2, 0.95) else return
+  means = List.filled_by(groups.count, at => {
+    F64(numbers[at * groups.size..(at + 1) * groups.size].sum(n => Int(n))) / F64(groups.size)
+  })
+
+  expect means.min() == groups.spread.lowest and means.max() == groups.spread.highest
+}
+
 test "falling values are judged as rising ones are" (numbers: [i8]) {
   rising = merge(numbers.map(n => F64(n)), 2, 0.95) else return
   falling = merge(numbers.map(n => -F64(n)), 2, 0.95) else panic("too few values")
   expect (falling.size, falling.count, -falling.mean) == (rising.size, rising.count, rising.mean)
-  expect falling.finding
-    == if rising.finding is :shifting(spread) {
-      :shifting(Spread { lowest: -spread.highest, highest: -spread.lowest })
-    } else {
-      rising.finding
-    }
+  expect falling.finding == rising.finding
+  expect falling.spread == Spread { lowest: -rising.spread.highest, highest: -rising.spread.lowest }
 }
 
 // Noise over a wobble, whose height and persistence are drawn.
@@ -174,6 +193,6 @@ test "more groups never make values shift, or pass for independent" (
 
   usual = merged(values).finding
   strict = (merge(values, 21 + Int(extra), 0.95) else panic("too few values")).finding
-  expect (strict is :shifting(_)) == (usual is :shifting(_))
+  expect (strict is :shifting) == (usual is :shifting)
   expect usual is :independent(_) or strict is not :independent(_)
 }
