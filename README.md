@@ -57,8 +57,8 @@ measures a simulated queue. Build it with `stet build demo/main.stet -o tmp/demo
 
 | `report.outcome` | What to do |
 |-|-|
-| `:settled(estimate)` | Use its `mean`, `half_width`, `low()` and `high()`, which are for one repetition |
-| `:kept_shifting(limit, spread)` | Look for what's changing, such as a growing cache or a busy machine. A looser goal won't help |
+| `:settled(estimate)` | Use its `mean`, `half_width`, `low()` and `high()`, which are for one repetition. `covers_drift` is true of a drift interval |
+| `:kept_shifting(limit, spread)` | Look for what's changing, such as a growing cache or a busy machine. A looser goal only helps if the warm-up ends |
 | `:out_of_budget(limit, obstacle)` | Raise that limit. The obstacle says what was missing, and has the interval if there was one |
 
 `report.tally` counts the readings that were warm-up, kept and left over, and its `role(n)` says which
@@ -84,6 +84,21 @@ a small event and before a large one. If no value has a majority, as with noise 
 there's no allowance even with `event_size`. Raise `min_readings` for those. A size that's too small
 gives an interval that's too narrow, so if losses come in bursts, give the size of a whole burst.
 
+### Drift
+
+Readings that are shifting, or still depend on each other, have no confidence interval. They get a
+drift interval if all of these hold:
+
+- At least half of any one of the budget's three limits is spent, so a real trend has had time to show.
+- The warm-up doesn't want more than half of the readings, as it does in a steady climb.
+- There are `min_readings`, and `min_groups` groups of at least four readings each.
+- The interval is within the goal. Its middle is the mean of the kept readings, and it reaches the
+  farthest group's mean, plus the allowances for the timer's rounding and for missed events.
+
+That's a good look like any other. Its estimate has `covers_drift`, and a run that settles on one
+prints "Settled at 100 ± 1, which covers a drift." It describes this run's drift, and promises nothing
+about a trend that goes on.
+
 ## How it decides
 
 1. A reading that's too short for the timer makes the batch 2 to 10 times as large. It and all the
@@ -94,7 +109,8 @@ gives an interval that's too narrow, so if losses come in bursts, give the size 
 3. The rest are merged in pairs, repeatedly, and tested for correlation and trend. The interval is
    Student's, widened for any correlation that's left and for the timer's rounding. If most readings
    are the same, it also allows for rare events that the run may have missed (the rule of three).
-4. It looks each time that the readings grow by a quarter, and settles after two good looks in a row.
+4. It looks each time that the readings grow by a quarter, and settles after two good looks in a row,
+   whether their intervals are ordinary or cover a drift.
 
 No method can see what the readings haven't shown yet. A warm-up that hardly moves in the first two
 looks, a rare spike or burst, a long tail, or a slow wobble beneath larger noise can all settle on a

@@ -1,8 +1,17 @@
 // Judges the readings so far.
 part of settle
 
-// The mean result of one repetition, and a confidence interval around it.
-pub data Estimate { mean: F64, half_width: F64 }
+// Smaller groups can't be tested for independence, and can't stand for a drift either.
+const smallest_drift_group = 4
+
+// The mean result of one repetition, and an interval around it.
+pub data Estimate {
+  mean: F64,
+  half_width: F64,
+  // If this is false, it's a confidence interval. If it's true, the readings moved, and the
+  // interval holds the mean of every kept group. It promises nothing about a trend that goes on.
+  covers_drift: Bool = false,
+}
 
 pub fn Estimate.low(self) -> F64 { @mean - @half_width }
 pub fn Estimate.high(self) -> F64 { @mean + @half_width }
@@ -40,7 +49,13 @@ spec fn is_success(estimate: Estimate, tally: Tally, options: Options) -> Bool {
 }
 
 // `values` has the result per repetition of each reading, and `batch` is the repetitions in each.
-fn assess(values: [F64], options: Options, batch: Count = 1) -> Assessment {
+// `is_half_spent` is about the budget.
+fn assess(
+  values: [F64],
+  options: Options,
+  batch: Count = 1,
+  is_half_spent: Bool = false,
+) -> Assessment {
   require not values.is_empty()
 
   claim result.tally.readings == values.size
@@ -64,19 +79,39 @@ fn assess(values: [F64], options: Options, batch: Count = 1) -> Assessment {
       status: :held_back(:too_few_readings),
     }
 
+  kept = values[start.size..start.size + merged.count * merged.size]
+
+  // Only late in the budget has a real trend had time to show.
+  may_cover_drift = is_half_spent
+    and start.is_over
+    and values.size >= options.min_readings
+    and merged.size >= smallest_drift_group
+
   status: Status = match merged.finding {
+    :shifting | :correlated
+      if may_cover_drift
+        and judge(drift_estimate(merged.mean, merged.spread), kept, batch, options)
+          is :on_target(estimate) => :on_target(estimate)
     :shifting => :shifting(merged.spread)
     :too_few => :held_back(:too_few_readings)
     :correlated => :held_back(:still_correlated)
     :independent(_) if values.size < options.min_readings => :held_back(:too_few_readings)
     :independent(_) if not start.is_over => :held_back(:long_warm_up)
-    :independent(half_width) => {
-      kept = values[start.size..start.size + merged.count * merged.size]
+    :independent(half_width) =>
       judge(Estimate { mean: merged.mean, half_width }, kept, batch, options)
-    }
   }
 
   Assessment { tally: tally_of(values.size, start.size, merged.count, merged.size), status }
+}
+
+// The interval around `mean` that reaches the farthest group's mean.
+fn drift_estimate(mean: F64, spread: Spread) -> Estimate {
+  reach = max(mean - spread.lowest, spread.highest - mean)
+
+  // A distance that was rounded down can leave that group just outside.
+  is_short = mean - reach > spread.lowest or mean + reach < spread.highest
+  half_width = if is_short { reach.nextafter(F64.infinity()) } else { reach }
+  Estimate { mean, half_width, covers_drift: true }
 }
 
 // Widens an estimate of the `kept` values for what they can't show, and compares it with the goal.

@@ -211,6 +211,14 @@ fn Progress.limit_reached(self) -> Limit? {
   if @seconds < budget.seconds { none } else { :seconds }
 }
 
+// Whether at least half of any one limit is spent.
+fn Progress.is_half_spent(self) -> Bool {
+  budget = @options.budget
+  @readings.size >= budget.readings.ceil_div(2)
+    or @repetitions >= budget.repetitions.ceil_div(2)
+    or 2.0 * @seconds >= budget.seconds
+}
+
 // The limit, if any, that rules out a batch `factor` times as large as one that took `seconds`.
 fn Progress.limit_for_growth(self, factor: Count, seconds: F64) -> Limit? {
   budget = @options.budget
@@ -237,7 +245,7 @@ fn Progress.assessment(self) -> Assessment {
     return Assessment { tally: tally_of(@discarded, @discarded), status: :held_back(obstacle) }
   }
 
-  Assessment { tally, status } = assess(values, @options, @batch)
+  Assessment { tally, status } = assess(values, @options, @batch, @is_half_spent())
   Assessment { tally: tally.after_warm_up(@discarded), status }
 }
 

@@ -82,6 +82,28 @@ test "an interval may reach the goal, on either side of zero, but not pass it" {
   expect compare(Estimate { mean, half_width: 2.001 }, goal) is :held_back(:too_wide(_))
 }
 
+test "a drift interval reaches the farthest group, however that distance rounds" (
+  mean: F64,
+  one: F64,
+  other: F64,
+) {
+  if not [mean, one, other].all(number => number.is_finite()) { return }
+  estimate = drift_estimate(mean, Spread { lowest: min(one, other), highest: max(one, other) })
+  expect [one, other].all(group => estimate.low() <= group <= estimate.high())
+
+  farthest = max((one - mean).abs(), (other - mean).abs())
+  expect farthest <= estimate.half_width <= farthest.nextafter(F64.infinity())
+}
+
+test "a drift interval is only rounded up if it has to be" {
+  expect drift_estimate(100.0, Spread { lowest: 99.5, highest: 101.0 }).half_width == 1.0
+
+  // In floats, 1 - (1 - 0.3) is more than 0.3.
+  sign = each(1.0, -1.0)
+  spread = Spread { lowest: min(sign * 0.3, sign), highest: max(sign * 0.3, sign) }
+  expect drift_estimate(sign, spread).half_width == F64(0.7).nextafter(1.0)
+}
+
 test "an interval reaches as far below its mean as above" {
   estimate = Estimate { mean: -8.0, half_width: 2.0 }
   expect (estimate.low(), estimate.high()) == (-10.0, -6.0)

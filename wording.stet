@@ -7,6 +7,9 @@ Report is Shown {
 
 fn Report.outcome_text(self) -> Text {
   match @outcome {
+    :settled(estimate) if estimate.covers_drift => {
+      "Settled at {@interval_text(estimate)}, which covers a drift."
+    }
     :settled(estimate) => "Settled at {@interval_text(estimate)}."
     :kept_shifting(limit, spread) => {
       gap = spread.highest - spread.lowest
@@ -54,7 +57,7 @@ fn Report.tally_text(self) -> Text {
 }
 
 fn Report.interval_text(self, estimate: Estimate) -> Text {
-  Estimate { mean, half_width } = estimate
+  Estimate { mean, half_width, .. } = estimate
   (power, unit) = @unit_for(mean)
   "{rounded(mean, digits_to_show(mean, half_width), power)} ± {rounded(half_width, 2, power)}{unit}"
 }

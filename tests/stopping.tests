@@ -116,6 +116,7 @@ test "a simulation doesn't settle before its rare loss has come" {
   report = run(unsized(16_000), rare_loss)
   expect report.tally.readings == 13_794
   expect report.outcome is :settled(estimate)
+    and not estimate.covers_drift
     and estimate.mean == 1.953125
     and (estimate.half_width - 0.2250).abs() < 0.00005
 }

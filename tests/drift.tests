@@ -1,0 +1,139 @@
+// When readings that move may still settle, as a user sees it.
+import math { tau }
+import settle { Budget, Estimate, Options, Report, Sampler }
+
+const loose = Options {
+  source: :simulation,
+  goal: :relative(0.05),
+  budget: Budget { readings: 4000 },
+}
+
+// `value` gives each reading from its position, and each batch takes `extra_seconds` besides.
+fn run(options: Options, value: fn(Int) -> F64, extra_seconds: F64 = 0.0) -> Report {
+  var sampler = Sampler.new(options)
+  loop {
+    match sampler.next {
+      :run(batch) => sampler.record(value(sampler.readings().size) * F64(batch), extra_seconds)
+      :done(report) => return report
+    }
+  }
+}
+
+fn wave(at: Int) -> F64 { 100.0 + (tau * F64(at) / 1000.0).sin() }
+
+// 99 and 101 take turns, four readings at a time.
+fn steps(at: Int) -> F64 {
+  if at / 4 % 2 == 0 { 99.0 } else { 101.0 }
+}
+
+fn headline(report: Report) -> Text { "{report}".lines()[0] }
+
+test "a wave inside the goal settles at the second look past half of the budget" {
+  report = run(loose, wave)
+  expect report.outcome is :settled(estimate)
+    and estimate.covers_drift
+    and (estimate.mean - 100.0339).abs() < 0.00005
+    and (estimate.half_width - 1.0071).abs() < 0.00005
+
+  expect "{report}" == """
+    Settled at 100 ± 1, which covers a drift.
+    2,892 readings: 0 warm-up, 2,816 kept in 22 groups of 128, 76 left over. Batch size 1.
+    """
+}
+
+test "a wave that's wider than the goal keeps shifting" {
+  expect headline(run(Options { ..loose, goal: :relative(0.005) }, wave))
+    == "Not settled: the readings kept shifting, between 99 and 101, "
+      + "until the budget of readings ran out. Their rough mean is 100."
+}
+
+test "a trend inside the goal keeps shifting, since its warm-up never ends" {
+  expect headline(run(loose, at => 100.0 + F64(at) / 10_000.0))
+    == "Not settled: the readings kept shifting, between 100.2 and 100.4, "
+      + "until the budget of readings ran out. Their rough mean is 100.3."
+}
+
+test "exactly half of any one limit is enough, and less isn't" {
+  // The looks are at 2,313, 2,892 and 3,615 readings, each of 3 repetitions and 1 second.
+  (budget, readings) = each(
+    (Budget { readings: 4626, seconds: 1e9 }, 2892),
+    (Budget { readings: 4627, seconds: 1e9 }, 3615),
+    (Budget { repetitions: 13_878, seconds: 1e9 }, 2892),
+    (Budget { repetitions: 13_879, seconds: 1e9 }, 3615),
+    (Budget { seconds: 4626.0 }, 2892),
+    (Budget { seconds: 4626.5 }, 3615),
+  )
+
+  report = run(Options { ..loose, first_batch: 3, budget }, wave, extra_seconds: 1.0)
+  expect report.outcome is :settled(_) and report.tally.readings == readings
+}
+
+test "a drift interval at the budget's end is unconfirmed" {
+  report = run(Options { ..loose, budget: Budget { readings: 2892 }, min_readings: 2313 }, wave)
+  expect report.outcome is :out_of_budget(:readings, :unconfirmed(estimate))
+    and estimate.covers_drift
+  expect headline(report).ends_with("100 ± 1 is within the goal, but unconfirmed.")
+}
+
+test "a drift interval needs the minimum readings, and the minimum groups of four" {
+  (min_readings, min_groups, has_interval) =
+    each((4000, 1000, true), (4001, 1000, false), (4000, 1001, false))
+  outcome = run(Options { ..loose, min_readings, min_groups }, wave).outcome
+  expect if has_interval {
+    outcome is :out_of_budget(_, :unconfirmed(_))
+  } else {
+    outcome is :kept_shifting(_, _)
+  }
+}
+
+test "readings that only depend on each other get a drift interval, which may just reach the goal" {
+  options = Options { ..loose, min_readings: 80, budget: Budget { readings: 80 } }
+  expect run(Options { ..options, goal: :absolute(1.0) }, steps).outcome
+    == :out_of_budget(:readings, :unconfirmed(Estimate {
+      mean: 100.0,
+      half_width: 1.0,
+      covers_drift: true,
+    }))
+
+  expect run(Options { ..options, goal: :absolute(0.999) }, steps).outcome
+    == :out_of_budget(:readings, :still_correlated)
+}
+
+test "a drift around exactly 0 doesn't meet a relative goal, and is reported as it was" {
+  options = Options { ..loose, min_readings: 80, budget: Budget { readings: 80 } }
+  expect run(options, at => steps(at) - 100.0).outcome
+    == :out_of_budget(:readings, :still_correlated)
+}
+
+test "a drift interval allows for the timer's rounding" {
+  budget = Budget { readings: 80, seconds: 1e9 }
+  options = Options { ..loose, source: :timer(0.0625), min_readings: 80, budget }
+  expect run(options, steps).outcome is :out_of_budget(_, :unconfirmed(estimate))
+    and estimate.half_width == 1.0625
+}
+
+// Of 103 readings, the last three are left over, but make smaller groups look correlated.
+fn late_jump(at: Int) -> F64 {
+  if at < 100 { 100.0 } else { 101.0 }
+}
+
+test "kept readings that never varied only get a drift interval with an event's size" {
+  options = Options { ..loose, budget: Budget { readings: 103 } }
+  expect run(options, late_jump).outcome == :out_of_budget(:readings, :still_correlated)
+  expect run(Options { ..options, event_size: 10.0 }, late_jump).outcome
+      is :out_of_budget(_, :unconfirmed(estimate))
+    and estimate.covers_drift
+    and (estimate.half_width - 0.29957).abs() < 0.00001
+}
+
+test "an ordinary interval and a drift interval confirm each other, in either order" {
+  // The looks are at 82 and 103 readings, and only one of them ends just after the jump.
+  (jump_at, covers_drift) = each((100, true), (80, false))
+  options = Options { ..loose, event_size: 0.0, min_readings: 82, budget: Budget { readings: 150 } }
+  report = run(options, at => {
+    if at < jump_at { 100.0 } else if at < jump_at + 3 or at % 2 == 1 { 101.0 } else { 99.0 }
+  })
+
+  expect report.tally.readings == 103
+  expect report.outcome is :settled(estimate) and estimate.covers_drift == covers_drift
+}
