@@ -176,3 +176,6 @@ tests/coverage.tests counts how often the 95% interval holds a known mean, in 1,
 
 The last six rows fall short with the default `min_readings`, which is the limit of rule 7 in NOTES.md.
 A 99% interval held the mean in 98% to 99% of runs, on normal readings and ones correlated by 0.5.
+
+With a budget of 2,000 readings, a drift interval held the true mean in all of the runs that settled
+on a wobble that lasts about 100 readings. For one of 1,000 that was 84%, and for one of 10,000, 74%.

@@ -217,6 +217,15 @@ test "readings that have no steady mean are reported as shifting" {
   expect counts.settled <= 10 and counts.shifting >= 900
 }
 
+// These only settle on a drift interval, which describes the run. A wobble that lasts about as long
+// as the run, or longer, can keep every group on one side of the true mean.
+test "a drift interval holds the true mean if the run outlasts the wobble" {
+  set_time_limit(120s)
+  (correlation, settled, covered) = each((0.99, 995, 995), (0.999, 930, 775), (0.9999, 830, 615))
+  counts = count_outcomes(:sticky(0.3, correlation), brief)
+  expect (counts.settled - settled).abs() <= 20 and (counts.covered - covered).abs() <= 20
+}
+
 test "steady readings that miss their goal are seldom called shifting" {
   set_time_limit(120s)
   counts = count_outcomes(:normal(1.0), Options { ..brief, goal: Goal.relative(1e-6) })

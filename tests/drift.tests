@@ -1,5 +1,6 @@
 // When readings that move may still settle, as a user sees it.
 import math { tau }
+import random
 import settle { Budget, Estimate, Options, Report, Sampler }
 
 const loose = Options {
@@ -136,4 +137,47 @@ test "an ordinary interval and a drift interval confirm each other, in either or
 
   expect report.tally.readings == 103
   expect report.outcome is :settled(estimate) and estimate.covers_drift == covers_drift
+}
+
+// The means of a report's groups. They're exact, since the readings are small whole numbers.
+fn group_means(report: Report, readings: [Int]) -> List<F64> {
+  tally = report.tally
+  List.filled_by(tally.groups, group => {
+    first = tally.warm_up + group * tally.group_size
+    F64(readings[first..first + tally.group_size].sum()) / F64(tally.group_size)
+  })
+}
+
+test "a drift interval reaches the farthest group, and is given whenever that's within the goal" (
+  seed: Int,
+  height: u8,
+  period: u8,
+  level: i8,
+  extra: u8,
+  goal: u8,
+) {
+  // There's too much noise for a usual value, so nothing is allowed for missed events.
+  var rng = random.new(seed)
+  readings = List.filled_by(200 + 4 * Int(extra), at => {
+    phase = tau * F64(at) / (50.0 + F64(period))
+    level + rng.below(8) + (F64(height) * phase.sin()).to_int_clamped(-255, 255)
+  })
+
+  reach = 1.0 + F64(goal)
+  options = Options { ..loose, goal: :absolute(reach), budget: Budget { readings: readings.size } }
+  report = run(options, at => F64(readings[at]))
+  means = group_means(report, readings)
+  mean = means.sum() / F64(means.size)
+  farthest = means.map(group => (group - mean).abs()).max() else panic("there are no groups")
+  match report.outcome {
+    :settled(estimate) | :out_of_budget(_, :unconfirmed(estimate)) if estimate.covers_drift => {
+      expect means.all(group => estimate.low() <= group <= estimate.high())
+      expect (estimate.mean - mean).abs() < 1e-9 and (estimate.half_width - farthest).abs() < 1e-9
+      expect 2 * report.tally.readings >= readings.size and report.tally.group_size >= 4
+    }
+    :kept_shifting(_, _) | :out_of_budget(_, :still_correlated) => {
+      expect farthest > reach - 1e-9 or report.tally.warm_up == readings.size / 2
+    }
+    else => {}
+  }
 }
