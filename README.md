@@ -129,6 +129,9 @@ These hold for every `Sampler`, whatever its options and readings:
 - An interval that's too wide or unconfirmed also has the minimum groups, and at least `min_readings`
   readings since the last that was too short.
 - Without `event_size`, a simulation only gets an interval, settled or not, if its kept readings differ.
+- An estimate with `covers_drift` comes after at least half of one limit is spent, and from groups of
+  at least four readings. It holds the mean of every kept group. That its width reaches the farthest
+  of them despite rounding is checked on every call, and an interval that didn't wouldn't be given.
 - It never says settled once any part of the budget has run out.
 - It never asks for more readings or repetitions than the budget has, or for a batch once the seconds
   are spent.
@@ -153,9 +156,10 @@ your function, which is only tested. So is that `measure` returns its `Sampler`'
 
 The statistics are only tested: where the warm-up ends, that the estimate is the mean of the kept
 readings and `rough_mean` that of all after the warm-up, how wide the interval is, that steady readings
-do settle, and whether a report says that they kept shifting or names an obstacle. So is the wording of
-reports, and that printing one causes no panic. The options' ranges are checked at run time, and one
-that's out of range is a panic.
+do settle, and whether a report says that they kept shifting or names an obstacle. So is that a drift
+interval waits for the warm-up to end, is given whenever it's due, and is marked with `covers_drift`.
+So is the wording of reports, and that printing one causes no panic. The options' ranges are checked
+at run time, and one that's out of range is a panic.
 
 tests/coverage.tests counts how often the 95% interval holds a known mean, in 1,000 runs of each:
 

@@ -48,6 +48,12 @@ spec fn is_success(estimate: Estimate, tally: Tally, options: Options) -> Bool {
     and tally.left_over < tally.group_size
 }
 
+// The rule that a drift interval has to meet. `values` are those that follow the warm-up.
+spec fn holds_every_group(estimate: Estimate, tally: Tally, values: [F64]) -> Bool {
+  tally.group_size >= 4
+    and groups.are_within(values, tally.group_size, tally.groups, estimate.low(), estimate.high())
+}
+
 // `values` has the result per repetition of each reading, and `batch` is the repetitions in each.
 // `is_half_spent` is about the budget.
 fn assess(
@@ -72,6 +78,12 @@ fn assess(
     any at in first..first + result.tally.kept { values[at] != values[first] }
   }
 
+  claim result.status is not :held_back(:unconfirmed(_))
+  claim if result.status is :held_back(:too_wide(estimate)) { not estimate.covers_drift }
+  claim if result.status is :on_target(estimate) and estimate.covers_drift {
+    is_half_spent and holds_every_group(estimate, result.tally, values[result.tally.warm_up..])
+  }
+
   start = warm_up.find(values)
   merged = groups.merge(values[start.size..], options.min_groups, options.confidence)
     else return Assessment {
@@ -89,9 +101,8 @@ fn assess(
 
   status: Status = match merged.finding {
     :shifting | :correlated
-      if may_cover_drift
-        and judge(drift_estimate(merged.mean, merged.spread), kept, batch, options)
-          is :on_target(estimate) => :on_target(estimate)
+      if may_cover_drift and cover_drift(merged, kept, batch, options) is some(estimate) =>
+        :on_target(estimate)
     :shifting => :shifting(merged.spread)
     :too_few => :held_back(:too_few_readings)
     :correlated => :held_back(:still_correlated)
@@ -102,6 +113,20 @@ fn assess(
   }
 
   Assessment { tally: tally_of(values.size, start.size, merged.count, merged.size), status }
+}
+
+// Returns the groups' drift interval, if it's on target.
+fn cover_drift(merged: groups.Groups, kept: [F64], batch: Count, options: Options) -> Estimate? {
+  spread = merged.spread
+  :on_target(estimate) =
+    judge(drift_estimate(merged.mean, spread), kept, batch, options) else return none
+
+  // This should always be true, but the prover can't follow the rounding.
+  if estimate.low() <= spread.lowest and spread.highest <= estimate.high() {
+    estimate
+  } else {
+    none
+  }
 }
 
 // The interval around `mean` that reaches the farthest group's mean.

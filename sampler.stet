@@ -71,6 +71,11 @@ spec fn Progress.justifies(self, report: Report) -> Bool {
     and if report.outcome is :settled(_) | :out_of_budget(_, :too_wide(_) | :unconfirmed(_)) {
       @has_a_scale(report.tally)
     }
+    and if report.outcome is :settled(estimate)
+          | :out_of_budget(_, :too_wide(estimate) | :unconfirmed(estimate))
+        and estimate.covers_drift {
+          @allows_drift(estimate, report.tally)
+        }
     and match report.outcome {
       :settled(estimate) => {
         usable = @readings.size - @discarded
@@ -95,6 +100,16 @@ spec fn Progress.has_a_scale(self, tally: Tally) -> Bool {
     or any at in tally.warm_up..tally.warm_up + tally.kept {
       @readings[at].per_repetition() != @readings[tally.warm_up].per_repetition()
     }
+}
+
+spec fn Progress.allows_drift(self, estimate: Estimate, tally: Tally) -> Bool {
+  budget = @options.budget
+  is_late = 2 * @readings.size >= budget.readings
+    or 2 * @repetitions >= budget.repetitions
+    or 2.0 * @seconds >= budget.seconds
+
+  values = @readings[tally.warm_up..].map(reading => reading.per_repetition())
+  is_late and holds_every_group(estimate, tally, values)
 }
 
 // Whether `limit` rules out the next batch, and no limit that's named before it does.

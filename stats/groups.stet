@@ -30,11 +30,27 @@ pub type Finding =
 // The lowest and highest of the groups' means.
 pub data Spread { lowest: F64, highest: F64 }
 
+pub spec fn Spread.has_nan(self) -> Bool { @lowest.is_nan() or @highest.is_nan() }
+
 // The groups cover the first `size * count` values, and `mean` is the mean of just those.
 pub data Groups { size: Size, count: Size, mean: F64, spread: Spread, finding: Finding }
 
 // One way to group the values.
 data Level { size: Size, means: List<F64>, summary: Summary }
+
+// The mean of a group of `size` values, counting groups from 0. The size is a power of two, and
+// the mean is taken by halves, which says how it's rounded.
+pub spec fn mean_of(values: [F64], size: Int, group: Int) -> F64 {
+  decreases size
+
+  if size <= 1 { return values.get(group) else 0.0 }
+  mean_of(values, size / 2, 2 * group) / 2.0 + mean_of(values, size / 2, 2 * group + 1) / 2.0
+}
+
+// Whether the means of the first `count` groups of `size` values all lie from `low` to `high`.
+pub spec fn are_within(values: [F64], size: Int, count: Int, low: F64, high: F64) -> Bool {
+  every group in 0..count { low <= mean_of(values, size, group) <= high }
+}
 
 // Returns none if there aren't enough values for `min_groups` groups of one.
 pub fn merge(values: [F64], min_groups: Int, confidence: F64) -> Groups? {
@@ -45,6 +61,10 @@ pub fn merge(values: [F64], min_groups: Int, confidence: F64) -> Groups? {
     groups.count >= min_groups
       and groups.size >= 1
       and groups.size * groups.count <= values.size < groups.size * (groups.count + 1)
+  }
+
+  claim if result is some(groups) and not groups.spread.has_nan() {
+    are_within(values, groups.size, groups.count, groups.spread.lowest, groups.spread.highest)
   }
 
   if values.size < min_groups { return none }
@@ -81,12 +101,14 @@ fn doubling_levels(values: [F64], min_groups: Int) -> List<Level> {
     level.means.size >= min_groups
       and level.size >= 1
       and level.size * level.means.size <= values.size < level.size * (level.means.size + 1)
+      and every group, mean in level.means { identical(mean, mean_of(values, level.size, group)) }
   }
 
   var levels = List<Level>(), means = copy values, size = 1
   while means.size >= min_groups {
     decreases means.size
     invariant size >= 1 and size * means.size <= values.size < size * (means.size + 1)
+    invariant every group, mean in means { identical(mean, mean_of(values, size, group)) }
 
     // Each is halved first, since their sum could overflow.
     merged = List.filled_by(means.size / 2, at => means[2 * at] / 2.0 + means[2 * at + 1] / 2.0)
@@ -139,7 +161,16 @@ fn Level.half_width(self, confidence: F64) -> F64 {
 }
 
 fn Level.spread(self) -> Spread {
+  claim result.has_nan() or every mean in @means { result.lowest <= mean <= result.highest }
+
   var lowest = F64.infinity(), highest = -F64.infinity()
-  for mean in @means { (lowest, highest) = (min(lowest, mean), max(highest, mean)) }
+  for at, mean in @means {
+    invariant lowest.is_nan()
+      or highest.is_nan()
+      or every earlier in @means[..at] { lowest <= earlier <= highest }
+
+    (lowest, highest) = (min(lowest, mean), max(highest, mean))
+  }
+
   Spread { lowest, highest }
 }
