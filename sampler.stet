@@ -254,6 +254,12 @@ fn Progress.give_up(self, limit: Limit) -> Report {
 }
 
 fn Progress.assessment(self) -> Assessment {
+  claim if result.status is :on_target(estimate)
+      | :held_back(:too_wide(estimate) | :unconfirmed(estimate)) {
+    @has_a_scale(result.tally)
+      and if estimate.covers_drift { @allows_drift(estimate, result.tally) }
+  }
+
   values = @values_from(@discarded)
   if values.is_empty() {
     obstacle: Obstacle = if @discarded > 0 { :too_short } else { :too_few_readings }

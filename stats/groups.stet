@@ -164,13 +164,6 @@ fn Level.spread(self) -> Spread {
   claim result.has_nan() or every mean in @means { result.lowest <= mean <= result.highest }
 
   var lowest = F64.infinity(), highest = -F64.infinity()
-  for at, mean in @means {
-    invariant lowest.is_nan()
-      or highest.is_nan()
-      or every earlier in @means[..at] { lowest <= earlier <= highest }
-
-    (lowest, highest) = (min(lowest, mean), max(highest, mean))
-  }
-
+  for mean in @means { (lowest, highest) = (min(lowest, mean), max(highest, mean)) }
   Spread { lowest, highest }
 }
