@@ -28,20 +28,18 @@
   with the rough mean, in the same digits as its range.
 - Left-over readings are the newest ones, which didn't fill a group. With too few readings to make
   the minimum number of groups, all that follow the warm-up are left over. A jump that only shows in
-  left-over readings doesn't stop a run from settling.
+  left-over readings may not stop a run from settling.
 - A too-short reading starts the run over however late it comes, and `min_readings` counts from there.
 - A batch also grows until one tick of the timer is at most a tenth of the goal.
 - A run ends at once if the next batch won't fit in the repetitions that are left, or if a grown
   batch is expected to outlast the seconds that are left. The last batch may still overrun them.
 - A run doesn't settle while the warm-up would take more than half of the readings at its batch size.
-- Readings that shift or depend on each other only settle on a drift interval. That takes half of any
-  one limit spent, a warm-up that's over, the minimum readings, the minimum groups of at least four
-  readings, and every group's mean within the goal once the usual allowances are added.
+- If readings move and get no drift interval, the report says that they kept shifting or depended on
+  each other, and never that the interval was too wide.
+- An unconfirmed drift interval prints like any other, so only `covers_drift` tells it apart.
 - A `min_groups` above 20 doesn't change whether readings count as shifting. They must also look
   independent when merged down to about 20 groups.
 - A mean of exactly 0 never meets a relative goal.
-- A missed event is taken to be `event_size` divided by the batch, or the largest departure seen if
-  that's larger. A timer's runs ignore the size.
 - "The readings never varied" only takes the place of an interval, so every other obstacle comes first.
 - A simulation's readings may be negative.
 - If several limits are reached together, the report names readings first, and then repetitions.

@@ -47,10 +47,10 @@ measures a simulated queue. Build it with `stet build demo/main.stet -o tmp/demo
 |-|-|-|
 | `source` | | `:timer(resolution)` for times in seconds, or `:simulation` for exact numbers in any unit |
 | `goal` | `:relative(0.01)` | How far the interval may reach on each side. It can also be `:absolute(amount)` |
-| `confidence` | 0.95 | How often the interval should hold the true mean |
+| `confidence` | 0.95 | How often an ordinary interval should hold the true mean |
 | `min_groups` | 20 | The fewest groups behind an interval. It's at least 10, and a run needs four times as many readings |
 | `min_readings` | 100 | The fewest readings behind an interval, and when the first look is |
-| `event_size` | none | How far one rare event would move one repetition's result, for a simulation. It's finite, and 0 or more |
+| `event_size` | none | How far one rare event would move one repetition's result. It's finite, and 0 or more. A timer's runs ignore it |
 | `first_batch` | 1 | The repetitions in the first batch. A simulation's batches all have this many |
 | `min_ticks` | 1000 | How many times the timer's resolution a kept reading has to last |
 | `budget` | 30 seconds, 10^6 readings, 10^12 repetitions | The run ends at the first of these. Its seconds are a timer's readings, plus any `extra_seconds` that you give `record` |
