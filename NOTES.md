@@ -1,10 +1,9 @@
 # Notes
 
 ## Open questions
-- **Should `event_size` also widen the interval of readings that have no usual value?** The allowance
-  for missed events only applies when over half of the kept readings are the same, and the size only
-  says how large it is. So a simulation with noise in every reading can still settle before its rare
-  event has come, even with a size. Allowing for it always would mend that, but lengthen those runs.
+- **Should a simulation whose pairs all have the same ratio count as never varied?** The ticket names
+  each version's readings and the pairs' differences, so a candidate that's always twice the baseline
+  settles at a ratio of 2 ± 0 with no `event_size`. Shared random numbers could hide an event there too.
 
 ## Rules that must always hold
 1. Every reading that I report is counted exactly once, as warm-up, kept or left over.
@@ -17,8 +16,14 @@
 7. The interval holds the true mean about as often as its confidence says, even if my readings
    start cold or depend on each other. Today that needs `min_readings` to outlast any slow wobble,
    rare spike, long tail or slow warm-up.
-8. A simulation whose kept readings are all the same never settles unless I gave an event's size.
-9. A drift interval holds the mean of every kept group.
+8. A simulation whose kept readings are all the same never settles unless I gave an event's size. In
+   a comparison, that goes for either version's kept readings, and for the kept pairs' differences.
+9. A drift interval holds the mean of every kept group, or in a comparison its ratio or difference.
+10. A pair is never split: its two readings are warm-up, kept or left over together.
+11. A candidate is only called lower or higher when the comparison has settled, with its whole
+    interval on that side.
+12. The two versions together are never asked for more than my budget allows.
+13. A change of speed that multiplies both versions alike doesn't bias a ratio, or keep it from settling.
 
 ## Other rules
 - The default minimum is 100 readings, though a run that short can miss what rule 7's limit names.
@@ -43,3 +48,19 @@
 - "The readings never varied" only takes the place of an interval, so every other obstacle comes first.
 - A simulation's readings may be negative.
 - If several limits are reached together, the report names readings first, and then repetitions.
+- A simulation's interval always allows for missed events of the size that I gave. Departures only
+  count where over half of the kept readings are the same.
+
+### Comparisons
+- A pair is one batch of each version. The baseline goes first in the first pair, and then the order
+  alternates. Minimum readings, looks and groups count pairs, and the budget counts batches.
+- A too-short reading grows only its own version's batch, from the next pair on. Its pair and all
+  earlier ones are warm-up.
+- A pair only starts if both batches fit the readings and repetitions that are left, and a comparison
+  only settles with room for another pair.
+- An absolute goal gives the difference of the kept means, and a relative goal their ratio, which
+  needs both means above 0. The interval allows for both timers' rounding, and once for missed events.
+- If the seconds run out in mid-pair, the lone reading is left over, even if it was too short. It's in
+  none of the report's means.
+- When a batch has to grow, the comparison ends at once if the whole next pair is expected to outlast
+  the seconds that are left.
