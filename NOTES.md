@@ -48,8 +48,6 @@
 - "The readings never varied" only takes the place of an interval, so every other obstacle comes first.
 - A simulation's readings may be negative.
 - If several limits are reached together, the report names readings first, and then repetitions.
-- A simulation's interval always allows for missed events of the size that I gave. Departures only
-  count where over half of the kept readings are the same.
 
 ### Comparisons
 - A pair is one batch of each version. The baseline goes first in the first pair, and then the order

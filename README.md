@@ -75,14 +75,13 @@ all the same has no interval, whatever their value, and goes on. If its budget e
 is `:never_varied`. To let it settle, give `event_size`: 100 for a trial that counts as 100 or 0, or
 0 for a true constant, which then settles at ± 0.
 
-When over half of the kept readings are the same, the interval allows for events that the run may have
-missed, which is three of them at 95%. Each is taken to be `event_size` divided by the batch, or the
-largest departure seen if that's larger.
+With `event_size`, a simulation's interval always allows for events that the run may have missed, which
+is three of them at 95%. Each is taken to be `event_size` divided by the batch. When over half of the
+kept readings are the same, the largest departure seen is used if that's larger, or if there's no size.
 
-The rule has a limit. Any difference between kept readings lifts it, so a run can still settle after
-a small event and before a large one. If no value has a majority, as with noise in every reading,
-there's no allowance even with `event_size`. Raise `min_readings` for those. A size that's too small
-gives an interval that's too narrow, so if losses come in bursts, give the size of a whole burst.
+The rule has a limit. Without a size, any difference between kept readings lifts it, so a run can still
+settle after a small event and before a large one, or on noise alone. A size that's too small gives an
+interval that's too narrow, so if losses come in bursts, give the size of a whole burst.
 
 ### Drift
 
@@ -108,7 +107,8 @@ about a trend that goes on.
    start it only counts as warm-up in the first twentieth of the readings.
 3. The rest are merged in pairs, repeatedly, and tested for correlation and trend. The interval is
    Student's, widened for any correlation that's left and for the timer's rounding. If most readings
-   are the same, it also allows for rare events that the run may have missed (the rule of three).
+   are the same, or a simulation has an `event_size`, it also allows for rare events that the run may
+   have missed (the rule of three).
 4. It looks each time that the readings grow by a quarter, and settles after two good looks in a row,
    whether their intervals are ordinary or cover a drift.
 
@@ -171,6 +171,7 @@ tests/coverage.tests counts how often the 95% interval holds a known mean, in 1,
 | After one of 0.6 to 10 times the noise, with `min_readings: 2000` | 92% to 98% of 200 runs |
 | Waits for a server that's 50% busy | 94% |
 | A rare 1 among zeros, or a rare 0 among ones or hundreds | 96% or more |
+| Noise, and a loss of 1,000 once in 500 whose size is given | 95% or more of 200 runs |
 | With a large spike in 1 of 50 | 85%, or 97% with `min_readings: 1000` |
 | With a long tail (lognormal), and a goal of 50% | 86%, or 95% with `min_readings: 5000` |
 | Waits for a server that's 80% busy, and a goal of 30% | 83%, or 90% with `min_readings: 5000` |

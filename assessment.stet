@@ -155,20 +155,35 @@ fn judge(estimate: Estimate, kept: [F64], batch: Count, options: Options) -> Sta
   compare(Estimate { ..estimate, half_width: estimate.half_width + margin }, options.goal)
 }
 
-// Values that are mostly the same look like a count of rare events, and Student's interval is too
-// narrow for one that has seen few or none. This is the "rule of three": at 95% confidence, a run
-// may have missed three events by chance. An event is taken to be the largest departure so far,
-// or what one of the size that was given would add to a batch's mean, if that's larger.
+// Student's interval is too narrow for a run that has seen few rare events, or none. An event is
+// taken to be the largest departure so far, or one of the size that was given, if that's larger.
 fn rare_event_error(values: [F64], batch: Count, options: Options) -> F64 {
-  usual = series.majority(values) else return 0.0
-  var event = 0.0
-  for value in values { event = max(event, (value - usual).abs()) }
-  if options.source is :simulation and options.event_size is some(size) {
-    event = max(event, size / F64(batch))
-  }
+  event = max(largest_departure(values), given_event(batch, options))
+  missed_events(event, values.size, options)
+}
 
+// Only values that are mostly the same look like a count of rare events, so others have none.
+fn largest_departure(values: [F64]) -> F64 {
+  usual = series.majority(values) else return 0.0
+  var largest = 0.0
+  for value in values { largest = max(largest, (value - usual).abs()) }
+  largest
+}
+
+// What an event of the size that was given would add to a batch's mean.
+fn given_event(batch: Count, options: Options) -> F64 {
+  if options.source is :simulation and options.event_size is some(size) {
+    size / F64(batch)
+  } else {
+    0.0
+  }
+}
+
+// How far missed events may have put a mean of `count` values out. This is the "rule of three": at
+// 95% confidence, a run may have missed three by chance.
+fn missed_events(event: F64, count: Size, options: Options) -> F64 {
   missed = -(1.0 - options.confidence).ln()
-  event / F64(values.size) * missed
+  event / F64(count) * missed
 }
 
 fn compare(estimate: Estimate, goal: Goal) -> Status {

@@ -48,10 +48,14 @@ test "an event is the size that was given over the batch, or the largest departu
   expect error.is_near(2.995732 * event / 5.0, 1e-6)
 }
 
-test "a timer's values, and ones with no usual value, take no notice of an event's size" {
+test "a timer's values take no notice of an event's size" {
   timed = Options { source: :timer(1e-3), event_size: 5.0 }
-  expect rare_event_error(List.filled(5, 1.0), 1, timed) == 0.0
-  expect rare_event_error([1.0, 2.0, 3.0], 1, Options { ..exact, event_size: 5.0 }) == 0.0
+  expect rare_event_error(each(List.filled(3, 1.0), [1.0, 2.0, 3.0]), 1, timed) == 0.0
+}
+
+test "values with no usual value allow for the size that was given, and not for departures" {
+  error = rare_event_error([1.0, 2.0, 300.0], 2, Options { ..exact, event_size: 5.0 })
+  expect error.is_near(2.995732 * 2.5 / 3.0, 1e-6)
 }
 
 test "a warm-up isn't taken for the size of a rare event" {

@@ -16,6 +16,7 @@ type Process =
   | long_tail
   | bursts
   | rare_spikes
+  | noisy_loss
   | hidden_wobble
   | events(F64)    // It holds the chance that a reading is 1, and not 0.
   | percent_trial  // It's 100, or 0 once in 100 readings.
@@ -60,6 +61,7 @@ fn Simulation.step(edit self) -> F64 {
       @state
     }
     :rare_spikes => 98.0 + @rng.normal() + if @rng.chance(0.02) { 100.0 } else { 0.0 }
+    :noisy_loss => 102.0 + @rng.normal() - if @rng.chance(0.002) { 1000.0 } else { 0.0 }
     // Noise of 5% over a wobble of 1%, which takes some 200 readings to forget where it was.
     :hidden_wobble => {
       correlation = if @steps == 1 { 0.0 } else { 0.995 }
@@ -196,6 +198,13 @@ test "a trial that's counted as 100 or 0 is covered, with an event's size or wit
   counts = count_outcomes(:percent_trial, each(options, Options { ..options, event_size: 100.0 }))
   expect counts.settled == runs
   expect counts.covered >= 940
+}
+
+test "a rare loss under noise is covered if its size is given" {
+  set_time_limit(120s)
+  options = Options { source: :simulation, goal: :absolute(1.0), event_size: 1000.0 }
+  counts = count_outcomes(:noisy_loss, options, seeds: 200)
+  expect counts.settled == 200 and counts.covered >= 190
 }
 
 test "a lower confidence gives intervals that miss more often" {

@@ -135,6 +135,18 @@ test "with an event's size, a constant settles once three missed events would be
     and (estimate.half_width - half_width).abs() <= 0.0001 * half_width
 }
 
+test "an event's size is allowed for even if no value has a majority" {
+  options = Options { source: :simulation, goal: :absolute(0.5) }
+  report = run(Options { ..options, event_size: 100.0 }, at => F64(99 + at % 4))
+  expect (report.tally.readings, report.tally.kept) == (757, 756)
+  expect report.outcome is :settled(estimate)
+    and estimate.mean == 100.5
+    and (estimate.half_width - 0.3963).abs() < 0.00005
+
+  eventless = run(each(options, Options { ..options, event_size: 0.0 }), at => F64(99 + at % 4))
+  expect eventless.outcome is :settled(_) and eventless.tally.readings == 125
+}
+
 test "readings that only varied in the warm-up, or in what's left over, never varied" {
   odd_one = each(0, 160)
   report = run(unsized(161), at => if at == odd_one { 5.0 } else { 4.0 })
