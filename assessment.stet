@@ -34,6 +34,12 @@ type Status = on_target(Estimate) | shifting(Spread) | held_back(Obstacle)
 
 data Assessment { tally: Tally, status: Status }
 
+// The assessment of a run that has no readings but the `discarded` ones, which were too short.
+fn nothing_to_assess(discarded: Size) -> Assessment {
+  obstacle: Obstacle = if discarded > 0 { :too_short } else { :too_few_readings }
+  Assessment { tally: tally_of(discarded, discarded), status: :held_back(obstacle) }
+}
+
 // The rule that a settled run has to meet. It's written apart from the code that decides.
 spec fn is_success(estimate: Estimate, tally: Tally, options: Options) -> Bool {
   is_within_goal = match options.goal {
@@ -92,34 +98,45 @@ fn assess(
     }
 
   kept = values[start.size..start.size + merged.count * merged.size]
-
-  // Only late in the budget has a real trend had time to show.
-  may_cover_drift = is_half_spent
-    and start.is_over
-    and values.size >= options.min_readings
-    and merged.size >= smallest_drift_group
-
-  status: Status = match merged.finding {
-    :shifting | :correlated
-      if may_cover_drift and cover_drift(merged, kept, batch, options) is some(estimate) =>
-        :on_target(estimate)
-    :shifting => :shifting(merged.spread)
-    :too_few => :held_back(:too_few_readings)
-    :correlated => :held_back(:still_correlated)
-    :independent(_) if values.size < options.min_readings => :held_back(:too_few_readings)
-    :independent(_) if not start.is_over => :held_back(:long_warm_up)
-    :independent(half_width) =>
-      judge(Estimate { mean: merged.mean, half_width }, kept, batch, options)
-  }
+  status = status_of(merged, start.is_over, values.size, options, is_half_spent, estimate => {
+    judge(estimate, kept, batch, options)
+  })
 
   Assessment { tally: tally_of(values.size, start.size, merged.count, merged.size), status }
 }
 
+// What the groups come to, after `count` readings in all. `judged` widens an estimate for what the
+// groups can't show, and compares it with the goal.
+fn status_of(
+  merged: groups.Groups,
+  is_warm: Bool,
+  count: Size,
+  options: Options,
+  is_half_spent: Bool,
+  judged: pure fn(Estimate) -> Status,
+) -> Status {
+  // Only late in the budget has a real trend had time to show.
+  may_cover_drift = is_half_spent
+    and is_warm
+    and count >= options.min_readings
+    and merged.size >= smallest_drift_group
+
+  match merged.finding {
+    :shifting | :correlated if may_cover_drift and cover_drift(merged, judged) is some(estimate) =>
+      :on_target(estimate)
+    :shifting => :shifting(merged.spread)
+    :too_few => :held_back(:too_few_readings)
+    :correlated => :held_back(:still_correlated)
+    :independent(_) if count < options.min_readings => :held_back(:too_few_readings)
+    :independent(_) if not is_warm => :held_back(:long_warm_up)
+    :independent(half_width) => judged(Estimate { mean: merged.mean, half_width })
+  }
+}
+
 // Returns the groups' drift interval, if it's on target.
-fn cover_drift(merged: groups.Groups, kept: [F64], batch: Count, options: Options) -> Estimate? {
+fn cover_drift(merged: groups.Groups, judged: pure fn(Estimate) -> Status) -> Estimate? {
   spread = merged.spread
-  :on_target(estimate) =
-    judge(drift_estimate(merged.mean, spread), kept, batch, options) else return none
+  :on_target(estimate) = judged(drift_estimate(merged.mean, spread)) else return none
 
   // This should always be true, but the prover can't follow the rounding.
   if estimate.low() <= spread.lowest and spread.highest <= estimate.high() {
@@ -145,14 +162,19 @@ fn judge(estimate: Estimate, kept: [F64], batch: Count, options: Options) -> Sta
   if options.goal is :relative(_) and estimate.mean == 0.0 { return :held_back(:zero_mean) }
 
   // Such values may be waiting for an event of any size, so no interval would be wide enough.
-  if options.source is :simulation
-      and options.event_size is none
-      and kept.all(value => value == kept[0]) {
-    return :held_back(:never_varied)
-  }
+  if options.needs_variety() and is_constant(kept) { return :held_back(:never_varied) }
 
   margin = rounding_error(batch, options) + rare_event_error(kept, batch, options)
-  compare(Estimate { ..estimate, half_width: estimate.half_width + margin }, options.goal)
+  against_goal(estimate.widened(margin), options.goal)
+}
+
+// Whether only a difference between readings can say how far out their mean may be.
+fn Options.needs_variety(self) -> Bool { @source is :simulation and @event_size is none }
+
+fn is_constant(values: [F64]) -> Bool { values.all(value => value == values[0]) }
+
+fn Estimate.widened(self, margin: F64) -> Estimate {
+  Estimate { ..self, half_width: @half_width + margin }
 }
 
 // Student's interval is too narrow for a run that has seen few rare events, or none. An event is
@@ -186,7 +208,7 @@ fn missed_events(event: F64, count: Size, options: Options) -> F64 {
   event / F64(count) * missed
 }
 
-fn compare(estimate: Estimate, goal: Goal) -> Status {
+fn against_goal(estimate: Estimate, goal: Goal) -> Status {
   if estimate.half_width.is_finite() and estimate.half_width <= goal.allowance(estimate.mean) {
     :on_target(estimate)
   } else {

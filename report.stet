@@ -9,6 +9,15 @@ pub type Outcome =
   | kept_shifting(Limit, Spread)  // The budget ran out while the readings were clearly moving.
   | out_of_budget(Limit, Obstacle)
 
+// How a run ends if it has this status when `limit` runs out.
+fn Status.outcome_at(self, limit: Limit) -> Outcome {
+  match self {
+    :on_target(estimate) => :out_of_budget(limit, :unconfirmed(estimate))
+    :shifting(spread) => :kept_shifting(limit, spread)
+    :held_back(obstacle) => :out_of_budget(limit, obstacle)
+  }
+}
+
 pub data Report {
   outcome: Outcome,
   tally: Tally,

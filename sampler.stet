@@ -37,14 +37,12 @@ type Progress {
   seconds: F64 = 0.0,
   // The readings up to the last that was too short for the timer. They're all warm-up.
   discarded: Size = 0,
-  // How many later readings there will be at the next look, and whether the last was on target.
-  next_look: Int,
-  was_on_target: Bool = false,
+  looks: Looks,
 }
   claim @repetitions == @readings.sum(reading => reading.repetitions)
   claim 0 <= @repetitions <= @options.budget.repetitions
   claim @discarded <= @readings.size <= @options.budget.readings
-  claim @next_look >= @options.min_readings + if @was_on_target { 1 } else { 0 }
+  claim @looks.next >= @options.min_readings + if @looks.was_on_target { 1 } else { 0 }
   claim every at in @discarded..@readings.size {
     @readings[at].repetitions == @batch and dwarfs_resolution(@readings[at], @options)
   }
@@ -137,7 +135,7 @@ pub fn Sampler.new(options: Options) -> Sampler {
   claim result.readings().is_empty() and identical(result.progress.options, options)
   claim result.progress.seconds == 0.0 and result.progress.batch == options.first_batch
 
-  var progress = Progress { options, batch: options.first_batch, next_look: options.min_readings }
+  var progress = Progress { options, batch: options.first_batch, looks: Looks.new(options) }
   next = progress.decide()
   Sampler { progress, next }
 }
@@ -175,12 +173,16 @@ pub fn Sampler.record(edit self, total: F64, extra_seconds: F64 = 0.0) fails Ref
   }
 
   :run(repetitions) = @next else fail :already_done
-  if not total.is_finite() or not extra_seconds.is_finite() { fail :not_finite }
-  timed_seconds = if @progress.options.source is :timer(_) { total } else { 0.0 }
-  if timed_seconds < 0.0 or extra_seconds < 0.0 { fail :negative_time }
+  seconds = seconds_after(@progress.seconds, total, extra_seconds, @progress.options.source)
+  @next = @progress.add(Reading { repetitions, total }, seconds)
+}
 
-  @next =
-    @progress.add(Reading { repetitions, total }, @progress.seconds + timed_seconds + extra_seconds)
+// The seconds that a run has `spent` once it's charged for a batch, unless that batch is refused.
+fn seconds_after(spent: F64, total: F64, extra_seconds: F64, source: Source) -> F64 fails Refusal {
+  if not total.is_finite() or not extra_seconds.is_finite() { fail :not_finite }
+  timed_seconds = if source is :timer(_) { total } else { 0.0 }
+  if timed_seconds < 0.0 or extra_seconds < 0.0 { fail :negative_time }
+  spent + timed_seconds + extra_seconds
 }
 
 // Adds a reading, after which the run has taken `seconds` in all.
@@ -194,8 +196,7 @@ fn Progress.add(edit self, reading: Reading, seconds: F64) -> Step {
 
   // Even after many long readings, a short one means that the work has sped up, so start over.
   @discarded = @readings.size
-  @next_look = @options.min_readings
-  @was_on_target = false
+  @looks = Looks.new(@options)
   if @limit_for_growth(factor, reading.total) is some(limit) { return :done(@give_up(limit)) }
   @batch *= factor
   :run(@batch)
@@ -205,18 +206,11 @@ fn Progress.decide(edit self) -> Step {
   // The budget is tested first, so a run that has used it up can't settle.
   if @limit_reached() is some(limit) { return :done(@give_up(limit)) }
   usable = @readings.size - @discarded
-  if usable < @next_look { return :run(@batch) }
+  if usable < @looks.next { return :run(@batch) }
 
-  // Looks are a quarter further apart each time, so their total cost is in proportion to the
-  // readings. Each is a chance to be fooled, so it takes two in a row to settle.
   Assessment { tally, status } = @assessment()
-  @next_look = usable + usable.ceil_div(4)
-  is_confirmed = replace(edit @was_on_target, status is :on_target(_))
-  if is_confirmed and status is :on_target(estimate) {
-    return :done(@report(:settled(estimate), tally))
-  }
-
-  :run(@batch)
+  estimate = @looks.confirm(usable, status) else return :run(@batch)
+  :done(@report(:settled(estimate), tally))
 }
 
 fn Progress.limit_reached(self) -> Limit? {
@@ -224,14 +218,6 @@ fn Progress.limit_reached(self) -> Limit? {
   if @readings.size >= budget.readings { return :readings }
   if @batch > budget.repetitions - @repetitions { return :repetitions }
   if @seconds < budget.seconds { none } else { :seconds }
-}
-
-// Whether at least half of any one limit is spent.
-fn Progress.is_half_spent(self) -> Bool {
-  budget = @options.budget
-  @readings.size >= budget.readings.ceil_div(2)
-    or @repetitions >= budget.repetitions.ceil_div(2)
-    or 2.0 * @seconds >= budget.seconds
 }
 
 // The limit, if any, that rules out a batch `factor` times as large as one that took `seconds`.
@@ -244,13 +230,7 @@ fn Progress.limit_for_growth(self, factor: Count, seconds: F64) -> Limit? {
 
 fn Progress.give_up(self, limit: Limit) -> Report {
   Assessment { tally, status } = @assessment()
-  outcome: Outcome = match status {
-    :on_target(estimate) => :out_of_budget(limit, :unconfirmed(estimate))
-    :shifting(spread) => :kept_shifting(limit, spread)
-    :held_back(obstacle) => :out_of_budget(limit, obstacle)
-  }
-
-  @report(outcome, tally)
+  @report(status.outcome_at(limit), tally)
 }
 
 fn Progress.assessment(self) -> Assessment {
@@ -261,12 +241,10 @@ fn Progress.assessment(self) -> Assessment {
   }
 
   values = @values_from(@discarded)
-  if values.is_empty() {
-    obstacle: Obstacle = if @discarded > 0 { :too_short } else { :too_few_readings }
-    return Assessment { tally: tally_of(@discarded, @discarded), status: :held_back(obstacle) }
-  }
+  if values.is_empty() { return nothing_to_assess(@discarded) }
 
-  Assessment { tally, status } = assess(values, @options, @batch, @is_half_spent())
+  is_half_spent = @options.budget.is_half_spent(@readings.size, @repetitions, @seconds)
+  Assessment { tally, status } = assess(values, @options, @batch, is_half_spent)
   Assessment { tally: tally.after_warm_up(@discarded), status }
 }
 

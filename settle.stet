@@ -8,7 +8,7 @@
 
 pub module
 
-part options, tally, batch, assessment, report, wording, sampler
+part options, tally, batch, assessment, looks, report, wording, sampler
 
 import ./stats/groups
 import ./stats/series

@@ -82,8 +82,8 @@ test "the defaults are those that the README gives" {
 test "an interval may reach the goal, on either side of zero, but not pass it" {
   mean = each(8.0, -8.0)
   goal = each(Goal.relative(0.25), Goal.absolute(2.0))
-  expect compare(Estimate { mean, half_width: 2.0 }, goal) is :on_target(_)
-  expect compare(Estimate { mean, half_width: 2.001 }, goal) is :held_back(:too_wide(_))
+  expect against_goal(Estimate { mean, half_width: 2.0 }, goal) is :on_target(_)
+  expect against_goal(Estimate { mean, half_width: 2.001 }, goal) is :held_back(:too_wide(_))
 }
 
 test "a drift interval reaches the farthest group, however that distance rounds" (
