@@ -40,6 +40,10 @@ fn nothing_to_assess(discarded: Size) -> Assessment {
   Assessment { tally: tally_of(discarded, discarded), status: :held_back(obstacle) }
 }
 
+fn too_few_to_group(readings: Size, trimmed: Size) -> Assessment {
+  Assessment { tally: tally_of(readings, trimmed), status: :held_back(:too_few_readings) }
+}
+
 // The rule that a settled run has to meet. It's written apart from the code that decides.
 spec fn is_success(estimate: Estimate, tally: Tally, options: Options) -> Bool {
   is_within_goal = match options.goal {
@@ -92,10 +96,7 @@ fn assess(
 
   start = warm_up.find(values)
   merged = groups.merge(values[start.size..], options.min_groups, options.confidence)
-    else return Assessment {
-      tally: tally_of(values.size, start.size),
-      status: :held_back(:too_few_readings),
-    }
+    else return too_few_to_group(values.size, start.size)
 
   kept = values[start.size..start.size + merged.count * merged.size]
   status = status_of(merged, start.is_over, values.size, options, is_half_spent, estimate => {

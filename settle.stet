@@ -9,6 +9,7 @@
 pub module
 
 part options, tally, batch, assessment, looks, report, wording, sampler
+part pairs
 
 import ./stats/groups
 import ./stats/series

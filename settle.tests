@@ -112,3 +112,54 @@ test "an interval reaches as far below its mean as above" {
   estimate = Estimate { mean: -8.0, half_width: 2.0 }
   expect (estimate.low(), estimate.high()) == (-10.0, -6.0)
 }
+
+const ones = PerVersion<Count> { baseline: 1, candidate: 1 }
+
+fn pairs_of(count: Size, pair: fn(Int) -> (F64, F64)) -> List<Pair> {
+  List.filled_by(count, at => {
+    (baseline, candidate) = pair(at)
+    PerVersion { baseline, candidate }
+  })
+}
+
+test "differences are judged as one run's readings are" (
+  steps: [i8],
+  cold: u8,
+  event_size: u8,
+  is_half_spent: Bool,
+) {
+  values = List.filled_by(400, at => {
+    F64(steps.get(at % 50) else 0) + if at < cold { 300.0 } else { 0.0 }
+  })
+
+  pairs = pairs_of(400, at => (F64(at * at), F64(at * at) + values[at]))
+  options = Options { source: :simulation, goal: :absolute(5.0), event_size: F64(event_size) }
+  expect assess_difference(pairs, options, ones, is_half_spent)
+    == assess(values, options, 1, is_half_spent)
+}
+
+test "a difference allows for each version's rounding, at its own batch size" {
+  options = Options { source: :timer(0.25), goal: :absolute(1.0) }
+  batches = PerVersion<Count> { baseline: 2, candidate: 8 }
+  expect assess_difference(pairs_of(100, _ => (5.0, 3.0)), options, batches, false).status
+    == :on_target(Estimate { mean: -2.0, half_width: 0.125 + 0.03125 })
+}
+
+test "pairs never varied if either version didn't, or their differences didn't" {
+  (baseline_step, candidate_step, has_varied) =
+    each((0.0, 1.0, false), (1.0, 0.0, false), (1.0, 1.0, false), (1.0, 2.0, true))
+
+  pairs =
+    pairs_of(100, at => (9.0 + baseline_step * F64(at % 2), 9.0 + candidate_step * F64(at % 2)))
+  options = Options { source: :simulation, goal: :absolute(1.0) }
+  status = assess_difference(pairs, options, ones, false).status
+  expect if has_varied { status is :on_target(_) } else { status == :held_back(:never_varied) }
+  expect assess_difference(pairs, Options { ..options, event_size: 0.0 }, ones, false).status
+    is :on_target(_)
+}
+
+test "a difference that's too large for a float meets no goal" {
+  pairs = pairs_of(100, _ => (-F64.max_value(), F64.max_value()))
+  options = Options { ..exact, goal: :absolute(F64.max_value()) }
+  expect assess_difference(pairs, options, ones, false).status is :held_back(:too_wide(_))
+}

@@ -1,0 +1,68 @@
+// Judges a comparison's pairs by their differences.
+part of settle
+
+pub type Version = baseline | candidate
+
+// One of something for each version.
+pub data PerVersion<T> { baseline: T, candidate: T }
+
+// The results per repetition of one batch of each version.
+type Pair = PerVersion<F64>
+
+// The repetitions in a batch of each version.
+type Batches = PerVersion<Count>
+
+// The statistics need finite values, so a difference that overflows is the largest one. No interval
+// that keeps such a pair is finite.
+fn difference_of(pair: Pair) -> F64 {
+  (pair.candidate - pair.baseline).clamp(-F64.max_value(), F64.max_value())
+}
+
+fn differences(pairs: [Pair]) -> List<F64> { pairs.map(pair => difference_of(pair)) }
+fn baselines(pairs: [Pair]) -> List<F64> { pairs.map(pair => pair.baseline) }
+fn candidates(pairs: [Pair]) -> List<F64> { pairs.map(pair => pair.candidate) }
+
+// Judges the differences as `assess` does one run's values. The tally counts pairs.
+fn assess_difference(
+  pairs: [Pair],
+  options: Options,
+  batches: Batches,
+  is_half_spent: Bool,
+) -> Assessment {
+  require not pairs.is_empty()
+
+  values = differences(pairs)
+  start = warm_up.find(values)
+  merged = groups.merge(values[start.size..], options.min_groups, options.confidence)
+    else return too_few_to_group(pairs.size, start.size)
+
+  kept = pairs[start.size..start.size + merged.count * merged.size]
+  status = status_of(merged, start.is_over, pairs.size, options, is_half_spent, estimate => {
+    judge_pairs(estimate, difference_margin(kept, batches, options), kept, options)
+  })
+
+  Assessment { tally: tally_of(pairs.size, start.size, merged.count, merged.size), status }
+}
+
+// What a difference has to allow for both timers' rounding, and for missed events.
+fn difference_margin(kept: [Pair], batches: Batches, options: Options) -> F64 {
+  if kept.any(pair => not (pair.candidate - pair.baseline).is_finite()) { return F64.infinity() }
+
+  // Only a simulation's events depend on the batch, and its two batches are the same size.
+  rounding_error(batches.baseline, options)
+    + rounding_error(batches.candidate, options)
+    + rare_event_error(differences(kept), batches.baseline, options)
+}
+
+// Widens an estimate of the `kept` pairs by `margin`, and compares it with the goal.
+fn judge_pairs(estimate: Estimate, margin: F64, kept: [Pair], options: Options) -> Status {
+  // With shared random numbers, both versions can vary alike until an event tells them apart.
+  if options.needs_variety()
+      and (is_constant(baselines(kept))
+        or is_constant(candidates(kept))
+        or is_constant(differences(kept))) {
+    return :held_back(:never_varied)
+  }
+
+  against_goal(estimate.widened(margin), options.goal)
+}
