@@ -26,6 +26,7 @@ pub type Obstacle =
   | long_warm_up           // The warm-up took more than half of the readings.
   | still_correlated       // Even the largest groups didn't look independent.
   | zero_mean              // The mean is exactly 0, so a relative goal allows no interval.
+  | mean_not_positive      // A comparison's goal is relative, and a version's mean isn't above 0.
   | never_varied           // A simulation's kept readings were all the same, with no `event_size`.
   | too_wide(Estimate)     // The interval is sound, but wider than the goal.
   | unconfirmed(Estimate)  // The interval is within the goal, but had yet to be confirmed.
@@ -181,13 +182,18 @@ fn Estimate.widened(self, margin: F64) -> Estimate {
 // Student's interval is too narrow for a run that has seen few rare events, or none. An event is
 // taken to be the largest departure so far, or one of the size that was given, if that's larger.
 fn rare_event_error(values: [F64], batch: Count, options: Options) -> F64 {
-  event = max(largest_departure(values), given_event(batch, options))
+  event = max(largest_departure(values, values), given_event(batch, options))
   missed_events(event, values.size, options)
 }
 
-// Only values that are mostly the same look like a count of rare events, so others have none.
-fn largest_departure(values: [F64]) -> F64 {
-  usual = series.majority(values) else return 0.0
+// How far any value is from that of a usual reading, which is one whose key over half of them
+// share. Only readings that are mostly the same look like a count of rare events, so others have
+// none.
+fn largest_departure(values: [F64], keys: [F64]) -> F64 {
+  require values.size == keys.size
+
+  usual_key = series.majority(keys) else return 0.0
+  usual = values[keys.find(usual_key) else panic("a majority is among the keys")]
   var largest = 0.0
   for value in values { largest = max(largest, (value - usual).abs()) }
   largest

@@ -9,7 +9,7 @@
 pub module
 
 part options, tally, batch, assessment, looks, report, wording, sampler
-part pairs
+part pairs, ratios
 
 import ./stats/groups
 import ./stats/series

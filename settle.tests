@@ -163,3 +163,87 @@ test "a difference that's too large for a float meets no goal" {
   options = Options { ..exact, goal: :absolute(F64.max_value()) }
   expect assess_difference(pairs, options, ones, false).status is :held_back(:too_wide(_))
 }
+
+fn ratio_status(pairs: [Pair], options: Options = exact) -> Status {
+  assess_ratio(pairs, options, ones, true).status
+}
+
+test "a ratio is that of the means, and not the mean of the pairs' ratios" {
+  pairs = pairs_of(128, at => if at % 2 == 0 { (0.0, 5.0) } else { (4.0, 1.0) })
+  expect ratio_status(pairs) == :on_target(Estimate { mean: 1.5, half_width: 0.0 })
+}
+
+test "over a constant baseline, a ratio's interval is the candidate's own, scaled" {
+  values = List.filled_by(80, at => [12.0, 6.0, 12.0, 6.0, 14.0, 8.0, 14.0, 8.0][at % 8])
+  options = Options { ..exact, min_readings: 80 }
+  expect assess(values, options).status is :held_back(:too_wide(alone))
+    and ratio_status(pairs_of(80, at => (4.0, values[at])), options) is :held_back(:too_wide(ratio))
+    and ratio.mean == 2.5
+    and ratio.half_width.is_near(alone.half_width / 4.0, 1e-12)
+}
+
+test "a left-over pair has no part in a ratio or its interval" {
+  pairs = pairs_of(80, at => ([12.0, 6.0, 12.0, 6.0, 14.0, 8.0, 14.0, 8.0][at % 8], 5.0))
+  options = Options { ..exact, min_readings: 80 }
+  expect ratio_status(pairs + pairs_of(1, _ => (12.0, 30.0)), options)
+    == ratio_status(pairs, options)
+}
+
+test "a warm-up in either version is trimmed from a ratio, even if readings are sometimes 0" {
+  (cold_baseline, cold_candidate) = each((9.0, 0.0), (0.0, 9.0))
+  least = each(0.0, 1.0)
+  pairs = pairs_of(200, at => {
+    (value, cold) = (least + F64(at % 7), if at < 20 { 1.0 } else { 0.0 })
+    (value + cold * cold_baseline, 2.0 * value + cold * cold_candidate)
+  })
+
+  found = assess_ratio(pairs, exact, ones, false)
+  expect found.tally.warm_up == 30
+  expect found.status == :on_target(Estimate { mean: 2.0, half_width: 0.0 })
+}
+
+test "a ratio needs both means above 0, once there are enough pairs to say so" {
+  (baseline, candidate) = each((0.0, 1.0), (1.0, 0.0), (0.0, 0.0), (-1.0, 1.0), (-1.0, -1.0))
+  slope = each(0.0, 1.0)
+  pairs = pairs_of(100, at => (baseline, candidate * (1.0 + slope * F64(at))))
+  expect ratio_status(pairs + pairs + pairs) == :held_back(:mean_not_positive)
+  expect ratio_status(pairs[..99]) == :held_back(:too_few_readings)
+}
+
+test "a ratio allows for the worst that each version's rounding could do" {
+  options = Options { source: :timer(0.25), goal: :relative(0.1) }
+  batches = PerVersion<Count> { baseline: 2, candidate: 8 }
+  expect assess_ratio(pairs_of(100, _ => (4.0, 3.0)), options, batches, false).status
+      is :on_target(estimate)
+    and estimate.high().is_near((3.0 + 0.03125) / (4.0 - 0.125), 1e-12)
+}
+
+test "a ratio allows once for missed events, in the version where they'd move it more" {
+  (candidate, event) = each((5.0, 0.1), (30.0, 0.3))
+  options = Options { ..exact, event_size: 1.0 }
+  expect ratio_status(pairs_of(100, _ => (10.0, candidate)), options) is :on_target(estimate)
+    and estimate.half_width.is_near(2.995732 * event / 100.0, 1e-8)
+}
+
+test "a departure widens a ratio if most pairs have the same difference, or the same ratio" {
+  (factor, noise, event) = each((1.0, 0.0, 5.0), (2.0, 0.0, 5.0), (2.0, 1e-6, 0.0))
+  pairs = pairs_of(100, at => {
+    value = 97.0 + F64(at % 7)
+    (value, factor * value + noise * F64(at) + if at == 50 { 5.0 } else { 0.0 })
+  })
+
+  margin = ratio_margin(pairs, means_of(pairs), ones, exact)
+  expect margin.is_near(2.995732 * event / 100.0 / 100.0, 1e-5)
+}
+
+test "a ratio's drift interval reaches the farthest group, and needs every group to have a ratio" {
+  // The ratio is 1 and 3 in turn, four pairs at a time.
+  pairs = pairs_of(80, at => if at / 4 % 2 == 0 { (3.0, 3.0) } else { (1.0, 3.0) })
+  options = Options { ..exact, goal: :relative(100.0), min_readings: 80 }
+  expect ratio_status(pairs, options)
+    == :on_target(Estimate { mean: 1.5, half_width: 1.5, covers_drift: true })
+
+  baseline = each(0.0, -1.0)
+  gapped = pairs_of(80, at => if at / 4 % 2 == 0 { (3.0, 3.0) } else { (baseline, 1.0) })
+  expect ratio_status(gapped, options) == :held_back(:still_correlated)
+}

@@ -31,6 +31,7 @@ fn Report.obstacle_text(self, obstacle: Obstacle) -> Text {
     :long_warm_up => "The warm-up took more than half of the readings.{rough}"
     :still_correlated => "The readings still depended on each other.{rough}"
     :zero_mean => "The mean is 0, which needs an absolute goal."
+    :mean_not_positive => "A ratio needs means above 0, so use an absolute goal."
     :never_varied => {
       "The readings never varied, so give the size of an event that may not have come yet."
     }

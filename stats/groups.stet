@@ -76,10 +76,7 @@ pub fn merge(values: [F64], min_groups: Int, confidence: F64) -> Groups? {
       while chosen > 0 and levels[chosen - 1].looks_independent() { chosen -= 1 }
     }
 
-    // A slow wobble may only show in larger groups, so the widest of the intervals is used.
-    var widest = 0.0
-    for level in levels[chosen..] { widest = max(widest, level.half_width(confidence)) }
-    Finding.independent(widest)
+    Finding.independent(widest(levels[chosen..], confidence))
   }
 
   level = levels[chosen]
@@ -90,6 +87,20 @@ pub fn merge(values: [F64], min_groups: Int, confidence: F64) -> Groups? {
     spread: level.spread(),
     finding,
   }
+}
+
+// The half width of the interval around the values' mean, if groups of `size` are independent.
+pub fn half_width(values: [F64], size: Size, min_groups: Int, confidence: F64) -> F64 {
+  require 2 <= min_groups <= values.size
+
+  widest(doubling_levels(values, min_groups).filter(level => level.size >= size), confidence)
+}
+
+// A slow wobble may only show in larger groups, so the widest of the intervals is used.
+fn widest(levels: [Level], confidence: F64) -> F64 {
+  var found = 0.0
+  for level in levels { found = max(found, level.half_width(confidence)) }
+  found
 }
 
 // Groups of 1, 2, 4 and so on, for as long as there are enough of them.

@@ -48,6 +48,7 @@ test "each way of not settling is explained" {
     (:long_warm_up, "The warm-up took more than half of the readings. Their rough mean is 2."),
     (:still_correlated, "The readings still depended on each other. Their rough mean is 2."),
     (:zero_mean, "The mean is 0, which needs an absolute goal."),
+    (:mean_not_positive, "A ratio needs means above 0, so use an absolute goal."),
     (
       :never_varied,
       "The readings never varied, so give the size of an event that may not have come yet.",

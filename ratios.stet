@@ -1,0 +1,130 @@
+// Judges a comparison's pairs by the ratio of their means.
+part of settle
+
+// Judges the candidate's mean over the baseline's. The tally counts pairs.
+fn assess_ratio(
+  pairs: [Pair],
+  options: Options,
+  batches: Batches,
+  is_half_spent: Bool,
+) -> Assessment {
+  require not pairs.is_empty()
+
+  start = ratio_warm_up(pairs)
+  rest = pairs[start.size..]
+  merged = groups.merge(residuals(rest, means_of(rest)), options.min_groups, options.confidence)
+    else return too_few_to_group(pairs.size, start.size)
+
+  tally = tally_of(pairs.size, start.size, merged.count, merged.size)
+  kept = rest[..tally.kept]
+  means = means_of(kept)
+  ratio = ratio_of(means) else {
+    is_too_few = merged.finding is :too_few or pairs.size < options.min_readings
+    obstacle: Obstacle = if is_too_few { :too_few_readings } else { :mean_not_positive }
+    return Assessment { tally, status: :held_back(obstacle) }
+  }
+
+  // The residuals above chose the groups, but left-over pairs had a part in their means.
+  finding: groups.Finding = if merged.finding is :independent(_) {
+    values = residuals(kept, means)
+    share = groups.half_width(values, merged.size, options.min_groups, options.confidence)
+
+    // Residuals that overflow make it NaN, and then no interval is wide enough.
+    :independent((ratio * share).min_ignoring_nan(F64.infinity()))
+  } else {
+    merged.finding
+  }
+
+  // Only groups that move are described by their ratios, and they're always few.
+  (spread, has_every_ratio) = if finding is :shifting | :correlated {
+    ratio_spread(kept, merged.size, merged.count, ratio)
+  } else {
+    (Spread { lowest: ratio, highest: ratio }, false)
+  }
+
+  ratios = groups.Groups { ..merged, mean: ratio, spread, finding }
+  may_drift = is_half_spent and has_every_ratio
+  status = status_of(ratios, start.is_over, pairs.size, options, may_drift, estimate => {
+    judge_pairs(estimate, ratio_margin(kept, means, batches, options), kept, options)
+  })
+
+  Assessment { tally, status }
+}
+
+fn means_of(pairs: [Pair]) -> Pair {
+  require not pairs.is_empty()
+
+  PerVersion {
+    baseline: series.summarize(baselines(pairs)).mean,
+    candidate: series.summarize(candidates(pairs)).mean,
+  }
+}
+
+fn quotient_of(pair: Pair) -> F64 { pair.candidate / pair.baseline }
+
+// Returns none unless both means are above 0. If their ratio doesn't fit in a float, one is as good
+// as 0 beside the other.
+fn ratio_of(means: Pair) -> F64? {
+  ratio = quotient_of(means)
+  if means.baseline > 0.0 and ratio > 0.0 and ratio.is_finite() { ratio } else { none }
+}
+
+// How far each pair is from the ratio of `means`, as a share of it. The ratio's error is the error
+// in the mean of these (the delta method), and a factor that both versions share doesn't move them
+// from 0. The pairs' own ratios won't do, since noise and the order of a pair bias their mean.
+// If the means have no ratio, the differences stand in.
+fn residuals(pairs: [Pair], means: Pair) -> List<F64> {
+  if ratio_of(means) is none { return differences(pairs) }
+  pairs.map(pair => pair.candidate / means.candidate - pair.baseline / means.baseline)
+}
+
+fn ratio_warm_up(pairs: [Pair]) -> warm_up.WarmUp {
+  require not pairs.is_empty()
+
+  // The later half is never warm-up, so its ratio is the one to measure from.
+  warm_up.find(residuals(pairs, means_of(pairs[pairs.size / 2..])))
+}
+
+// The lowest and highest ratio among the groups and their whole `ratio`, and whether every group
+// has one. A group has none unless its baseline's mean is above 0.
+fn ratio_spread(kept: [Pair], size: Count, count: Size, ratio: F64) -> (Spread, Bool) {
+  require size * count <= kept.size
+
+  var lowest = ratio, highest = ratio, has_every_ratio = true
+  for group in 0..count {
+    means = means_of(kept[group * size..(group + 1) * size])
+    if means.baseline > 0.0 {
+      (lowest, highest) = (min(lowest, quotient_of(means)), max(highest, quotient_of(means)))
+    } else {
+      has_every_ratio = false
+    }
+  }
+
+  (Spread { lowest, highest }, has_every_ratio)
+}
+
+// What the ratio of the `kept` pairs' `means` has to allow for both timers' rounding, and for
+// missed events.
+fn ratio_margin(kept: [Pair], means: Pair, batches: Batches, options: Options) -> F64 {
+  ratio = quotient_of(means)
+
+  // A given event may come in either version, and the baseline's counts `ratio` times as much.
+  given = max(1.0, ratio) * (given_event(batches.baseline, options) / means.baseline)
+
+  // Pairs are mostly the same if their differences are, or their ratios.
+  values = residuals(kept, means)
+  departure = max(
+    largest_departure(values, differences(kept)),
+    largest_departure(values, kept.map(pair => quotient_of(pair))),
+  )
+
+  ratio_rounding(means, batches, options)
+    + missed_events(max(given, ratio * departure), kept.size, options)
+}
+
+// At worst, the candidate was timed a tick short, and the baseline a tick long.
+fn ratio_rounding(means: Pair, batches: Batches, options: Options) -> F64 {
+  baseline_tick = rounding_error(batches.baseline, options)
+  (rounding_error(batches.candidate, options) + quotient_of(means) * baseline_tick)
+    / max(means.baseline - baseline_tick, 0.0)
+}
