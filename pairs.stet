@@ -6,6 +6,13 @@ pub type Version = baseline | candidate
 // One of something for each version.
 pub data PerVersion<T> { baseline: T, candidate: T }
 
+pub fn PerVersion.of<T: Copy>(self, version: Version) -> T {
+  match version {
+    :baseline => @baseline
+    :candidate => @candidate
+  }
+}
+
 // The results per repetition of one batch of each version.
 type Pair = PerVersion<F64>
 

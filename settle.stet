@@ -9,7 +9,7 @@
 pub module
 
 part options, tally, batch, assessment, looks, report, wording, sampler
-part pairs, ratios
+part pairs, ratios, verdict, comparison
 
 import ./stats/groups
 import ./stats/series

@@ -1,0 +1,172 @@
+// How a comparison runs and ends, as a user sees it.
+import math { tau }
+import settle { Budget, Comparison, ComparisonReport, Estimate, Options, PerVersion, Version }
+
+const timer = Options { source: :timer(1e-6) }
+
+data Run { requests: List<(Version, Int)>, report: ComparisonReport }
+
+// `baseline` and `candidate` give one repetition's result, from the pair's position.
+fn run(options: Options, baseline: fn(Int) -> F64, candidate: fn(Int) -> F64) -> Run {
+  var comparison = Comparison.new(options), requests = List<(Version, Int)>()
+  loop {
+    match comparison.next {
+      :run(version, repetitions) => {
+        pair = requests.size / 2
+        requests.push((version, repetitions))
+        value = if version is :baseline { baseline(pair) } else { candidate(pair) }
+        comparison.record(value * F64(repetitions))
+      }
+      :done(report) => return Run { requests, report }
+    }
+  }
+}
+
+fn Run.batches(self, version: Version) -> List<Int> {
+  @requests.filter(request => request.0 == version).map(request => request.1)
+}
+
+fn is_about(estimate: Estimate, mean: F64, half_width: F64, tolerance: F64) -> Bool {
+  estimate.mean.is_near(mean, tolerance) and estimate.half_width.is_near(half_width, tolerance)
+}
+
+test "the order alternates, and a faster candidate settles at its ratio" {
+  Run { requests, report } = run(timer, _ => 0.010, _ => 0.008)
+  expect requests[..6].map(request => request.0.name).join(" ")
+    == "baseline candidate candidate baseline baseline candidate"
+
+  expect report.outcome is :settled(estimate) and is_about(estimate, 0.8, 0.00018, 1e-7)
+  expect report.is_ratio and report.verdict() == :lower
+  expect (report.pairs.kept, report.readings(), report.repetitions) == (125, 250, 250)
+}
+
+test "an absolute goal gives a difference" {
+  report = run(Options { ..timer, goal: :absolute(1e-4) }, _ => 0.010, _ => 0.008).report
+  expect report.outcome is :settled(estimate) and is_about(estimate, -0.002, 2e-6, 1e-12)
+  expect not report.is_ratio and report.verdict() == :lower
+}
+
+test "each version has its own batch size" {
+  fast = run(timer, _ => 2e-3, _ => 3e-6)
+  expect fast.batches(:candidate) == [1, 10, 100] + List.filled(125, 700)
+  expect fast.batches(:baseline) == List.filled(128, 1)
+  expect (fast.report.pairs.readings, fast.report.pairs.warm_up) == (128, 3)
+  expect fast.report.outcome is :settled(estimate) and estimate.mean.is_near(0.0015, 1e-12)
+
+  slow = run(timer, _ => 3e-6, _ => 2e-3).report
+  expect slow.pairs == fast.report.pairs and slow.verdict() == :higher
+  expect slow.batches == PerVersion { baseline: 700, candidate: 1 }
+  expect slow.outcome is :settled(estimate) and estimate.mean.is_near(666.67, 0.005)
+}
+
+test "a late short reading starts both versions over, whether it's first in its pair or second" {
+  cold = each(110, 111)
+  found = run(timer, _ => 0.002, pair => if pair < cold { 0.005 } else { 3e-5 })
+  expect found.batches(:candidate)[cold..cold + 4] == [1, 10, 70, 70]
+  expect (found.report.pairs.warm_up, found.report.pairs.kept) == (cold + 2, 125)
+}
+
+test "a warm-up in one version is trimmed from both" {
+  goal = each(settle.Goal.relative(0.01), :absolute(1e-4))
+  report =
+    run(Options { ..timer, goal }, _ => 0.010, pair => if pair < 30 { 0.024 } else { 0.008 }).report
+
+  for reading in 0..60 { expect report.role(reading) == :warm_up }
+  expect report.kept_means == PerVersion { baseline: 0.010, candidate: 0.008 }
+  expect report.outcome is :settled(estimate)
+    and estimate.mean.is_near(if report.is_ratio { 0.8 } else { -0.002 }, 1e-12)
+}
+
+test "a pair only starts if both batches fit, and it only settles with room for another" {
+  (budget, limit) = each(
+    (Budget { readings: 251 }, settle.Limit.readings),
+    (Budget { repetitions: 251 }, settle.Limit.repetitions),
+  )
+
+  Run { requests, report } = run(Options { ..timer, budget }, _ => 0.010, _ => 0.008)
+  expect requests.size == 250 and report.verdict() is none
+  expect report.outcome is :out_of_budget(named, :unconfirmed(estimate))
+    and named == limit
+    and is_about(estimate, 0.8, 0.00018, 1e-7)
+
+  roomy = Options { ..timer, budget: Budget { readings: 252, repetitions: 252 } }
+  expect run(roomy, _ => 0.010, _ => 0.008).report.verdict() == :lower
+}
+
+test "if the seconds run out in mid-pair, the lone reading is left over, even if it's too short" {
+  (seconds, last) = each((0.185, 0.010), (0.18005, 0.0001))
+  options = Options { ..timer, budget: Budget { seconds } }
+  Run { requests, report } = run(options, pair => if pair < 10 { 0.010 } else { last }, _ => 0.008)
+  expect requests.size == 21 and report.outcome == :out_of_budget(:seconds, :too_few_readings)
+  expect report.has_lone_reading and report.pairs.left_over == 10
+  expect (report.role(20), report.role(21), report.role(-1)) == (some(:left_over), none, none)
+  expect report.kept_means is none
+    and report.rough_result is some(ratio)
+    and ratio.is_near(0.8, 1e-12)
+}
+
+test "a grown pair has to fit the budget, and the first limit in its way is named" {
+  // The first pair takes a second, and so would the next, which is of 1 and 10 repetitions.
+  (readings, repetitions, limit) =
+    each((3, 12, settle.Limit.readings), (4, 12, :repetitions), (4, 13, :seconds))
+
+  options = Options { ..timer, budget: Budget { readings, repetitions, seconds: 2.0 } }
+  Run { requests, report } = run(options, _ => 1.0, _ => 0.0)
+  expect requests.size == 2 and report.outcome == :out_of_budget(limit, :too_short)
+}
+
+fn simulation(goal: settle.Goal, readings: settle.Count) -> Options {
+  Options { source: :simulation, goal, budget: Budget { readings } }
+}
+
+fn weekly(pair: Int) -> F64 { F64(pair % 7) }
+
+test "versions that vary alike never varied, unless an event's size is given" {
+  options = simulation(:absolute(0.5), 4000)
+  expect run(options, weekly, weekly).report.outcome == :out_of_budget(:readings, :never_varied)
+
+  report = run(Options { ..options, event_size: 100.0 }, weekly, weekly).report
+  expect report.pairs.readings == 757 and report.verdict() == :no_difference_shows
+  expect report.outcome is :settled(estimate) and is_about(estimate, 0.0, 0.3957, 0.00005)
+}
+
+test "a ratio needs means above 0" {
+  options = simulation(:relative(0.01), 4000)
+  report = run(options, pair => weekly(pair) - 10.0, pair => weekly(pair) - 10.0).report
+  expect report.outcome == :out_of_budget(:readings, :mean_not_positive)
+  expect report.rough_result is none
+}
+
+test "a difference settles through a drift, once half of the budget's batches are spent" {
+  report = run(simulation(:absolute(5.0), 8000), weekly, pair => {
+    weekly(pair) + 10.0 + (tau * F64(pair) / 1000.0).sin()
+  }).report
+
+  expect report.pairs.readings == 2892 and report.verdict() == :higher
+  expect report.outcome is :settled(estimate)
+    and estimate.covers_drift
+    and is_about(estimate, 10.0339, 1.0071, 0.00005)
+}
+
+test "an interval that touches a tie shows no difference" {
+  is_ratio = each(true, false)
+  (offset, verdict) = each(
+    (-0.5, settle.Verdict.lower),
+    (-0.25, :no_difference_shows),
+    (0.25, :no_difference_shows),
+    (0.5, :higher),
+  )
+
+  estimate = Estimate { mean: offset + if is_ratio { 1.0 } else { 0.0 }, half_width: 0.25 }
+  report = run(timer, _ => 0.010, _ => 0.008).report
+  expect ComparisonReport { ..report, is_ratio, outcome: :settled(estimate) }.verdict() == verdict
+}
+
+test "a comparison refuses what a single run does, and is charged for extra time" {
+  var comparison = Comparison.new(timer)
+  expect comparison.record(F64.nan()) fails :not_finite
+  expect comparison.record(-1.0) fails :negative_time
+  comparison.record(1.0, extra_seconds: 29.0)
+  expect comparison.record(1.0) fails :already_done
+  expect comparison.readings().size == 1
+}

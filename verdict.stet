@@ -1,0 +1,53 @@
+// How a comparison ended.
+part of settle
+
+// Where the candidate stands against the baseline. With a timer, lower is faster.
+pub type Verdict =
+  | lower
+  | higher
+  | no_difference_shows  // The interval holds a tie, which doesn't mean that they're equal.
+
+pub data ComparisonReport {
+  // Its figures are the candidate's mean over the baseline's if `is_ratio`, or else minus it.
+  outcome: Outcome,
+  is_ratio: Bool,
+  // This counts pairs. If the seconds ran out in mid-pair, a lone reading follows them.
+  pairs: Tally,
+  has_lone_reading: Bool,
+  source: Source,
+  // The ratio or difference of whatever pairs came after the warm-up, if they have one. Nothing is
+  // known about how far out it is.
+  rough_result: F64?,
+  // Each version's mean for one repetition, if any pairs were kept.
+  kept_means: PerVersion<F64>?,
+  // The repetitions in each version's kept readings.
+  batches: PerVersion<Count>,
+  // These are for both versions, including their warm-up.
+  repetitions: Int,
+  seconds: F64,
+}
+
+// Returns none unless the comparison settled.
+pub fn ComparisonReport.verdict(self) -> Verdict? {
+  :settled(estimate) = @outcome else return none
+  tie = if @is_ratio { 1.0 } else { 0.0 }
+  if estimate.high() < tie {
+    :lower
+  } else if estimate.low() > tie {
+    :higher
+  } else {
+    :no_difference_shows
+  }
+}
+
+// How many batches were run, of both versions.
+pub fn ComparisonReport.readings(self) -> Int {
+  2 * @pairs.readings + if @has_lone_reading { 1 } else { 0 }
+}
+
+// What became of a reading, counting from 0 in the order that they were run. It's none if there was
+// no such reading.
+pub fn ComparisonReport.role(self, reading: Int) -> Role? {
+  if reading < 0 or reading >= @readings() { return none }
+  @pairs.role(reading / 2) else some(:left_over)
+}
