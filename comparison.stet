@@ -165,3 +165,19 @@ fn rough_result_of(pairs: [Pair], is_ratio: Bool) -> F64? {
   means = means_of(pairs)
   if is_ratio { ratio_of(means) } else { means.candidate - means.baseline }
 }
+
+// Does a whole comparison. Each function is given a number of repetitions, and returns their total.
+pub fn compare<E>(
+  options: Options,
+  baseline: fn(Int) -> F64 fails E,
+  candidate: fn(Int) -> F64 fails E,
+) -> ComparisonReport fails E | Refusal {
+  var comparison = Comparison.new(options)
+  loop {
+    match comparison.next {
+      :run(:baseline, repetitions) => comparison.record(baseline(repetitions))
+      :run(:candidate, repetitions) => comparison.record(candidate(repetitions))
+      :done(report) => return report
+    }
+  }
+}

@@ -1,19 +1,53 @@
 // Explains a report in words.
 part of settle
 
+// What a report's numbers are.
+type Figure = mean | ratio | difference
+
+// What's needed to put an outcome in words. `rough` is the figure for all that followed the
+// warm-up.
+data Wording { figure: Figure, source: Source, rough: F64? }
+
 Report is Shown {
-  fn text(self) -> Text { "{@outcome_text()}\n{@tally_text()}" }
+  fn text(self) -> Text {
+    wording = Wording { figure: :mean, source: @source, rough: @rough_mean }
+    "{wording.outcome_text(@outcome)}\n"
+      + "{@tally.counts_text("reading")} Batch size {@batch.with_commas()}."
+  }
 }
 
-fn Report.outcome_text(self) -> Text {
-  match @outcome {
-    :settled(estimate) if estimate.covers_drift => {
-      "Settled at {@interval_text(estimate)}, which covers a drift."
+ComparisonReport is Shown {
+  fn text(self) -> Text {
+    figure: Figure = if @is_ratio { :ratio } else { :difference }
+    var text = Wording { figure, source: @source, rough: @rough_result }.outcome_text(@outcome)
+    if @verdict() is some(verdict) { text += " {verdict_text(verdict, @source)}" }
+    text += "\n{@pairs.counts_text("pair")}"
+    if @has_lone_reading {
+      text += " The last reading has no pair, and is left over by itself."
     }
-    :settled(estimate) => "Settled at {@interval_text(estimate)}."
+
+    text + " Batch sizes {@batches.baseline.with_commas()} and {@batches.candidate.with_commas()}."
+  }
+}
+
+table verdict_text(verdict: Verdict, source: Source) -> Str {
+  :lower               | :simulation => "The candidate is lower."
+  :lower               | _           => "The candidate is faster."
+  :higher              | :simulation => "The candidate is higher."
+  :higher              | _           => "The candidate is slower."
+  :no_difference_shows | _           => "No difference shows."
+}
+
+fn Wording.outcome_text(self, outcome: Outcome) -> Text {
+  match outcome {
+    :settled(estimate) => {
+      drift = if estimate.covers_drift { ", which covers a drift" } else { "" }
+      "Settled at {@label("a")}{@interval_text(estimate)}{drift}."
+    }
     :kept_shifting(limit, spread) => {
       gap = spread.highest - spread.lowest
-      range = "between {@amount_text(spread.lowest, gap)} and {@amount_text(spread.highest, gap)}"
+      ends = "{@amount_text(spread.lowest, gap)} and {@amount_text(spread.highest, gap)}"
+      range = if @figure is :mean { "between {ends}" } else { "between {@figure.name}s of {ends}" }
       "Not settled: the readings kept shifting, {range}, until the budget of {limit.name} ran out."
         + @rough_text(gap)
     }
@@ -23,7 +57,7 @@ fn Report.outcome_text(self) -> Text {
   }
 }
 
-fn Report.obstacle_text(self, obstacle: Obstacle) -> Text {
+fn Wording.obstacle_text(self, obstacle: Obstacle) -> Text {
   rough = @rough_text()
   match obstacle {
     :too_short => "The batches were still too short for the timer and the goal."
@@ -35,42 +69,50 @@ fn Report.obstacle_text(self, obstacle: Obstacle) -> Text {
     :never_varied => {
       "The readings never varied, so give the size of an event that may not have come yet."
     }
-    :too_wide(estimate) => "{@interval_text(estimate)} is wider than the goal."
-    :unconfirmed(estimate) => "{@interval_text(estimate)} is within the goal, but unconfirmed."
+    :too_wide(estimate) => "{@label("A")}{@interval_text(estimate)} is wider than the goal."
+    :unconfirmed(estimate) => {
+      "{@label("A")}{@interval_text(estimate)} is within the goal, but unconfirmed."
+    }
   }
 }
 
-// The rough mean has enough digits to show `difference`, if there is one.
-fn Report.rough_text(self, difference: F64? = none) -> Text {
-  mean = @rough_mean else return ""
-  " Their rough mean is {@amount_text(mean, difference else mean)}."
+// The words before an interval, such as "a ratio of ". A mean needs none.
+fn Wording.label(self, article: Str) -> Text {
+  if @figure is :mean { "" } else { "{article} {@figure.name} of " }
 }
 
-fn Report.tally_text(self) -> Text {
-  Tally { readings, warm_up, kept, left_over, groups, group_size } = @tally
-  var text = "{readings.with_noun("reading")}: {warm_up.with_commas()} warm-up, "
-  text += "{kept.with_commas()} kept"
-  if kept > 0 {
-    text += " in {groups.with_noun("group")} of {group_size.with_commas()}"
+// The rough figure has enough digits to show `difference`, if there is one.
+fn Wording.rough_text(self, difference: F64? = none) -> Text {
+  rough = @rough else return ""
+  " Their rough {@figure.name} is {@amount_text(rough, difference else rough)}."
+}
+
+fn Tally.counts_text(self, noun: Str) -> Text {
+  var text = "{@readings.with_noun(noun)}: {@warm_up.with_commas()} warm-up, "
+  text += "{@kept.with_commas()} kept"
+  if @kept > 0 {
+    text += " in {@groups.with_noun("group")} of {@group_size.with_commas()}"
   }
 
-  text + ", {left_over.with_commas()} left over. Batch size {@batch.with_commas()}."
+  text + ", {@left_over.with_commas()} left over."
 }
 
-fn Report.interval_text(self, estimate: Estimate) -> Text {
+fn Wording.interval_text(self, estimate: Estimate) -> Text {
   Estimate { mean, half_width, .. } = estimate
-  (power, unit) = @unit_for(mean)
+
+  // A difference is often about 0, which says nothing about the unit that suits its interval.
+  (power, unit) = @unit_for(if @figure is :difference { max(mean.abs(), half_width) } else { mean })
   "{rounded(mean, digits_to_show(mean, half_width), power)} ± {rounded(half_width, 2, power)}{unit}"
 }
 
-fn Report.amount_text(self, amount: F64, difference: F64) -> Text {
-  (power, unit) = @unit_for(amount)
+fn Wording.amount_text(self, amount: F64, difference: F64) -> Text {
+  (power, unit) = @unit_for(amount.abs())
   "{rounded(amount, digits_to_show(amount, difference), power)}{unit}"
 }
 
 // The unit to show an amount in, and the power of ten that converts it.
-fn Report.unit_for(self, amount: F64) -> (Int, Text) {
-  if @source is :simulation { return (0, "") }
+fn Wording.unit_for(self, amount: F64) -> (Int, Text) {
+  if @source is :simulation or @figure is :ratio { return (0, "") }
   if amount < 1e-6 { return (9, " ns") }
   if amount < 1e-3 { return (6, " µs") }
   if amount < 1.0 { (3, " ms") } else { (0, " s") }

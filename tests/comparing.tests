@@ -1,5 +1,6 @@
 // How a comparison runs and ends, as a user sees it.
 import math { tau }
+import random
 import settle { Budget, Comparison, ComparisonReport, Estimate, Options, PerVersion, Version }
 
 const timer = Options { source: :timer(1e-6) }
@@ -120,6 +121,7 @@ fn simulation(goal: settle.Goal, readings: settle.Count) -> Options {
 }
 
 fn weekly(pair: Int) -> F64 { F64(pair % 7) }
+fn raised_wave(pair: Int) -> F64 { weekly(pair) + 10.0 + (tau * F64(pair) / 1000.0).sin() }
 
 test "versions that vary alike never varied, unless an event's size is given" {
   options = simulation(:absolute(0.5), 4000)
@@ -135,13 +137,11 @@ test "a ratio needs means above 0" {
   report = run(options, pair => weekly(pair) - 10.0, pair => weekly(pair) - 10.0).report
   expect report.outcome == :out_of_budget(:readings, :mean_not_positive)
   expect report.rough_result is none
+  expect headline(report).ends_with("out. A ratio needs means above 0, so use an absolute goal.")
 }
 
 test "a difference settles through a drift, once half of the budget's batches are spent" {
-  report = run(simulation(:absolute(5.0), 8000), weekly, pair => {
-    weekly(pair) + 10.0 + (tau * F64(pair) / 1000.0).sin()
-  }).report
-
+  report = run(simulation(:absolute(5.0), 8000), weekly, raised_wave).report
   expect report.pairs.readings == 2892 and report.verdict() == :higher
   expect report.outcome is :settled(estimate)
     and estimate.covers_drift
@@ -169,4 +169,88 @@ test "a comparison refuses what a single run does, and is charged for extra time
   comparison.record(1.0, extra_seconds: 29.0)
   expect comparison.record(1.0) fails :already_done
   expect comparison.readings().size == 1
+}
+
+fn headline(report: ComparisonReport) -> Text { "{report}".lines()[0] }
+
+test "a timed comparison prints its ratio or difference, and its verdict" {
+  expect "{run(timer, _ => 0.010, _ => 0.008).report}" == """
+    Settled at a ratio of 0.8 ± 0.00018. The candidate is faster.
+    125 pairs: 0 warm-up, 125 kept in 125 groups of 1, 0 left over. Batch sizes 1 and 1.
+    """
+
+  expect "{run(timer, _ => 3e-6, _ => 2e-3).report}" == """
+    Settled at a ratio of 666.67 ± 0.65. The candidate is slower.
+    128 pairs: 3 warm-up, 125 kept in 125 groups of 1, 0 left over. Batch sizes 700 and 1.
+    """
+
+  absolute = Options { ..timer, goal: :absolute(1e-4) }
+  expect headline(run(absolute, _ => 0.010, _ => 0.008).report)
+    == "Settled at a difference of -2 ± 0.002 ms. The candidate is faster."
+
+  expect headline(run(absolute, _ => 0.010, _ => 0.010).report)
+    == "Settled at a difference of 0 ± 2 µs. No difference shows."
+}
+
+test "a simulated comparison says lower and higher, and whether it covers a drift" {
+  sized = Options { ..simulation(:absolute(0.5), 4000), event_size: 100.0 }
+  expect headline(run(sized, weekly, weekly).report)
+    == "Settled at a difference of 0 ± 0.4. No difference shows."
+
+  expect headline(run(sized, weekly, pair => weekly(pair) - 1.0).report)
+    == "Settled at a difference of -1 ± 0.4. The candidate is lower."
+
+  expect headline(run(simulation(:absolute(5.0), 8000), weekly, raised_wave).report)
+    == "Settled at a difference of 10 ± 1, which covers a drift. The candidate is higher."
+}
+
+test "a lone reading is in the printed report" {
+  options = Options { ..timer, budget: Budget { seconds: 0.185 } }
+  expect "{run(options, _ => 0.010, _ => 0.008).report}" == """
+    Not settled: the budget of seconds ran out. There were too few readings to judge. Their rough ratio is 0.8.
+    10 pairs: 0 warm-up, 0 kept, 10 left over. The last reading has no pair, and is left over by itself. Batch sizes 1 and 1.
+    """
+}
+
+test "an unsettled comparison says whether its figures are ratios or differences" {
+  ratios = Options { ..timer, budget: Budget { readings: 251 } }
+  differences = Options { ..ratios, goal: :absolute(1e-4) }
+  expect headline(run(ratios, _ => 0.010, _ => 0.008).report)
+    == "Not settled: the budget of readings ran out. "
+      + "A ratio of 0.8 ± 0.00018 is within the goal, but unconfirmed."
+
+  spiked = run(differences, _ => 0.010, pair => if pair == 80 { 0.02 } else { 0.008 }).report
+  expect headline(spiked)
+    == "Not settled: the budget of readings ran out. "
+      + "A difference of -1.9 ± 0.49 ms is wider than the goal."
+
+  expect headline(run(ratios, _ => 0.010, pair => 0.004 + F64(pair) * 1e-5).report)
+    == "Not settled: the readings kept shifting, between ratios of 0.463 and 0.523, "
+      + "until the budget of readings ran out. Their rough ratio is 0.493."
+
+  expect headline(run(differences, _ => 0.010, pair => 0.004 + F64(pair) * 1e-5).report)
+    == "Not settled: the readings kept shifting, between differences of -5.38 ms and -4.78 ms, "
+      + "until the budget of readings ran out. Their rough difference is -5.07 ms."
+}
+
+test "one call does what the loop does" {
+  report = settle.compare(timer, count => F64(count) * 2e-3, count => F64(count) * 3e-6)
+  expect report == run(timer, _ => 2e-3, _ => 3e-6).report
+}
+
+test "shared random numbers cancel the noise that they share" {
+  var one = random.new(1), other = random.new(1)
+  options = Options { ..simulation(:absolute(0.01), 10_000), event_size: 0.0 }
+  report = settle.compare(options, _ => 100.0 + one.normal(), _ => 90.0 + 1.01 * other.normal())
+  expect report.verdict() == :lower and report.pairs.readings <= 200
+}
+
+type Jammed {}
+
+fn jam() -> F64 { fail Jammed {} }
+
+test "either version's own failure ends the comparison" {
+  expect settle.compare(timer, _ => jam(), _ => 1.0) fails Jammed {}
+  expect settle.compare(timer, _ => 1.0, _ => jam()) fails Jammed {}
+  expect settle.compare(timer, _ => 1.0, _ => -1.0) fails settle.Refusal.negative_time
 }
