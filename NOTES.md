@@ -62,3 +62,14 @@
   none of the report's means.
 - When a batch has to grow, the comparison ends at once if the whole next pair is expected to outlast
   the seconds that are left.
+- A ratio's groups don't count as moving if they all agree to within the timers' rounding, or a part in
+  10^12. A ratio's interval is at least that part wide, unless it's exactly 0.
+- A change of speed in both versions may be trimmed as warm-up, but doesn't have to be. So only their
+  ratio is free of it, and each kept mean isn't.
+- "A ratio needs means above 0" comes before every obstacle but too short and too few readings. It's
+  also said if the ratio is too large or too small for a float.
+- A group whose baseline's mean isn't above 0 has no ratio. It rules out a drift interval, and isn't in
+  the range of "kept shifting".
+- A ratio allows for a missed event in whichever version would move it more. Departures count if over
+  half of the kept pairs have the same difference, or the same ratio.
+- A difference that's too large for a float never settles.

@@ -1,6 +1,9 @@
 // Judges a comparison's pairs by the ratio of their means.
 part of settle
 
+// Ratios that differ by less than this share may only differ in how the floats were rounded.
+const float_noise = 1e-12
+
 // Judges the candidate's mean over the baseline's. The tally counts pairs.
 fn assess_ratio(
   pairs: [Pair],
@@ -10,7 +13,7 @@ fn assess_ratio(
 ) -> Assessment {
   require not pairs.is_empty()
 
-  start = ratio_warm_up(pairs)
+  start = ratio_warm_up(pairs, batches, options)
   rest = pairs[start.size..]
   merged = groups.merge(residuals(rest, means_of(rest)), options.min_groups, options.confidence)
     else return too_few_to_group(pairs.size, start.size)
@@ -24,22 +27,25 @@ fn assess_ratio(
     return Assessment { tally, status: :held_back(obstacle) }
   }
 
-  // The residuals above chose the groups, but left-over pairs had a part in their means.
-  finding: groups.Finding = if merged.finding is :independent(_) {
-    values = residuals(kept, means)
-    share = groups.half_width(values, merged.size, options.min_groups, options.confidence)
-
-    // Residuals that overflow make it NaN, and then no interval is wide enough.
-    :independent((ratio * share).min_ignoring_nan(F64.infinity()))
-  } else {
-    merged.finding
-  }
-
   // Only groups that move are described by their ratios, and they're always few.
-  (spread, has_every_ratio) = if finding is :shifting | :correlated {
+  (spread, has_every_ratio) = if merged.finding is :shifting | :correlated {
     ratio_spread(kept, merged.size, merged.count, ratio)
   } else {
     (Spread { lowest: ratio, highest: ratio }, false)
+  }
+
+  // A change of speed leaves a trace in the residuals, which the tests see if there's no noise. If
+  // it's no larger than the rounding, the interval covers it anyway.
+  is_flat = has_every_ratio
+    and merged.size >= smallest_drift_group
+    and max(spread.highest - ratio, ratio - spread.lowest) <= ratio * blur(means, batches, options)
+
+  // The residuals that chose the groups won't do for the interval, since left-over pairs had a part
+  // in their means.
+  finding: groups.Finding = if merged.finding is :independent(_) or is_flat {
+    :independent(ratio * ratio_error(kept, means, merged.size, options))
+  } else {
+    merged.finding
   }
 
   ratios = groups.Groups { ..merged, mean: ratio, spread, finding }
@@ -78,11 +84,52 @@ fn residuals(pairs: [Pair], means: Pair) -> List<F64> {
   pairs.map(pair => pair.candidate / means.candidate - pair.baseline / means.baseline)
 }
 
-fn ratio_warm_up(pairs: [Pair]) -> warm_up.WarmUp {
+// Student's half width for the ratio of the `kept` pairs' `means`, as a share of it.
+fn ratio_error(kept: [Pair], means: Pair, group_size: Size, options: Options) -> F64 {
+  require kept.size >= options.min_groups
+
+  values = residuals(kept, means)
+  error = groups.half_width(values, group_size, options.min_groups, options.confidence)
+
+  // Residuals that overflow make it NaN, and then no interval is wide enough.
+  if error.is_nan() { return F64.infinity() }
+  if error == 0.0 { 0.0 } else { max(error, float_noise) }
+}
+
+// The share by which rounding alone can move the ratio of these means.
+fn blur(means: Pair, batches: Batches, options: Options) -> F64 {
+  max(ratio_rounding(means, batches, options) / quotient_of(means), float_noise)
+}
+
+fn ratio_warm_up(pairs: [Pair], batches: Batches, options: Options) -> warm_up.WarmUp {
   require not pairs.is_empty()
 
+  claim result.size <= pairs.size / 2
+
   // The later half is never warm-up, so its ratio is the one to measure from.
-  warm_up.find(residuals(pairs, means_of(pairs[pairs.size / 2..])))
+  start = warm_up.find(residuals(pairs, means_of(pairs[pairs.size / 2..])))
+  if pairs.size < 2 or pairs.any(pair => ratio_of(pair) is none) { return start }
+
+  // Residuals shrink while both versions speed up. It's still worth trimming the largest, but they
+  // can't say whether a warm-up is over. The pairs' own ratios can, and are taken two pairs at a
+  // time to cancel the order.
+  couples = List.filled_by(pairs.size / 2, at => midpoint(pairs[2 * at], pairs[2 * at + 1]))
+  later = means_of(couples[couples.size / 2..])
+  least = blur(later, batches, options)
+  own = warm_up.find(couples.map(couple => {
+    step = quotient_of(couple).ln() - quotient_of(later).ln()
+    if step.abs() <= least { 0.0 } else { step }
+  }))
+
+  warm_up.WarmUp { size: max(start.size, 2 * own.size), is_over: own.is_over }
+}
+
+// Each is halved first, since their sum could overflow.
+fn midpoint(one: Pair, other: Pair) -> Pair {
+  PerVersion {
+    baseline: one.baseline / 2.0 + other.baseline / 2.0,
+    candidate: one.candidate / 2.0 + other.candidate / 2.0,
+  }
 }
 
 // The lowest and highest ratio among the groups and their whole `ratio`, and whether every group
