@@ -240,3 +240,42 @@ test "steady readings that miss their goal are seldom called shifting" {
   counts = count_outcomes(:normal(1.0), Options { ..brief, goal: Goal.relative(1e-6) })
   expect counts.settled == 0 and counts.shifting <= 20
 }
+
+// Of 400 comparisons, how many hold a tie. The versions have the same true mean, and draw their own
+// random numbers.
+fn count_ties(baseline: Process, candidate: Process, options: Options) -> Int {
+  tie = if options.goal is :relative(_) { 1.0 } else { 0.0 }
+  var held = 0
+  for seed in 0..400 {
+    var one = Simulation { process: baseline, rng: random.new(seed) }
+    var other = Simulation { process: candidate, rng: random.new(runs + seed) }
+    outcome = settle.compare(options, _ => one.step(), _ => other.step()).outcome
+    if outcome is :settled(estimate) and estimate.low() <= tie <= estimate.high() { held += 1 }
+  }
+
+  held
+}
+
+test "a comparison's interval holds the true ratio or difference about as often as it says" {
+  set_time_limit(120s)
+  (baseline, candidate, reach) = each(
+    (Process.normal(20.0), Process.normal(1.0), 0.03),
+    (:exponential, :exponential, 0.2),
+    (:sticky(8.0, 0.9), :normal(5.0), 0.03),
+    (:queue(0.5), :queue(0.5), 0.2),
+    (:fading_start(100.0, 50.0), :normal(1.0), 0.01),
+  )
+
+  goal = each(Goal.relative(reach), Goal.absolute(100.0 * reach))
+  expect count_ties(baseline, candidate, Options { source: :simulation, goal }) >= 368
+}
+
+// This is the limit of rule 7 again. A single run of these differences holds the mean just as
+// often.
+test "one version's noise can hide the other's long tail from a short comparison" {
+  set_time_limit(120s)
+  options = Options { source: :simulation, goal: :absolute(20.0) }
+  expect (count_ties(:queue(0.5), :normal(60.0), options) - 330).abs() <= 10
+  expect count_ties(:queue(0.5), :normal(60.0), Options { ..options, min_readings: 5000 }) >= 368
+  expect count_ties(:queue(0.5), :normal(60.0), Options { ..options, goal: :relative(0.2) }) >= 368
+}
