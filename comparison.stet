@@ -6,6 +6,7 @@ pub type ComparisonStep = run(Version, Count) | done(ComparisonReport)
 
 // One comparison. Do what `next` says, and pass each batch's result to `record`.
 pub type Comparison { progress: Pairing, pub readonly next: ComparisonStep }
+  claim @progress.allows(@next)
 
 type Pairing {
   options: Options,
@@ -18,14 +19,84 @@ type Pairing {
   discarded: Size = 0,
   looks: Looks,
 }
+  claim @repetitions == @readings.sum(reading => reading.repetitions)
+  claim 0 <= @repetitions <= @options.budget.repetitions
+  claim 2 * @discarded <= @readings.size <= @options.budget.readings
+  claim @looks.next >= @options.min_readings + if @looks.was_on_target { 1 } else { 0 }
+  claim every at in 2 * @discarded..@readings.size {
+    @readings[at].repetitions == @batches.of(version_of(at))
+  }
+
+  claim every at in 2 * @discarded..@readings.size / 2 * 2 {
+    dwarfs_resolution(@readings[at], @options)
+  }
+
+spec fn Pairing.allows(self, step: ComparisonStep) -> Bool {
+  match step {
+    :run(version, batch) => {
+      version == version_of(@readings.size) and batch == @batches.of(version) and @can_finish_pair()
+    }
+    :done(report) => @justifies(report)
+  }
+}
+
+// Whether the budget has room for the rest of the pair that's under way, or else for a whole one.
+spec fn Pairing.can_finish_pair(self) -> Bool {
+  budget = @options.budget
+  (readings, repetitions) = if @readings.size % 2 == 0 {
+    (2, @batches.baseline + @batches.candidate)
+  } else {
+    (1, @batches.of(version_of(@readings.size)))
+  }
+
+  @readings.size + readings <= budget.readings
+    and @repetitions + repetitions <= budget.repetitions
+    and @seconds < budget.seconds
+}
+
+spec fn Pairing.is_counted_in(self, report: ComparisonReport) -> Bool {
+  report.pairs.readings == @readings.size / 2
+    and report.has_lone_reading == (@readings.size % 2 == 1)
+    and report.repetitions == @repetitions
+    and identical(report.seconds, @seconds)
+    and identical(report.source, @options.source)
+    and report.is_ratio == (@options.goal is :relative(_))
+    and report.pairs.warm_up >= @discarded
+    and report.batches == @batches
+}
+
+spec fn Pairing.justifies(self, report: ComparisonReport) -> Bool {
+  usable = @readings.size / 2 - @discarded
+  @is_counted_in(report)
+    and if report.has_lone_reading {
+      not @seconds < @options.budget.seconds
+        and report.outcome is :kept_shifting(:seconds, _) | :out_of_budget(:seconds, _)
+    }
+    and match report.outcome {
+      :settled(estimate) => {
+        is_success(estimate, report.pairs, @options)
+          and @can_finish_pair()
+          and usable > @options.min_readings
+      }
+      // This may be because larger batches are needed, and wouldn't fit.
+      :out_of_budget(_, :too_short) => report.pairs.kept == 0
+      :kept_shifting(_, _) | :out_of_budget(_, _) => not @can_finish_pair()
+    }
+}
 
 // The version that a comparison's reading is of, counting from 0. The order alternates from pair to
 // pair, so that neither version gains from going first, or from a steady change of speed.
 pub fn version_of(reading: Size) -> Version {
+  claim (result is :baseline) == (reading % 2 == reading / 2 % 2)
+
   if reading % 4 is 0 | 3 { :baseline } else { :candidate }
 }
 
 pub fn Comparison.new(options: Options) -> Comparison {
+  claim never panics
+  claim result.readings().is_empty() and identical(result.progress.options, options)
+  claim result.progress.seconds == 0.0
+
   batches = PerVersion { baseline: options.first_batch, candidate: options.first_batch }
   var progress = Pairing { options, batches, looks: Looks.new(options) }
   next = progress.decide()
@@ -37,6 +108,26 @@ pub fn Comparison.readings(self) -> [Reading] { @progress.readings }
 
 // Records the result of the batch that `next` asked for, as `Sampler.record` does.
 pub fn Comparison.record(edit self, total: F64, extra_seconds: F64 = 0.0) fails Refusal {
+  spec is_timed = (old @progress).options.source is :timer(_)
+
+  claim fails
+    == (old @next is :done(_)
+      or not total.is_finite()
+      or not extra_seconds.is_finite()
+      or extra_seconds < 0.0
+      or (is_timed and total < 0.0))
+
+  claim never panics
+  claim if fails { identical(self, old self) }
+  claim identical(@progress.options, old @progress.options)
+  claim if succeeds and old @next is :run(_, repetitions) {
+    identical(@progress.readings, old @progress.readings + [Reading { repetitions, total }])
+      and identical(
+        @progress.seconds,
+        old @progress.seconds + (if is_timed { total } else { 0.0 }) + extra_seconds,
+      )
+  }
+
   :run(_, repetitions) = @next else fail :already_done
   seconds = seconds_after(@progress.seconds, total, extra_seconds, @progress.options.source)
   @next = @progress.add(Reading { repetitions, total }, seconds)
@@ -44,6 +135,11 @@ pub fn Comparison.record(edit self, total: F64, extra_seconds: F64 = 0.0) fails 
 
 // Adds a reading, after which the comparison has taken `seconds` in all.
 fn Pairing.add(edit self, reading: Reading, seconds: F64) -> ComparisonStep {
+  proved require reading.repetitions == @batches.of(version_of(@readings.size))
+  proved require @can_finish_pair()
+
+  claim @allows(result)
+
   @readings.push(reading)
   @repetitions += reading.repetitions
   @seconds = seconds
@@ -51,7 +147,7 @@ fn Pairing.add(edit self, reading: Reading, seconds: F64) -> ComparisonStep {
     return if @seconds < @options.budget.seconds { @request() } else { :done(@give_up(:seconds)) }
   }
 
-  last = @pair_at(@pair_count() - 1)
+  last = pair_at(@readings, @readings.size / 2 - 1)
   factors = PerVersion<Count> {
     baseline: growth(last.baseline, @options) else 1,
     candidate: growth(last.candidate, @options) else 1,
@@ -60,7 +156,7 @@ fn Pairing.add(edit self, reading: Reading, seconds: F64) -> ComparisonStep {
   if factors.baseline == 1 and factors.candidate == 1 { return @decide() }
 
   // As in a single run, a short reading starts everything over, however late it comes.
-  @discarded = @pair_count()
+  @discarded = @readings.size / 2
   @looks = Looks.new(@options)
   expected_seconds =
     last.baseline.total * F64(factors.baseline) + last.candidate.total * F64(factors.candidate)
@@ -76,10 +172,15 @@ fn Pairing.add(edit self, reading: Reading, seconds: F64) -> ComparisonStep {
 
 // Decides what follows a whole number of pairs.
 fn Pairing.decide(edit self) -> ComparisonStep {
+  proved require @readings.size % 2 == 0
+
+  claim identical(self, Pairing { ..old self, looks: @looks })
+  claim @allows(result)
+
   // The budget is tested first, so a comparison only settles with room for another pair.
   unchanged = PerVersion<Count> { baseline: 1, candidate: 1 }
   if @limit_for_pair(unchanged, 0.0) is some(limit) { return :done(@give_up(limit)) }
-  usable = @pair_count() - @discarded
+  usable = @readings.size / 2 - @discarded
   if usable < @looks.next { return @request() }
 
   Assessment { tally, status } = @assessment()
@@ -94,6 +195,13 @@ fn Pairing.request(self) -> ComparisonStep {
 
 // The limit, if any, that rules out a pair whose batches have grown by `factors`.
 fn Pairing.limit_for_pair(self, factors: PerVersion<Count>, expected_seconds: F64) -> Limit? {
+  spec needed = @batches.baseline * factors.baseline + @batches.candidate * factors.candidate
+
+  claim (result is some(:readings)) == (@readings.size + 2 > @options.budget.readings)
+  claim if result is not some(:readings) {
+    (result is some(:repetitions)) == (@repetitions + needed > @options.budget.repetitions)
+  }
+
   budget = @options.budget
   if @readings.size > budget.readings - 2 { return :readings }
 
@@ -101,15 +209,26 @@ fn Pairing.limit_for_pair(self, factors: PerVersion<Count>, expected_seconds: F6
   if @batches.baseline > left / factors.baseline { return :repetitions }
   left -= @batches.baseline * factors.baseline
   if @batches.candidate > left / factors.candidate { return :repetitions }
-  if @seconds + expected_seconds < budget.seconds { none } else { :seconds }
+  has_seconds = @seconds < budget.seconds and @seconds + expected_seconds < budget.seconds
+  if has_seconds { none } else { :seconds }
 }
 
 fn Pairing.give_up(self, limit: Limit) -> ComparisonReport {
+  claim @is_counted_in(result)
+  claim result.outcome is :kept_shifting(named, _) | :out_of_budget(named, _) and named == limit
+  claim (result.outcome is :out_of_budget(_, :too_short))
+    == (0 < @discarded and @discarded == @readings.size / 2)
+
   Assessment { tally, status } = @assessment()
   @report(status.outcome_at(limit), tally)
 }
 
 fn Pairing.assessment(self) -> Assessment {
+  claim result.tally.readings == @readings.size / 2 and result.tally.warm_up >= @discarded
+  claim if result.status is :on_target(estimate) { is_success(estimate, result.tally, @options) }
+  claim (result.status is :held_back(:too_short))
+    == (0 < @discarded and @discarded == @readings.size / 2)
+
   pairs = @pairs_from(@discarded)
   if pairs.is_empty() { return nothing_to_assess(@discarded) }
 
@@ -122,12 +241,10 @@ fn Pairing.assessment(self) -> Assessment {
   Assessment { tally: tally.after_warm_up(@discarded), status }
 }
 
-fn Pairing.pair_count(self) -> Size { @readings.size / 2 }
+fn pair_at(readings: [Reading], pair: Size) -> PerVersion<Reading> {
+  require pair < readings.size / 2
 
-fn Pairing.pair_at(self, pair: Size) -> PerVersion<Reading> {
-  require pair < @pair_count()
-
-  (first, second) = (@readings[2 * pair], @readings[2 * pair + 1])
+  (first, second) = (readings[2 * pair], readings[2 * pair + 1])
   match version_of(2 * pair) {
     :baseline => PerVersion { baseline: first, candidate: second }
     :candidate => PerVersion { baseline: second, candidate: first }
@@ -135,10 +252,10 @@ fn Pairing.pair_at(self, pair: Size) -> PerVersion<Reading> {
 }
 
 fn Pairing.pairs_from(self, first: Size) -> List<Pair> {
-  require first <= @pair_count()
+  require first <= @readings.size / 2
 
-  List.filled_by(@pair_count() - first, at => {
-    PerVersion { baseline, candidate } = @pair_at(first + at)
+  List.filled_by(@readings.size / 2 - first, at => {
+    PerVersion { baseline, candidate } = pair_at(@readings, first + at)
     PerVersion { baseline: baseline.per_repetition(), candidate: candidate.per_repetition() }
   })
 }
@@ -172,11 +289,37 @@ pub fn compare<E>(
   baseline: fn(Int) -> F64 fails E,
   candidate: fn(Int) -> F64 fails E,
 ) -> ComparisonReport fails E | Refusal {
+  spec budget = options.budget
+
+  claim terminates
+  claim before Comparison.new(given) { identical(given, options) }
+  claim call_batch.calls.size <= budget.readings
+  claim if succeeds { result.readings() == call_batch.calls.size }
+  claim if succeeds { result.repetitions <= budget.repetitions }
+
+  // Each batch has the size that was asked for, and its total is recorded once, unchanged.
+  claim before Comparison.record(comparison, total, extra_seconds) {
+    last call_batch(repetitions) returned measured
+      and comparison.next is :run(_, asked)
+      and repetitions == asked
+      and identical(total, measured)
+      and extra_seconds == 0.0
+  }
+
+  claim if succeeds and result.outcome is :settled(estimate) {
+    is_success(estimate, result.pairs, options)
+      and result.readings() + 2 <= budget.readings
+      and result.seconds < budget.seconds
+  }
+
   var comparison = Comparison.new(options)
   loop {
+    decreases comparison.progress.options.budget.readings - comparison.readings().size
+    invariant call_batch.calls.size == comparison.readings().size
+
     match comparison.next {
-      :run(:baseline, repetitions) => comparison.record(baseline(repetitions))
-      :run(:candidate, repetitions) => comparison.record(candidate(repetitions))
+      :run(:baseline, repetitions) => comparison.record(call_batch(repetitions, baseline))
+      :run(:candidate, repetitions) => comparison.record(call_batch(repetitions, candidate))
       :done(report) => return report
     }
   }

@@ -29,6 +29,13 @@ fn differences(pairs: [Pair]) -> List<F64> { pairs.map(pair => difference_of(pai
 fn baselines(pairs: [Pair]) -> List<F64> { pairs.map(pair => pair.baseline) }
 fn candidates(pairs: [Pair]) -> List<F64> { pairs.map(pair => pair.candidate) }
 
+// The rules that an assessment of `pairs` has to meet, whatever its goal.
+spec fn is_sound(found: Assessment, pairs: [Pair], options: Options) -> Bool {
+  found.tally.readings == pairs.size
+    and found.status is not :held_back(:unconfirmed(_) | :too_short)
+    and if found.status is :on_target(estimate) { is_success(estimate, found.tally, options) }
+}
+
 // Judges the differences as `assess` does one run's values. The tally counts pairs.
 fn assess_difference(
   pairs: [Pair],
@@ -36,7 +43,9 @@ fn assess_difference(
   batches: Batches,
   is_half_spent: Bool,
 ) -> Assessment {
-  require not pairs.is_empty()
+  require not pairs.is_empty() and options.goal is :absolute(_)
+
+  claim is_sound(result, pairs, options)
 
   values = differences(pairs)
   start = warm_up.find(values)

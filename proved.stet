@@ -1,6 +1,7 @@
-// A function that takes a closure is only proved for the closures that it's given. This gives
-// `measure` one that can return any totals and fail at any point, so its claims cover every run.
-import ./settle { Options, Report }
+// A function that takes a closure is only proved for the closures that it's given. These give
+// `measure` and `compare` ones that can return any totals and fail at any point, so their claims
+// cover every run.
+import ./settle { ComparisonReport, Options, Report }
 
 pub type OutOfTotals {}
 
@@ -20,4 +21,22 @@ pub fn replay(options: Options, totals: [F64]) -> Report {
     used += 1
     total
   })
+}
+
+// Compares two versions whose batches have these totals, in order.
+pub fn replay_pairs(options: Options, baselines: [F64], candidates: [F64]) -> ComparisonReport {
+  claim never panics
+
+  var baselines_used: Size = 0, candidates_used: Size = 0
+  settle.compare(
+    options,
+    _ => next_total(baselines, edit baselines_used),
+    _ => next_total(candidates, edit candidates_used),
+  )
+}
+
+fn next_total(totals: [F64], edit used: Size) -> F64 {
+  total = totals.get(used) else fail OutOfTotals {}
+  used += 1
+  total
 }

@@ -13,6 +13,8 @@ fn assess_ratio(
 ) -> Assessment {
   require not pairs.is_empty()
 
+  claim is_sound(result, pairs, options)
+
   start = ratio_warm_up(pairs, batches, options)
   rest = pairs[start.size..]
   merged = groups.merge(residuals(rest, means_of(rest)), options.min_groups, options.confidence)

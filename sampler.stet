@@ -304,7 +304,7 @@ pub fn measure<E>(options: Options, run_batch: fn(Int) -> F64 fails E) -> Report
   }
 }
 
-// A claim can't name the calls of a parameter, so `measure` runs every batch through this.
+// A claim can't name the calls of a parameter, so every batch is run through this.
 fn call_batch<E>(repetitions: Count, run_batch: fn(Int) -> F64 fails E) -> F64 fails E {
   run_batch(repetitions)
 }

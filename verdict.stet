@@ -29,6 +29,14 @@ pub data ComparisonReport {
 
 // Returns none unless the comparison settled.
 pub fn ComparisonReport.verdict(self) -> Verdict? {
+  claim (result is not none) == (@outcome is :settled(_))
+  claim if @outcome is :settled(estimate) {
+    even = if @is_ratio { 1.0 } else { 0.0 }
+    (result is some(:lower)) == (estimate.mean + estimate.half_width < even)
+      and if result is some(:higher) { estimate.mean - estimate.half_width > even }
+      and if result is some(:no_difference_shows) { not estimate.mean - estimate.half_width > even }
+  }
+
   :settled(estimate) = @outcome else return none
   tie = if @is_ratio { 1.0 } else { 0.0 }
   if estimate.high() < tie {
@@ -48,6 +56,17 @@ pub fn ComparisonReport.readings(self) -> Int {
 // What became of a reading, counting from 0 in the order that they were run. It's none if there was
 // no such reading.
 pub fn ComparisonReport.role(self, reading: Int) -> Role? {
+  claim (result is none) == (reading < 0 or reading >= @readings())
+  claim (result is some(:warm_up)) == (0 <= reading < 2 * @pairs.warm_up)
+  claim (result is some(:kept))
+    == (2 * @pairs.warm_up <= reading < 2 * (@pairs.warm_up + @pairs.kept))
+
   if reading < 0 or reading >= @readings() { return none }
   @pairs.role(reading / 2) else some(:left_over)
+}
+
+pub proof fn a_pair_is_never_split(report: ComparisonReport, pair: Size) {
+  require pair < report.pairs.readings
+
+  claim report.role(2 * pair) == report.role(2 * pair + 1)
 }
