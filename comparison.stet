@@ -72,6 +72,7 @@ spec fn Pairing.justifies(self, report: ComparisonReport) -> Bool {
       not @seconds < @options.budget.seconds
         and report.outcome is :kept_shifting(:seconds, _) | :out_of_budget(:seconds, _)
     }
+    and @supports_interval(report.outcome, report.pairs)
     and match report.outcome {
       :settled(estimate) => {
         is_success(estimate, report.pairs, @options)
@@ -82,6 +83,30 @@ spec fn Pairing.justifies(self, report: ComparisonReport) -> Bool {
       :out_of_budget(_, :too_short) => report.pairs.kept == 0
       :kept_shifting(_, _) | :out_of_budget(_, _) => not @can_finish_pair()
     }
+}
+
+spec fn Pairing.supports_interval(self, outcome: Outcome, tally: Tally) -> Bool {
+  if outcome is :settled(estimate)
+      | :out_of_budget(_, :too_wide(estimate) | :unconfirmed(estimate)) {
+    @supports(estimate, tally)
+  }
+}
+
+// The rules that any interval has to meet, settled or not.
+spec fn Pairing.supports(self, estimate: Estimate, tally: Tally) -> Bool {
+  budget = @options.budget
+  is_late = 2 * @readings.size >= budget.readings
+    or 2 * @repetitions >= budget.repetitions
+    or 2.0 * @seconds >= budget.seconds
+
+  tally.warm_up <= @readings.size / 2 and {
+    rest = @pairs_from(tally.warm_up)
+    tally.kept <= rest.size
+      and have_a_scale(rest[..tally.kept], @options)
+      and if estimate.covers_drift {
+        is_late and holds_every_pair(estimate, tally, rest, @options)
+      }
+  }
 }
 
 // The version that a comparison's reading is of, counting from 0. The order alternates from pair to
@@ -214,7 +239,7 @@ fn Pairing.limit_for_pair(self, factors: PerVersion<Count>, expected_seconds: F6
 }
 
 fn Pairing.give_up(self, limit: Limit) -> ComparisonReport {
-  claim @is_counted_in(result)
+  claim @is_counted_in(result) and @supports_interval(result.outcome, result.pairs)
   claim result.outcome is :kept_shifting(named, _) | :out_of_budget(named, _) and named == limit
   claim (result.outcome is :out_of_budget(_, :too_short))
     == (0 < @discarded and @discarded == @readings.size / 2)
@@ -226,6 +251,11 @@ fn Pairing.give_up(self, limit: Limit) -> ComparisonReport {
 fn Pairing.assessment(self) -> Assessment {
   claim result.tally.readings == @readings.size / 2 and result.tally.warm_up >= @discarded
   claim if result.status is :on_target(estimate) { is_success(estimate, result.tally, @options) }
+  claim if result.status is :on_target(estimate)
+      | :held_back(:too_wide(estimate) | :unconfirmed(estimate)) {
+    @supports(estimate, result.tally)
+  }
+
   claim (result.status is :held_back(:too_short))
     == (0 < @discarded and @discarded == @readings.size / 2)
 

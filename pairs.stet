@@ -7,6 +7,8 @@ pub type Version = baseline | candidate
 pub data PerVersion<T> { baseline: T, candidate: T }
 
 pub fn PerVersion.of<T: Copy>(self, version: Version) -> T {
+  claim identical(result, if version is :baseline { @baseline } else { @candidate })
+
   match version {
     :baseline => @baseline
     :candidate => @candidate
@@ -34,6 +36,30 @@ spec fn is_sound(found: Assessment, pairs: [Pair], options: Options) -> Bool {
   found.tally.readings == pairs.size
     and found.status is not :held_back(:unconfirmed(_) | :too_short)
     and if found.status is :on_target(estimate) { is_success(estimate, found.tally, options) }
+    and if found.status is :held_back(:too_wide(estimate)) { not estimate.covers_drift }
+}
+
+// Whether anything says how far out a result of the kept pairs may be: a timer's tick, the size of
+// an event, or that each version varied, and so did their difference.
+spec fn have_a_scale(kept: [Pair], options: Options) -> Bool {
+  options.source is :timer(_)
+    or options.event_size is not none
+    or ((any at in 0..kept.size { kept[at].baseline != kept[0].baseline })
+      and (any at in 0..kept.size { kept[at].candidate != kept[0].candidate })
+      and (any at in 0..kept.size { difference_of(kept[at]) != difference_of(kept[0]) }))
+}
+
+// The rule that a drift interval has to meet. `pairs` are those that follow the warm-up.
+spec fn holds_every_pair(
+  estimate: Estimate,
+  tally: Tally,
+  pairs: [Pair],
+  options: Options,
+) -> Bool {
+  match options.goal {
+    :relative(_) => holds_every_ratio(estimate, tally, pairs)
+    :absolute(_) => holds_every_group(estimate, tally, pairs.map(pair => difference_of(pair)))
+  }
 }
 
 // Judges the differences as `assess` does one run's values. The tally counts pairs.
@@ -46,6 +72,14 @@ fn assess_difference(
   require not pairs.is_empty() and options.goal is :absolute(_)
 
   claim is_sound(result, pairs, options)
+  claim if result.status is :on_target(_) | :held_back(:too_wide(_)) {
+    have_a_scale(pairs[result.tally.warm_up..][..result.tally.kept], options)
+  }
+
+  claim if result.status is :on_target(estimate) and estimate.covers_drift {
+    is_half_spent
+      and holds_every_group(estimate, result.tally, differences(pairs[result.tally.warm_up..]))
+  }
 
   values = differences(pairs)
   start = warm_up.find(values)

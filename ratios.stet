@@ -4,6 +4,22 @@ part of settle
 // Ratios that differ by less than this share may only differ in how the floats were rounded.
 const float_noise = 1e-12
 
+// The rule that a ratio's drift interval has to meet. `pairs` are those that follow the warm-up.
+spec fn holds_every_ratio(estimate: Estimate, tally: Tally, pairs: [Pair]) -> Bool {
+  size = tally.group_size
+  size >= 4
+    and are_ratios_within(pairs[..tally.kept], size, tally.groups, estimate.low(), estimate.high())
+}
+
+// Whether each of the first `count` groups of `size` pairs has a ratio from `low` to `high`.
+spec fn are_ratios_within(pairs: [Pair], size: Int, count: Int, low: F64, high: F64) -> Bool {
+  every group in 0..count {
+    baseline = groups.mean_of(pairs.map(pair => pair.baseline), size, group)
+    candidate = groups.mean_of(pairs.map(pair => pair.candidate), size, group)
+    baseline > 0.0 and low <= candidate / baseline <= high
+  }
+}
+
 // Judges the candidate's mean over the baseline's. The tally counts pairs.
 fn assess_ratio(
   pairs: [Pair],
@@ -14,6 +30,13 @@ fn assess_ratio(
   require not pairs.is_empty()
 
   claim is_sound(result, pairs, options)
+  claim if result.status is :on_target(_) | :held_back(:too_wide(_)) {
+    have_a_scale(pairs[result.tally.warm_up..][..result.tally.kept], options)
+  }
+
+  claim if result.status is :on_target(estimate) and estimate.covers_drift {
+    is_half_spent and holds_every_ratio(estimate, result.tally, pairs[result.tally.warm_up..])
+  }
 
   start = ratio_warm_up(pairs, batches, options)
   rest = pairs[start.size..]
@@ -139,9 +162,22 @@ fn midpoint(one: Pair, other: Pair) -> Pair {
 fn ratio_spread(kept: [Pair], size: Count, count: Size, ratio: F64) -> (Spread, Bool) {
   require size * count <= kept.size
 
+  claim if result.1 and not result.0.has_nan() {
+    are_ratios_within(kept, size, count, result.0.lowest, result.0.highest)
+  }
+
+  baseline_means = groups.first_means(baselines(kept), size, count)
+  candidate_means = groups.first_means(candidates(kept), size, count)
   var lowest = ratio, highest = ratio, has_every_ratio = true
   for group in 0..count {
-    means = means_of(kept[group * size..(group + 1) * size])
+    invariant if has_every_ratio and not lowest.is_nan() and not highest.is_nan() {
+      every done in 0..group {
+        baseline_means[done] > 0.0
+          and lowest <= candidate_means[done] / baseline_means[done] <= highest
+      }
+    }
+
+    means = PerVersion { baseline: baseline_means[group], candidate: candidate_means[group] }
     if means.baseline > 0.0 {
       (lowest, highest) = (min(lowest, quotient_of(means)), max(highest, quotient_of(means)))
     } else {

@@ -121,14 +121,68 @@ fn doubling_levels(values: [F64], min_groups: Int) -> List<Level> {
     invariant size >= 1 and size * means.size <= values.size < size * (means.size + 1)
     invariant every group, mean in means { identical(mean, mean_of(values, size, group)) }
 
-    // Each is halved first, since their sum could overflow.
-    merged = List.filled_by(means.size / 2, at => means[2 * at] / 2.0 + means[2 * at + 1] / 2.0)
+    merged = merge_neighbors(means)
     summary = series.summarize(means)
     levels.push(Level { size, means: replace(edit means, merged), summary })
     size *= 2
   }
 
   levels
+}
+
+fn merge_neighbors(means: [F64]) -> List<F64> {
+  claim result.size == means.size / 2
+  claim every at, mean in result {
+    identical(mean, means[2 * at] / 2.0 + means[2 * at + 1] / 2.0)
+  }
+
+  // Each is halved first, since their sum could overflow.
+  List.filled_by(means.size / 2, at => means[2 * at] / 2.0 + means[2 * at + 1] / 2.0)
+}
+
+// The means of `count` groups of `size` values, where `size` is a power of two.
+pub fn first_means(values: [F64], size: Size, count: Size) -> List<F64> {
+  require size >= 1 and size * count <= values.size
+
+  claim result.size >= count
+  claim every group in 0..count { identical(result[group], mean_of(values, size, group)) }
+
+  var merged = copy values, left = size
+  while left > 1 {
+    decreases left
+    invariant left >= 1 and left * count <= merged.size
+    invariant every group in 0..count {
+      identical(mean_of(merged, left, group), mean_of(values, size, group))
+    }
+
+    next = merge_neighbors(merged)
+    prove every group in 0..count {
+      identical(mean_of(next, left / 2, group), mean_of(merged, left, group))
+    } by {
+      merging_keeps_means(merged, next, left, group)
+    }
+
+    (merged, left) = (next, left / 2)
+  }
+
+  merged
+}
+
+proof fn merging_keeps_means(values: [F64], merged: [F64], size: Int, group: Int) {
+  require size >= 2 and group >= 0 and size * (group + 1) <= values.size
+  require merged.size == values.size / 2
+  require every at, mean in merged {
+    identical(mean, values[2 * at] / 2.0 + values[2 * at + 1] / 2.0)
+  }
+
+  decreases size
+
+  claim identical(mean_of(merged, size / 2, group), mean_of(values, size, group))
+
+  if size >= 4 {
+    merging_keeps_means(values, merged, size / 2, 2 * group)
+    merging_keeps_means(values, merged, size / 2, 2 * group + 1)
+  }
 }
 
 // Says why even the largest groups can't be treated as independent, if they can't.
