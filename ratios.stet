@@ -52,7 +52,7 @@ fn assess_ratio(
     return Assessment { tally, status: :held_back(obstacle) }
   }
 
-  // Only groups that move are described by their ratios, and they're always few.
+  // Only groups that move are described by their ratios.
   (spread, has_every_ratio) = if merged.finding is :shifting | :correlated {
     ratio_spread(kept, merged.size, merged.count, ratio)
   } else {

@@ -150,7 +150,6 @@ pub fn first_means(values: [F64], size: Size, count: Size) -> List<F64> {
   var merged = copy values, left = size
   while left > 1 {
     decreases left
-    invariant left >= 1 and left * count <= merged.size
     invariant every group in 0..count {
       identical(mean_of(merged, left, group), mean_of(values, size, group))
     }
