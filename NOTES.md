@@ -50,14 +50,6 @@
 - If several limits are reached together, the report names readings first, and then repetitions.
 
 ### Comparisons
-- A pair is one batch of each version. The baseline goes first in the first pair, and then the order
-  alternates. Minimum readings, looks and groups count pairs, and the budget counts batches.
-- A too-short reading grows only its own version's batch, from the next pair on. Its pair and all
-  earlier ones are warm-up.
-- A pair only starts if both batches fit the readings and repetitions that are left, and a comparison
-  only settles with room for another pair.
-- An absolute goal gives the difference of the kept means, and a relative goal their ratio, which
-  needs both means above 0. The interval allows for both timers' rounding, and once for missed events.
 - If the seconds run out in mid-pair, the lone reading is left over, even if it was too short. It's in
   none of the report's means.
 - When a batch has to grow, the comparison ends at once if the whole next pair is expected to outlast

@@ -3,8 +3,8 @@
 A Stet package that decides how many repetitions of a benchmark or a simulation to run, and when to
 stop. You run each batch that it asks for and report the result. It grows the batches until they
 dwarf your timer's resolution, trims the warm-up, and merges neighboring readings until they look
-independent. It ends with a mean and a confidence interval, or explains why it couldn't. It uses no
-clock or other port of its own.
+independent. It ends with a mean and a confidence interval, or explains why it couldn't. It can also
+compare two versions, in pairs that cancel the machine's drift. It uses no clock or other port of its own.
 
 ## Using it
 
@@ -98,6 +98,74 @@ That's a good look like any other. Its estimate has `covers_drift`, and a run th
 prints "Settled at 100 ± 1, which covers a drift." It describes this run's drift, and promises nothing
 about a trend that goes on.
 
+## Comparing two versions
+
+Two separate runs can differ by more than a change does. A comparison runs a baseline and a candidate
+in turn, with a run's options. This program asks whether a binary search beats a scan:
+
+```stet
+import local/settle
+
+fn time_search(repetitions: Int, position_of: fn(Int) -> Int) -> F64 {
+  start = Clock.monotonic()
+  for at in 0..repetitions {
+    if position_of(at % 1000 * 3) != at % 1000 { panic("the search is broken") }
+  }
+
+  (Clock.monotonic() - start).float_seconds()
+}
+
+fn main() {
+  numbers = List.filled_by(1000, at => 3 * at)
+  report = settle.compare(
+    settle.Options { source: :timer(1e-6), goal: :relative(0.05) },
+    baseline: count => time_search(count, wanted => numbers.count(number => number < wanted)),
+    candidate: count => time_search(count, wanted => numbers.partition_point(n => n < wanted)),
+  )
+
+  Console.print("{report}")
+  if report.verdict() == :lower { Console.print("Keep the change") }
+}
+```
+
+Its report prints like this:
+
+    Settled at a ratio of 0.07954 ± 0.00036. The candidate is faster.
+    163 pairs: 24 warm-up, 138 kept in 69 groups of 2, 1 left over. Batch sizes 30,000 and 300,000.
+
+**"No difference shows" doesn't mean equal.** It means that the interval holds a tie, and the true
+difference may be anywhere in it. A verdict has a limit too: two compiled copies of the same code can
+really differ, by 1% when I tried. So a difference that small may not be your change's doing.
+
+To run the loop yourself, make a `Comparison`. While its `next` is `:run(version, repetitions)`, run that
+many of `:baseline` or `:candidate`, and pass their total to `record`. Then `next` is `:done(report)`. Do
+that if both versions change the same variable, which two closures can't, or to give `extra_seconds`.
+
+| In the report | What it is |
+|-|-|
+| `verdict()` | `:lower` or `:higher` if the whole interval is strictly on that side of a tie, or else `:no_difference_shows`. It's none unless the comparison settled |
+| `outcome` | As for a run. Its figures are the candidate's mean over the baseline's if `is_ratio`, or else minus it |
+| `batches`, `kept_means` | Each has a `baseline` and a `candidate`. There are no means if no pair was kept |
+| `pairs` | The tally, in pairs. `has_lone_reading` is true if the seconds ran out in mid-pair |
+| `role(n)` | What became of the nth reading, in the order that they were run. `settle.version_of(n)` says whose it was |
+
+A run's rules apply, except for these:
+
+- A pair is one batch of each version. The baseline goes first in the first pair, and then the order
+  alternates. `min_readings`, looks and groups count pairs, and a warm-up is trimmed from both versions.
+- Each version has its own batch size. A too-short reading grows its own version's batch from the next
+  pair on, and its pair and all earlier ones are warm-up.
+- The versions share the budget, where each batch is one reading. A pair only starts if both batches fit
+  the readings and repetitions that are left, and a comparison only settles with room for another.
+- An absolute goal gives a difference, and the pairs' differences are judged as a run's readings are.
+- A relative goal gives a ratio, and is a share of it. Unless both means are above 0, the obstacle is
+  `:mean_not_positive`. A change of speed that multiplies both versions cancels out of a ratio, but not
+  out of a difference. The interval comes from how far each pair is from the ratio (the delta method).
+- The interval allows for both versions' timer rounding, and once for missed events. A drift interval
+  holds every kept group's ratio or difference.
+- Without `event_size`, a simulation never varied if either version's kept readings are all the same, or
+  the kept pairs' differences are. Shared random numbers can hide a rare event.
+
 ## How it decides
 
 1. A reading that's too short for the timer makes the batch 2 to 10 times as large. It and all the
@@ -152,6 +220,32 @@ function. A proof only covers the functions that `measure` is given, so proved.s
 returns any totals, and can fail at any point. The proof stops at `call_batch`, the one line that calls
 your function, which is only tested. So is that `measure` returns its `Sampler`'s report unchanged.
 
+These hold for every `Comparison`:
+
+- Its report counts each recorded reading exactly once, and the warm-up is a prefix. A pair's two readings
+  are warm-up, kept or left over together. A lone reading is left over, and only comes when the seconds
+  ran out.
+- It asks for the versions in the alternating order, never for more readings or repetitions than the
+  budget has, and never once the seconds are spent. A pair only starts if both batches fit.
+- It only says settled with the minimum groups, an interval within the goal, more than `min_readings`
+  pairs since the last that was too short, and room in the budget for another pair.
+- There's a verdict exactly when it settled. The candidate is only lower or higher if the whole interval
+  is strictly on that side of 1 for a relative goal, or of 0 for an absolute one.
+- It only gives up if the next pair doesn't fit, or its batches were still too short. Which limit it
+  names, and whether grown batches would have fit, are only tested.
+- Every kept reading has its version's batch size, and was long enough for the timer.
+- Without `event_size`, a simulation only gets an interval if each version's kept readings differ, and
+  so do the kept pairs' differences.
+- An estimate with `covers_drift` comes after half of one limit, from groups of at least four pairs, and
+  holds every kept group's ratio or difference. As for a run, its last step is checked on every call.
+  These last two rules rely on `pairs_from` to sort the readings by version, which is only tested.
+- `record` refuses what a `Sampler`'s does, and then changes nothing. `Comparison.new` and `record` never
+  panic, unless memory runs out.
+
+`compare` gives its `Comparison` your options unchanged, records one total for each batch that's asked
+for, and stays within your readings and repetitions. It ends, and doesn't panic, as long as that's true
+of your functions. That it calls the right one of the two is only tested.
+
 ## What's only tested
 
 The statistics are only tested: where the warm-up ends, that the estimate is the mean of the kept
@@ -184,3 +278,15 @@ A 99% interval held the mean in 98% to 99% of runs, on normal readings and ones 
 
 With a budget of 2,000 readings, a drift interval held the true mean in all of the runs that settled
 on a wobble that lasts about 100 readings. For one of 1,000 that was 84%, and for one of 10,000, 74%.
+
+A comparison's statistics are only tested too: that its estimate is the ratio or difference of the kept
+means, how wide the interval is, that a ratio needs means above 0, and that a change of speed cancels. A
+ratio or a difference held the truth in at least 92% of 400 comparisons, for each of five pairs of the
+processes above. One version's noise can hide the other's long tail, as in a single run: for a busy
+server against wide noise, a difference held it in 83%, or at least 92% with `min_readings: 5000`.
+
+tests/speed.tests has a machine whose speed waves, climbs, falls or jumps, with 1% noise, and which runs
+the second batch of each pair 5% faster. Each time, a candidate that's 3% slower was called slower in at
+least 95% of 200 comparisons, and the interval held 1.03 in at least 90%. A change of speed only cancels
+if it's slow beside a pair. A steep one, on a machine that also favors one place in the pair, moves the
+ratio a little, and with no noise at all that can be reported as shifting.

@@ -5,6 +5,9 @@
 // Batches grow until they dwarf the timer's resolution. Then the warm-up is trimmed, and
 // neighboring readings are merged until they look independent. The report has an estimate and an
 // interval, or the reason why there's none. To drive the loop yourself, use a `Sampler`.
+//
+// `compare` does the same for the ratio or difference of two versions, and a `Comparison` is its
+// loop.
 
 pub module
 

@@ -1,7 +1,7 @@
-// Uses the package three ways: to time a sort, to find the mean wait in a simulated queue, and to
-// see that an overloaded queue has no mean wait.
+// Uses the package four ways: to time a sort, to find the mean wait in a simulated queue, to see
+// that an overloaded queue has no mean wait, and to compare two searches.
 import random
-import settle { Budget, Options, Report, Sampler }
+import settle { Budget, ComparisonReport, Options, Report, Sampler }
 
 // The sampler says how many repetitions to run, and is told how long they took. On a shared
 // machine, expect to hear that the readings kept shifting.
@@ -42,8 +42,28 @@ fn simulate_queue(load: F64) -> Report {
 
 fn exponential(edit rng: random.Rng) -> F64 { -(1.0 - rng.float()).ln() }
 
+// The machine's drift slows both searches alike, so it cancels out of their ratio.
+fn compare_searches() -> ComparisonReport {
+  numbers = List.filled_by(1000, at => 3 * at)
+  settle.compare(
+    Options { source: :timer(1e-6), goal: :relative(0.05), budget: Budget { seconds: 5.0 } },
+    baseline: count => time_search(count, wanted => numbers.count(number => number < wanted)),
+    candidate: count => time_search(count, wanted => numbers.partition_point(n => n < wanted)),
+  )
+}
+
+fn time_search(repetitions: Int, position_of: fn(Int) -> Int) -> F64 {
+  start = Clock.monotonic()
+  for at in 0..repetitions {
+    if position_of(at % 1000 * 3) != at % 1000 { panic("the search is broken") }
+  }
+
+  (Clock.monotonic() - start).float_seconds()
+}
+
 fn main() {
   Console.print("Sorting 100 numbers\n{time_sorting()}\n")
   Console.print("Minutes in a queue at 80% load\n{simulate_queue(0.8)}\n")
-  Console.print("Minutes in a queue at 110% load\n{simulate_queue(1.1)}")
+  Console.print("Minutes in a queue at 110% load\n{simulate_queue(1.1)}\n")
+  Console.print("A binary search against a scan\n{compare_searches()}")
 }
