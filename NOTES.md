@@ -24,6 +24,8 @@
     interval on that side.
 12. The two versions together are never asked for more than my budget allows.
 13. A change of speed that multiplies both versions alike doesn't bias a ratio, or keep it from settling.
+    Today that needs the change to be slow beside a pair. In a simulation with stretches of readings
+    that aren't above 0, a steady fall in both versions can also look like a warm-up that never ends.
 
 ## Other rules
 - The default minimum is 100 readings, though a run that short can miss what rule 7's limit names.

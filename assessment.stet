@@ -195,7 +195,10 @@ fn largest_departure(values: [F64], keys: [F64]) -> F64 {
   usual_key = series.majority(keys) else return 0.0
   usual = values[keys.find(usual_key) else panic("a majority is among the keys")]
   var largest = 0.0
-  for value in values { largest = max(largest, (value - usual).abs()) }
+  for at, value in values {
+    if keys[at] != usual_key { largest = max(largest, (value - usual).abs()) }
+  }
+
   largest
 }
 

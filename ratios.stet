@@ -133,12 +133,12 @@ fn ratio_warm_up(pairs: [Pair], batches: Batches, options: Options) -> warm_up.W
 
   // The later half is never warm-up, so its ratio is the one to measure from.
   start = warm_up.find(residuals(pairs, means_of(pairs[pairs.size / 2..])))
-  if pairs.size < 2 or pairs.any(pair => ratio_of(pair) is none) { return start }
 
   // Residuals shrink while both versions speed up. It's still worth trimming the largest, but they
   // can't say whether a warm-up is over. The pairs' own ratios can, and are taken two pairs at a
   // time to cancel the order.
   couples = List.filled_by(pairs.size / 2, at => midpoint(pairs[2 * at], pairs[2 * at + 1]))
+  if couples.is_empty() or couples.any(couple => ratio_of(couple) is none) { return start }
   later = means_of(couples[couples.size / 2..])
   least = blur(later, batches, options)
   own = warm_up.find(couples.map(couple => {

@@ -236,6 +236,20 @@ test "a departure widens a ratio if most pairs have the same difference, or the 
   expect margin.is_near(2.995732 * event / 100.0 / 100.0, 1e-5)
 }
 
+test "pairs that all have the same difference have no departures, though their ratios vary" {
+  pairs = pairs_of(100, at => (F64(at % 7), F64(at % 7) + 10.0))
+  expect ratio_margin(pairs, means_of(pairs), ones, exact) == 0.0
+}
+
+test "readings that are sometimes 0 have no warm-up to wait for while both versions shrink alike" {
+  pairs = pairs_of(400, at => {
+    value = F64(at % 7) / (1.0 + F64(at) / 20.0)
+    (value, value * if at % 2 == 0 { 1.9 } else { 2.1 })
+  })
+
+  expect ratio_warm_up(pairs, ones, exact).is_over
+}
+
 test "a ratio's drift interval reaches the farthest group, and needs every group to have a ratio" {
   // The ratio is 1 and 3 in turn, four pairs at a time.
   pairs = pairs_of(80, at => if at / 4 % 2 == 0 { (3.0, 3.0) } else { (1.0, 3.0) })
