@@ -140,6 +140,7 @@ really differ, by 1% when I tried. So a difference that small may not be your ch
 To run the loop yourself, make a `Comparison`. While its `next` is `:run(version, repetitions)`, run that
 many of `:baseline` or `:candidate`, and pass their total to `record`. Then `next` is `:done(report)`. Do
 that if both versions change the same variable, which two closures can't, or to give `extra_seconds`.
+demo/main.stet has such a loop.
 
 | In the report | What it is |
 |-|-|

@@ -1,7 +1,7 @@
 // Uses the package four ways: to time a sort, to find the mean wait in a simulated queue, to see
 // that an overloaded queue has no mean wait, and to compare two searches.
 import random
-import settle { Budget, ComparisonReport, Options, Report, Sampler }
+import settle { Budget, Comparison, ComparisonReport, Options, Report, Sampler }
 
 // The sampler says how many repetitions to run, and is told how long they took. On a shared
 // machine, expect to hear that the readings kept shifting.
@@ -45,11 +45,19 @@ fn exponential(edit rng: random.Rng) -> F64 { -(1.0 - rng.float()).ln() }
 // The machine's drift slows both searches alike, so it cancels out of their ratio.
 fn compare_searches() -> ComparisonReport {
   numbers = List.filled_by(1000, at => 3 * at)
-  settle.compare(
-    Options { source: :timer(1e-6), goal: :relative(0.05), budget: Budget { seconds: 5.0 } },
-    baseline: count => time_search(count, wanted => numbers.count(number => number < wanted)),
-    candidate: count => time_search(count, wanted => numbers.partition_point(n => n < wanted)),
-  )
+  budget = Budget { seconds: 5.0 }
+  var comparison = Comparison.new(Options { source: :timer(1e-6), goal: :relative(0.05), budget })
+  loop {
+    match comparison.next {
+      :run(:baseline, count) => {
+        comparison.record(time_search(count, wanted => numbers.count(number => number < wanted)))
+      }
+      :run(:candidate, count) => {
+        comparison.record(time_search(count, wanted => numbers.partition_point(n => n < wanted)))
+      }
+      :done(report) => return report
+    }
+  }
 }
 
 fn time_search(repetitions: Int, position_of: fn(Int) -> Int) -> F64 {
