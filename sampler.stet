@@ -203,6 +203,11 @@ fn Progress.add(edit self, reading: Reading, seconds: F64) -> Step {
 }
 
 fn Progress.decide(edit self) -> Step {
+  proved require if @readings.last() is some(last) { dwarfs_resolution(last, @options) }
+
+  claim identical(self, Progress { ..old self, looks: @looks })
+  claim if result is :done(report) { @justifies(report) }
+
   // The budget is tested first, so a run that has used it up can't settle.
   if @limit_reached() is some(limit) { return :done(@give_up(limit)) }
   usable = @readings.size - @discarded
