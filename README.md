@@ -4,7 +4,8 @@ A Stet package that decides how many repetitions of a benchmark or a simulation 
 stop. You run each batch that it asks for and report the result. It grows the batches until they
 dwarf your timer's resolution, trims the warm-up, and merges neighboring readings until they look
 independent. It ends with a mean and a confidence interval, or explains why it couldn't. It can also
-compare two versions, in pairs that cancel the machine's drift. It uses no clock or other port of its own.
+compare two versions, in pairs that cancel the machine's drift. It uses no clock or other port of
+its own.
 
 ## Using it
 
