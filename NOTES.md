@@ -1,9 +1,9 @@
 # Notes
 
 ## Open questions
-- **Should a simulation whose pairs all have the same ratio count as never varied?** The ticket names
-  each version's readings and the pairs' differences, so a candidate that's always twice the baseline
-  settles at a ratio of 2 ± 0 with no `event_size`. Shared random numbers could hide an event there too.
+- **Should a disturbed reading count toward the half of the budget that a drift interval waits for?** The
+  ticket charges it to the budget like any other, so it does. One marked stall of 15 s is half of the
+  default budget, and lets a drift interval come before a real trend has had much time to show.
 
 ## Rules that must always hold
 1. Every reading that I report is counted exactly once, as warm-up, kept or left over.
@@ -17,7 +17,7 @@
    start cold or depend on each other. Today that needs `min_readings` to outlast any slow wobble,
    rare spike, long tail or slow warm-up.
 8. A simulation whose kept readings are all the same never settles unless I gave an event's size. In
-   a comparison, that goes for either version's kept readings, and for the kept pairs' differences.
+   a comparison, that goes for either version's kept readings.
 9. A drift interval holds the mean of every kept group, or in a comparison its ratio or difference.
 10. A pair is never split: its two readings are warm-up, kept or left over together.
 11. A candidate is only called lower or higher when the comparison has settled, with its whole
@@ -26,6 +26,10 @@
 13. A change of speed that multiplies both versions alike doesn't bias a ratio, or keep it from settling.
     Today that needs the change to be slow beside a pair. In a simulation with stretches of readings
     that aren't above 0, a steady fall in both versions can also look like a warm-up that never ends.
+14. A reading that I marked as disturbed is never kept, and its value never moves an estimate. Its time
+    is still charged to the budget.
+15. Without an event size, a simulation whose versions differ only by a fixed amount or factor never
+    settles. That's to within a part in 10^12 of the largest kept reading, and with either goal.
 
 ## Other rules
 - The default minimum is 100 readings, though a run that short can miss what rule 7's limit names.
@@ -33,14 +37,16 @@
 - The reading that uses up the budget never settles. If it meets the goal, that's unconfirmed.
 - "Kept shifting" is only said when the budget ends, since any shift might be a long warm-up. It ends
   with the rough mean, in the same digits as its range.
-- Left-over readings are the newest ones, which didn't fill a group. With too few readings to make
-  the minimum number of groups, all that follow the warm-up are left over. A jump that only shows in
-  left-over readings may not stop a run from settling.
-- A too-short reading starts the run over however late it comes, and `min_readings` counts from there.
+- Left-over readings are the disturbed ones after the warm-up, and the newest ones, which didn't fill a
+  group. With too few readings to make the minimum number of groups, all that follow the warm-up are
+  left over. A jump that only shows in left-over readings may not stop a run from settling.
+- A too-short reading starts the run over however late it comes, unless it's disturbed, and
+  `min_readings` counts from there.
 - A batch also grows until one tick of the timer is at most a tenth of the goal.
 - A run ends at once if the next batch won't fit in the repetitions that are left, or if a grown
   batch is expected to outlast the seconds that are left. The last batch may still overrun them.
-- A run doesn't settle while the warm-up would take more than half of the readings at its batch size.
+- A run doesn't settle while the warm-up would take more than half of the undisturbed readings at its
+  batch size.
 - If readings move and get no drift interval, the report says that they kept shifting or depended on
   each other, and never that the interval was too wide.
 - An unconfirmed drift interval prints like any other, so only `covers_drift` tells it apart.
@@ -50,6 +56,15 @@
 - "The readings never varied" only takes the place of an interval, so every other obstacle comes first.
 - A simulation's readings may be negative.
 - If several limits are reached together, the report names readings first, and then repetitions.
+
+### Disturbed readings
+- A disturbed reading is warm-up if a later reading is, since the warm-up has no gaps. Otherwise it's left
+  over, even if it's the very first. The report counts it as disturbed either way.
+- If every reading since the batch grew was disturbed, there were too few readings, and not too short ones.
+- One disturbed reading takes its whole pair out of every mean, and out of `min_readings` and the looks.
+  Only the reading that was marked is counted as disturbed.
+- If the other reading of that pair is unmarked and too short, it still grows its own batch and starts the
+  comparison over. The disturbed one adds nothing to the time that the next pair is expected to take.
 
 ### Comparisons
 - If the seconds run out in mid-pair, the lone reading is left over, even if it was too short. It's in
@@ -66,4 +81,6 @@
   the range of "kept shifting".
 - A ratio allows for a missed event in whichever version would move it more. Departures count if over
   half of the kept pairs have the same difference, or the same ratio.
+- The fixed factor of rule 15 may be negative or 0. So a candidate that's always within a part in 10^12 of
+  nothing, beside its baseline, never varied.
 - A difference that's too large for a float never settles.
