@@ -106,13 +106,6 @@ fn difference_margin(kept: [Pair], batches: Batches, options: Options) -> F64 {
 
 // Widens an estimate of the `kept` pairs by `margin`, and compares it with the goal.
 fn judge_pairs(estimate: Estimate, margin: F64, kept: [Pair], options: Options) -> Status {
-  // With shared random numbers, both versions can vary alike until an event tells them apart.
-  if options.needs_variety()
-      and (is_constant(baselines(kept))
-        or is_constant(candidates(kept))
-        or is_constant(differences(kept))) {
-    return :held_back(:never_varied)
-  }
-
+  if options.needs_variety() and never_varied(kept) { return :held_back(:never_varied) }
   against_goal(estimate.widened(margin), options.goal)
 }

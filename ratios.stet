@@ -1,9 +1,6 @@
 // Judges a comparison's pairs by the ratio of their means.
 part of settle
 
-// Ratios that differ by less than this share may only differ in how the floats were rounded.
-const float_noise = 1e-12
-
 // The rule that a ratio's drift interval has to meet. `pairs` are those that follow the warm-up.
 spec fn holds_every_ratio(estimate: Estimate, tally: Tally, pairs: [Pair]) -> Bool {
   size = tally.group_size

@@ -84,7 +84,7 @@ pub fn merge(values: [F64], min_groups: Int, confidence: F64) -> Groups? {
     size: level.size,
     count: level.means.size,
     mean: level.summary.mean,
-    spread: level.spread(),
+    spread: spread_of(level.means),
     finding,
   }
 }
@@ -224,10 +224,10 @@ fn Level.half_width(self, confidence: F64) -> F64 {
   student.critical_value(confidence, @means.size - 1) * widening * @summary.standard_error
 }
 
-fn Level.spread(self) -> Spread {
-  claim result.has_nan() or every mean in @means { result.lowest <= mean <= result.highest }
+pub fn spread_of(means: [F64]) -> Spread {
+  claim result.has_nan() or every mean in means { result.lowest <= mean <= result.highest }
 
   var lowest = F64.infinity(), highest = -F64.infinity()
-  for mean in @means { (lowest, highest) = (min(lowest, mean), max(highest, mean)) }
+  for mean in means { (lowest, highest) = (min(lowest, mean), max(highest, mean)) }
   Spread { lowest, highest }
 }

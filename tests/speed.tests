@@ -78,7 +78,7 @@ test "the rounding of floats is neither a shift nor a difference" {
   speed = each(Speed.all)
   var one = 0.0, other = 0.0
   report = settle.compare(
-    Options { source: :simulation },
+    Options { source: :simulation, event_size: 0.0 },
     _ => {
       one += 1.0
       speed.factor(one) + (one * 0.1).sin() / 10.0

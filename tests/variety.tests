@@ -1,0 +1,108 @@
+// Simulations whose versions differ only by a fixed amount or factor, as a user sees them.
+import random
+import settle { Budget, Comparison, ComparisonReport, Goal, Options, Outcome }
+
+const never_varied = Outcome.out_of_budget(:readings, :never_varied)
+
+fn simulation(goal: Goal, readings: settle.Count = 4000) -> Options {
+  Options { source: :simulation, goal, budget: Budget { readings } }
+}
+
+// `draw` gives the baseline's and the candidate's readings, from the pair's position.
+fn run(options: Options, draw: fn(Int) -> (F64, F64)) -> ComparisonReport {
+  var comparison = Comparison.new(options), drawn = (0.0, 0.0)
+  loop {
+    count = comparison.readings().size
+    match comparison.next {
+      :run(version, _) => {
+        if count % 2 == 0 { drawn = draw(count / 2) }
+        comparison.record(if version is :baseline { drawn.0 } else { drawn.1 })
+      }
+      :done(report) => return report
+    }
+  }
+}
+
+fn weekly(pair: Int) -> F64 { F64(1 + pair % 7) }
+fn scaled(pair: Int) -> (F64, F64) { (weekly(pair), 1.1 * weekly(pair)) }
+
+test "versions that differ by a fixed factor never varied, unless an event's size is given" {
+  expect run(simulation(:relative(0.01)), scaled).outcome == never_varied
+
+  // These differences really move, and every other obstacle comes first.
+  expect run(simulation(:absolute(0.5)), scaled).outcome
+    == :out_of_budget(:readings, :still_correlated)
+
+  report = run(Options { ..simulation(:relative(0.01)), event_size: 0.0 }, scaled)
+  expect report.pairs.readings == 125
+  expect report.outcome is :settled(estimate) and estimate.mean.is_near(1.1, 1e-12)
+}
+
+test "versions that differ by a fixed amount never varied, however the sums round" {
+  report = run(simulation(:absolute(0.5)), pair => (weekly(pair) / 10.0, weekly(pair) / 10.0 + 0.3))
+  expect report.outcome == never_varied
+}
+
+test "a fixed amount or factor counts with either goal" {
+  (factor, amount) = each((1.0, 0.3), (1.1, 0.0))
+  report = run(simulation(each(Goal.absolute(0.5), :relative(0.5))), pair => {
+    cost = F64(1 + pair % 2) / 10.0
+    (cost, cost * factor + amount)
+  })
+
+  expect report.outcome == never_varied
+}
+
+test "a candidate isn't called higher before the baseline's rare loss has come" {
+  set_time_limit(120s)
+  for seed in 0..200 {
+    var rng = random.new(seed)
+    report = run(simulation(:absolute(0.5), 8000), _ => {
+      cost = 5.0 + 10.0 * rng.float()
+      (cost + if rng.chance(0.002) { 1000.0 } else { 0.0 }, cost + 0.3)
+    })
+
+    expect report.verdict() != :higher
+  }
+}
+
+test "a fixed amount or factor holds to within a part in 10^12 of the largest kept reading" {
+  (factor, amount) = each((1.0, 3.0), (2.0, 0.0), (0.5, 0.0), (-2.0, 0.0))
+  (share, has_varied) = each((0.9e-12, false), (1.1e-12, true))
+  unit = each(1.0, 1e-200, 1e200)
+
+  // Each baseline comes twice, with an error to either side.
+  largest = max(6.0, (6.0 * factor + amount).abs())
+  report = run(simulation(:absolute(10.0 * unit), 400), pair => {
+    baseline = F64(pair / 2 % 2 * 6)
+    error = share * largest * if pair % 2 == 0 { 1.0 } else { -1.0 }
+    (baseline * unit, (baseline * factor + amount + error) * unit)
+  })
+
+  expect if has_varied { report.outcome is :settled(_) } else { report.outcome == never_varied }
+}
+
+test "versions that only parted in the warm-up never varied" {
+  report =
+    run(simulation(:relative(0.01)), pair => if pair < 4 { (1.0, 900.0) } else { scaled(pair) })
+  expect report.outcome == never_varied
+}
+
+test "no fixed amount or factor gives an interval" (
+  costs: [i16],
+  change: i16,
+  power: i8,
+  is_factor: Bool,
+  is_ratio: Bool,
+  seed: Int,
+) {
+  var rng = random.new(seed)
+  unit = F64(10).powi(power)
+  goal: Goal = if is_ratio { :relative(1e6) } else { :absolute(1e9 * unit) }
+  report = run(simulation(goal, 400), _ => {
+    cost = F64(rng.choice(costs) else 1) / 7.0 * unit
+    (cost, if is_factor { cost * (F64(change) / 30.0) } else { cost + F64(change) / 30.0 * unit })
+  })
+
+  expect report.outcome is not :settled(_) | :out_of_budget(_, :too_wide(_) | :unconfirmed(_))
+}
