@@ -83,4 +83,6 @@
   half of the kept pairs have the same difference, or the same ratio.
 - The fixed factor of rule 15 may be negative or 0. So a candidate that's always within a part in 10^12 of
   nothing, beside its baseline, never varied.
+- Without `event_size`, a simulation's differences that agree to within rule 15's part don't count as moving,
+  and nor do its ratios. A fixed factor's differences can really move, and so can a fixed amount's ratios.
 - A difference that's too large for a float never settles.

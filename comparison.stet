@@ -263,12 +263,13 @@ fn Pairing.assessment(self) -> Assessment {
   if pairs.is_empty() { return nothing_to_assess(@discarded) }
 
   is_half_spent = @options.budget.is_half_spent(@readings.size, @repetitions, @seconds)
-  Assessment { tally, status } = match @options.goal {
+  found = match @options.goal {
     :relative(_) => assess_ratio(pairs, @options, @batches, is_half_spent)
     :absolute(_) => assess_difference(pairs, @options, @batches, is_half_spent)
   }
 
-  Assessment { tally: tally.after_warm_up(@discarded), status }
+  status = without_rounding(found, pairs, @options)
+  Assessment { tally: found.tally.after_warm_up(@discarded), status }
 }
 
 fn pair_at(readings: [Reading], pair: Size) -> PerVersion<Reading> {

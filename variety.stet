@@ -12,6 +12,29 @@ fn never_varied(kept: [Pair]) -> Bool {
     or has_fixed_factor(kept)
 }
 
+// The tests of a result that's fixed can still find a shift, a correlation or a long warm-up in how
+// its floats were rounded. This gives such `pairs` the status that exact ones would get.
+fn without_rounding(found: Assessment, pairs: [Pair], options: Options) -> Status {
+  require found.tally.readings == pairs.size
+
+  Assessment { tally, status } = found
+  if not options.needs_variety() { return status }
+  rest = pairs[tally.warm_up..]
+  moved = match status {
+    :shifting(_) | :held_back(:still_correlated) => rest
+    :held_back(:long_warm_up) => pairs
+    else => return status
+  }
+
+  is_fixed = match options.goal {
+    :relative(_) => has_fixed_factor(moved)
+    :absolute(_) => has_fixed_amount(moved)
+  }
+
+  if not is_fixed or not never_varied(rest[..tally.kept]) { return status }
+  :held_back(if pairs.size < options.min_readings { :too_few_readings } else { :never_varied })
+}
+
 // Whether each candidate is its baseline plus the same amount, to within a `float_noise` of the
 // largest reading. If any amount fits, the one halfway between the farthest differences does.
 fn has_fixed_amount(pairs: [Pair]) -> Bool {

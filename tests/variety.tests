@@ -88,6 +88,36 @@ test "versions that only parted in the warm-up never varied" {
   expect report.outcome == never_varied
 }
 
+test "rounding isn't reported as a shift, a correlation or a long warm-up" {
+  (goal, factor, amount) = each((Goal.absolute(0.5), 1.0, 0.3), (:relative(0.01), 1.1, 0.0))
+  start = each(0.0, 1e5)  // Readings that fall from this are rounded less and less.
+  for seed in 0..50 {
+    var rng = random.new(seed)
+    report = run(simulation(goal, 1000), pair => {
+      cost = 5.0 + 10.0 * rng.normal() + start / F64(pair + 1)
+      (cost, cost * factor + amount)
+    })
+
+    expect report.outcome == never_varied
+  }
+}
+
+test "a real shift or a long warm-up, and too few pairs, still come before never varied" {
+  options = simulation(:absolute(0.5), 400)
+  expect run(options, pair => (F64(pair), 1.1 * F64(pair))).outcome is :kept_shifting(_, _)
+  expect run(
+    options,
+    pair => (weekly(pair), weekly(pair) + if pair < 90 { 9.0 } else { 4.0 }),
+  ).outcome == :out_of_budget(:readings, :long_warm_up)
+
+  falling = run(Options { ..options, min_readings: 1000 }, pair => {
+    cost = 1e5 / F64(pair + 1)
+    (cost, cost + 0.3)
+  })
+
+  expect falling.outcome == :out_of_budget(:readings, :too_few_readings)
+}
+
 test "no fixed amount or factor gives an interval" (
   costs: [i16],
   change: i16,
