@@ -35,10 +35,16 @@ type Status = on_target(Estimate) | shifting(Spread) | held_back(Obstacle)
 
 data Assessment { tally: Tally, status: Status }
 
-// The assessment of a run that has no readings but the `discarded` ones, which were too short.
-fn nothing_to_assess(discarded: Size) -> Assessment {
-  obstacle: Obstacle = if discarded > 0 { :too_short } else { :too_few_readings }
-  Assessment { tally: tally_of(discarded, discarded), status: :held_back(obstacle) }
+// The assessment of a run with no usable readings. The last of the `discarded` ones was too short,
+// and the rest of its `readings` were disturbed.
+fn nothing_to_assess(discarded: Size, readings: Size) -> Assessment {
+  obstacle: Obstacle = if discarded > 0 and discarded == readings {
+    :too_short
+  } else {
+    :too_few_readings
+  }
+
+  Assessment { tally: tally_of(0, 0), status: :held_back(obstacle) }
 }
 
 fn too_few_to_group(readings: Size, trimmed: Size) -> Assessment {

@@ -21,10 +21,12 @@ spec fn dwarfs_resolution(reading: Reading, options: Options) -> Bool {
 }
 
 // Returns how many times larger the next batch should be, or none if this reading is long enough.
+// A disturbed reading says nothing about that.
 fn growth(reading: Reading, options: Options) -> Int? {
-  claim (result is none) == dwarfs_resolution(reading, options)
+  claim (result is none) == (reading.is_disturbed or dwarfs_resolution(reading, options))
   claim if result is some(factor) { 2 <= factor <= 10 }
 
+  if reading.is_disturbed { return none }
   :timer(resolution) = options.source else return none
   shortest = resolution * F64(options.min_ticks)
   tick = rounding_error(reading.repetitions, options)

@@ -260,7 +260,10 @@ fn Pairing.assessment(self) -> Assessment {
     == (0 < @discarded and @discarded == @readings.size / 2)
 
   pairs = @pairs_from(@discarded)
-  if pairs.is_empty() { return nothing_to_assess(@discarded) }
+  if pairs.is_empty() {
+    Assessment { tally, status } = nothing_to_assess(@discarded, @readings.size / 2)
+    return Assessment { tally: tally.after_warm_up(@discarded), status }
+  }
 
   is_half_spent = @options.budget.is_half_spent(@readings.size, @repetitions, @seconds)
   found = match @options.goal {

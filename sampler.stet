@@ -2,9 +2,18 @@
 part of settle
 
 // The result of one batch, added up over its repetitions.
-pub data Reading { repetitions: Count, total: F64 }
+pub data Reading { repetitions: Count, total: F64, is_disturbed: Bool = false }
 
 pub fn Reading.per_repetition(self) -> F64 { @total / F64(@repetitions) }
+
+fn disturbed_positions(readings: [Reading]) -> List<Size> {
+  var positions = List<Size>()
+  for at, reading in readings {
+    if reading.is_disturbed { positions.push(at) }
+  }
+
+  positions
+}
 
 // `:run` holds the number of repetitions to run next.
 pub type Step = run(Count) | done(Report)
@@ -37,14 +46,18 @@ type Progress {
   seconds: F64 = 0.0,
   // The readings up to the last that was too short for the timer. They're all warm-up.
   discarded: Size = 0,
+  // How many of the readings since those weren't disturbed. Only these are judged.
+  usable: Size = 0,
   looks: Looks,
 }
   claim @repetitions == @readings.sum(reading => reading.repetitions)
   claim 0 <= @repetitions <= @options.budget.repetitions
   claim @discarded <= @readings.size <= @options.budget.readings
+  claim @usable == @readings[@discarded..].count(reading => not reading.is_disturbed)
   claim @looks.next >= @options.min_readings + if @looks.was_on_target { 1 } else { 0 }
   claim every at in @discarded..@readings.size {
-    @readings[at].repetitions == @batch and dwarfs_resolution(@readings[at], @options)
+    @readings[at].repetitions == @batch
+      and (@readings[at].is_disturbed or dwarfs_resolution(@readings[at], @options))
   }
 
 spec fn Progress.can_afford(self, batch: Int) -> Bool {
@@ -146,7 +159,11 @@ pub fn Sampler.readings(self) -> [Reading] { @progress.readings }
 // Records the result of the batch that `next` asked for, added up over its repetitions. A timer's
 // reading is charged to the budget's seconds. So is `extra_seconds`, which is for any other time
 // that the batch took, such as its setup, or all of a simulation's.
-pub fn Sampler.record(edit self, total: F64, extra_seconds: F64 = 0.0) fails Refusal {
+//
+// A reading that `is_disturbed` is charged like any other, but is never kept. Only mark one for a
+// cause that you saw, and never for its size, since that would hide real rare events.
+pub fn Sampler.record(edit self, total: F64, extra_seconds: F64 = 0.0, is_disturbed: Bool = false)
+    fails Refusal {
   spec is_timed = (old @progress).options.source is :timer(_)
 
   claim fails
@@ -160,7 +177,10 @@ pub fn Sampler.record(edit self, total: F64, extra_seconds: F64 = 0.0) fails Ref
   claim if fails { identical(self, old self) }
   claim identical(@progress.options, old @progress.options)
   claim if succeeds and old @next is :run(repetitions) {
-    identical(@progress.readings, old @progress.readings + [Reading { repetitions, total }])
+    identical(
+      @progress.readings,
+      old @progress.readings + [Reading { repetitions, total, is_disturbed }],
+    )
       and identical(
         @progress.seconds,
         old @progress.seconds + (if is_timed { total } else { 0.0 }) + extra_seconds,
@@ -174,7 +194,7 @@ pub fn Sampler.record(edit self, total: F64, extra_seconds: F64 = 0.0) fails Ref
 
   :run(repetitions) = @next else fail :already_done
   seconds = seconds_after(@progress.seconds, total, extra_seconds, @progress.options.source)
-  @next = @progress.add(Reading { repetitions, total }, seconds)
+  @next = @progress.add(Reading { repetitions, total, is_disturbed }, seconds)
 }
 
 // The seconds that a run has `spent` once it's charged for a batch, unless that batch is refused.
@@ -192,10 +212,14 @@ fn Progress.add(edit self, reading: Reading, seconds: F64) -> Step {
   @readings.push(reading)
   @repetitions += reading.repetitions
   @seconds = seconds
-  factor = growth(reading, @options) else return @decide()
+  factor = growth(reading, @options) else {
+    if not reading.is_disturbed { @usable += 1 }
+    return @decide()
+  }
 
   // Even after many long readings, a short one means that the work has sped up, so start over.
   @discarded = @readings.size
+  @usable = 0
   @looks = Looks.new(@options)
   if @limit_for_growth(factor, reading.total) is some(limit) { return :done(@give_up(limit)) }
   @batch *= factor
@@ -203,18 +227,19 @@ fn Progress.add(edit self, reading: Reading, seconds: F64) -> Step {
 }
 
 fn Progress.decide(edit self) -> Step {
-  proved require if @readings.last() is some(last) { dwarfs_resolution(last, @options) }
+  proved require if @readings.last() is some(last) {
+    last.is_disturbed or dwarfs_resolution(last, @options)
+  }
 
   claim identical(self, Progress { ..old self, looks: @looks })
   claim if result is :done(report) { @justifies(report) }
 
   // The budget is tested first, so a run that has used it up can't settle.
   if @limit_reached() is some(limit) { return :done(@give_up(limit)) }
-  usable = @readings.size - @discarded
-  if usable < @looks.next { return :run(@batch) }
+  if @usable < @looks.next { return :run(@batch) }
 
   Assessment { tally, status } = @assessment()
-  estimate = @looks.confirm(usable, status) else return :run(@batch)
+  estimate = @looks.confirm(@usable, status) else return :run(@batch)
   :done(@report(:settled(estimate), tally))
 }
 
@@ -238,6 +263,7 @@ fn Progress.give_up(self, limit: Limit) -> Report {
   @report(status.outcome_at(limit), tally)
 }
 
+// Judges the usable readings, and counts only those.
 fn Progress.assessment(self) -> Assessment {
   claim if result.status is :on_target(estimate)
       | :held_back(:too_wide(estimate) | :unconfirmed(estimate)) {
@@ -246,23 +272,28 @@ fn Progress.assessment(self) -> Assessment {
   }
 
   values = @values_from(@discarded)
-  if values.is_empty() { return nothing_to_assess(@discarded) }
+  if values.is_empty() { return nothing_to_assess(@discarded, @readings.size) }
 
   is_half_spent = @options.budget.is_half_spent(@readings.size, @repetitions, @seconds)
-  Assessment { tally, status } = assess(values, @options, @batch, is_half_spent)
-  Assessment { tally: tally.after_warm_up(@discarded), status }
+  assess(values, @options, @batch, is_half_spent)
 }
 
+// A disturbed reading has no value here, so it can't reach any of the statistics.
 fn Progress.values_from(self, first: Size) -> List<F64> {
-  @readings[first..].map(reading => reading.per_repetition())
+  @readings[first..].filter_map(reading => {
+    if reading.is_disturbed { none } else { some(reading.per_repetition()) }
+  })
 }
 
-fn Progress.report(self, outcome: Outcome, tally: Tally) -> Report {
+// `judged` is the tally of the usable readings.
+fn Progress.report(self, outcome: Outcome, judged: Tally) -> Report {
+  tally = judged.in_run(@discarded, @readings.map(reading => reading.is_disturbed))
   values = @values_from(tally.warm_up)
   rough_mean = if values.is_empty() { none } else { some(series.summarize(values).mean) }
   Report {
     outcome,
     tally,
+    disturbed: disturbed_positions(@readings),
     source: @options.source,
     rough_mean,
     batch: @batch,
@@ -281,12 +312,13 @@ pub fn measure<E>(options: Options, run_batch: fn(Int) -> F64 fails E) -> Report
   // Each batch has the size that the sampler asked for, and its total is recorded once, unchanged.
   claim call_batch.calls.size <= budget.readings
   claim if succeeds { result.tally.readings == call_batch.calls.size }
-  claim before Sampler.record(sampler, total, extra_seconds) {
+  claim before Sampler.record(sampler, total, extra_seconds, is_disturbed) {
     last call_batch(repetitions) returned measured
       and sampler.next is :run(asked)
       and repetitions == asked
       and identical(total, measured)
       and extra_seconds == 0.0
+      and not is_disturbed
   }
 
   // A settled run meets the caller's own options, and has some of each limit to spare.

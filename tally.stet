@@ -4,7 +4,8 @@ part of settle
 pub type Role = warm_up | kept | left_over
 
 // The readings in order are `warm_up` that were trimmed, `kept` that make up the groups, and
-// `left_over` that didn't fill a group.
+// `left_over` that didn't fill a group. But a disturbed reading among the kept ones is left over
+// too, and the groups close up over that gap.
 pub type Tally {
   pub readonly readings: Size,
   pub readonly warm_up: Size,
@@ -12,9 +13,12 @@ pub type Tally {
   pub readonly left_over: Size,
   pub readonly groups: Size,
   pub readonly group_size: Size,
+  pub readonly gaps: Set<Size> = Set(),
 }
   claim @warm_up + @kept + @left_over == @readings
   claim @kept == @groups * @group_size
+  claim @gaps.size <= @left_over
+  claim every gap in @gaps { @warm_up <= gap < @warm_up + @kept + @gaps.size }
 
 fn tally_of(readings: Size, warm_up: Size, groups: Size = 0, group_size: Size = 0) -> Tally {
   require warm_up + groups * group_size <= readings
@@ -25,20 +29,48 @@ fn tally_of(readings: Size, warm_up: Size, groups: Size = 0, group_size: Size = 
 
 // The same tally, with `count` more readings of warm-up before it.
 fn Tally.after_warm_up(self, count: Size) -> Tally {
-  Tally { ..self, readings: count + @readings, warm_up: count + @warm_up }
+  tally_of(count + @readings, count + @warm_up, @groups, @group_size)
+}
+
+// The tally of a whole run, if this one is of its usable readings: those that follow the
+// `discarded` ones and have no mark. `marks` says whether each of the run's readings was disturbed.
+fn Tally.in_run(self, discarded: Size, marks: [Bool]) -> Tally {
+  proved require discarded <= marks.size
+  proved require @readings == marks[discarded..].count(is_marked => not is_marked)
+
+  warm_up = past_unmarked(marks, discarded, @warm_up)
+  var gaps = Set<Size>()
+  for at in warm_up..past_unmarked(marks, warm_up, @kept) {
+    if marks[at] { gaps.add(at) }
+  }
+
+  Tally { ..tally_of(marks.size, warm_up, @groups, @group_size), gaps }
+}
+
+// The position just past the first `count` readings from `first` that have no mark.
+fn past_unmarked(marks: [Bool], first: Size, count: Size) -> Size {
+  var end = first, passed = 0
+  while passed < count {
+    if not marks[end] { passed += 1 }
+    end += 1
+  }
+
+  end
 }
 
 // What became of a reading, counting from 0. It's none if there was no such reading.
 pub fn Tally.role(self, reading: Int) -> Role? {
+  spec is_kept = @warm_up <= reading < @warm_up + @kept + @gaps.size and not @gaps.has(reading)
+
   claim (result is none) == (reading < 0 or reading >= @readings)
   claim (result is some(:warm_up)) == (0 <= reading < @warm_up)
-  claim (result is some(:kept)) == (@warm_up <= reading < @warm_up + @kept)
-  claim (result is some(:left_over)) == (@readings - @left_over <= reading < @readings)
+  claim (result is some(:kept)) == is_kept
+  claim (result is some(:left_over)) == (@warm_up <= reading < @readings and not is_kept)
 
   if reading < 0 or reading >= @readings { return none }
   if reading < @warm_up {
     :warm_up
-  } else if reading < @warm_up + @kept {
+  } else if reading < @warm_up + @kept + @gaps.size and not @gaps.has(reading) {
     :kept
   } else {
     :left_over

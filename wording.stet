@@ -13,6 +13,7 @@ Report is Shown {
     wording = Wording { figure: :mean, source: @source, rough: @rough_mean }
     "{wording.outcome_text(@outcome)}\n"
       + "{@tally.counts_text("reading")} Batch size {@batch.with_commas()}."
+      + disturbed_text(@disturbed.size)
   }
 }
 
@@ -95,6 +96,11 @@ fn Tally.counts_text(self, noun: Str) -> Text {
   }
 
   text + ", {@left_over.with_commas()} left over."
+}
+
+fn disturbed_text(count: Size) -> Text {
+  if count == 0 { return "" }
+  " {count.with_noun("reading was", "readings were")} disturbed."
 }
 
 fn Wording.interval_text(self, estimate: Estimate) -> Text {
