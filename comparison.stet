@@ -17,6 +17,8 @@ type Pairing {
   seconds: F64 = 0.0,
   // The pairs up to the last with a reading that was too short for the timer. They're all warm-up.
   discarded: Size = 0,
+  // How many of the pairs since those have no disturbed reading. Only these are judged.
+  usable: Size = 0,
   looks: Looks,
 }
   claim @repetitions == @readings.sum(reading => reading.repetitions)
@@ -28,7 +30,7 @@ type Pairing {
   }
 
   claim every at in 2 * @discarded..@readings.size / 2 * 2 {
-    dwarfs_resolution(@readings[at], @options)
+    @readings[at].is_disturbed or dwarfs_resolution(@readings[at], @options)
   }
 
 spec fn Pairing.allows(self, step: ComparisonStep) -> Bool {
@@ -131,8 +133,14 @@ pub fn Comparison.new(options: Options) -> Comparison {
 // Every reading so far, in order. `version_of` says whose each is, and a report what became of it.
 pub fn Comparison.readings(self) -> [Reading] { @progress.readings }
 
-// Records the result of the batch that `next` asked for, as `Sampler.record` does.
-pub fn Comparison.record(edit self, total: F64, extra_seconds: F64 = 0.0) fails Refusal {
+// Records the result of the batch that `next` asked for, as `Sampler.record` does. If a reading
+// `is_disturbed`, the other one of its pair isn't kept either.
+pub fn Comparison.record(
+  edit self,
+  total: F64,
+  extra_seconds: F64 = 0.0,
+  is_disturbed: Bool = false,
+) fails Refusal {
   spec is_timed = (old @progress).options.source is :timer(_)
 
   claim fails
@@ -146,7 +154,10 @@ pub fn Comparison.record(edit self, total: F64, extra_seconds: F64 = 0.0) fails 
   claim if fails { identical(self, old self) }
   claim identical(@progress.options, old @progress.options)
   claim if succeeds and old @next is :run(_, repetitions) {
-    identical(@progress.readings, old @progress.readings + [Reading { repetitions, total }])
+    identical(
+      @progress.readings,
+      old @progress.readings + [Reading { repetitions, total, is_disturbed }],
+    )
       and identical(
         @progress.seconds,
         old @progress.seconds + (if is_timed { total } else { 0.0 }) + extra_seconds,
@@ -155,7 +166,7 @@ pub fn Comparison.record(edit self, total: F64, extra_seconds: F64 = 0.0) fails 
 
   :run(_, repetitions) = @next else fail :already_done
   seconds = seconds_after(@progress.seconds, total, extra_seconds, @progress.options.source)
-  @next = @progress.add(Reading { repetitions, total }, seconds)
+  @next = @progress.add(Reading { repetitions, total, is_disturbed }, seconds)
 }
 
 // Adds a reading, after which the comparison has taken `seconds` in all.
@@ -178,13 +189,17 @@ fn Pairing.add(edit self, reading: Reading, seconds: F64) -> ComparisonStep {
     candidate: growth(last.candidate, @options) else 1,
   }
 
-  if factors.baseline == 1 and factors.candidate == 1 { return @decide() }
+  if factors.baseline == 1 and factors.candidate == 1 {
+    if not is_pair_disturbed(last) { @usable += 1 }
+    return @decide()
+  }
 
   // As in a single run, a short reading starts everything over, however late it comes.
   @discarded = @readings.size / 2
+  @usable = 0
   @looks = Looks.new(@options)
   expected_seconds =
-    last.baseline.total * F64(factors.baseline) + last.candidate.total * F64(factors.candidate)
+    next_seconds(last.baseline, factors.baseline) + next_seconds(last.candidate, factors.candidate)
 
   if @limit_for_pair(factors, expected_seconds) is some(limit) { return :done(@give_up(limit)) }
   @batches = PerVersion {
@@ -193,6 +208,12 @@ fn Pairing.add(edit self, reading: Reading, seconds: F64) -> ComparisonStep {
   }
 
   @request()
+}
+
+// How long a batch `factor` times as large should take. A disturbed reading says nothing about
+// that.
+fn next_seconds(reading: Reading, factor: Count) -> F64 {
+  if reading.is_disturbed { 0.0 } else { reading.total * F64(factor) }
 }
 
 // Decides what follows a whole number of pairs.
@@ -205,11 +226,10 @@ fn Pairing.decide(edit self) -> ComparisonStep {
   // The budget is tested first, so a comparison only settles with room for another pair.
   unchanged = PerVersion<Count> { baseline: 1, candidate: 1 }
   if @limit_for_pair(unchanged, 0.0) is some(limit) { return :done(@give_up(limit)) }
-  usable = @readings.size / 2 - @discarded
-  if usable < @looks.next { return @request() }
+  if @usable < @looks.next { return @request() }
 
   Assessment { tally, status } = @assessment()
-  estimate = @looks.confirm(usable, status) else return @request()
+  estimate = @looks.confirm(@usable, status) else return @request()
   :done(@report(:settled(estimate), tally))
 }
 
@@ -248,8 +268,9 @@ fn Pairing.give_up(self, limit: Limit) -> ComparisonReport {
   @report(status.outcome_at(limit), tally)
 }
 
+// Judges the usable pairs, and counts only those.
 fn Pairing.assessment(self) -> Assessment {
-  claim result.tally.readings == @readings.size / 2 and result.tally.warm_up >= @discarded
+  claim result.tally.readings == @usable
   claim if result.status is :on_target(estimate) { is_success(estimate, result.tally, @options) }
   claim if result.status is :on_target(estimate)
       | :held_back(:too_wide(estimate) | :unconfirmed(estimate)) {
@@ -260,10 +281,7 @@ fn Pairing.assessment(self) -> Assessment {
     == (0 < @discarded and @discarded == @readings.size / 2)
 
   pairs = @pairs_from(@discarded)
-  if pairs.is_empty() {
-    Assessment { tally, status } = nothing_to_assess(@discarded, @readings.size / 2)
-    return Assessment { tally: tally.after_warm_up(@discarded), status }
-  }
+  if pairs.is_empty() { return nothing_to_assess(@discarded, @readings.size / 2) }
 
   is_half_spent = @options.budget.is_half_spent(@readings.size, @repetitions, @seconds)
   found = match @options.goal {
@@ -271,8 +289,7 @@ fn Pairing.assessment(self) -> Assessment {
     :absolute(_) => assess_difference(pairs, @options, @batches, is_half_spent)
   }
 
-  status = without_rounding(found, pairs, @options)
-  Assessment { tally: found.tally.after_warm_up(@discarded), status }
+  Assessment { tally: found.tally, status: without_rounding(found, pairs, @options) }
 }
 
 fn pair_at(readings: [Reading], pair: Size) -> PerVersion<Reading> {
@@ -285,16 +302,32 @@ fn pair_at(readings: [Reading], pair: Size) -> PerVersion<Reading> {
   }
 }
 
+// A pair is never split, so one disturbed reading is enough.
+fn is_pair_disturbed(pair: PerVersion<Reading>) -> Bool {
+  pair.baseline.is_disturbed or pair.candidate.is_disturbed
+}
+
+// A disturbed pair has no values here, so it can't reach any of the statistics.
 fn Pairing.pairs_from(self, first: Size) -> List<Pair> {
   require first <= @readings.size / 2
 
-  List.filled_by(@readings.size / 2 - first, at => {
-    PerVersion { baseline, candidate } = pair_at(@readings, first + at)
-    PerVersion { baseline: baseline.per_repetition(), candidate: candidate.per_repetition() }
-  })
+  var pairs = List<Pair>()
+  for at in first..@readings.size / 2 {
+    pair = pair_at(@readings, at)
+    if is_pair_disturbed(pair) { continue }
+    pairs.push(PerVersion {
+      baseline: pair.baseline.per_repetition(),
+      candidate: pair.candidate.per_repetition(),
+    })
+  }
+
+  pairs
 }
 
-fn Pairing.report(self, outcome: Outcome, tally: Tally) -> ComparisonReport {
+// `judged` is the tally of the usable pairs.
+fn Pairing.report(self, outcome: Outcome, judged: Tally) -> ComparisonReport {
+  marks = List.filled_by(@readings.size / 2, at => is_pair_disturbed(pair_at(@readings, at)))
+  tally = judged.in_run(@discarded, marks)
   is_ratio = @options.goal is :relative(_)
   rest = @pairs_from(tally.warm_up)
   ComparisonReport {
@@ -302,6 +335,7 @@ fn Pairing.report(self, outcome: Outcome, tally: Tally) -> ComparisonReport {
     is_ratio,
     pairs: tally,
     has_lone_reading: @readings.size % 2 == 1,
+    disturbed: disturbed_positions(@readings),
     source: @options.source,
     rough_result: rough_result_of(rest, is_ratio),
     kept_means: if tally.kept == 0 { none } else { some(means_of(rest[..tally.kept])) },
@@ -332,12 +366,13 @@ pub fn compare<E>(
   claim if succeeds { result.repetitions <= budget.repetitions }
 
   // Each batch has the size that was asked for, and its total is recorded once, unchanged.
-  claim before Comparison.record(comparison, total, extra_seconds) {
+  claim before Comparison.record(comparison, total, extra_seconds, is_disturbed) {
     last call_batch(repetitions) returned measured
       and comparison.next is :run(_, asked)
       and repetitions == asked
       and identical(total, measured)
       and extra_seconds == 0.0
+      and not is_disturbed
   }
 
   claim if succeeds and result.outcome is :settled(estimate) {

@@ -27,11 +27,6 @@ fn tally_of(readings: Size, warm_up: Size, groups: Size = 0, group_size: Size = 
   Tally { readings, warm_up, kept, left_over: readings - warm_up - kept, groups, group_size }
 }
 
-// The same tally, with `count` more readings of warm-up before it.
-fn Tally.after_warm_up(self, count: Size) -> Tally {
-  tally_of(count + @readings, count + @warm_up, @groups, @group_size)
-}
-
 // The tally of a whole run, if this one is of its usable readings: those that follow the
 // `discarded` ones and have no mark. `marks` says whether each of the run's readings was disturbed.
 fn Tally.in_run(self, discarded: Size, marks: [Bool]) -> Tally {

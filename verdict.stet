@@ -14,9 +14,11 @@ pub data ComparisonReport {
   // This counts pairs. If the seconds ran out in mid-pair, a lone reading follows them.
   pairs: Tally,
   has_lone_reading: Bool,
+  // The readings that were marked as disturbed, counting from 0 in the order that they were run.
+  disturbed: List<Size>,
   source: Source,
-  // The ratio or difference of whatever pairs came after the warm-up, if they have one. Nothing is
-  // known about how far out it is.
+  // The ratio or difference of whatever undisturbed pairs came after the warm-up, if they have one.
+  // Nothing is known about how far out it is.
   rough_result: F64?,
   // Each version's mean for one repetition, if any pairs were kept.
   kept_means: PerVersion<F64>?,
@@ -59,7 +61,8 @@ pub fn ComparisonReport.role(self, reading: Int) -> Role? {
   claim (result is none) == (reading < 0 or reading >= @readings())
   claim (result is some(:warm_up)) == (0 <= reading < 2 * @pairs.warm_up)
   claim (result is some(:kept))
-    == (2 * @pairs.warm_up <= reading < 2 * (@pairs.warm_up + @pairs.kept))
+    == (2 * @pairs.warm_up <= reading < 2 * (@pairs.warm_up + @pairs.kept + @pairs.gaps.size)
+      and not @pairs.gaps.has(reading / 2))
 
   if reading < 0 or reading >= @readings() { return none }
   @pairs.role(reading / 2) else some(:left_over)

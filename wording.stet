@@ -27,7 +27,8 @@ ComparisonReport is Shown {
       text += " The last reading has no pair, and is left over by itself."
     }
 
-    text + " Batch sizes {@batches.baseline.with_commas()} and {@batches.candidate.with_commas()}."
+    text += " Batch sizes {@batches.baseline.with_commas()} and {@batches.candidate.with_commas()}."
+    text + disturbed_text(@disturbed.size)
   }
 }
 

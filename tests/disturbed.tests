@@ -1,5 +1,5 @@
 // Readings that are marked as disturbed, as a user sees them.
-import settle { Budget, Estimate, Options, Report, Role, Sampler }
+import settle { Budget, Comparison, ComparisonReport, Estimate, Options, Report, Role, Sampler }
 
 const timer = Options { source: :timer(1e-6) }
 
@@ -98,4 +98,67 @@ test "a batch that has grown isn't called too short if all of its readings were 
 test "a marked reading isn't the variety that a simulation needs" {
   options = Options { source: :simulation, budget: Budget { readings: 400 } }
   expect run(options, [50], stall).report.outcome == :out_of_budget(:readings, :never_varied)
+}
+
+// The baseline takes 10 ms and the candidate 8 ms, except in the readings that have `odd_costs`.
+fn compare(options: Options, marked: [Int], odd_costs: [(Int, F64)]) -> ComparisonReport {
+  var comparison = Comparison.new(options)
+  loop {
+    at = comparison.readings().size
+    match comparison.next {
+      :run(version, repetitions) => {
+        usual = if version is :baseline { 0.010 } else { 0.008 }
+        cost = odd_costs.first_where(odd => odd.0 == at)?.1 else usual
+        comparison.record(cost * F64(repetitions), is_disturbed: marked.has(at))
+      }
+      :done(report) => return report
+    }
+  }
+}
+
+test "a marked pair is left over" {
+  expect "{compare(timer, [100, 101], [(100, 1.0), (101, 1.0)])}" == """
+    Settled at a ratio of 0.8 ± 0.00018. The candidate is faster.
+    126 pairs: 0 warm-up, 125 kept in 125 groups of 1, 1 left over. Batch sizes 1 and 1. 2 readings were disturbed.
+    """
+}
+
+test "one marked reading takes its pair with it, and grows no batch" {
+  (marked, other) = each((100, 101), (101, 100), (102, 103), (103, 102))
+  report = compare(timer, [marked], [(marked, each(0.0, 1.0)), (other, 0.5)])
+  expect report.role(marked) == :left_over and report.role(other) == :left_over
+  expect report.disturbed == [marked] and report.verdict() == :lower
+  expect report.kept_means == settle.PerVersion { baseline: 0.010, candidate: 0.008 }
+  expect "{report}".lines()[1]
+    == "126 pairs: 0 warm-up, 125 kept in 125 groups of 1, 1 left over. Batch sizes 1 and 1. "
+      + "1 reading was disturbed."
+}
+
+test "a short reading grows its batch though the other of its pair is marked, however long that took" {
+  // A second stall of 20 s wouldn't fit the budget.
+  report = compare(timer, [0], [(0, each(0.0, 20.0)), (1, 0.0005)])
+  expect report.batches == settle.PerVersion { baseline: 1, candidate: 4 }
+  expect (report.pairs.warm_up, report.pairs.kept) == (1, 125) and report.verdict() == :lower
+}
+
+test "a marked reading can use up the seconds, in mid-pair or at a pair's end" {
+  marked = each(20, 21)
+  report = compare(timer, [marked], [(marked, 30.0)])
+  expect report.outcome == :out_of_budget(:seconds, :too_few_readings)
+  expect report.readings() == marked + 1 and report.role(marked) == :left_over
+  expect report.rough_result is some(ratio) and ratio.is_near(0.8, 1e-12)
+  expect "{report}".ends_with("Batch sizes 1 and 1. 1 reading was disturbed.")
+}
+
+test "a comparison with a mark in every pair has too few to judge" {
+  options = Options { ..timer, budget: Budget { readings: 40 } }
+  report = compare(options, List.filled_by(20, pair => 2 * pair), [])
+  expect report.outcome == :out_of_budget(:readings, :too_few_readings)
+  expect report.pairs.left_over == 20 and report.rough_result is none and report.kept_means is none
+}
+
+test "a comparison refuses a marked reading like any other" {
+  var comparison = Comparison.new(timer)
+  expect comparison.record(-1.0, is_disturbed: true) fails :negative_time
+  expect comparison.readings().is_empty()
 }
