@@ -53,6 +53,16 @@ fn too_few_to_group(readings: Size, trimmed: Size) -> Assessment {
 
 // The rule that a settled run has to meet. It's written apart from the code that decides.
 spec fn is_success(estimate: Estimate, tally: Tally, options: Options) -> Bool {
+  is_success_with(0, estimate, tally, options)
+}
+
+// The same, where some of the left-over readings were `disturbed`.
+spec fn is_success_with(
+  disturbed: Int,
+  estimate: Estimate,
+  tally: Tally,
+  options: Options,
+) -> Bool {
   is_within_goal = match options.goal {
     :relative(share) => estimate.mean != 0.0 and estimate.half_width <= share * estimate.mean.abs()
     :absolute(amount) => estimate.half_width <= amount
@@ -62,7 +72,7 @@ spec fn is_success(estimate: Estimate, tally: Tally, options: Options) -> Bool {
     and estimate.half_width.is_finite()
     and tally.groups >= options.min_groups
     and tally.group_size >= 1
-    and tally.left_over < tally.group_size
+    and tally.left_over - disturbed < tally.group_size
 }
 
 // The rule that a drift interval has to meet. `values` are those that follow the warm-up.

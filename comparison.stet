@@ -24,6 +24,7 @@ type Pairing {
   claim @repetitions == @readings.sum(reading => reading.repetitions)
   claim 0 <= @repetitions <= @options.budget.repetitions
   claim 2 * @discarded <= @readings.size <= @options.budget.readings
+  claim @usable == clean_pairs(@readings, @discarded, @readings.size / 2).size
   claim @looks.next >= @options.min_readings + if @looks.was_on_target { 1 } else { 0 }
   claim every at in 2 * @discarded..@readings.size {
     @readings[at].repetitions == @batches.of(version_of(at))
@@ -57,7 +58,9 @@ spec fn Pairing.can_finish_pair(self) -> Bool {
 }
 
 spec fn Pairing.is_counted_in(self, report: ComparisonReport) -> Bool {
-  report.pairs.readings == @readings.size / 2
+  report.pairs.skips(pair_marks(@readings))
+    and report.pairs.readings == @readings.size / 2
+    and lists_disturbed(report.disturbed, @readings)
     and report.has_lone_reading == (@readings.size % 2 == 1)
     and report.repetitions == @repetitions
     and identical(report.seconds, @seconds)
@@ -68,18 +71,19 @@ spec fn Pairing.is_counted_in(self, report: ComparisonReport) -> Bool {
 }
 
 spec fn Pairing.justifies(self, report: ComparisonReport) -> Bool {
-  usable = @readings.size / 2 - @discarded
+  rest = @clean_from(report.pairs.warm_up)
   @is_counted_in(report)
     and if report.has_lone_reading {
       not @seconds < @options.budget.seconds
         and report.outcome is :kept_shifting(:seconds, _) | :out_of_budget(:seconds, _)
     }
-    and @supports_interval(report.outcome, report.pairs)
+    and @supports_interval(report.outcome, report.pairs, rest)
     and match report.outcome {
       :settled(estimate) => {
-        is_success(estimate, report.pairs, @options)
+        disturbed = report.pairs.readings - report.pairs.warm_up - rest.size
+        is_success_with(disturbed, estimate, report.pairs, @options)
           and @can_finish_pair()
-          and usable > @options.min_readings
+          and @usable > @options.min_readings
       }
       // This may be because larger batches are needed, and wouldn't fit.
       :out_of_budget(_, :too_short) => report.pairs.kept == 0
@@ -87,28 +91,30 @@ spec fn Pairing.justifies(self, report: ComparisonReport) -> Bool {
     }
 }
 
-spec fn Pairing.supports_interval(self, outcome: Outcome, tally: Tally) -> Bool {
+spec fn Pairing.clean_from(self, first: Int) -> [Pair] {
+  clean_pairs(@readings, first, @readings.size / 2)
+}
+
+spec fn Pairing.supports_interval(self, outcome: Outcome, tally: Tally, rest: [Pair]) -> Bool {
   if outcome is :settled(estimate)
       | :out_of_budget(_, :too_wide(estimate) | :unconfirmed(estimate)) {
-    @supports(estimate, tally)
+    @supports(estimate, tally, rest)
   }
 }
 
-// The rules that any interval has to meet, settled or not.
-spec fn Pairing.supports(self, estimate: Estimate, tally: Tally) -> Bool {
+// The rules that any interval has to meet, settled or not. `rest` has the undisturbed pairs that
+// follow the warm-up.
+spec fn Pairing.supports(self, estimate: Estimate, tally: Tally, rest: [Pair]) -> Bool {
   budget = @options.budget
   is_late = 2 * @readings.size >= budget.readings
     or 2 * @repetitions >= budget.repetitions
     or 2.0 * @seconds >= budget.seconds
 
-  tally.warm_up <= @readings.size / 2 and {
-    rest = @pairs_from(tally.warm_up)
-    tally.kept <= rest.size
-      and have_a_scale(rest[..tally.kept], @options)
-      and if estimate.covers_drift {
-        is_late and holds_every_pair(estimate, tally, rest, @options)
-      }
-  }
+  tally.kept <= rest.size
+    and have_a_scale(rest[..tally.kept], @options)
+    and if estimate.covers_drift {
+      is_late and holds_every_pair(estimate, tally, rest, @options)
+    }
 }
 
 // The version that a comparison's reading is of, counting from 0. The order alternates from pair to
@@ -164,6 +170,12 @@ pub fn Comparison.record(
       )
   }
 
+  // A disturbed reading brings no look nearer, and its own version's batch doesn't grow.
+  claim if is_disturbed and old @next is :run(version, _) {
+    @progress.usable <= old @progress.usable
+      and @progress.batches.of(version) == (old @progress.batches).of(version)
+  }
+
   :run(_, repetitions) = @next else fail :already_done
   seconds = seconds_after(@progress.seconds, total, extra_seconds, @progress.options.source)
   @next = @progress.add(Reading { repetitions, total, is_disturbed }, seconds)
@@ -176,6 +188,7 @@ fn Pairing.add(edit self, reading: Reading, seconds: F64) -> ComparisonStep {
 
   claim @allows(result)
 
+  proof clean_pairs_agree(@readings, @readings + [reading], @discarded, @readings.size / 2)
   @readings.push(reading)
   @repetitions += reading.repetitions
   @seconds = seconds
@@ -259,7 +272,9 @@ fn Pairing.limit_for_pair(self, factors: PerVersion<Count>, expected_seconds: F6
 }
 
 fn Pairing.give_up(self, limit: Limit) -> ComparisonReport {
-  claim @is_counted_in(result) and @supports_interval(result.outcome, result.pairs)
+  claim @is_counted_in(result)
+  claim @supports_interval(result.outcome, result.pairs, @clean_from(result.pairs.warm_up))
+  claim if @usable == 0 { result.pairs.kept == 0 }
   claim result.outcome is :kept_shifting(named, _) | :out_of_budget(named, _) and named == limit
   claim (result.outcome is :out_of_budget(_, :too_short))
     == (0 < @discarded and @discarded == @readings.size / 2)
@@ -274,7 +289,7 @@ fn Pairing.assessment(self) -> Assessment {
   claim if result.status is :on_target(estimate) { is_success(estimate, result.tally, @options) }
   claim if result.status is :on_target(estimate)
       | :held_back(:too_wide(estimate) | :unconfirmed(estimate)) {
-    @supports(estimate, result.tally)
+    @supports(estimate, result.tally, @clean_from(@discarded)[result.tally.warm_up..])
   }
 
   claim (result.status is :held_back(:too_short))
@@ -311,8 +326,13 @@ fn is_pair_disturbed(pair: PerVersion<Reading>) -> Bool {
 fn Pairing.pairs_from(self, first: Size) -> List<Pair> {
   require first <= @readings.size / 2
 
+  claim identical(result, @clean_from(first))
+
   var pairs = List<Pair>()
+  pairs.reserve(@readings.size / 2 - first)
   for at in first..@readings.size / 2 {
+    invariant identical(pairs, clean_pairs(@readings, first, at))
+
     pair = pair_at(@readings, at)
     if is_pair_disturbed(pair) { continue }
     pairs.push(PerVersion {
@@ -326,8 +346,18 @@ fn Pairing.pairs_from(self, first: Size) -> List<Pair> {
 
 // `judged` is the tally of the usable pairs.
 fn Pairing.report(self, outcome: Outcome, judged: Tally) -> ComparisonReport {
+  proved require judged.readings == @usable
+
+  claim @is_counted_in(result) and identical(result.outcome, outcome)
+  claim result.pairs.groups == judged.groups and result.pairs.group_size == judged.group_size
+  claim identical(@clean_from(result.pairs.warm_up), @clean_from(@discarded)[judged.warm_up..])
+
   marks = List.filled_by(@readings.size / 2, at => is_pair_disturbed(pair_at(@readings, at)))
+  prove marks == pair_marks(@readings)
+  proof clean_pairs_count(@readings, marks, @discarded, marks.size)
   tally = judged.in_run(@discarded, marks)
+  proof clean_pairs_count(@readings, marks, @discarded, tally.warm_up)
+  proof clean_pairs_split(@readings, @discarded, tally.warm_up, marks.size)
   is_ratio = @options.goal is :relative(_)
   rest = @pairs_from(tally.warm_up)
   ComparisonReport {
@@ -385,6 +415,7 @@ pub fn compare<E>(
   loop {
     decreases comparison.progress.options.budget.readings - comparison.readings().size
     invariant call_batch.calls.size == comparison.readings().size
+    invariant every reading in comparison.readings() { not reading.is_disturbed }
 
     match comparison.next {
       :run(:baseline, repetitions) => comparison.record(call_batch(repetitions, baseline))

@@ -40,13 +40,9 @@ spec fn is_sound(found: Assessment, pairs: [Pair], options: Options) -> Bool {
 }
 
 // Whether anything says how far out a result of the kept pairs may be: a timer's tick, the size of
-// an event, or that each version varied, and so did their difference.
+// an event, or that they varied.
 spec fn have_a_scale(kept: [Pair], options: Options) -> Bool {
-  options.source is :timer(_)
-    or options.event_size is not none
-    or ((any at in 0..kept.size { kept[at].baseline != kept[0].baseline })
-      and (any at in 0..kept.size { kept[at].candidate != kept[0].candidate })
-      and (any at in 0..kept.size { difference_of(kept[at]) != difference_of(kept[0]) }))
+  options.source is :timer(_) or options.event_size is not none or have_varied(kept)
 }
 
 // The rule that a drift interval has to meet. `pairs` are those that follow the warm-up.

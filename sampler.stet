@@ -6,9 +6,20 @@ pub data Reading { repetitions: Count, total: F64, is_disturbed: Bool = false }
 
 pub fn Reading.per_repetition(self) -> F64 { @total / F64(@repetitions) }
 
+// Whether `positions` has each disturbed reading once, in order, and no others.
+spec fn lists_disturbed(positions: [Size], readings: [Reading]) -> Bool {
+  positions.size == readings.count(reading => reading.is_disturbed)
+    and (every at in positions { at < readings.size and readings[at].is_disturbed })
+    and every at in 1..positions.size { positions[at - 1] < positions[at] }
+}
+
 fn disturbed_positions(readings: [Reading]) -> List<Size> {
+  claim lists_disturbed(result, readings)
+
   var positions = List<Size>()
   for at, reading in readings {
+    invariant lists_disturbed(positions, readings[..at])
+
     if reading.is_disturbed { positions.push(at) }
   }
 
@@ -33,10 +44,7 @@ Refusal is Shown {
 
 // One run. Do what `next` says, and pass each batch's result to `record`.
 pub type Sampler { progress: Progress, pub readonly next: Step }
-  claim match @next {
-    :run(batch) => batch == @progress.batch and @progress.can_afford(batch)
-    :done(report) => @progress.justifies(report)
-  }
+  claim @progress.allows(@next)
 
 type Progress {
   options: Options,
@@ -53,12 +61,19 @@ type Progress {
   claim @repetitions == @readings.sum(reading => reading.repetitions)
   claim 0 <= @repetitions <= @options.budget.repetitions
   claim @discarded <= @readings.size <= @options.budget.readings
-  claim @usable == @readings[@discarded..].count(reading => not reading.is_disturbed)
+  claim @usable == clean_values(@readings[@discarded..]).size
   claim @looks.next >= @options.min_readings + if @looks.was_on_target { 1 } else { 0 }
   claim every at in @discarded..@readings.size {
     @readings[at].repetitions == @batch
       and (@readings[at].is_disturbed or dwarfs_resolution(@readings[at], @options))
   }
+
+spec fn Progress.allows(self, step: Step) -> Bool {
+  match step {
+    :run(batch) => batch == @batch and @can_afford(batch)
+    :done(report) => @justifies(report)
+  }
+}
 
 spec fn Progress.can_afford(self, batch: Int) -> Bool {
   budget = @options.budget
@@ -67,60 +82,65 @@ spec fn Progress.can_afford(self, batch: Int) -> Bool {
     and @seconds < budget.seconds
 }
 
-spec fn Progress.justifies(self, report: Report) -> Bool {
-  report.tally.readings == @readings.size
+spec fn Progress.is_counted_in(self, report: Report) -> Bool {
+  report.tally.skips(marks_of(@readings))
+    and lists_disturbed(report.disturbed, @readings)
     and report.repetitions == @repetitions
     and identical(report.seconds, @seconds)
     and identical(report.source, @options.source)
     and report.tally.warm_up >= @discarded
     and report.batch == @batch
-    and (report.rough_mean is none) == (report.tally.warm_up == @readings.size)
-    and if report.outcome is :out_of_budget(_, :too_wide(_) | :unconfirmed(_)) {
-      @readings.size - @discarded >= @options.min_readings
-        and report.tally.groups >= @options.min_groups
-    }
-    and if report.outcome is :settled(_) | :out_of_budget(_, :too_wide(_) | :unconfirmed(_)) {
-      @has_a_scale(report.tally)
-    }
-    and if report.outcome is :settled(estimate)
-          | :out_of_budget(_, :too_wide(estimate) | :unconfirmed(estimate))
-        and estimate.covers_drift {
-          @allows_drift(estimate, report.tally)
-        }
-    and match report.outcome {
+    and (report.rough_mean is none) == clean_values(@readings[report.tally.warm_up..]).is_empty()
+}
+
+spec fn Progress.justifies(self, report: Report) -> Bool {
+  @is_counted_in(report) and {
+    tally = report.tally
+    rest = clean_values(@readings[tally.warm_up..])
+    @supports_interval(report.outcome, tally, rest) and match report.outcome {
       :settled(estimate) => {
-        usable = @readings.size - @discarded
-        is_success(estimate, report.tally, @options)
+        is_success_with(tally.readings - tally.warm_up - rest.size, estimate, tally, @options)
           and @can_afford(@batch)
-          and usable > @options.min_readings
-          and report.tally.warm_up - @discarded <= usable / 2
+          and @usable > @options.min_readings
+          and @usable - rest.size <= @usable / 2
       }
       // This may be because a larger batch is needed, and wouldn't fit.
-      :out_of_budget(limit, :too_short) => report.tally.kept == 0 and @is_stopped_by(limit)
+      :out_of_budget(limit, :too_short) => tally.kept == 0 and @is_stopped_by(limit)
       :kept_shifting(limit, _) | :out_of_budget(limit, _) => {
         not @can_afford(@batch) and @is_stopped_by(limit)
       }
     }
+  }
 }
 
-// Whether anything says how far out the mean may be: a timer's tick, the size of an event, or a
-// difference between kept readings.
-spec fn Progress.has_a_scale(self, tally: Tally) -> Bool {
-  @options.source is :timer(_)
-    or @options.event_size is not none
-    or any at in tally.warm_up..tally.warm_up + tally.kept {
-      @readings[at].per_repetition() != @readings[tally.warm_up].per_repetition()
-    }
+spec fn Progress.supports_interval(self, outcome: Outcome, tally: Tally, rest: [F64]) -> Bool {
+  if outcome is :settled(estimate)
+      | :out_of_budget(_, :too_wide(estimate) | :unconfirmed(estimate)) {
+    @supports(estimate, tally, rest)
+  }
 }
 
-spec fn Progress.allows_drift(self, estimate: Estimate, tally: Tally) -> Bool {
+// The rules that any interval has to meet, settled or not. `rest` has the undisturbed values that
+// follow the warm-up.
+spec fn Progress.supports(self, estimate: Estimate, tally: Tally, rest: [F64]) -> Bool {
   budget = @options.budget
   is_late = 2 * @readings.size >= budget.readings
     or 2 * @repetitions >= budget.repetitions
     or 2.0 * @seconds >= budget.seconds
 
-  values = @readings[tally.warm_up..].map(reading => reading.per_repetition())
-  is_late and holds_every_group(estimate, tally, values)
+  @usable >= @options.min_readings
+    and tally.groups >= @options.min_groups
+    and tally.kept <= rest.size
+    and has_a_scale(rest[..tally.kept], @options)
+    and if estimate.covers_drift { is_late and holds_every_group(estimate, tally, rest) }
+}
+
+// Whether anything says how far out the mean may be: a timer's tick, the size of an event, or a
+// difference between kept readings.
+spec fn has_a_scale(kept: [F64], options: Options) -> Bool {
+  options.source is :timer(_)
+    or options.event_size is not none
+    or any at in 0..kept.size { kept[at] != kept[0] }
 }
 
 // Whether `limit` rules out the next batch, and no limit that's named before it does.
@@ -187,6 +207,13 @@ pub fn Sampler.record(edit self, total: F64, extra_seconds: F64 = 0.0, is_distur
       )
   }
 
+  // A disturbed reading brings no look nearer, grows no batch, and starts nothing over.
+  claim if is_disturbed {
+    @progress.usable == old @progress.usable
+      and @progress.batch == old @progress.batch
+      and @progress.discarded == old @progress.discarded
+  }
+
   // Every interval is worked out for the confidence that was asked for.
   claim before student.critical_value(confidence, _) {
     identical(confidence, old @progress.options.confidence)
@@ -208,7 +235,11 @@ fn seconds_after(spent: F64, total: F64, extra_seconds: F64, source: Source) -> 
 // Adds a reading, after which the run has taken `seconds` in all.
 fn Progress.add(edit self, reading: Reading, seconds: F64) -> Step {
   proved require reading.repetitions == @batch and @can_afford(@batch)
+  proved require @options.source is :simulation or reading.total >= 0.0
 
+  claim @allows(result)
+
+  proof clean_values_join(@readings[@discarded..], [reading])
   @readings.push(reading)
   @repetitions += reading.repetitions
   @seconds = seconds
@@ -232,7 +263,7 @@ fn Progress.decide(edit self) -> Step {
   }
 
   claim identical(self, Progress { ..old self, looks: @looks })
-  claim if result is :done(report) { @justifies(report) }
+  claim @allows(result)
 
   // The budget is tested first, so a run that has used it up can't settle.
   if @limit_reached() is some(limit) { return :done(@give_up(limit)) }
@@ -252,6 +283,8 @@ fn Progress.limit_reached(self) -> Limit? {
 
 // The limit, if any, that rules out a batch `factor` times as large as one that took `seconds`.
 fn Progress.limit_for_growth(self, factor: Count, seconds: F64) -> Limit? {
+  claim if result is none and seconds >= 0.0 { @seconds < @options.budget.seconds }
+
   budget = @options.budget
   if @readings.size >= budget.readings { return :readings }
   if @batch > (budget.repetitions - @repetitions) / factor { return :repetitions }
@@ -259,17 +292,31 @@ fn Progress.limit_for_growth(self, factor: Count, seconds: F64) -> Limit? {
 }
 
 fn Progress.give_up(self, limit: Limit) -> Report {
+  claim @is_counted_in(result)
+  claim @supports_interval(
+    result.outcome,
+    result.tally,
+    clean_values(@readings[result.tally.warm_up..]),
+  )
+  claim result.outcome is :kept_shifting(named, _) | :out_of_budget(named, _) and named == limit
+  claim (result.outcome is :out_of_budget(_, :too_short))
+    == (0 < @discarded and @discarded == @readings.size)
+
   Assessment { tally, status } = @assessment()
   @report(status.outcome_at(limit), tally)
 }
 
 // Judges the usable readings, and counts only those.
 fn Progress.assessment(self) -> Assessment {
+  claim result.tally.readings == @usable and result.tally.warm_up <= @usable / 2
+  claim if result.status is :on_target(estimate) { is_success(estimate, result.tally, @options) }
   claim if result.status is :on_target(estimate)
       | :held_back(:too_wide(estimate) | :unconfirmed(estimate)) {
-    @has_a_scale(result.tally)
-      and if estimate.covers_drift { @allows_drift(estimate, result.tally) }
+    @supports(estimate, result.tally, clean_values(@readings[@discarded..])[result.tally.warm_up..])
   }
+
+  claim (result.status is :held_back(:too_short))
+    == (0 < @discarded and @discarded == @readings.size)
 
   values = @values_from(@discarded)
   if values.is_empty() { return nothing_to_assess(@discarded, @readings.size) }
@@ -280,6 +327,10 @@ fn Progress.assessment(self) -> Assessment {
 
 // A disturbed reading has no value here, so it can't reach any of the statistics.
 fn Progress.values_from(self, first: Size) -> List<F64> {
+  require first <= @readings.size
+
+  claim identical(result, clean_values(@readings[first..]))
+
   @readings[first..].filter_map(reading => {
     if reading.is_disturbed { none } else { some(reading.per_repetition()) }
   })
@@ -287,7 +338,21 @@ fn Progress.values_from(self, first: Size) -> List<F64> {
 
 // `judged` is the tally of the usable readings.
 fn Progress.report(self, outcome: Outcome, judged: Tally) -> Report {
+  proved require judged.readings == @usable
+
+  claim @is_counted_in(result) and identical(result.outcome, outcome)
+  claim result.tally.groups == judged.groups and result.tally.group_size == judged.group_size
+  claim identical(
+    clean_values(@readings[result.tally.warm_up..]),
+    clean_values(@readings[@discarded..])[judged.warm_up..],
+  )
+
   tally = judged.in_run(@discarded, @readings.map(reading => reading.is_disturbed))
+  spec trimmed = @readings[@discarded..tally.warm_up]
+  prove identical(@readings[@discarded..], trimmed + @readings[tally.warm_up..])
+  prove marks_of(trimmed) == marks_of(@readings)[@discarded..tally.warm_up]
+  proof clean_values_count(trimmed)
+  proof clean_values_join(trimmed, @readings[tally.warm_up..])
   values = @values_from(tally.warm_up)
   rough_mean = if values.is_empty() { none } else { some(series.summarize(values).mean) }
   Report {
@@ -333,6 +398,7 @@ pub fn measure<E>(options: Options, run_batch: fn(Int) -> F64 fails E) -> Report
   loop {
     decreases sampler.progress.options.budget.readings - sampler.readings().size
     invariant call_batch.calls.size == sampler.readings().size
+    invariant every reading in sampler.readings() { not reading.is_disturbed }
 
     match sampler.next {
       :run(repetitions) => sampler.record(call_batch(repetitions, run_batch))

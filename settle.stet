@@ -12,7 +12,7 @@
 pub module
 
 part options, tally, batch, assessment, looks, report, wording, sampler
-part pairs, ratios, variety, verdict, comparison
+part pairs, ratios, variety, verdict, comparison, disturbed
 
 import ./stats/groups
 import ./stats/series

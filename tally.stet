@@ -20,6 +20,18 @@ pub type Tally {
   claim @gaps.size <= @left_over
   claim every gap in @gaps { @warm_up <= gap < @warm_up + @kept + @gaps.size }
 
+// The position just past the last kept reading.
+spec fn Tally.kept_end(self) -> Int { @warm_up + @kept + @gaps.size }
+
+spec fn unmarked(marks: [Bool]) -> Int { marks.count(is_marked => not is_marked) }
+
+// Whether the readings that this tally keeps are the first after its warm-up that have no mark.
+spec fn Tally.skips(self, marks: [Bool]) -> Bool {
+  @readings == marks.size
+    and unmarked(marks[@warm_up..@kept_end()]) == @kept
+    and every at in @warm_up..@kept_end() { @gaps.has(at) == marks[at] }
+}
+
 fn tally_of(readings: Size, warm_up: Size, groups: Size = 0, group_size: Size = 0) -> Tally {
   require warm_up + groups * group_size <= readings
 
@@ -31,11 +43,20 @@ fn tally_of(readings: Size, warm_up: Size, groups: Size = 0, group_size: Size = 
 // `discarded` ones and have no mark. `marks` says whether each of the run's readings was disturbed.
 fn Tally.in_run(self, discarded: Size, marks: [Bool]) -> Tally {
   proved require discarded <= marks.size
-  proved require @readings == marks[discarded..].count(is_marked => not is_marked)
+  proved require @readings == unmarked(marks[discarded..])
+
+  claim result.skips(marks)
+  claim result.groups == @groups and result.group_size == @group_size
+  claim discarded <= result.warm_up and unmarked(marks[discarded..result.warm_up]) == @warm_up
+  claim result.warm_up == discarded or not marks[result.warm_up - 1]
 
   warm_up = past_unmarked(marks, discarded, @warm_up)
   var gaps = Set<Size>()
   for at in warm_up..past_unmarked(marks, warm_up, @kept) {
+    invariant gaps.size + unmarked(marks[warm_up..at]) == at - warm_up
+    invariant every gap in gaps { warm_up <= gap < at }
+    invariant every done in warm_up..at { gaps.has(done) == marks[done] }
+
     if marks[at] { gaps.add(at) }
   }
 
@@ -44,8 +65,19 @@ fn Tally.in_run(self, discarded: Size, marks: [Bool]) -> Tally {
 
 // The position just past the first `count` readings from `first` that have no mark.
 fn past_unmarked(marks: [Bool], first: Size, count: Size) -> Size {
+  proved require first <= marks.size and count <= unmarked(marks[first..])
+
+  claim first <= result <= marks.size and unmarked(marks[first..result]) == count
+  claim unmarked(marks[result..]) == unmarked(marks[first..]) - count
+  claim result == first or not marks[result - 1]
+
   var end = first, passed = 0
   while passed < count {
+    decreases marks.size - end
+    invariant first <= end <= marks.size and passed == unmarked(marks[first..end])
+    invariant passed <= count and passed + unmarked(marks[end..]) == unmarked(marks[first..])
+    invariant passed < count or end == first or not marks[end - 1]
+
     if not marks[end] { passed += 1 }
     end += 1
   }
@@ -55,7 +87,7 @@ fn past_unmarked(marks: [Bool], first: Size, count: Size) -> Size {
 
 // What became of a reading, counting from 0. It's none if there was no such reading.
 pub fn Tally.role(self, reading: Int) -> Role? {
-  spec is_kept = @warm_up <= reading < @warm_up + @kept + @gaps.size and not @gaps.has(reading)
+  spec is_kept = @warm_up <= reading < @kept_end() and not @gaps.has(reading)
 
   claim (result is none) == (reading < 0 or reading >= @readings)
   claim (result is some(:warm_up)) == (0 <= reading < @warm_up)

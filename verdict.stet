@@ -61,8 +61,7 @@ pub fn ComparisonReport.role(self, reading: Int) -> Role? {
   claim (result is none) == (reading < 0 or reading >= @readings())
   claim (result is some(:warm_up)) == (0 <= reading < 2 * @pairs.warm_up)
   claim (result is some(:kept))
-    == (2 * @pairs.warm_up <= reading < 2 * (@pairs.warm_up + @pairs.kept + @pairs.gaps.size)
-      and not @pairs.gaps.has(reading / 2))
+    == (2 * @pairs.warm_up <= reading < 2 * @pairs.kept_end() and not @pairs.gaps.has(reading / 2))
 
   if reading < 0 or reading >= @readings() { return none }
   @pairs.role(reading / 2) else some(:left_over)

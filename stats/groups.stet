@@ -226,8 +226,26 @@ fn Level.half_width(self, confidence: F64) -> F64 {
 
 pub fn spread_of(means: [F64]) -> Spread {
   claim result.has_nan() or every mean in means { result.lowest <= mean <= result.highest }
+  claim if not result.has_nan() and not means.is_empty() {
+    (any mean in means { mean == result.lowest }) and any mean in means { mean == result.highest }
+  }
+
+  claim if result.has_nan() {
+    any mean in means { mean.is_nan() }
+  }
 
   var lowest = F64.infinity(), highest = -F64.infinity()
-  for mean in means { (lowest, highest) = (min(lowest, mean), max(highest, mean)) }
+  for at, mean in means {
+    invariant if at == 0 {
+      lowest == F64.infinity() and highest == -F64.infinity()
+    } else if lowest.is_nan() or highest.is_nan() {
+      any done in 0..at { means[done].is_nan() }
+    } else {
+      (any done in 0..at { means[done] == lowest }) and any done in 0..at { means[done] == highest }
+    }
+
+    (lowest, highest) = (min(lowest, mean), max(highest, mean))
+  }
+
   Spread { lowest, highest }
 }

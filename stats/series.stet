@@ -22,18 +22,14 @@ pub fn scale(values: [F64]) -> Scaled {
 
   claim result.offsets.size == values.size
 
+  var largest = 0.0
+  for value in values { largest = max(largest, value.abs()) }
+
   // Dividing by a power of two doesn't round.
-  (_, exponent) = largest(values).frexp()
+  (_, exponent) = largest.frexp()
   unit = F64(1).ldexp(exponent - 1)
   origin = values[0] / unit
   Scaled { unit, offsets: values.map(value => value / unit - origin) }
-}
-
-// How far the farthest value is from 0.
-pub fn largest(values: [F64]) -> F64 {
-  var found = 0.0
-  for value in values { found = max(found, value.abs()) }
-  found
 }
 
 pub fn summarize(values: [F64]) -> Summary {

@@ -1,0 +1,84 @@
+// What's left of a run once its disturbed readings are set aside, for claims to speak of.
+part of settle
+
+// The results per repetition of the readings that weren't disturbed.
+spec fn clean_values(readings: [Reading]) -> [F64] {
+  readings.filter(reading => not reading.is_disturbed).map(reading => reading.per_repetition())
+}
+
+proof fn clean_values_join(first: [Reading], second: [Reading]) {
+  claim identical(clean_values(first + second), clean_values(first) + clean_values(second))
+}
+
+proof fn clean_values_count(readings: [Reading]) {
+  claim clean_values(readings).size == unmarked(marks_of(readings))
+}
+
+// Whether two readings are the same, but for a disturbed one's total.
+spec fn are_alike(one: Reading, other: Reading) -> Bool {
+  one.repetitions == other.repetitions
+    and one.is_disturbed == other.is_disturbed
+    and (one.is_disturbed or identical(one.total, other.total))
+}
+
+spec fn marks_of(readings: [Reading]) -> [Bool] { readings.map(reading => reading.is_disturbed) }
+
+// Whether each pair has a disturbed reading.
+spec fn pair_marks(readings: [Reading]) -> [Bool] {
+  range_list(0, readings.size / 2)
+    .map(pair => readings[2 * pair].is_disturbed or readings[2 * pair + 1].is_disturbed)
+}
+
+// The results per repetition of the pairs from `first` up to `end` that have no disturbed reading.
+spec fn clean_pairs(readings: [Reading], first: Int, end: Int) -> [Pair] {
+  decreases end
+
+  claim result.size <= max(end, 0)
+  claim if 0 <= first <= end <= readings.size / 2
+      and every reading in readings { not reading.is_disturbed } {
+    result.size == end - first
+  }
+
+  if end <= max(first, 0) or end > readings.size / 2 { return [] }
+  earlier = clean_pairs(readings, first, end - 1)
+  (one, other) = (readings[2 * end - 2], readings[2 * end - 1])
+  if one.is_disturbed or other.is_disturbed { return earlier }
+  (baseline, candidate) = if end % 2 == 1 { (one, other) } else { (other, one) }
+  earlier
+    + [PerVersion { baseline: baseline.per_repetition(), candidate: candidate.per_repetition() }]
+}
+
+proof fn clean_pairs_split(readings: [Reading], first: Int, middle: Int, end: Int) {
+  require 0 <= first <= middle <= end <= readings.size / 2
+
+  decreases end
+
+  claim identical(
+    clean_pairs(readings, first, end),
+    clean_pairs(readings, first, middle) + clean_pairs(readings, middle, end),
+  )
+
+  if middle < end { clean_pairs_split(readings, first, middle, end - 1) }
+}
+
+proof fn clean_pairs_count(readings: [Reading], marks: [Bool], first: Int, end: Int) {
+  require 0 <= first <= end <= readings.size / 2 and marks == pair_marks(readings)
+
+  decreases end
+
+  claim clean_pairs(readings, first, end).size == unmarked(marks[first..end])
+
+  if first < end { clean_pairs_count(readings, marks, first, end - 1) }
+}
+
+// Only the undisturbed readings before `end` make a difference to the clean pairs.
+proof fn clean_pairs_agree(one: [Reading], other: [Reading], first: Int, end: Int) {
+  require 2 * end <= min(one.size, other.size)
+  require every at in 0..2 * end { are_alike(one[at], other[at]) }
+
+  decreases end
+
+  claim identical(clean_pairs(one, first, end), clean_pairs(other, first, end))
+
+  if end > 0 { clean_pairs_agree(one, other, first, end - 1) }
+}
