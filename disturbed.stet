@@ -82,3 +82,60 @@ proof fn clean_pairs_agree(one: [Reading], other: [Reading], first: Int, end: In
 
   if end > 0 { clean_pairs_agree(one, other, first, end - 1) }
 }
+
+pub proof fn a_disturbed_reading_is_never_kept(sampler: Sampler, at: Size) {
+  require at < sampler.readings().size and sampler.readings()[at].is_disturbed
+
+  claim if sampler.next is :done(report) { report.tally.role(at) is some(:warm_up | :left_over) }
+}
+
+pub proof fn a_disturbed_pair_is_never_kept(comparison: Comparison, at: Size) {
+  require at < comparison.readings().size and comparison.readings()[at].is_disturbed
+
+  claim if comparison.next is :done(report) { report.role(at) is some(:warm_up | :left_over) }
+}
+
+spec fn are_all_alike(one: [Reading], other: [Reading]) -> Bool {
+  one.size == other.size and every at in 0..one.size { are_alike(one[at], other[at]) }
+}
+
+proof fn clean_values_agree(one: [Reading], other: [Reading]) {
+  require are_all_alike(one, other)
+
+  decreases one.size
+
+  claim identical(clean_values(one), clean_values(other))
+
+  if not one.is_empty() {
+    last = one.size - 1
+    clean_values_agree(one[..last], other[..last])
+    prove identical(one, one[..last] + [one[last]])
+    prove identical(other, other[..last] + [other[last]])
+    clean_values_join(one[..last], [one[last]])
+    clean_values_join(other[..last], [other[last]])
+  }
+}
+
+// Runs that only differ in their disturbed readings' totals, and have spent as long, are judged
+// alike.
+pub proof fn a_disturbed_total_moves_no_estimate(one: Progress, other: Progress) {
+  require are_all_alike(one.readings, other.readings)
+  require identical(one.options, other.options) and identical(one.seconds, other.seconds)
+  require (one.batch, one.repetitions, one.discarded)
+    == (other.batch, other.repetitions, other.discarded)
+
+  claim identical(one.assessment(), other.assessment())
+
+  clean_values_agree(one.readings[one.discarded..], other.readings[other.discarded..])
+}
+
+pub proof fn a_disturbed_pair_moves_no_estimate(one: Pairing, other: Pairing) {
+  require are_all_alike(one.readings, other.readings)
+  require identical(one.options, other.options) and identical(one.seconds, other.seconds)
+  require (one.batches, one.repetitions, one.discarded)
+    == (other.batches, other.repetitions, other.discarded)
+
+  claim identical(one.assessment(), other.assessment())
+
+  clean_pairs_agree(one.readings, other.readings, one.discarded, one.readings.size / 2)
+}
