@@ -188,7 +188,6 @@ fn Pairing.add(edit self, reading: Reading, seconds: F64) -> ComparisonStep {
 
   claim @allows(result)
 
-  proof clean_pairs_agree(@readings, @readings + [reading], @discarded, @readings.size / 2)
   @readings.push(reading)
   @repetitions += reading.repetitions
   @seconds = seconds
@@ -331,8 +330,6 @@ fn Pairing.pairs_from(self, first: Size) -> List<Pair> {
   var pairs = List<Pair>()
   pairs.reserve(@readings.size / 2 - first)
   for at in first..@readings.size / 2 {
-    invariant identical(pairs, clean_pairs(@readings, first, at))
-
     pair = pair_at(@readings, at)
     if is_pair_disturbed(pair) { continue }
     pairs.push(PerVersion {

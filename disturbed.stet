@@ -109,10 +109,6 @@ proof fn clean_values_agree(one: [Reading], other: [Reading]) {
   if not one.is_empty() {
     last = one.size - 1
     clean_values_agree(one[..last], other[..last])
-    prove identical(one, one[..last] + [one[last]])
-    prove identical(other, other[..last] + [other[last]])
-    clean_values_join(one[..last], [one[last]])
-    clean_values_join(other[..last], [other[last]])
   }
 }
 

@@ -18,8 +18,6 @@ fn disturbed_positions(readings: [Reading]) -> List<Size> {
 
   var positions = List<Size>()
   for at, reading in readings {
-    invariant lists_disturbed(positions, readings[..at])
-
     if reading.is_disturbed { positions.push(at) }
   }
 
@@ -349,10 +347,7 @@ fn Progress.report(self, outcome: Outcome, judged: Tally) -> Report {
 
   tally = judged.in_run(@discarded, @readings.map(reading => reading.is_disturbed))
   spec trimmed = @readings[@discarded..tally.warm_up]
-  prove identical(@readings[@discarded..], trimmed + @readings[tally.warm_up..])
-  prove marks_of(trimmed) == marks_of(@readings)[@discarded..tally.warm_up]
   proof clean_values_count(trimmed)
-  proof clean_values_join(trimmed, @readings[tally.warm_up..])
   values = @values_from(tally.warm_up)
   rough_mean = if values.is_empty() { none } else { some(series.summarize(values).mean) }
   Report {

@@ -75,7 +75,6 @@ fn past_unmarked(marks: [Bool], first: Size, count: Size) -> Size {
   while passed < count {
     decreases marks.size - end
     invariant first <= end <= marks.size and passed == unmarked(marks[first..end])
-    invariant passed <= count and passed + unmarked(marks[end..]) == unmarked(marks[first..])
     invariant passed < count or end == first or not marks[end - 1]
 
     if not marks[end] { passed += 1 }

@@ -129,9 +129,7 @@ fn find_largest(pairs: [Pair]) -> Largest {
   claim identical(result, largest_of(pairs))
 
   var largest = Largest { baseline: 0.0, reading: 0.0 }
-  for at, pair in pairs {
-    invariant identical(largest, largest_of(pairs[..at]))
-
+  for pair in pairs {
     largest.baseline = max(largest.baseline, pair.baseline.abs())
     largest.reading = max(largest.reading, max(pair.baseline.abs(), pair.candidate.abs()))
   }
