@@ -18,8 +18,9 @@ fn Speed.factor(self, n: F64) -> F64 {
   }
 }
 
-// `second` is what the second batch of each pair is multiplied by.
-data Machine { speed: Speed, noise: F64 = 0.01, second: F64 = 0.95 }
+// `second` is what the second batch of each pair is multiplied by. `stalls` is the chance that a
+// batch loses 50 ms, and is marked as disturbed.
+data Machine { speed: Speed, noise: F64 = 0.01, second: F64 = 0.95, stalls: F64 = 0.0 }
 
 // The baseline takes 10 ms, and the candidate `ratio` times that, and `cold` times more at first.
 fn Machine.compare(self, ratio: F64, seed: Int, cold: F64 = 1.0) -> ComparisonReport {
@@ -32,7 +33,12 @@ fn Machine.compare(self, ratio: F64, seed: Int, cold: F64 = 1.0) -> ComparisonRe
         factor = @speed.factor(F64(n)) * (1.0 + @noise * rng.normal())
           * if n % 2 == 1 { @second } else { 1.0 }
 
-        comparison.record(F64(repetitions) * 0.01 * cost * factor)
+        total = F64(repetitions) * 0.01 * cost * factor
+        if @stalls > 0.0 and rng.chance(@stalls) {
+          comparison.record(total + 0.05, is_disturbed: true)
+        } else {
+          comparison.record(total)
+        }
       }
       :done(report) => return report
     }
@@ -46,6 +52,15 @@ fn holds(report: ComparisonReport, ratio: F64) -> Bool {
 test "a candidate that's 3% slower is found, whatever the machine's speed does" {
   set_time_limit(120s)
   machine = Machine { speed: each(Speed.all) }
+  reports = List.filled_by(200, seed => machine.compare(1.03, seed))
+  expect reports.count(report => report.verdict() == :higher) >= 190
+  expect reports.count(report => holds(report, 1.03)) >= 180
+}
+
+// A gap upsets the alternating order of the pairs that are kept.
+test "a candidate that's 3% slower is found though batches are disturbed at random" {
+  set_time_limit(120s)
+  machine = Machine { speed: each(Speed.wave, :climb, :fall), stalls: each(0.01, 0.1) }
   reports = List.filled_by(200, seed => machine.compare(1.03, seed))
   expect reports.count(report => report.verdict() == :higher) >= 190
   expect reports.count(report => holds(report, 1.03)) >= 180
