@@ -69,6 +69,29 @@ work that takes more than about 0.2 s, or for a timer that's coarser than about 
 `measure` has no clock, so it never charges a simulation any seconds. To limit a simulation's time,
 use a `Sampler` and give `record` each batch's `extra_seconds`.
 
+### Disturbed readings
+
+If you know that a batch was spoiled, say because another process took the core, record it with
+`sampler.record(total, is_disturbed: true)`. A `Comparison` takes the same mark.
+
+**Only mark a reading for a cause that you saw, and never for its size.** That would hide real rare
+events, which belong in the mean.
+
+- It's never kept. It's left over, or warm-up if the warm-up goes on past it. Its value has no part in
+  finding the warm-up, or in any mean, range or interval, and the groups close up over the gap.
+- It doesn't count toward `min_readings` or the looks. However short it is, it doesn't grow a batch or
+  start anything over.
+- It's refused, and charged to the budget, like any other reading.
+- In a comparison, the other reading of its pair isn't kept either. If marks mostly fall on pairs of one
+  order, any advantage of going first no longer cancels.
+
+`report.disturbed` lists the readings that you marked, counting from 0, and each of `readings()` has
+`is_disturbed`. The tally's `gaps` are the ones that lie among the kept readings, or in a comparison
+their pairs. The printed report counts the marks:
+
+    Settled at 10 ± 0.001 ms.
+    126 readings: 0 warm-up, 125 kept in 125 groups of 1, 1 left over. Batch size 1. 1 reading was disturbed.
+
 ### Rare events
 
 Readings can't say how large an event is until one has come. So a simulation whose kept readings are
@@ -140,8 +163,8 @@ really differ, by 1% when I tried. So a difference that small may not be your ch
 
 To run the loop yourself, make a `Comparison`. While its `next` is `:run(version, repetitions)`, run that
 many of `:baseline` or `:candidate`, and pass their total to `record`. Then `next` is `:done(report)`. Do
-that if both versions change the same variable, which two closures can't, or to give `extra_seconds`.
-demo/main.stet has such a loop.
+that if both versions change the same variable, which two closures can't, or to give `extra_seconds`
+or mark a reading. demo/main.stet has such a loop.
 
 | In the report | What it is |
 |-|-|
@@ -166,7 +189,9 @@ A run's rules apply, except for these:
 - The interval allows for both versions' timer rounding, and once for missed events. A drift interval
   holds every kept group's ratio or difference.
 - Without `event_size`, a simulation never varied if either version's kept readings are all the same, or
-  the kept pairs' differences are. Shared random numbers can hide a rare event.
+  if each kept candidate is its baseline times the same factor, or plus the same amount. Those two hold
+  with either goal, to within a part in 10^12 of the largest kept reading. Shared random numbers can hide
+  a rare event.
 
 ## How it decides
 
@@ -195,9 +220,14 @@ These hold for every `Sampler`, whatever its options and readings:
 - Its report counts each recorded reading exactly once, as warm-up, kept or left over, and the warm-up
   is a prefix. The report's repetitions and seconds are the totals of what was recorded.
 - It only says settled with at least the minimum number of groups, an interval within the goal, more
-  than `min_readings` readings since the last that was too short, and less than a group left over.
+  than `min_readings` undisturbed readings since the last that was too short, and less than a group of
+  them left over.
 - An interval that's too wide or unconfirmed also has the minimum groups, and at least `min_readings`
-  readings since the last that was too short.
+  undisturbed readings since the last that was too short.
+- A disturbed reading is never kept, and the report lists exactly those that you marked. Marking one
+  grows no batch, starts nothing over, and adds nothing to the count that the looks go by.
+- Two runs that differ only in their disturbed readings' totals, and have spent the same seconds, are
+  judged alike at a look: they get the same warm-up, groups and interval or obstacle.
 - Without `event_size`, a simulation only gets an interval, settled or not, if its kept readings differ.
 - An estimate with `covers_drift` comes after at least half of one limit is spent, and from groups of
   at least four readings. It holds the mean of every kept group. That its width reaches the farthest
@@ -215,12 +245,13 @@ These hold for every `Sampler`, whatever its options and readings:
   A refusal changes nothing.
 - `Sampler.new` and `record` never panic, unless memory runs out.
 
-`measure` gives its `Sampler` your options unchanged, and records one total for each batch that's asked
-for. If it says settled, that's with your minimum groups, within your goal and inside your budget, of
-which only a timer spends the seconds. It ends, and doesn't panic, as long as that's true of your
-function. A proof only covers the functions that `measure` is given, so proved.stet gives it one that
-returns any totals, and can fail at any point. The proof stops at `call_batch`, the one line that calls
-your function, which is only tested. So is that `measure` returns its `Sampler`'s report unchanged.
+`measure` gives its `Sampler` your options unchanged, and records one unmarked total for each batch
+that's asked for. If it says settled, that's with your minimum groups, within your goal and inside your
+budget, of which only a timer spends the seconds. It ends, and doesn't panic, as long as that's true of
+your function. A proof only covers the functions that `measure` is given, so proved.stet gives it one
+that returns any totals, and can fail at any point. The proof stops at `call_batch`, the one line that
+calls your function, which is only tested. So is that `measure` returns its `Sampler`'s report
+unchanged.
 
 These hold for every `Comparison`:
 
@@ -230,32 +261,38 @@ These hold for every `Comparison`:
 - It asks for the versions in the alternating order, never for more readings or repetitions than the
   budget has, and never once the seconds are spent. A pair only starts if both batches fit.
 - It only says settled with the minimum groups, an interval within the goal, more than `min_readings`
-  pairs since the last that was too short, and room in the budget for another pair.
+  undisturbed pairs since the last that was too short, and room in the budget for another pair.
+- A pair with a disturbed reading is never kept, and the report lists exactly the readings that you
+  marked. As for a run, their totals make no difference to how a look judges the pairs. That one grows
+  no batch is proved if it's the second of its pair, and only tested if it's the first.
 - There's a verdict exactly when it settled. The candidate is only lower or higher if the whole interval
   is strictly on that side of 1 for a relative goal, or of 0 for an absolute one.
 - It only gives up if the next pair doesn't fit, or its batches were still too short. Which limit it
   names, and whether grown batches would have fit, are only tested.
 - Every kept reading has its version's batch size, and was long enough for the timer.
-- Without `event_size`, a simulation only gets an interval if each version's kept readings differ, and
-  so do the kept pairs' differences.
+- Without `event_size`, a simulation only gets an interval if each version's kept readings differ, and no
+  one amount or factor fits every kept pair to within a part in 10^12 of the largest kept reading. That's
+  as worked out in floats. That their rounding never lets a fixed amount or factor through is only tested.
 - An estimate with `covers_drift` comes after half of one limit, from groups of at least four pairs, and
   holds every kept group's ratio or difference. As for a run, its last step is checked on every call.
-  These last two rules rely on `pairs_from` to sort the readings by version, which is only tested.
 - `record` refuses what a `Sampler`'s does, and then changes nothing. `Comparison.new` and `record` never
   panic, unless memory runs out.
 
-`compare` gives its `Comparison` your options unchanged, records one total for each batch that's asked
-for, and stays within your readings and repetitions. It ends, and doesn't panic, as long as that's true
-of your functions. That it calls the right one of the two is only tested.
+`compare` gives its `Comparison` your options unchanged, records one unmarked total for each batch
+that's asked for, and stays within your readings and repetitions. It ends, and doesn't panic, as long as
+that's true of your functions. That it calls the right one of the two is only tested.
 
 ## What's only tested
 
 The statistics are only tested: where the warm-up ends, that the estimate is the mean of the kept
-readings and `rough_mean` that of all after the warm-up, how wide the interval is, that steady readings
-do settle, and whether a report says that they kept shifting or names an obstacle. So is that a drift
-interval waits for the warm-up to end, is given whenever it's due, and is marked with `covers_drift`.
-So is the wording of reports, and that printing one causes no panic. The options' ranges are checked
-at run time, and one that's out of range is a panic.
+readings and `rough_mean` that of the undisturbed ones after the warm-up, how wide the interval is, that
+steady readings do settle, and whether a report says that they kept shifting or names an obstacle. So is
+that a drift interval waits for the warm-up to end, is given whenever it's due, and is marked with
+`covers_drift`. So is the wording of reports, and that printing one causes no panic. The options' ranges
+are checked at run time, and one that's out of range is a panic.
+
+tests/gaps.tests checks that drawn runs and comparisons come to the same outcome, rough figure and kept
+means, with or without disturbed readings among them.
 
 tests/coverage.tests counts how often the 95% interval holds a known mean, in 1,000 runs of each:
 
@@ -291,4 +328,5 @@ tests/speed.tests has a machine whose speed waves, climbs, falls or jumps, with 
 the second batch of each pair 5% faster. Each time, a candidate that's 3% slower was called slower in at
 least 95% of 200 comparisons, and the interval held 1.03 in at least 90%. A change of speed only cancels
 if it's slow beside a pair. A steep one, on a machine that also favors one place in the pair, moves the
-ratio a little, and with no noise at all that can be reported as shifting.
+ratio a little, and with no noise at all that can be reported as shifting. Those two counts also hold for
+the wave, the climb and the fall when 1% or 10% of the batches stall at random, and are marked.

@@ -27,7 +27,7 @@ pub type Obstacle =
   | still_correlated       // Even the largest groups didn't look independent.
   | zero_mean              // The mean is exactly 0, so a relative goal allows no interval.
   | mean_not_positive      // A comparison's goal is relative, and a version's mean isn't above 0.
-  | never_varied           // A simulation's kept readings were all the same, with no `event_size`.
+  | never_varied           // With no `event_size`, the kept readings or pairs were all alike.
   | too_wide(Estimate)     // The interval is sound, but wider than the goal.
   | unconfirmed(Estimate)  // The interval is within the goal, but had yet to be confirmed.
 
