@@ -225,7 +225,7 @@ These hold for every `Sampler`, whatever its options and readings:
 - An interval that's too wide or unconfirmed also has the minimum groups, and at least `min_readings`
   undisturbed readings since the last that was too short.
 - A disturbed reading is never kept, and the report lists exactly those that you marked. Marking one
-  grows no batch, starts nothing over, and adds nothing to the count that the looks go by.
+  grows no batch, and leaves the count that `min_readings` and the looks go by as it was.
 - Two runs that differ only in their disturbed readings' totals, and have spent the same seconds, are
   judged alike at a look: they get the same warm-up, groups and interval or obstacle.
 - Without `event_size`, a simulation only gets an interval, settled or not, if its kept readings differ.
@@ -263,8 +263,8 @@ These hold for every `Comparison`:
 - It only says settled with the minimum groups, an interval within the goal, more than `min_readings`
   undisturbed pairs since the last that was too short, and room in the budget for another pair.
 - A pair with a disturbed reading is never kept, and the report lists exactly the readings that you
-  marked. As for a run, their totals make no difference to how a look judges the pairs. That one grows
-  no batch is proved if it's the second of its pair, and only tested if it's the first.
+  marked. For the same seconds spent, their totals make no difference to how a look judges the pairs.
+  That one doesn't grow its batch is proved if it's the second of its pair, and only tested if it's first.
 - There's a verdict exactly when it settled. The candidate is only lower or higher if the whole interval
   is strictly on that side of 1 for a relative goal, or of 0 for an absolute one.
 - It only gives up if the next pair doesn't fit, or its batches were still too short. Which limit it
