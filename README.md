@@ -215,72 +215,65 @@ differ by more.
 
 ## What's proved
 
-These hold for every `Sampler`, whatever its options and readings:
+The proofs cover the counting, the budget and the conditions for settling. They don't show that an
+estimate is right, or that its interval is wide enough. The next section covers those.
 
-- Its report counts each recorded reading exactly once, as warm-up, kept or left over, and the warm-up
-  is a prefix. The report's repetitions and seconds are the totals of what was recorded.
-- It only says settled with at least the minimum number of groups, an interval within the goal, more
-  than `min_readings` undisturbed readings since the last that was too short, and less than a group of
-  them left over.
-- An interval that's too wide or unconfirmed also has the minimum groups, and at least `min_readings`
-  undisturbed readings since the last that was too short.
-- A disturbed reading is never kept, and the report lists exactly those that you marked. Marking one
-  grows no batch, and leaves the count that `min_readings` and the looks go by as it was.
-- Two runs that differ only in their disturbed readings' totals, and have spent the same seconds, are
-  judged alike at a look: they get the same warm-up, groups and interval or obstacle.
-- Without `event_size`, a simulation only gets an interval, settled or not, if its kept readings differ.
-- An estimate with `covers_drift` comes after at least half of one limit is spent, and from groups of
-  at least four readings. It holds the mean of every kept group. That its width reaches the farthest
-  of them despite rounding is checked on every call, and an interval that didn't wouldn't be given.
+For every run and every comparison, whatever its options and readings:
+
+- The report counts each reading exactly once, as warm-up, kept or left over, and the warm-up is your
+  first readings. Its repetitions and seconds are the totals of what you recorded.
+- It only says settled with at least `min_groups` groups, and an interval within the goal.
+- It only says settled after more than `min_readings` undisturbed readings (or pairs) since the last that
+  was too short. Some of those may be trimmed as warm-up, and less than a group of them is left over.
 - It never says settled once any part of the budget has run out.
 - It never asks for more readings or repetitions than the budget has, or for a batch once the seconds
   are spent.
+- Every kept reading has the report's batch size for its version. With a timer it lasted at least
+  `min_ticks`, and one tick was at most a tenth of the goal.
+- A reading that you marked is never kept, and the report lists exactly those that you marked.
+- A marked reading's total can only affect how the other readings are judged through the seconds that
+  it spends. **With a timer, that can change the answer:** a long stall can end the run, or let a drift
+  interval come early. That the total is in none of the report's means is only tested.
+- An estimate with `covers_drift` comes after at least half of one limit is spent, and from groups of at
+  least four. It holds every kept group's mean, ratio or difference. That's checked on every call, and
+  an interval that fails the check isn't given.
+- `record` refuses exactly the numbers that aren't finite, negative times, and readings after the end.
+  A refusal changes nothing.
+- `new` and `record` never panic, unless memory runs out.
+
+For a run:
+
+- An interval that's too wide or unconfirmed also has `min_groups` groups, and at least `min_readings`
+  readings, counted as above.
+- Without `event_size`, a simulation only gets an interval, settled or not, if its kept readings differ.
+  Any difference will do, even one that's only the rounding of floats.
+- A marked reading grows no batch, starts nothing over, and doesn't count toward the looks.
 - It only gives up if the next batch doesn't fit the budget, and it names the first limit that's in
   the way: readings, then repetitions, then seconds. A batch that has to grow would be 2 to 10 times
   as large. The choice of that factor is only tested.
-- Every kept reading has the report's batch size. With a timer it lasted at least `min_ticks`, and one
-  tick was at most a tenth of the goal.
-- `record` only looks up Student's critical value for the confidence that you asked for.
-- `record` refuses exactly the numbers that aren't finite, negative times, and readings after the end.
-  A refusal changes nothing.
-- `Sampler.new` and `record` never panic, unless memory runs out.
+- Student's t is only ever worked out for the confidence that you asked for.
 
-`measure` gives its `Sampler` your options unchanged, and records one unmarked total for each batch
-that's asked for. If it says settled, that's with your minimum groups, within your goal and inside your
-budget, of which only a timer spends the seconds. It ends, and doesn't panic, as long as that's true of
-your function. A proof only covers the functions that `measure` is given, so proved.stet gives it one
-that returns any totals, and can fail at any point. The proof stops at `call_batch`, the one line that
-calls your function, which is only tested. So is that `measure` returns its `Sampler`'s report
-unchanged.
+For a comparison:
 
-These hold for every `Comparison`:
-
-- Its report counts each recorded reading exactly once, and the warm-up is a prefix. A pair's two readings
-  are warm-up, kept or left over together. A lone reading is left over, and only comes when the seconds
-  ran out.
-- It asks for the versions in the alternating order, never for more readings or repetitions than the
-  budget has, and never once the seconds are spent. A pair only starts if both batches fit.
-- It only says settled with the minimum groups, an interval within the goal, more than `min_readings`
-  undisturbed pairs since the last that was too short, and room in the budget for another pair.
-- A pair with a disturbed reading is never kept, and the report lists exactly the readings that you
-  marked. For the same seconds spent, their totals make no difference to how a look judges the pairs.
-  That one doesn't grow its batch is proved if it's the second of its pair, and only tested if it's first.
+- The versions are asked for in the alternating order. A pair only starts if both batches fit the readings
+  and repetitions that are left, and it only settles with room for another pair.
+- A pair's two readings are warm-up, kept or left over together, so one mark keeps both out. A lone
+  reading is left over, and only comes when the seconds ran out.
+- A marked reading doesn't grow its batch. That's proved for the second reading of a pair, and only
+  tested for the first.
 - There's a verdict exactly when it settled. The candidate is only lower or higher if the whole interval
   is strictly on that side of 1 for a relative goal, or of 0 for an absolute one.
 - It only gives up if the next pair doesn't fit, or its batches were still too short. Which limit it
   names, and whether grown batches would have fit, are only tested.
-- Every kept reading has its version's batch size, and was long enough for the timer.
-- Without `event_size`, a simulation only gets an interval if each version's kept readings differ, and no
-  one amount or factor fits every kept pair to within a part in 10^12 of the largest kept reading. That's
-  as worked out in floats. That their rounding never lets a fixed amount or factor through is only tested.
-- An estimate with `covers_drift` comes after half of one limit, from groups of at least four pairs, and
-  holds every kept group's ratio or difference. As for a run, its last step is checked on every call.
-- `record` refuses what a `Sampler`'s does, and then changes nothing. `Comparison.new` and `record` never
-  panic, unless memory runs out.
+- Without `event_size`, a simulation only gets an interval if each version's kept readings differ, and the
+  versions differ by more than a fixed amount, and by more than a fixed factor. That's to within a part in
+  10^12 of the largest kept reading. That rounding never lets a fixed one through is only tested.
 
-`compare` gives its `Comparison` your options unchanged, records one unmarked total for each batch
-that's asked for, and stays within your readings and repetitions. It ends, and doesn't panic, as long as
-that's true of your functions. That it calls the right one of the two is only tested.
+`measure` and `compare` use your options unchanged, and record one unmarked total for each batch that's
+asked for. If they say settled, that's with your minimum groups, within your goal and inside your budget,
+of which only a timer spends the seconds. They end, and don't panic, as long as that's true of your
+functions. It's only tested that they call the right function, pass its batch size and its total along
+unchanged, and return the report unchanged.
 
 ## What's only tested
 
