@@ -68,3 +68,77 @@ numbered from 0 as n, and pairs as p.
 7. **A shared fall with zeros never settles** (rule 13). Each reading is 0 with a chance of 30%, and otherwise
    1 / (1 + n / 200) with 10% noise, times 0.8 for the candidate. After 10,000 pairs, "The warm-up took more
    than half of the readings."
+
+## 2027-01-09, at 04a3bc2
+
+A second review of the same code, which looked where the first didn't. From a caller that I didn't commit,
+I compared one function with itself on the real clock, and tried ratios of noisy means near 0, swapped
+versions, ratios of rare events, loose goals, `extra_seconds` while batches grow, and times that are taken
+from a running clock. Intervals held about as often as they should for confidences from 0.5 to 0.999 and
+`min_groups` from 10 to 200. A million readings were quick in a caller's own tests too. Nothing panicked.
+
+Options and numbering are as above, and N(m, s) is a normal draw with mean m and standard deviation s.
+
+### Bugs, worst first
+
+**1. A function is called faster or slower than itself, when the two batch sizes differ.**
+- Input: `:timer(1e-9)`, and each batch of either version takes 30 ns, to read the clock, plus 10 ns for each
+  repetition. Reading 0 is cold, and takes 200 ns more.
+- Right answer: an interval that holds 1, since the versions are the same and the cold reading is warm-up.
+  Without those 200 ns, it says "1 ± 0.0019. No difference shows."
+- What it did: "Settled at a ratio of 1.0187 ± 0.0014. The candidate is slower.", with batch sizes 270 and 100.
+  With a 1 µs timer, 30 µs for each batch, 10 µs for each repetition and 300 µs of cold, it gave 1.0173 ± 0.0014.
+- It happens on the real clock. I gave both versions the same call of one function, a binary search timed as
+  in README.md, with `:timer(1e-9)` and a budget of 0.2 s. Of 279 comparisons that ended with different batch
+  sizes, 104 said faster or slower, such as 0.9787 ± 0.0066. Of 721 with the same size, 11 did. It varies by
+  process: five rounds of 200 had 33, 33, 34, 12 and 3 such verdicts. README.md's warning about two compiled
+  copies doesn't cover it, as there's only one.
+
+**2. A ratio can give the opposite verdict, when the readings don't yet show that the means are above 0.**
+- Input: a simulation of profit with shared random numbers, a relative goal of 0.05 and a budget of 20,000
+  readings. The baseline gives b = N(-5, 100), and the candidate 1.5 × b + N(0, 0.1).
+- Right answer: the true means are -5 and -7.5, so the candidate is lower, and a ratio needs means above 0.
+  At 95%, "higher" should come in about 25 of 1,000 at most. With an absolute goal of 10, it came in 9.
+- What it did: 289 of 1,000 comparisons said that it's higher, such as "Settled at a ratio of 1.4994 ± 0.0025.
+  The candidate is higher." That one's kept means were 4.2 and 6.3 after 484 pairs, each within about one
+  standard error of 0. With `min_readings: 1000`, 16 did.
+
+**3. With a loose goal and a noisy baseline, a ratio's interval misses too often, and on one side.**
+- Input: a simulation with a relative goal of 0.5. The baseline gives N(1, 10), and the candidate N(1, 0.1).
+- Right answer: the means are equal, so about 50 of 1,000 intervals should miss 1 (rule 7). The readings are
+  independent and normal, so none of that rule's limits applies. With the versions swapped, 59 missed.
+- What it did: 117 said that the candidate is lower, and 1 that it's higher. With a goal of 0.2, 0.3 or 0.9,
+  "lower" came in 49, 75 or 173, and "higher" in 6 at most.
+
+**4. A batch grows to one that can't fit the seconds, if the time is given as `extra_seconds`.**
+- Input: a `Sampler` with a timer. Each repetition takes 9 ns, and has 2.5 ms of setup that's given as
+  `extra_seconds`. The batch of 10,000 takes 25 s, which leaves 2.2 s of the budget.
+- Right answer: it ends there. NOTES.md says so "if a grown batch is expected to outlast the seconds that are
+  left". It lets the last batch overrun, but here even a batch of the same size was known not to fit.
+- What it did: it asked for 100,000, and ended after 278 s of a budget of 30, with batches still too short.
+
+**5. A run takes the rounding of floats for a drift or a warm-up, though it's far below one tick of the timer.**
+- Input: a timer, and a test's fake clock that starts at 0. Each batch adds 0.053 s to the clock, and its reading
+  is the clock after minus the clock before. The readings agree to within 1e-14 s.
+- Right answer: 53 ± 0.001 ms after 125 readings, as it says when it's given 0.053 each time.
+- What it did: "Not settled: the budget of seconds ran out", with 225 of 567 readings as warm-up. Of the whole
+  milliseconds from 2 to 230, 25 didn't settle, and 126 spent half of the budget and said "which covers a drift".
+- A difference with `event_size: 0` does it too. The baseline was the wait for a server that's 80% busy, and the
+  candidate that plus 0.3, with a goal of 0.5 and a budget of 4,000 readings. 113 of 200 covered a drift.
+
+### Known gaps that could hurt a user, for the owner to decide
+
+1. **A slow first reading can make a real trend settle, with no mark.** Take the first review's gap 1, but let
+   reading 0 take 16 s, as loading data might. It's trimmed as warm-up, and the run "Settled at 10.023 ± 0.045 ms,
+   which covers a drift". Without it, the run kept shifting, up to 25.8 ms. So leaving only marked readings out
+   of the half that a drift waits for wouldn't be enough.
+2. **Steady readings that miss the goal are often said to depend on each other.** Independent readings of N(10, 1),
+   with a goal of 0.0001 and budgets from 100 to 10,000 readings, ended so in 11% to 15% of runs. Those reports
+   have no interval, so they don't show how far off the goal was.
+3. **A difference has no allowance for missed events if most pairs have the same ratio,** though a ratio has one
+   if most have the same difference. The baseline is a whole number from 5 to 15, and the candidate half of that,
+   plus 100 at a chance of 1%. With a goal of 0.5 and a budget of 20,000 readings, 50 of 491 settled intervals
+   missed. With the baseline minus 5 in place of its half, 10 of 475 did.
+4. **A warm-up that's made of small spikes is mostly kept.** Work takes 10 ms with 0.3% noise, and every 10th of
+   the first 80 readings takes 10% longer. In 417 of 500 runs, the whole interval was above 10 ms. With spikes of
+   50%, that was so in 2.
