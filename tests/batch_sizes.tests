@@ -1,0 +1,46 @@
+// When a comparison's two batch sizes may differ, as a user sees it.
+import settle { Comparison, ComparisonReport, Options, PerVersion, Version }
+
+const timer = Options { source: :timer(1e-6) }
+
+// `seconds` gives a batch's time, from its version, its repetitions and the reading's position.
+fn run(options: Options, seconds: fn(Version, F64, Int) -> F64) -> ComparisonReport {
+  var comparison = Comparison.new(options)
+  loop {
+    match comparison.next {
+      :run(version, repetitions) => {
+        comparison.record(seconds(version, F64(repetitions), comparison.readings().size))
+      }
+      :done(report) => return report
+    }
+  }
+}
+
+// Each repetition always takes the same time.
+fn steady(options: Options, baseline: F64, candidate: F64) -> ComparisonReport {
+  run(options, (version, count, _) => count * PerVersion { baseline, candidate }.of(version))
+}
+
+test "a function with a fixed cost for each batch isn't slower than itself" {
+  (tick, cold) = each((1e-9, 200.0), (1e-6, 300.0))
+  report = run(Options { source: :timer(tick) }, (_, count, at) => {
+    tick * (30.0 + 10.0 * count + if at == 0 { cold } else { 0.0 })
+  })
+
+  expect report.verdict() == :no_difference_shows
+  expect report.batches.baseline == report.batches.candidate
+  expect report.outcome is :settled(estimate) and estimate.mean == 1.0
+}
+
+test "versions within a factor of two settle with the larger batch size" {
+  report = steady(timer, 1.2e-3, 0.9e-3)
+  expect report.batches == PerVersion { baseline: 3, candidate: 3 }
+  expect report.outcome is :settled(estimate) and estimate.mean.is_near(0.75, 1e-12)
+}
+
+test "versions that are further apart keep their own batch sizes" {
+  (baseline, candidate, pairs, batch) = each((1.9e-3, 0.9e-3, 126, 3), (2e-3, 3e-6, 128, 700))
+  report = steady(timer, baseline, candidate)
+  expect report.verdict() == :lower and report.pairs.readings == pairs
+  expect (report.batches.baseline, report.batches.candidate) == (1, batch)
+}
