@@ -84,11 +84,20 @@ spec fn Pairing.justifies(self, report: ComparisonReport) -> Bool {
         is_success_with(disturbed, estimate, report.pairs, @options)
           and @can_finish_pair()
           and @usable > @options.min_readings
+          and has_fair_batches(report)
       }
       // This may be because larger batches are needed, and wouldn't fit.
       :out_of_budget(_, :too_short) => report.pairs.kept == 0
       :kept_shifting(_, _) | :out_of_budget(_, _) => not @can_finish_pair()
     }
+}
+
+// Different batch sizes share out a batch's fixed cost differently, which could hide or fake a
+// small difference.
+spec fn has_fair_batches(report: ComparisonReport) -> Bool {
+  report.batches.baseline == report.batches.candidate
+    or (report.kept_means is some(means)
+      and (means.baseline > 2.0 * means.candidate or means.candidate > 2.0 * means.baseline))
 }
 
 spec fn Pairing.clean_from(self, first: Int) -> [Pair] {

@@ -44,3 +44,18 @@ test "versions that are further apart keep their own batch sizes" {
   expect report.verdict() == :lower and report.pairs.readings == pairs
   expect (report.batches.baseline, report.batches.candidate) == (1, batch)
 }
+
+// Times are in ticks. Each of the first readings may be cold, by its own amount.
+test "no fixed cost or cold start makes a function differ from itself" (
+  fixed: u8,
+  cost: u8,
+  cold: [u8; 6],
+  is_ratio: Bool,
+) {
+  goal: settle.Goal = if is_ratio { :relative(0.01) } else { :absolute(1e-6) }
+  report = run(Options { ..timer, goal }, (_, count, at) => {
+    1e-6 * (F64(fixed) + (1.0 + F64(cost)) * count + 4.0 * F64(cold.get(at) else 0))
+  })
+
+  expect report.verdict() == :no_difference_shows
+}
