@@ -30,6 +30,7 @@
     is still charged to the budget.
 15. Without an event size, a simulation whose versions differ only by a fixed amount or factor never
     settles. That's to within a part in 10^12 of the largest kept reading, and with either goal.
+16. A comparison only settles with different batch sizes if one kept mean is more than twice the other.
 
 ## Other rules
 - The default minimum is 100 readings, though a run that short can miss what rule 7's limit names.
@@ -71,6 +72,8 @@
   none of the report's means.
 - When a batch has to grow, the comparison ends at once if the whole next pair is expected to outlast
   the seconds that are left.
+- Batch sizes are only matched at a look that keeps some pairs. If the matched pair doesn't fit the budget,
+  every pair is warm-up, and the report says that the batches were still too short.
 - A ratio's groups don't count as moving if they all agree to within the timers' rounding, or a part in
   10^12. A ratio's interval is at least that part wide, unless it's exactly 0.
 - A change of speed in both versions may be trimmed as warm-up, but doesn't have to be. So only their

@@ -180,6 +180,9 @@ A run's rules apply, except for these:
   alternates. `min_readings`, looks and groups count pairs, and a warm-up is trimmed from both versions.
 - Each version has its own batch size. A too-short reading grows its own version's batch from the next
   pair on, and its pair and all earlier ones are warm-up.
+- It only settles with different batch sizes if one kept mean is more than twice the other. Otherwise the
+  smaller batch grows to match at the next look, and it starts over in the same way. With different sizes,
+  a batch's fixed cost, such as reading the clock, still moves the result.
 - The versions share the budget, where each batch is one reading. A pair only starts if both batches fit
   the readings and repetitions that are left, and a comparison only settles with room for another.
 - An absolute goal gives a difference, and the pairs' differences are judged as a run's readings are.
@@ -261,9 +264,11 @@ For a comparison:
   reading is left over, and only comes when the seconds ran out.
 - A marked reading doesn't grow its batch. That's proved for the second reading of a pair, and only
   tested for the first.
+- It only settles with different batch sizes if one of the report's kept means is more than twice the
+  other. That the smaller batch otherwise grows to match is only tested.
 - There's a verdict exactly when it settled. The candidate is only lower or higher if the whole interval
   is strictly on that side of 1 for a relative goal, or of 0 for an absolute one.
-- It only gives up if the next pair doesn't fit, or its batches were still too short. Which limit it
+- It only gives up if the next pair doesn't fit, or its batches still had to grow. Which limit it
   names, and whether grown batches would have fit, are only tested.
 - Without `event_size`, a simulation only gets an interval if each version's kept readings differ, and the
   versions differ by more than a fixed amount, and by more than a fixed factor. That's to within a part in

@@ -15,7 +15,7 @@ type Pairing {
   readings: List<Reading> = [],
   repetitions: Int = 0,
   seconds: F64 = 0.0,
-  // The pairs up to the last with a reading that was too short for the timer. They're all warm-up.
+  // The pairs up to the last that made a batch grow. They're all warm-up.
   discarded: Size = 0,
   // How many of the pairs since those have no disturbed reading. Only these are judged.
   usable: Size = 0,
@@ -37,7 +37,10 @@ type Pairing {
 spec fn Pairing.allows(self, step: ComparisonStep) -> Bool {
   match step {
     :run(version, batch) => {
-      version == version_of(@readings.size) and batch == @batches.of(version) and @can_finish_pair()
+      version == version_of(@readings.size)
+        and batch == @batches.of(version)
+        and @can_finish_pair()
+        and @usable < @looks.next
     }
     :done(report) => @justifies(report)
   }
@@ -193,7 +196,7 @@ pub fn Comparison.record(
 // Adds a reading, after which the comparison has taken `seconds` in all.
 fn Pairing.add(edit self, reading: Reading, seconds: F64) -> ComparisonStep {
   proved require reading.repetitions == @batches.of(version_of(@readings.size))
-  proved require @can_finish_pair()
+  proved require @can_finish_pair() and @usable < @looks.next
 
   claim @allows(result)
 
@@ -216,42 +219,63 @@ fn Pairing.add(edit self, reading: Reading, seconds: F64) -> ComparisonStep {
   }
 
   // As in a single run, a short reading starts everything over, however late it comes.
-  @discarded = @readings.size / 2
-  @usable = 0
-  @looks = Looks.new(@options)
+  (@discarded, @usable, @looks) = (@readings.size / 2, 0, Looks.new(@options))
+  @grow_to(PerVersion {
+    baseline: i128(@batches.baseline) * factors.baseline,
+    candidate: i128(@batches.candidate) * factors.candidate,
+  })
+}
+
+// Starts over with a pair of these sizes, unless it wouldn't fit the budget.
+fn Pairing.grow_to(edit self, sizes: PerVersion<i128>) -> ComparisonStep {
+  proved require @readings.size == 2 * @discarded and @discarded > 0
+  proved require sizes.baseline >= 1 and sizes.candidate >= 1
+
+  claim @allows(result)
+
+  last = pair_at(@readings, @discarded - 1)
   expected_seconds =
-    next_seconds(last.baseline, factors.baseline) + next_seconds(last.candidate, factors.candidate)
+    next_seconds(last.baseline, sizes.baseline) + next_seconds(last.candidate, sizes.candidate)
 
-  if @limit_for_pair(factors, expected_seconds) is some(limit) { return :done(@give_up(limit)) }
-  @batches = PerVersion {
-    baseline: @batches.baseline * factors.baseline,
-    candidate: @batches.candidate * factors.candidate,
-  }
-
+  if @limit_for_pair(sizes, expected_seconds) is some(limit) { return :done(@give_up(limit)) }
+  @batches = PerVersion { baseline: Count(sizes.baseline), candidate: Count(sizes.candidate) }
   @request()
 }
 
-// How long a batch `factor` times as large should take. A disturbed reading says nothing about
+// How long the same work should take in a batch of `size`. A disturbed reading says nothing about
 // that.
-fn next_seconds(reading: Reading, factor: Count) -> F64 {
-  if reading.is_disturbed { 0.0 } else { reading.total * F64(factor) }
+fn next_seconds(reading: Reading, size: i128) -> F64 {
+  if reading.is_disturbed { 0.0 } else { reading.total * (F64(size) / F64(reading.repetitions)) }
 }
 
 // Decides what follows a whole number of pairs.
 fn Pairing.decide(edit self) -> ComparisonStep {
   proved require @readings.size % 2 == 0
 
-  claim identical(self, Pairing { ..old self, looks: @looks })
+  claim if old @usable < old @looks.next { identical(self, old self) }
   claim @allows(result)
 
   // The budget is tested first, so a comparison only settles with room for another pair.
-  unchanged = PerVersion<Count> { baseline: 1, candidate: 1 }
+  unchanged = PerVersion<i128> { baseline: @batches.baseline, candidate: @batches.candidate }
   if @limit_for_pair(unchanged, 0.0) is some(limit) { return :done(@give_up(limit)) }
   if @usable < @looks.next { return @request() }
 
   Assessment { tally, status } = @assessment()
+  if @batches.baseline != @batches.candidate
+      and @kept_means(tally) is some(means)
+      and not are_far_apart(means) {
+    larger = max(@batches.baseline, @batches.candidate)
+    (@discarded, @usable, @looks) = (@readings.size / 2, 0, Looks.new(@options))
+    return @grow_to(PerVersion { baseline: larger, candidate: larger })
+  }
+
   estimate = @looks.confirm(@usable, status) else return @request()
   :done(@report(:settled(estimate), tally))
+}
+
+// Closer means need the same batch size, or a batch's fixed cost could decide the verdict.
+fn are_far_apart(means: Pair) -> Bool {
+  means.baseline > 2.0 * means.candidate or means.candidate > 2.0 * means.baseline
 }
 
 fn Pairing.request(self) -> ComparisonStep {
@@ -259,22 +283,19 @@ fn Pairing.request(self) -> ComparisonStep {
   :run(version, @batches.of(version))
 }
 
-// The limit, if any, that rules out a pair whose batches have grown by `factors`.
-fn Pairing.limit_for_pair(self, factors: PerVersion<Count>, expected_seconds: F64) -> Limit? {
-  spec needed = @batches.baseline * factors.baseline + @batches.candidate * factors.candidate
+// The limit, if any, that rules out a pair of these sizes.
+fn Pairing.limit_for_pair(self, sizes: PerVersion<i128>, expected_seconds: F64) -> Limit? {
+  proved require sizes.baseline >= 1
 
   claim (result is some(:readings)) == (@readings.size + 2 > @options.budget.readings)
   claim if result is not some(:readings) {
-    (result is some(:repetitions)) == (@repetitions + needed > @options.budget.repetitions)
+    (result is some(:repetitions))
+      == (@repetitions + sizes.baseline + sizes.candidate > @options.budget.repetitions)
   }
 
   budget = @options.budget
   if @readings.size > budget.readings - 2 { return :readings }
-
-  var left = budget.repetitions - @repetitions
-  if @batches.baseline > left / factors.baseline { return :repetitions }
-  left -= @batches.baseline * factors.baseline
-  if @batches.candidate > left / factors.candidate { return :repetitions }
+  if sizes.candidate > budget.repetitions - @repetitions - sizes.baseline { return :repetitions }
   has_seconds = @seconds < budget.seconds and @seconds + expected_seconds < budget.seconds
   if has_seconds { none } else { :seconds }
 }
@@ -350,6 +371,14 @@ fn Pairing.pairs_from(self, first: Size) -> List<Pair> {
   pairs
 }
 
+// Each version's mean over the pairs that `judged` keeps, of the usable ones that it counts.
+fn Pairing.kept_means(self, judged: Tally) -> Pair? {
+  proved require judged.readings == @usable
+
+  if judged.kept == 0 { return none }
+  means_of(@pairs_from(@discarded)[judged.warm_up..][..judged.kept])
+}
+
 // `judged` is the tally of the usable pairs.
 fn Pairing.report(self, outcome: Outcome, judged: Tally) -> ComparisonReport {
   proved require judged.readings == @usable
@@ -357,6 +386,7 @@ fn Pairing.report(self, outcome: Outcome, judged: Tally) -> ComparisonReport {
   claim @is_counted_in(result) and identical(result.outcome, outcome)
   claim result.pairs.groups == judged.groups and result.pairs.group_size == judged.group_size
   claim identical(@clean_from(result.pairs.warm_up), @clean_from(@discarded)[judged.warm_up..])
+  claim identical(result.kept_means, @kept_means(judged))
 
   marks = List.filled_by(@readings.size / 2, at => is_pair_disturbed(pair_at(@readings, at)))
   prove marks == pair_marks(@readings)
@@ -365,7 +395,6 @@ fn Pairing.report(self, outcome: Outcome, judged: Tally) -> ComparisonReport {
   proof clean_pairs_count(@readings, marks, @discarded, tally.warm_up)
   proof clean_pairs_split(@readings, @discarded, tally.warm_up, marks.size)
   is_ratio = @options.goal is :relative(_)
-  rest = @pairs_from(tally.warm_up)
   ComparisonReport {
     outcome,
     is_ratio,
@@ -373,8 +402,8 @@ fn Pairing.report(self, outcome: Outcome, judged: Tally) -> ComparisonReport {
     has_lone_reading: @readings.size % 2 == 1,
     disturbed: disturbed_positions(@readings),
     source: @options.source,
-    rough_result: rough_result_of(rest, is_ratio),
-    kept_means: if tally.kept == 0 { none } else { some(means_of(rest[..tally.kept])) },
+    rough_result: rough_result_of(@pairs_from(tally.warm_up), is_ratio),
+    kept_means: @kept_means(judged),
     batches: @batches,
     repetitions: @repetitions,
     seconds: @seconds,

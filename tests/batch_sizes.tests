@@ -1,5 +1,5 @@
 // When a comparison's two batch sizes may differ, as a user sees it.
-import settle { Comparison, ComparisonReport, Options, PerVersion, Version }
+import settle { Budget, Comparison, ComparisonReport, Options, PerVersion, Version }
 
 const timer = Options { source: :timer(1e-6) }
 
@@ -43,6 +43,35 @@ test "versions that are further apart keep their own batch sizes" {
   report = steady(timer, baseline, candidate)
   expect report.verdict() == :lower and report.pairs.readings == pairs
   expect (report.batches.baseline, report.batches.candidate) == (1, batch)
+}
+
+test "sizes are matched at the first look, even for means exactly twice apart, and it starts over" {
+  goal = each(settle.Goal.relative(0.01), :absolute(1e-4))
+  (short, long) = (F64(1).ldexp(-10), F64(1).ldexp(-9))
+  (baseline, candidate) = each((short, long), (long, short))
+  report = steady(Options { ..timer, goal }, baseline, candidate)
+  expect report.batches == PerVersion { baseline: 3, candidate: 3 }
+  expect (report.pairs.warm_up, report.pairs.kept) == (101, 125) and report.outcome is :settled(_)
+}
+
+test "a look that keeps no pairs matches no sizes" {
+  report = steady(Options { ..timer, min_readings: 1 }, 2e-3, 3e-6)
+  expect report.batches == PerVersion { baseline: 1, candidate: 700 }
+}
+
+test "a matched pair has to fit the budget, like any that has grown" {
+  // The first look comes after 402 repetitions and 0.3921 s. A matched pair takes 6 and 0.0063 s.
+  (budget, limit, pairs) = each<(Budget, settle.Limit, Int)>(
+    (Budget { repetitions: 407 }, :repetitions, 101),
+    (Budget { repetitions: 408 }, :repetitions, 102),
+    (Budget { seconds: 0.3983 }, :seconds, 101),
+    (Budget { seconds: 0.3985 }, :seconds, 102),
+  )
+
+  report = steady(Options { ..timer, budget }, 1.2e-3, 0.9e-3)
+  expect (report.pairs.readings, report.pairs.warm_up) == (pairs, 101)
+  expect report.outcome
+    == :out_of_budget(limit, if pairs == 101 { :too_short } else { :too_few_readings })
 }
 
 // Times are in ticks. Each of the first readings may be cold, by its own amount.

@@ -135,10 +135,12 @@ test "one marked reading takes its pair with it, and grows no batch" {
 }
 
 test "a short reading grows its batch though the other of its pair is marked, however long that took" {
-  // A second stall of 20 s wouldn't fit the budget.
-  report = compare(timer, [0], [(0, each(0.0, 20.0)), (1, 0.0005)])
-  expect report.batches == settle.PerVersion { baseline: 1, candidate: 4 }
-  expect (report.pairs.warm_up, report.pairs.kept) == (1, 125) and report.verdict() == :lower
+  // A second stall of 20 s wouldn't fit the budget. The baseline only grows at the first look.
+  options = Options { ..timer, budget: Budget { seconds: 35.0 } }
+  report = compare(options, [0], [(0, each(0.0, 20.0)), (1, 0.0005)])
+  expect report.batches == settle.PerVersion { baseline: 4, candidate: 4 }
+  expect report.repetitions == 2 + 100 * (1 + 4) + 125 * (4 + 4)
+  expect (report.pairs.warm_up, report.pairs.kept) == (101, 125) and report.verdict() == :lower
 }
 
 test "a marked reading can use up the seconds, in mid-pair or at a pair's end" {
