@@ -46,3 +46,63 @@ test "a candidate that clearly gains more is called higher, though many readings
   reports = List.filled_by(200, seed => compare_profits(50.0, seed))
   expect reports.count(report => report.verdict() == :higher) >= 190
 }
+
+// `stickiness` is the correlation of each profit with the one before.
+test "a mean that's really below 0 seldom gets a verdict, in either version or both" {
+  set_time_limit(120s)
+  (baseline, candidate) = each((-5.0, -5.0), (-5.0, 500.0), (500.0, -5.0))
+  stickiness = each(0.0, 0.5, 0.9)
+  options = Options { ..simulation(2000), goal: :relative(2.0) }
+  verdicts = List.filled_by(200, seed => {
+    var rng = random.new(seed), shared = rng.normal()
+    run(options, _ => {
+      shared = stickiness * shared + (1.0 - stickiness * stickiness).sqrt() * rng.normal()
+      (baseline + 100.0 * shared, 1.5 * (candidate + 100.0 * shared) + 0.1 * rng.normal())
+    }).verdict()
+  })
+
+  expect verdicts.count(verdict => verdict is not none) <= 10
+}
+
+// Whether a single run of these readings shows a mean above 0. It's none if that run doesn't put
+// an ordinary interval around them all.
+fn is_shown_above_0(values: [F64], options: Options) -> Bool? {
+  count = settle.Count(values.size)
+  var used = 0
+  report = settle.measure(Options { ..options, budget: Budget { readings: count } }, _ => {
+    used += 1
+    values[used - 1]
+  })
+
+  :out_of_budget(_, :too_wide(own) | :unconfirmed(own)) = report.outcome else return none
+  if own.covers_drift or report.tally.kept < count { return none }
+  values.all(value => value >= 0.0) or own.low() > 0.0
+}
+
+test "a ratio is refused just when a version's own run would leave its sign in doubt" (
+  baseline: u8,
+  candidate: u8,
+  event_size: u8,
+  seed: Int,
+) {
+  confidence = each(0.5, 0.95, 0.999)
+  options = Options {
+    ..simulation(256),
+    min_readings: 128,
+    confidence,
+    event_size: F64(event_size),
+  }
+
+  var rng = random.new(seed)
+  pairs = List.filled_by(128, _ => {
+    shared = 100.0 * rng.normal()
+    (F64(baseline) + shared, F64(candidate) + shared + rng.normal())
+  })
+
+  report = run(options, pair => pairs[pair])
+  if report.pairs.kept == 128
+      and is_shown_above_0(pairs.map(pair => pair.0), options) is some(one)
+      and is_shown_above_0(pairs.map(pair => pair.1), options) is some(other) {
+    expect needs_means_above_0(report) == not (one and other)
+  }
+}
