@@ -26,6 +26,7 @@
 13. A change of speed that multiplies both versions alike doesn't bias a ratio, or keep it from settling.
     Today that needs the change to be slow beside a pair. In a simulation with stretches of readings
     that aren't above 0, a steady fall in both versions can also look like a warm-up that never ends.
+    If a kept reading is below 0, the change can also widen that version's own interval until it holds 0.
 14. A reading that I marked as disturbed is never kept, and its value never moves an estimate. Its time
     is still charged to the budget.
 15. Without an event size, a simulation whose versions differ only by a fixed amount or factor never
@@ -80,6 +81,9 @@
   ratio is free of it, and each kept mean isn't.
 - "A ratio needs means above 0" comes before every obstacle but too short and too few readings. It's
   also said if the ratio is too large or too small for a float.
+- A version's own interval, which decides its sign, is the one that a run would put around its kept
+  readings, with the allowance for missed events. If they don't look independent, it's the widest that any
+  size of group gives, widened for their correlation.
 - A group whose baseline's mean isn't above 0 has no ratio. It rules out a drift interval, and isn't in
   the range of "kept shifting".
 - A ratio allows for a missed event in whichever version would move it more. Departures count if over

@@ -189,6 +189,8 @@ A run's rules apply, except for these:
 - A relative goal gives a ratio, and is a share of it. Unless both means are above 0, the obstacle is
   `:mean_not_positive`. A change of speed that multiplies both versions cancels out of a ratio, but not
   out of a difference. The interval comes from how far each pair is from the ratio (the delta method).
+- If a version has a kept reading below 0, its mean only counts as above 0 when its own interval, at your
+  confidence, is wholly above 0. That holds even if a shared change of speed is what widens the interval.
 - The interval allows for both versions' timer rounding, and once for missed events. A drift interval
   holds every kept group's ratio or difference.
 - Without `event_size`, a simulation never varied if either version's kept readings are all the same, or
@@ -321,6 +323,10 @@ means, how wide the interval is, that a ratio needs means above 0, and that a ch
 ratio or a difference held the truth in at least 92% of 400 comparisons, for each of five pairs of the
 processes above. One version's noise can hide the other's long tail, as in a single run: for a busy
 server against wide noise, a difference held it in 83%, or at least 92% with `min_readings: 5000`.
+
+In tests/signs.tests, two versions share noise that's 20 times a true mean below 0. At most 2.5% of 1,000
+comparisons gave the opposite verdict, and at most 5% of 200 gave any if the noise was correlated by up to
+0.9. A slower wobble can pass for a mean above 0, unless `min_readings` outlasts it.
 
 tests/speed.tests has a machine whose speed waves, climbs, falls or jumps, with 1% noise, and which runs
 the second batch of each pair 5% faster. Each time, a candidate that's 3% slower was called slower in at

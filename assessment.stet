@@ -26,7 +26,7 @@ pub type Obstacle =
   | long_warm_up           // The warm-up took more than half of the readings.
   | still_correlated       // Even the largest groups didn't look independent.
   | zero_mean              // The mean is exactly 0, so a relative goal allows no interval.
-  | mean_not_positive      // A comparison's goal is relative, and a version's mean isn't above 0.
+  | mean_not_positive      // A comparison's goal is relative, and a mean isn't surely above 0.
   | never_varied           // With no `event_size`, the kept readings or pairs were all alike.
   | too_wide(Estimate)     // The interval is sound, but wider than the goal.
   | unconfirmed(Estimate)  // The interval is within the goal, but had yet to be confirmed.

@@ -43,7 +43,10 @@ fn assess_ratio(
   tally = tally_of(pairs.size, start.size, merged.count, merged.size)
   kept = rest[..tally.kept]
   means = means_of(kept)
-  ratio = ratio_of(means) else {
+  are_signs_sure = is_sign_sure(baselines(kept), means.baseline, batches.baseline, options)
+    and is_sign_sure(candidates(kept), means.candidate, batches.candidate, options)
+
+  ratio = (if are_signs_sure { ratio_of(means) } else { none }) else {
     is_too_few = merged.finding is :too_few or pairs.size < options.min_readings
     obstacle: Obstacle = if is_too_few { :too_few_readings } else { :mean_not_positive }
     return Assessment { tally, status: :held_back(obstacle) }
@@ -95,6 +98,24 @@ fn quotient_of(pair: Pair) -> F64 { pair.candidate / pair.baseline }
 fn ratio_of(means: Pair) -> F64? {
   ratio = quotient_of(means)
   if means.baseline > 0.0 and ratio > 0.0 and ratio.is_finite() { ratio } else { none }
+}
+
+// Whether one version's kept `values` rule out a true mean below 0. Shared random numbers can make
+// a ratio precise long before that, and a ratio of two losses would give the opposite verdict.
+fn is_sign_sure(values: [F64], mean: F64, batch: Count, options: Options) -> Bool {
+  require values.size >= options.min_groups
+
+  if not values.any(value => value < 0.0) { return true }
+
+  // The ratio's groups won't do, since whatever both versions share had no part in choosing them.
+  own = groups.merge(values, options.min_groups, options.confidence)
+  half_width = match own?.finding {
+    some(:independent(found)) => found
+    // No size of group can be trusted more than another, so this is the widest of them all.
+    else => groups.half_width(values, 1, options.min_groups, options.confidence)
+  }
+
+  mean > half_width + rare_event_error(values, batch, options)
 }
 
 // How far each pair is from the ratio of `means`, as a share of it. The ratio's error is the error

@@ -106,3 +106,31 @@ test "a ratio is refused just when a version's own run would leave its sign in d
     expect needs_means_above_0(report) == not (one and other)
   }
 }
+
+// These are judged once, when the budget ends.
+const at_400_pairs = Options { ..simulation(800), min_readings: 400, event_size: 0.0 }
+
+test "a steep change of speed in both versions hides the sign, if a kept reading is below 0" {
+  (climb, lowest, is_refused) =
+    each((0.01, -0.001, true), (0.01, -0.0, false), (0.001, -0.001, false))
+
+  report = run(at_400_pairs, pair => {
+    cost = if pair == 200 { lowest } else { (climb * F64(pair)).exp() }
+    (cost, 2.0 * cost)
+  })
+
+  expect if is_refused {
+    needs_means_above_0(report)
+  } else {
+    report.outcome is :out_of_budget(_, :unconfirmed(estimate)) and estimate.mean == 2.0
+  }
+}
+
+test "a reading below 0 in the warm-up casts no doubt on the sign" {
+  report = run(at_400_pairs, pair => {
+    cost = (0.01 * F64(pair)).exp()
+    (if pair == 0 { -1e6 } else { cost }, 2.0 * cost)
+  })
+
+  expect report.outcome is :out_of_budget(_, :unconfirmed(estimate)) and estimate.mean == 2.0
+}
