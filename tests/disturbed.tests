@@ -1,4 +1,5 @@
 // Readings that are marked as disturbed, as a user sees them.
+import random
 import settle { Budget, Comparison, ComparisonReport, Estimate, Options, Report, Role, Sampler }
 
 const timer = Options { source: :timer(1e-6) }
@@ -121,6 +122,58 @@ test "a marked pair is left over" {
     Settled at a ratio of 0.8 ± 0.00018. The candidate is faster.
     126 pairs: 0 warm-up, 125 kept in 125 groups of 1, 1 left over. Batch sizes 1 and 1. 2 readings were disturbed.
     """
+}
+
+test "the pair after an odd number of marked ones is left over too, and isn't counted as disturbed" {
+  (marked, ending) = each<(List<Int>, Text)>(
+    ([100], "1 reading was"),
+    ([100, 101], "2 readings were"),
+    ([100, 102], "2 readings were"),
+  )
+
+  report = compare(timer, marked, [(100, 1.0)])
+  expect left_over_pairs(report) == [50, 51]
+  expect "{report}" == """
+    Settled at a ratio of 0.8 ± 0.00018. The candidate is faster.
+    127 pairs: 0 warm-up, 125 kept in 125 groups of 1, 2 left over. Batch sizes 1 and 1. {ending} disturbed.
+    """
+}
+
+test "a pair that's left out for its order ends a row of marked ones" {
+  report = compare(timer, [100, 104], [(100, 1.0)])
+  expect left_over_pairs(report) == [50, 51, 52, 53]
+  expect report.pairs.readings == 129 and report.verdict() == :lower
+}
+
+fn left_over_pairs(report: ComparisonReport) -> List<Int> {
+  List
+    .filled_by(report.pairs.readings, pair => pair)
+    .filter(pair => report.pairs.role(pair) == :left_over)
+}
+
+// The versions are equal, and the second batch of each pair runs 5% faster.
+fn compare_equals(marked_every: Int, seed: Int) -> ComparisonReport {
+  var comparison = Comparison.new(timer), rng = random.new(seed)
+  loop {
+    at = comparison.readings().size
+    match comparison.next {
+      :run(_, repetitions) => {
+        cost = 0.010 * (1.0 + 0.01 * rng.normal()) * if at % 2 == 1 { 0.95 } else { 1.0 }
+        comparison.record(cost * F64(repetitions), is_disturbed: at % marked_every == 0)
+      }
+      :done(report) => return report
+    }
+  }
+}
+
+test "marks that keep step with the order don't make equal versions differ" {
+  reports = List.filled_by(200, seed => compare_equals(12, seed))
+  expect reports.count(report => report.verdict() == :no_difference_shows) >= 180
+}
+
+test "a mark in every other pair leaves none to keep" {
+  report = compare_equals(4, 0)
+  expect report.pairs.kept == 0 and report.outcome == :out_of_budget(:seconds, :too_few_readings)
 }
 
 test "one marked reading takes its pair with it, and grows no batch" {
