@@ -95,6 +95,18 @@ pub proof fn a_disturbed_pair_is_never_kept(comparison: Comparison, at: Size) {
   claim if comparison.next is :done(report) { report.role(at) is some(:warm_up | :left_over) }
 }
 
+// Whatever is marked, a different version goes first in each kept pair than in the one before.
+pub proof fn kept_pairs_alternate(comparison: Comparison, one: Size, next: Size) {
+  require one < next
+
+  claim if comparison.next is :done(report)
+      and report.pairs.role(one) is some(:kept)
+      and report.pairs.role(next) is some(:kept)
+      and (every between in one + 1..next { report.pairs.role(between) is not some(:kept) }) {
+    version_of(2 * one) != version_of(2 * next)
+  }
+}
+
 spec fn are_all_alike(one: [Reading], other: [Reading]) -> Bool {
   one.size == other.size and every at in 0..one.size { are_alike(one[at], other[at]) }
 }
