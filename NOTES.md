@@ -32,6 +32,7 @@
 15. Without an event size, a simulation whose versions differ only by a fixed amount or factor never
     settles. That's to within a part in 10^12 of the largest kept reading, and with either goal.
 16. A comparison only settles with different batch sizes if one kept mean is more than twice the other.
+17. A comparison's kept pairs alternate in order, whatever I mark.
 
 ## Other rules
 - The default minimum is 100 readings, though a run that short can miss what rule 7's limit names.
@@ -65,6 +66,8 @@
 - If every reading since the batch grew was disturbed, there were too few readings, and not too short ones.
 - One disturbed reading takes its whole pair out of every mean, and out of `min_readings` and the looks.
   Only the reading that was marked is counted as disturbed.
+- A row of disturbed pairs is counted through a fresh start, so the first pair at a new batch size can be
+  left out for a mark that came before it.
 - If the other reading of that pair is unmarked and too short, it still grows its own batch and starts the
   comparison over. The disturbed one adds nothing to the time that the next pair is expected to take.
 

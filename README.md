@@ -82,12 +82,14 @@ events, which belong in the mean.
 - It doesn't count toward `min_readings` or the looks. However short it is, it doesn't grow a batch or
   start anything over.
 - It's refused, and charged to the budget, like any other reading.
-- In a comparison, the other reading of its pair isn't kept either. If marks mostly fall on pairs of one
-  order, any advantage of going first no longer cancels.
+- In a comparison, the other reading of its pair isn't kept either. After an odd number of disturbed pairs in
+  a row, the next undisturbed pair is left out too, so the kept pairs still alternate in order. Its readings
+  are treated like the unmarked one of a disturbed pair, and aren't counted as disturbed. So one marked pair
+  costs two. Unmarked work that keeps step with the order can still give a false verdict.
 
 `report.disturbed` lists the readings that you marked, counting from 0, and each of `readings()` has
 `is_disturbed`. The tally's `gaps` are the ones that lie among the kept readings, or in a comparison
-their pairs. The printed report counts the marks:
+the pairs there that are left out. The printed report counts the marks:
 
     Settled at 10 ± 0.001 ms.
     126 readings: 0 warm-up, 125 kept in 125 groups of 1, 1 left over. Batch size 1. 1 reading was disturbed.
@@ -228,8 +230,8 @@ For every run and every comparison, whatever its options and readings:
 - The report counts each reading exactly once, as warm-up, kept or left over, and the warm-up is your
   first readings. Its repetitions and seconds are the totals of what you recorded.
 - It only says settled with at least `min_groups` groups, and an interval within the goal.
-- It only says settled after more than `min_readings` undisturbed readings (or pairs) since the last that
-  was too short. Some of those may be trimmed as warm-up, and less than a group of them is left over.
+- It only says settled after more than `min_readings` readings (or pairs) since it last started over, not
+  counting those left out for a mark. Some may be trimmed as warm-up, and less than a group is left over.
 - It never says settled once any part of the budget has run out.
 - It never asks for more readings or repetitions than the budget has, or for a batch once the seconds
   are spent.
@@ -264,6 +266,8 @@ For a comparison:
   and repetitions that are left, and it only settles with room for another pair.
 - A pair's two readings are warm-up, kept or left over together, so one mark keeps both out. A lone
   reading is left over, and only comes when the seconds ran out.
+- The kept pairs alternate in order, whatever you mark. The pair after an odd number of disturbed ones in a
+  row is never kept.
 - A marked reading doesn't grow its batch. That's proved for the second reading of a pair, and only
   tested for the first.
 - It only settles with different batch sizes if one of the report's kept means is more than twice the

@@ -17,7 +17,7 @@ type Pairing {
   seconds: F64 = 0.0,
   // The pairs up to the last that made a batch grow. They're all warm-up.
   discarded: Size = 0,
-  // How many of the pairs since those have no disturbed reading. Only these are judged.
+  // How many of the pairs since those aren't left out for a mark. Only these are judged.
   usable: Size = 0,
   looks: Looks,
 }
@@ -114,8 +114,8 @@ spec fn Pairing.supports_interval(self, outcome: Outcome, tally: Tally, rest: [P
   }
 }
 
-// The rules that any interval has to meet, settled or not. `rest` has the undisturbed pairs that
-// follow the warm-up.
+// The rules that any interval has to meet, settled or not. `rest` has the usable pairs that follow
+// the warm-up.
 spec fn Pairing.supports(self, estimate: Estimate, tally: Tally, rest: [Pair]) -> Bool {
   budget = @options.budget
   is_late = 2 * @readings.size >= budget.readings
@@ -152,7 +152,8 @@ pub fn Comparison.new(options: Options) -> Comparison {
 pub fn Comparison.readings(self) -> [Reading] { @progress.readings }
 
 // Records the result of the batch that `next` asked for, as `Sampler.record` does. If a reading
-// `is_disturbed`, the other one of its pair isn't kept either.
+// `is_disturbed`, the other one of its pair isn't kept either. Nor is the pair that follows an odd
+// number of disturbed ones, so that the kept pairs still alternate in order.
 pub fn Comparison.record(
   edit self,
   total: F64,
@@ -214,7 +215,7 @@ fn Pairing.add(edit self, reading: Reading, seconds: F64) -> ComparisonStep {
   }
 
   if factors.baseline == 1 and factors.candidate == 1 {
-    if not is_pair_disturbed(last) { @usable += 1 }
+    if not is_left_out(@readings, @readings.size / 2 - 1) { @usable += 1 }
     return @decide()
   }
 
@@ -351,7 +352,26 @@ fn is_pair_disturbed(pair: PerVersion<Reading>) -> Bool {
   pair.baseline.is_disturbed or pair.candidate.is_disturbed
 }
 
-// A disturbed pair has no values here, so it can't reach any of the statistics.
+// Pairs are left out for marks in twos, so that neither version goes first more often in the rest.
+fn is_left_out(readings: [Reading], pair: Size) -> Bool {
+  require pair < readings.size / 2
+
+  claim result == is_gap(readings, pair)
+
+  if is_pair_disturbed(pair_at(readings, pair)) { return true }
+  var first = pair
+  while first > 0 and is_pair_disturbed(pair_at(readings, first - 1)) {
+    decreases first
+    invariant first <= pair
+    invariant disturbed_row(readings, pair) == disturbed_row(readings, first) + pair - first
+
+    first -= 1
+  }
+
+  (pair - first) % 2 == 1
+}
+
+// A pair that's left out has no values here, so it can't reach any of the statistics.
 fn Pairing.pairs_from(self, first: Size) -> List<Pair> {
   require first <= @readings.size / 2
 
@@ -360,8 +380,8 @@ fn Pairing.pairs_from(self, first: Size) -> List<Pair> {
   var pairs = List<Pair>()
   pairs.reserve(@readings.size / 2 - first)
   for at in first..@readings.size / 2 {
+    if is_left_out(@readings, at) { continue }
     pair = pair_at(@readings, at)
-    if is_pair_disturbed(pair) { continue }
     pairs.push(PerVersion {
       baseline: pair.baseline.per_repetition(),
       candidate: pair.candidate.per_repetition(),
@@ -388,7 +408,7 @@ fn Pairing.report(self, outcome: Outcome, judged: Tally) -> ComparisonReport {
   claim identical(@clean_from(result.pairs.warm_up), @clean_from(@discarded)[judged.warm_up..])
   claim identical(result.kept_means, @kept_means(judged))
 
-  marks = List.filled_by(@readings.size / 2, at => is_pair_disturbed(pair_at(@readings, at)))
+  marks = List.filled_by(@readings.size / 2, at => is_left_out(@readings, at))
   prove marks == pair_marks(@readings)
   proof clean_pairs_count(@readings, marks, @discarded, marks.size)
   tally = judged.in_run(@discarded, marks)

@@ -23,13 +23,31 @@ spec fn are_alike(one: Reading, other: Reading) -> Bool {
 
 spec fn marks_of(readings: [Reading]) -> [Bool] { readings.map(reading => reading.is_disturbed) }
 
-// Whether each pair has a disturbed reading.
-spec fn pair_marks(readings: [Reading]) -> [Bool] {
-  range_list(0, readings.size / 2)
-    .map(pair => readings[2 * pair].is_disturbed or readings[2 * pair + 1].is_disturbed)
+// How many pairs in a row have a disturbed reading, counting back from the one before `end`.
+spec fn disturbed_row(readings: [Reading], end: Int) -> Int {
+  decreases end
+
+  claim result >= 0
+  claim if result > 0 {
+    any reading in readings { reading.is_disturbed }
+  }
+
+  if end <= 0 or end > readings.size / 2 { return 0 }
+  is_disturbed = readings[2 * end - 2].is_disturbed or readings[2 * end - 1].is_disturbed
+  if is_disturbed { disturbed_row(readings, end - 1) + 1 } else { 0 }
 }
 
-// The results per repetition of the pairs from `first` up to `end` that have no disturbed reading.
+// Whether a pair is disturbed, or follows an odd number of disturbed ones.
+spec fn is_gap(readings: [Reading], pair: Int) -> Bool {
+  disturbed_row(readings, pair + 1) > 0 or disturbed_row(readings, pair) % 2 == 1
+}
+
+// Whether each pair is left out for a mark.
+spec fn pair_marks(readings: [Reading]) -> [Bool] {
+  range_list(0, readings.size / 2).map(pair => is_gap(readings, pair))
+}
+
+// The results per repetition of the pairs from `first` up to `end` that aren't left out for a mark.
 spec fn clean_pairs(readings: [Reading], first: Int, end: Int) -> [Pair] {
   decreases end
 
@@ -41,8 +59,8 @@ spec fn clean_pairs(readings: [Reading], first: Int, end: Int) -> [Pair] {
 
   if end <= max(first, 0) or end > readings.size / 2 { return [] }
   earlier = clean_pairs(readings, first, end - 1)
+  if is_gap(readings, end - 1) { return earlier }
   (one, other) = (readings[2 * end - 2], readings[2 * end - 1])
-  if one.is_disturbed or other.is_disturbed { return earlier }
   (baseline, candidate) = if end % 2 == 1 { (one, other) } else { (other, one) }
   earlier
     + [PerVersion { baseline: baseline.per_repetition(), candidate: candidate.per_repetition() }]
@@ -79,6 +97,7 @@ proof fn clean_pairs_agree(one: [Reading], other: [Reading], first: Int, end: In
   decreases end
 
   claim identical(clean_pairs(one, first, end), clean_pairs(other, first, end))
+  claim disturbed_row(one, end) == disturbed_row(other, end)
 
   if end > 0 { clean_pairs_agree(one, other, first, end - 1) }
 }
@@ -105,6 +124,21 @@ pub proof fn kept_pairs_alternate(comparison: Comparison, one: Size, next: Size)
       and (every between in one + 1..next { report.pairs.role(between) is not some(:kept) }) {
     version_of(2 * one) != version_of(2 * next)
   }
+
+  gaps_come_in_twos(comparison.readings(), one, next)
+}
+
+// Along the gaps that follow a pair, the row of disturbed pairs is odd and even in turn.
+proof fn gaps_come_in_twos(readings: [Reading], pair: Int, end: Int) {
+  require pair < end
+
+  decreases end - pair
+
+  claim if not is_gap(readings, pair) and every at in pair + 1..end { is_gap(readings, at) } {
+    disturbed_row(readings, end) % 2 == (end - pair - 1) % 2
+  }
+
+  if pair + 1 < end { gaps_come_in_twos(readings, pair, end - 1) }
 }
 
 spec fn are_all_alike(one: [Reading], other: [Reading]) -> Bool {

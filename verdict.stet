@@ -17,8 +17,8 @@ pub data ComparisonReport {
   // The readings that were marked as disturbed, counting from 0 in the order that they were run.
   disturbed: List<Size>,
   source: Source,
-  // The ratio or difference of whatever undisturbed pairs came after the warm-up, if they have one.
-  // Nothing is known about how far out it is.
+  // The ratio or difference of the pairs after the warm-up that aren't left out for a mark, if they
+  // have one. Nothing is known about how far out it is.
   rough_result: F64?,
   // Each version's mean for one repetition, if any pairs were kept.
   kept_means: PerVersion<F64>?,

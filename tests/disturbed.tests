@@ -117,13 +117,6 @@ fn compare(options: Options, marked: [Int], odd_costs: [(Int, F64)]) -> Comparis
   }
 }
 
-test "a marked pair is left over" {
-  expect "{compare(timer, [100, 101], [(100, 1.0), (101, 1.0)])}" == """
-    Settled at a ratio of 0.8 ± 0.00018. The candidate is faster.
-    126 pairs: 0 warm-up, 125 kept in 125 groups of 1, 1 left over. Batch sizes 1 and 1. 2 readings were disturbed.
-    """
-}
-
 test "the pair after an odd number of marked ones is left over too, and isn't counted as disturbed" {
   (marked, ending) = each<(List<Int>, Text)>(
     ([100], "1 reading was"),
@@ -176,14 +169,14 @@ test "a mark in every other pair leaves none to keep" {
   expect report.pairs.kept == 0 and report.outcome == :out_of_budget(:seconds, :too_few_readings)
 }
 
-test "one marked reading takes its pair with it, and grows no batch" {
+test "one marked reading takes its pair and the next with it, and grows no batch" {
   (marked, other) = each((100, 101), (101, 100), (102, 103), (103, 102))
   report = compare(timer, [marked], [(marked, each(0.0, 1.0)), (other, 0.5)])
   expect report.role(marked) == :left_over and report.role(other) == :left_over
   expect report.disturbed == [marked] and report.verdict() == :lower
   expect report.kept_means == settle.PerVersion { baseline: 0.010, candidate: 0.008 }
   expect "{report}".lines()[1]
-    == "126 pairs: 0 warm-up, 125 kept in 125 groups of 1, 1 left over. Batch sizes 1 and 1. "
+    == "127 pairs: 0 warm-up, 125 kept in 125 groups of 1, 2 left over. Batch sizes 1 and 1. "
       + "1 reading was disturbed."
 }
 
@@ -192,8 +185,14 @@ test "a short reading grows its batch though the other of its pair is marked, ho
   options = Options { ..timer, budget: Budget { seconds: 35.0 } }
   report = compare(options, [0], [(0, each(0.0, 20.0)), (1, 0.0005)])
   expect report.batches == settle.PerVersion { baseline: 4, candidate: 4 }
-  expect report.repetitions == 2 + 100 * (1 + 4) + 125 * (4 + 4)
-  expect (report.pairs.warm_up, report.pairs.kept) == (101, 125) and report.verdict() == :lower
+  expect report.repetitions == 2 + 101 * (1 + 4) + 125 * (4 + 4)
+  expect (report.pairs.warm_up, report.pairs.kept) == (102, 125) and report.verdict() == :lower
+}
+
+test "a short reading in a pair that's left out for its order still grows its batch" {
+  report = compare(timer, [0], [(2, 0.0005), (3, 0.0005)])
+  expect report.batches == settle.PerVersion { baseline: 4, candidate: 4 }
+  expect (report.pairs.warm_up, report.pairs.kept, report.pairs.left_over) == (2, 125, 0)
 }
 
 test "a marked reading can use up the seconds, in mid-pair or at a pair's end" {

@@ -96,15 +96,28 @@ test "disturbed readings change nothing in a run but its counts" (
   check_tally(marked.tally, plain.tally, stalls)
 }
 
-// `place` is the reading that's marked in each disturbed pair. The other is long enough.
+// The pairs that are left out: the disturbed ones, and each that follows an odd number in a row.
+fn left_out(stalls: [F64?]) -> List<F64?> {
+  var pairs = List<F64?>(), in_a_row = 0
+  for stall in stalls + [none] {
+    pairs.push(if stall is none and in_a_row % 2 == 1 { some(0.0) } else { stall })
+    in_a_row = if stall is none { 0 } else { in_a_row + 1 }
+  }
+
+  pairs
+}
+
+// `place` is the reading that's marked in each disturbed pair. The others that are left out are
+// long enough.
 fn compare(setup: Setup, seed: Int, stalls: [F64?], place: Int) -> ComparisonReport {
   var comparison = Comparison.new(setup.options()), rng = random.new(seed), clean = 0
   var costs = settle.PerVersion { baseline: 0.0, candidate: 0.0 }
+  gaps = left_out(stalls)
   loop {
     at = comparison.readings().size
     match comparison.next {
-      :run(_, _) if stalls.get(at / 2) is some(some(total)) => {
-        is_disturbed = at % 2 == place
+      :run(_, _) if gaps.get(at / 2) is some(some(total)) => {
+        is_disturbed = at % 2 == place and stalls.get(at / 2) is some(some(_))
         comparison.record(
           if is_disturbed { total } else { 1e6 + total },
           is_disturbed: is_disturbed,
@@ -138,5 +151,5 @@ test "disturbed pairs change nothing in a comparison but its counts" (
   expect marked.disturbed.map(at => Int(at))
     == positions(stalls, marked.pairs.readings).map(pair => 2 * pair + place)
 
-  check_tally(marked.pairs, plain.pairs, stalls)
+  check_tally(marked.pairs, plain.pairs, left_out(stalls))
 }

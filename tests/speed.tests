@@ -57,7 +57,6 @@ test "a candidate that's 3% slower is found, whatever the machine's speed does" 
   expect reports.count(report => holds(report, 1.03)) >= 180
 }
 
-// A gap upsets the alternating order of the pairs that are kept.
 test "a candidate that's 3% slower is found though batches are disturbed at random" {
   set_time_limit(120s)
   machine = Machine { speed: each(Speed.wave, :climb, :fall), stalls: each(0.01, 0.1) }
