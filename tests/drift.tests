@@ -69,6 +69,49 @@ test "exactly half of any one limit is enough, and less isn't" {
   expect report.outcome is :settled(_) and report.tally.readings == readings
 }
 
+// `is_marked` says which readings are disturbed, from their positions.
+fn run_marked(options: Options, is_marked: fn(Int) -> Bool, value: fn(Int) -> F64) -> Report {
+  var sampler = Sampler.new(options)
+  loop {
+    at = sampler.readings().size
+    match sampler.next {
+      :run(batch) => sampler.record(value(at) * F64(batch), is_disturbed: is_marked(at))
+      :done(report) => return report
+    }
+  }
+}
+
+test "a stall doesn't let a trend settle, whether it's marked or trimmed as warm-up" {
+  (slow, seconds, is_marked, highest, readings) =
+    each((50, 15.0, true, "16.4", 1228), (0, 16.0, false, "15.7", 1167))
+
+  report = run_marked(
+    Options { source: :timer(1e-6) },
+    at => is_marked and at == slow,
+    at => {
+      if at == slow { seconds } else { 0.010 * (1.0 + (F64(at) / 1500.0).powi(2)) }
+    },
+  )
+
+  expect headline(report).starts_with(
+    "Not settled: the readings kept shifting, between 10 ms and {highest} ms, "
+      + "until the budget of seconds ran out."
+  )
+
+  expect report.tally.readings == readings
+}
+
+test "a wave waits as long for its drift interval if marked readings came first" {
+  marked = each(0, 2000)
+  options = Options { ..loose, budget: Budget { readings: 4000 + marked } }
+  report = run_marked(options, at => at < marked, at => wave(at - marked))
+  expect (report.tally.readings, report.tally.kept) == (marked + 2892, 2816)
+  expect report.outcome is :settled(estimate)
+    and estimate.covers_drift
+    and (estimate.mean - 100.0339).abs() < 0.00005
+    and (estimate.half_width - 1.0071).abs() < 0.00005
+}
+
 test "a drift interval at the budget's end is unconfirmed" {
   report = run(Options { ..loose, budget: Budget { readings: 2892 }, min_readings: 2313 }, wave)
   expect report.outcome is :out_of_budget(:readings, :unconfirmed(estimate))
