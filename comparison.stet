@@ -13,6 +13,8 @@ type Pairing {
   batches: Batches,
   // These are in the order that they were run. If they're odd in number, a pair is under way.
   readings: List<Reading> = [],
+  // The `extra_seconds` of each reading.
+  extras: List<F64> = [],
   repetitions: Int = 0,
   seconds: F64 = 0.0,
   // The pairs up to the last that made a batch grow. They're all warm-up.
@@ -21,6 +23,7 @@ type Pairing {
   usable: Size = 0,
   looks: Looks,
 }
+  claim @extras.size == @readings.size
   claim @repetitions == @readings.sum(reading => reading.repetitions)
   claim 0 <= @repetitions <= @options.budget.repetitions
   claim 2 * @discarded <= @readings.size <= @options.budget.readings
@@ -117,16 +120,21 @@ spec fn Pairing.supports_interval(self, outcome: Outcome, tally: Tally, rest: [P
 // The rules that any interval has to meet, settled or not. `rest` has the usable pairs that follow
 // the warm-up.
 spec fn Pairing.supports(self, estimate: Estimate, tally: Tally, rest: [Pair]) -> Bool {
-  budget = @options.budget
-  is_late = 2 * @readings.size >= budget.readings
-    or 2 * @repetitions >= budget.repetitions
-    or 2.0 * @seconds >= budget.seconds
-
   tally.kept <= rest.size
     and have_a_scale(rest[..tally.kept], @options)
     and if estimate.covers_drift {
-      is_late and holds_every_pair(estimate, tally, rest, @options)
+      @has_waited(rest.size) and holds_every_pair(estimate, tally, rest, @options)
     }
+}
+
+// Whether the last `count` usable pairs have spent as much of some limit as is left of it.
+spec fn Pairing.has_waited(self, count: Int) -> Bool {
+  budget = @options.budget
+  seconds = @clean_seconds(@readings.size / 2)
+  0 <= count <= seconds.size
+    and (2 * count >= budget.readings - @readings.size
+      or count * (@batches.baseline + @batches.candidate) >= budget.repetitions - @repetitions
+      or seconds[seconds.size - count..].sum() >= budget.seconds - @seconds)
 }
 
 // The version that a comparison's reading is of, counting from 0. The order alternates from pair to
@@ -177,6 +185,7 @@ pub fn Comparison.record(
       @progress.readings,
       old @progress.readings + [Reading { repetitions, total, is_disturbed }],
     )
+      and identical(@progress.extras, old @progress.extras + [extra_seconds])
       and identical(
         @progress.seconds,
         old @progress.seconds + (if is_timed { total } else { 0.0 }) + extra_seconds,
@@ -191,17 +200,18 @@ pub fn Comparison.record(
 
   :run(_, repetitions) = @next else fail :already_done
   seconds = seconds_after(@progress.seconds, total, extra_seconds, @progress.options.source)
-  @next = @progress.add(Reading { repetitions, total, is_disturbed }, seconds)
+  @next = @progress.add(Reading { repetitions, total, is_disturbed }, extra_seconds, seconds)
 }
 
 // Adds a reading, after which the comparison has taken `seconds` in all.
-fn Pairing.add(edit self, reading: Reading, seconds: F64) -> ComparisonStep {
+fn Pairing.add(edit self, reading: Reading, extra_seconds: F64, seconds: F64) -> ComparisonStep {
   proved require reading.repetitions == @batches.of(version_of(@readings.size))
   proved require @can_finish_pair() and @usable < @looks.next
 
   claim @allows(result)
 
   @readings.push(reading)
+  @extras.push(extra_seconds)
   @repetitions += reading.repetitions
   @seconds = seconds
   if @readings.size % 2 == 1 {

@@ -14,6 +14,26 @@ proof fn clean_values_count(readings: [Reading]) {
   claim clean_values(readings).size == unmarked(marks_of(readings))
 }
 
+// What a reading was charged, if each has these `extras` in seconds.
+spec fn seconds_of(readings: [Reading], extras: [F64], source: Source, at: Int) -> F64 {
+  reading = readings.get(at) else return 0.0
+  (if source is :timer(_) { reading.total } else { 0.0 }) + (extras.get(at) else 0.0)
+}
+
+// The seconds of each undisturbed reading since the run started over, up to `end`.
+spec fn Progress.clean_seconds(self, end: Int) -> [F64] {
+  decreases end
+
+  claim if @discarded <= end <= @readings.size {
+    result.size == clean_values(@readings[@discarded..end]).size
+  }
+
+  if end <= @discarded or end > @readings.size { return [] }
+  earlier = @clean_seconds(end - 1)
+  if @readings[end - 1].is_disturbed { return earlier }
+  earlier + [seconds_of(@readings, @extras, @options.source, end - 1)]
+}
+
 // Whether two readings are the same, but for a disturbed one's total.
 spec fn are_alike(one: Reading, other: Reading) -> Bool {
   one.repetitions == other.repetitions
@@ -64,6 +84,19 @@ spec fn clean_pairs(readings: [Reading], first: Int, end: Int) -> [Pair] {
   (baseline, candidate) = if end % 2 == 1 { (one, other) } else { (other, one) }
   earlier
     + [PerVersion { baseline: baseline.per_repetition(), candidate: candidate.per_repetition() }]
+}
+
+// The seconds of each of those pairs since the comparison started over, up to `end`.
+spec fn Pairing.clean_seconds(self, end: Int) -> [F64] {
+  decreases end
+
+  claim result.size == clean_pairs(@readings, @discarded, end).size
+
+  if end <= @discarded or end > @readings.size / 2 { return [] }
+  earlier = @clean_seconds(end - 1)
+  if is_gap(@readings, end - 1) { return earlier }
+  one = seconds_of(@readings, @extras, @options.source, 2 * end - 2)
+  earlier + [one + seconds_of(@readings, @extras, @options.source, 2 * end - 1)]
 }
 
 proof fn clean_pairs_split(readings: [Reading], first: Int, middle: Int, end: Int) {

@@ -48,6 +48,8 @@ type Progress {
   options: Options,
   batch: Count,
   readings: List<Reading> = [],
+  // The `extra_seconds` of each reading.
+  extras: List<F64> = [],
   repetitions: Int = 0,
   seconds: F64 = 0.0,
   // The readings up to the last that was too short for the timer. They're all warm-up.
@@ -56,6 +58,7 @@ type Progress {
   usable: Size = 0,
   looks: Looks,
 }
+  claim @extras.size == @readings.size
   claim @repetitions == @readings.sum(reading => reading.repetitions)
   claim 0 <= @repetitions <= @options.budget.repetitions
   claim @discarded <= @readings.size <= @options.budget.readings
@@ -121,16 +124,23 @@ spec fn Progress.supports_interval(self, outcome: Outcome, tally: Tally, rest: [
 // The rules that any interval has to meet, settled or not. `rest` has the undisturbed values that
 // follow the warm-up.
 spec fn Progress.supports(self, estimate: Estimate, tally: Tally, rest: [F64]) -> Bool {
-  budget = @options.budget
-  is_late = 2 * @readings.size >= budget.readings
-    or 2 * @repetitions >= budget.repetitions
-    or 2.0 * @seconds >= budget.seconds
-
   @usable >= @options.min_readings
     and tally.groups >= @options.min_groups
     and tally.kept <= rest.size
     and has_a_scale(rest[..tally.kept], @options)
-    and if estimate.covers_drift { is_late and holds_every_group(estimate, tally, rest) }
+    and if estimate.covers_drift {
+      @has_waited(rest.size) and holds_every_group(estimate, tally, rest)
+    }
+}
+
+// Whether the last `count` undisturbed readings have spent as much of some limit as is left of it.
+spec fn Progress.has_waited(self, count: Int) -> Bool {
+  budget = @options.budget
+  seconds = @clean_seconds(@readings.size)
+  0 <= count <= seconds.size
+    and (count >= budget.readings - @readings.size
+      or count * @batch >= budget.repetitions - @repetitions
+      or seconds[seconds.size - count..].sum() >= budget.seconds - @seconds)
 }
 
 // Whether anything says how far out the mean may be: a timer's tick, the size of an event, or a
@@ -199,6 +209,7 @@ pub fn Sampler.record(edit self, total: F64, extra_seconds: F64 = 0.0, is_distur
       @progress.readings,
       old @progress.readings + [Reading { repetitions, total, is_disturbed }],
     )
+      and identical(@progress.extras, old @progress.extras + [extra_seconds])
       and identical(
         @progress.seconds,
         old @progress.seconds + (if is_timed { total } else { 0.0 }) + extra_seconds,
@@ -219,7 +230,7 @@ pub fn Sampler.record(edit self, total: F64, extra_seconds: F64 = 0.0, is_distur
 
   :run(repetitions) = @next else fail :already_done
   seconds = seconds_after(@progress.seconds, total, extra_seconds, @progress.options.source)
-  @next = @progress.add(Reading { repetitions, total, is_disturbed }, seconds)
+  @next = @progress.add(Reading { repetitions, total, is_disturbed }, extra_seconds, seconds)
 }
 
 // The seconds that a run has `spent` once it's charged for a batch, unless that batch is refused.
@@ -231,7 +242,7 @@ fn seconds_after(spent: F64, total: F64, extra_seconds: F64, source: Source) -> 
 }
 
 // Adds a reading, after which the run has taken `seconds` in all.
-fn Progress.add(edit self, reading: Reading, seconds: F64) -> Step {
+fn Progress.add(edit self, reading: Reading, extra_seconds: F64, seconds: F64) -> Step {
   proved require reading.repetitions == @batch and @can_afford(@batch)
   proved require @options.source is :simulation or reading.total >= 0.0
 
@@ -239,6 +250,7 @@ fn Progress.add(edit self, reading: Reading, seconds: F64) -> Step {
 
   proof clean_values_join(@readings[@discarded..], [reading])
   @readings.push(reading)
+  @extras.push(extra_seconds)
   @repetitions += reading.repetitions
   @seconds = seconds
   factor = growth(reading, @options) else {
