@@ -1,9 +1,8 @@
 # Notes
 
 ## Open questions
-- **Should a disturbed reading count toward the half of the budget that a drift interval waits for?** The
-  ticket charges it to the budget like any other, so it does. One marked stall of 15 s is half of the
-  default budget, and lets a drift interval come before a real trend has had much time to show.
+- **Should a drift interval wait for some least time?** It only waits for as much as is left of a limit. So
+  after a stall that spends nearly all of the seconds, it can still come before a trend has had time to show.
 
 ## Rules that must always hold
 1. Every reading that I report is counted exactly once, as warm-up, kept or left over.
@@ -33,6 +32,8 @@
     settles. That's to within a part in 10^12 of the largest kept reading, and with either goal.
 16. A comparison only settles with different batch sizes if one kept mean is more than twice the other.
 17. A comparison's kept pairs alternate in order, whatever I mark.
+18. A drift interval only comes once the readings that count toward it have spent as much of one limit as
+    is left. Those are the ones after the warm-up that aren't left out for a mark.
 
 ## Other rules
 - The default minimum is 100 readings, though a run that short can miss what rule 7's limit names.

@@ -114,7 +114,9 @@ interval that's too narrow, so if losses come in bursts, give the size of a whol
 Readings that are shifting, or still depend on each other, have no confidence interval. They get a
 drift interval if all of these hold:
 
-- At least half of any one of the budget's three limits is spent, so a real trend has had time to show.
+- The readings after the warm-up have spent at least as much of one of the budget's three limits as is left
+  of it, so a real trend has had time to show. Those that are left out for a mark don't count. With no
+  warm-up and no marks, that's half of the limit. A stall leaves less, so it still shortens the wait.
 - The warm-up doesn't want more than half of the readings, as it does in a steady climb.
 - There are `min_readings`, and `min_groups` groups of at least four readings each.
 - The interval is within the goal. Its middle is the mean of the kept readings, and it reaches the
@@ -239,11 +241,12 @@ For every run and every comparison, whatever its options and readings:
   `min_ticks`, and one tick was at most a tenth of the goal.
 - A reading that you marked is never kept, and the report lists exactly those that you marked.
 - A marked reading's total can only affect how the other readings are judged through the seconds that
-  it spends. **With a timer, that can change the answer:** a long stall can end the run, or let a drift
-  interval come early. That the total is in none of the report's means is only tested.
-- An estimate with `covers_drift` comes after at least half of one limit is spent, and from groups of at
-  least four. It holds every kept group's mean, ratio or difference. That's checked on every call, and
-  an interval that fails the check isn't given.
+  it spends. **With a timer, that can change the answer:** a long stall can end the run, or shorten the
+  wait for a drift interval. That the total is in none of the report's means is only tested.
+- An estimate with `covers_drift` only comes once the readings after the warm-up, but for those left out for
+  a mark, have spent as much of one limit as is left.
+- Such an estimate comes from groups of at least four. It holds every kept group's mean, ratio or
+  difference. That's checked on every call, and an interval that fails the check isn't given.
 - `record` refuses exactly the numbers that aren't finite, negative times, and readings after the end.
   A refusal changes nothing.
 - `new` and `record` never panic, unless memory runs out.
@@ -320,7 +323,7 @@ The last six rows fall short with the default `min_readings`, which is the limit
 A 99% interval held the mean in 98% to 99% of runs, on normal readings and ones correlated by 0.5.
 
 With a budget of 2,000 readings, a drift interval held the true mean in all of the runs that settled
-on a wobble that lasts about 100 readings. For one of 1,000 that was 84%, and for one of 10,000, 74%.
+on a wobble that lasts about 100 readings. For one of 1,000 that was 85%, and for one of 10,000, 76%.
 
 A comparison's statistics are only tested too: that its estimate is the ratio or difference of the kept
 means, how wide the interval is, that a ratio needs means above 0, and that a change of speed cancels. A

@@ -82,13 +82,7 @@ spec fn holds_every_group(estimate: Estimate, tally: Tally, values: [F64]) -> Bo
 }
 
 // `values` has the result per repetition of each reading, and `batch` is the repetitions in each.
-// `is_half_spent` is about the budget.
-fn assess(
-  values: [F64],
-  options: Options,
-  batch: Count = 1,
-  is_half_spent: Bool = false,
-) -> Assessment {
+fn assess(values: [F64], options: Options, batch: Count, spending: Spending) -> Assessment {
   require not values.is_empty()
 
   claim result.tally.readings == values.size
@@ -108,7 +102,8 @@ fn assess(
   claim result.status is not :held_back(:unconfirmed(_))
   claim if result.status is :held_back(:too_wide(estimate)) { not estimate.covers_drift }
   claim if result.status is :on_target(estimate) and estimate.covers_drift {
-    is_half_spent and holds_every_group(estimate, result.tally, values[result.tally.warm_up..])
+    spending.allows_drift(values.size - result.tally.warm_up)
+      and holds_every_group(estimate, result.tally, values[result.tally.warm_up..])
   }
 
   start = warm_up.find(values)
@@ -116,7 +111,8 @@ fn assess(
     else return too_few_to_group(values.size, start.size)
 
   kept = values[start.size..start.size + merged.count * merged.size]
-  status = status_of(merged, start.is_over, values.size, options, is_half_spent, estimate => {
+  may_drift = spending.allows_drift(values.size - start.size)
+  status = status_of(merged, start.is_over, values.size, options, may_drift, estimate => {
     judge(estimate, kept, batch, options)
   })
 
@@ -130,14 +126,11 @@ fn status_of(
   is_warm: Bool,
   count: Size,
   options: Options,
-  is_half_spent: Bool,
+  may_drift: Bool,
   judged: pure fn(Estimate) -> Status,
 ) -> Status {
-  // Only late in the budget has a real trend had time to show.
-  may_cover_drift = is_half_spent
-    and is_warm
-    and count >= options.min_readings
-    and merged.size >= smallest_drift_group
+  may_cover_drift =
+    may_drift and is_warm and count >= options.min_readings and merged.size >= smallest_drift_group
 
   match merged.finding {
     :shifting | :correlated if may_cover_drift and cover_drift(merged, judged) is some(estimate) =>

@@ -134,7 +134,7 @@ spec fn Pairing.has_waited(self, count: Int) -> Bool {
   0 <= count <= seconds.size
     and (2 * count >= budget.readings - @readings.size
       or count * (@batches.baseline + @batches.candidate) >= budget.repetitions - @repetitions
-      or seconds[seconds.size - count..].sum() >= budget.seconds - @seconds)
+      or add_up(seconds[seconds.size - count..]) >= budget.seconds - @seconds)
 }
 
 // The version that a comparison's reading is of, counting from 0. The order alternates from pair to
@@ -338,13 +338,42 @@ fn Pairing.assessment(self) -> Assessment {
   pairs = @pairs_from(@discarded)
   if pairs.is_empty() { return nothing_to_assess(@discarded, @readings.size / 2) }
 
-  is_half_spent = @options.budget.is_half_spent(@readings.size, @repetitions, @seconds)
   found = match @options.goal {
-    :relative(_) => assess_ratio(pairs, @options, @batches, is_half_spent)
-    :absolute(_) => assess_difference(pairs, @options, @batches, is_half_spent)
+    :relative(_) => assess_ratio(pairs, @options, @batches, @spending())
+    :absolute(_) => assess_difference(pairs, @options, @batches, @spending())
   }
 
   Assessment { tally: found.tally, status: without_rounding(found, pairs, @options) }
+}
+
+fn Pairing.spending(self) -> Spending {
+  claim identical(result.seconds, @clean_seconds(@readings.size / 2))
+  claim result.readings_each == 2
+  claim result.repetitions_each == @batches.baseline + @batches.candidate
+  claim result.is_left_of(@options.budget, @readings.size, @repetitions, @seconds)
+
+  var seconds = List<F64>()
+  for pair in @discarded..@readings.size / 2 {
+    if is_left_out(@readings, pair) { continue }
+    seconds.push(@charge(2 * pair) + @charge(2 * pair + 1))
+  }
+
+  budget = @options.budget
+  Spending {
+    readings_each: 2,
+    repetitions_each: u64(@batches.baseline) + u64(@batches.candidate),
+    seconds,
+    readings_left: budget.readings - @readings.size,
+    repetitions_left: budget.repetitions - @repetitions,
+    seconds_left: budget.seconds - @seconds,
+  }
+}
+
+// The seconds that one reading was charged.
+fn Pairing.charge(self, at: Size) -> F64 {
+  require at < @readings.size
+
+  timed_seconds(@readings[at].total, @options.source) + @extras[at]
 }
 
 fn pair_at(readings: [Reading], pair: Size) -> PerVersion<Reading> {

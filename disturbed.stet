@@ -178,6 +178,13 @@ spec fn are_all_alike(one: [Reading], other: [Reading]) -> Bool {
   one.size == other.size and every at in 0..one.size { are_alike(one[at], other[at]) }
 }
 
+// Whether the undisturbed `readings` have the same extra seconds in both lists.
+spec fn are_extras_alike(readings: [Reading], one: [F64], other: [F64]) -> Bool {
+  every at, reading in readings {
+    reading.is_disturbed or identical(one.get(at), other.get(at))
+  }
+}
+
 proof fn clean_values_agree(one: [Reading], other: [Reading]) {
   require are_all_alike(one, other)
 
@@ -196,21 +203,53 @@ proof fn clean_values_agree(one: [Reading], other: [Reading]) {
 pub proof fn a_disturbed_total_moves_no_estimate(one: Progress, other: Progress) {
   require are_all_alike(one.readings, other.readings)
   require identical(one.options, other.options) and identical(one.seconds, other.seconds)
+  require are_extras_alike(one.readings, one.extras, other.extras)
   require (one.batch, one.repetitions, one.discarded)
     == (other.batch, other.repetitions, other.discarded)
 
   claim identical(one.assessment(), other.assessment())
 
   clean_values_agree(one.readings[one.discarded..], other.readings[other.discarded..])
+  clean_seconds_agree(one, other, one.readings.size)
+}
+
+proof fn clean_seconds_agree(one: Progress, other: Progress, end: Int) {
+  require are_all_alike(one.readings, other.readings) and one.discarded == other.discarded
+  require identical(one.options, other.options)
+  require are_extras_alike(one.readings, one.extras, other.extras)
+
+  decreases end
+
+  claim identical(one.clean_seconds(end), other.clean_seconds(end))
+
+  if end > 0 { clean_seconds_agree(one, other, end - 1) }
 }
 
 pub proof fn a_disturbed_pair_moves_no_estimate(one: Pairing, other: Pairing) {
   require are_all_alike(one.readings, other.readings)
   require identical(one.options, other.options) and identical(one.seconds, other.seconds)
+  require are_extras_alike(one.readings, one.extras, other.extras)
   require (one.batches, one.repetitions, one.discarded)
     == (other.batches, other.repetitions, other.discarded)
 
   claim identical(one.assessment(), other.assessment())
 
   clean_pairs_agree(one.readings, other.readings, one.discarded, one.readings.size / 2)
+  pair_seconds_agree(one, other, one.readings.size / 2)
+}
+
+proof fn pair_seconds_agree(one: Pairing, other: Pairing, end: Int) {
+  require are_all_alike(one.readings, other.readings) and one.discarded == other.discarded
+  require identical(one.options, other.options)
+  require are_extras_alike(one.readings, one.extras, other.extras)
+  require 2 * end <= one.readings.size
+
+  decreases end
+
+  claim identical(one.clean_seconds(end), other.clean_seconds(end))
+
+  if end > 0 {
+    pair_seconds_agree(one, other, end - 1)
+    clean_pairs_agree(one.readings, other.readings, 0, end - 1)
+  }
 }

@@ -26,13 +26,6 @@ pub data Budget {
   repetitions: Count = 1_000_000_000_000,
 }
 
-// Whether at least half of any one limit is spent.
-fn Budget.is_half_spent(self, readings: Size, repetitions: Int, seconds: F64) -> Bool {
-  readings >= @readings.ceil_div(2)
-    or repetitions >= @repetitions.ceil_div(2)
-    or 2.0 * seconds >= @seconds
-}
-
 pub data Options {
   source: Source,
   goal: Goal = :relative(0.01),

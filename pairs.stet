@@ -63,7 +63,7 @@ fn assess_difference(
   pairs: [Pair],
   options: Options,
   batches: Batches,
-  is_half_spent: Bool,
+  spending: Spending,
 ) -> Assessment {
   require not pairs.is_empty() and options.goal is :absolute(_)
 
@@ -73,7 +73,7 @@ fn assess_difference(
   }
 
   claim if result.status is :on_target(estimate) and estimate.covers_drift {
-    is_half_spent
+    spending.allows_drift(pairs.size - result.tally.warm_up)
       and holds_every_group(estimate, result.tally, differences(pairs[result.tally.warm_up..]))
   }
 
@@ -83,7 +83,8 @@ fn assess_difference(
     else return too_few_to_group(pairs.size, start.size)
 
   kept = pairs[start.size..start.size + merged.count * merged.size]
-  status = status_of(merged, start.is_over, pairs.size, options, is_half_spent, estimate => {
+  may_drift = spending.allows_drift(pairs.size - start.size)
+  status = status_of(merged, start.is_over, pairs.size, options, may_drift, estimate => {
     judge_pairs(estimate, difference_margin(kept, batches, options), kept, options)
   })
 

@@ -22,7 +22,7 @@ fn assess_ratio(
   pairs: [Pair],
   options: Options,
   batches: Batches,
-  is_half_spent: Bool,
+  spending: Spending,
 ) -> Assessment {
   require not pairs.is_empty()
 
@@ -32,7 +32,8 @@ fn assess_ratio(
   }
 
   claim if result.status is :on_target(estimate) and estimate.covers_drift {
-    is_half_spent and holds_every_ratio(estimate, result.tally, pairs[result.tally.warm_up..])
+    spending.allows_drift(pairs.size - result.tally.warm_up)
+      and holds_every_ratio(estimate, result.tally, pairs[result.tally.warm_up..])
   }
 
   start = ratio_warm_up(pairs, batches, options)
@@ -74,7 +75,7 @@ fn assess_ratio(
   }
 
   ratios = groups.Groups { ..merged, mean: ratio, spread, finding }
-  may_drift = is_half_spent and has_every_ratio
+  may_drift = has_every_ratio and spending.allows_drift(rest.size)
   status = status_of(ratios, start.is_over, pairs.size, options, may_drift, estimate => {
     judge_pairs(estimate, ratio_margin(kept, means, batches, options), kept, options)
   })

@@ -140,7 +140,7 @@ spec fn Progress.has_waited(self, count: Int) -> Bool {
   0 <= count <= seconds.size
     and (count >= budget.readings - @readings.size
       or count * @batch >= budget.repetitions - @repetitions
-      or seconds[seconds.size - count..].sum() >= budget.seconds - @seconds)
+      or add_up(seconds[seconds.size - count..]) >= budget.seconds - @seconds)
 }
 
 // Whether anything says how far out the mean may be: a timer's tick, the size of an event, or a
@@ -236,9 +236,14 @@ pub fn Sampler.record(edit self, total: F64, extra_seconds: F64 = 0.0, is_distur
 // The seconds that a run has `spent` once it's charged for a batch, unless that batch is refused.
 fn seconds_after(spent: F64, total: F64, extra_seconds: F64, source: Source) -> F64 fails Refusal {
   if not total.is_finite() or not extra_seconds.is_finite() { fail :not_finite }
-  timed_seconds = if source is :timer(_) { total } else { 0.0 }
-  if timed_seconds < 0.0 or extra_seconds < 0.0 { fail :negative_time }
-  spent + timed_seconds + extra_seconds
+  timed = timed_seconds(total, source)
+  if timed < 0.0 or extra_seconds < 0.0 { fail :negative_time }
+  spent + timed + extra_seconds
+}
+
+// A simulation's total isn't a time.
+fn timed_seconds(total: F64, source: Source) -> F64 {
+  if source is :timer(_) { total } else { 0.0 }
 }
 
 // Adds a reading, after which the run has taken `seconds` in all.
@@ -331,8 +336,29 @@ fn Progress.assessment(self) -> Assessment {
   values = @values_from(@discarded)
   if values.is_empty() { return nothing_to_assess(@discarded, @readings.size) }
 
-  is_half_spent = @options.budget.is_half_spent(@readings.size, @repetitions, @seconds)
-  assess(values, @options, @batch, is_half_spent)
+  assess(values, @options, @batch, @spending())
+}
+
+fn Progress.spending(self) -> Spending {
+  claim identical(result.seconds, @clean_seconds(@readings.size))
+  claim result.readings_each == 1 and result.repetitions_each == @batch
+  claim result.is_left_of(@options.budget, @readings.size, @repetitions, @seconds)
+
+  var seconds = List<F64>()
+  for at in @discarded..@readings.size {
+    if @readings[at].is_disturbed { continue }
+    seconds.push(timed_seconds(@readings[at].total, @options.source) + @extras[at])
+  }
+
+  budget = @options.budget
+  Spending {
+    readings_each: 1,
+    repetitions_each: u64(@batch),
+    seconds,
+    readings_left: budget.readings - @readings.size,
+    repetitions_left: budget.repetitions - @repetitions,
+    seconds_left: budget.seconds - @seconds,
+  }
 }
 
 // A disturbed reading has no value here, so it can't reach any of the statistics.

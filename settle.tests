@@ -1,5 +1,17 @@
 const exact = Options { source: :simulation, event_size: 0.0 }
 
+// Only the second of these allows a drift interval.
+const early = Spending {
+  readings_each: 1,
+  repetitions_each: 1,
+  seconds: [],
+  readings_left: 1_000_000,
+  repetitions_left: 1_000_000,
+  seconds_left: 30.0,
+}
+
+const late = Spending { ..early, readings_left: 0 }
+
 test "a tally gives each reading one role" {
   tally = tally_of(8, 2, 2, 2)
   expect List.filled_by(8, at => tally.role(at)?.name else "none").join(" ")
@@ -9,26 +21,26 @@ test "a tally gives each reading one role" {
 }
 
 test "a cold start is left out of the estimate" {
-  found = assess(List.filled_by(200, at => if at < 20 { 9.0 } else { 4.0 }), exact)
+  found = assess(List.filled_by(200, at => if at < 20 { 9.0 } else { 4.0 }), exact, 1, early)
   expect found.status == :on_target(Estimate { mean: 4.0, half_width: 0.0 })
   expect found.tally == tally_of(200, 30, 170, 1)
 }
 
 test "readings that are too few to group are left over" {
-  found = assess(List.filled(19, 4.0), exact)
+  found = assess(List.filled(19, 4.0), exact, 1, early)
   expect found == Assessment { tally: tally_of(19, 0), status: :held_back(:too_few_readings) }
   expect found.tally.left_over == 19
 }
 
 test "a warm-up that takes most of the readings holds the estimate back" {
-  found = assess(List.filled_by(200, at => if at < 90 { 9.0 } else { 4.0 }), exact)
+  found = assess(List.filled_by(200, at => if at < 90 { 9.0 } else { 4.0 }), exact, 1, early)
   expect found.status == :held_back(:long_warm_up)
 }
 
 test "zeros meet an absolute goal, but not a relative one" {
   zeros = List.filled(100, 0.0)
-  expect assess(zeros, exact).status == :held_back(:zero_mean)
-  expect assess(zeros, Options { ..exact, goal: :absolute(0.1) }).status is :on_target(_)
+  expect assess(zeros, exact, 1, early).status == :held_back(:zero_mean)
+  expect assess(zeros, Options { ..exact, goal: :absolute(0.1) }, 1, early).status is :on_target(_)
 }
 
 test "values that are mostly 0 allow for three missed events of the largest size" {
@@ -61,7 +73,7 @@ test "values with no usual value allow for the size that was given, and not for 
 test "a warm-up isn't taken for the size of a rare event" {
   values = List.filled_by(130, at => if at < 20 { 9.0 } else { 0.0 })
   options = Options { ..exact, goal: :absolute(0.1), event_size: 1.0 }
-  expect assess(values, options).status is :on_target(estimate)
+  expect assess(values, options, 1, early).status is :on_target(estimate)
     and (estimate.half_width - 0.03).abs() < 0.0001
 }
 
@@ -126,22 +138,22 @@ test "differences are judged as one run's readings are" (
   steps: [i8],
   cold: u8,
   event_size: u8,
-  is_half_spent: Bool,
+  is_late: Bool,
 ) {
+  spending = if is_late { late } else { early }
   values = List.filled_by(400, at => {
     F64(steps.get(at % 50) else 0) + if at < cold { 300.0 } else { 0.0 }
   })
 
   pairs = pairs_of(400, at => (F64(at * at), F64(at * at) + values[at]))
   options = Options { source: :simulation, goal: :absolute(5.0), event_size: F64(event_size) }
-  expect assess_difference(pairs, options, ones, is_half_spent)
-    == assess(values, options, 1, is_half_spent)
+  expect assess_difference(pairs, options, ones, spending) == assess(values, options, 1, spending)
 }
 
 test "a difference allows for each version's rounding, at its own batch size" {
   options = Options { source: :timer(0.25), goal: :absolute(1.0) }
   batches = PerVersion<Count> { baseline: 2, candidate: 8 }
-  expect assess_difference(pairs_of(100, _ => (5.0, 3.0)), options, batches, false).status
+  expect assess_difference(pairs_of(100, _ => (5.0, 3.0)), options, batches, early).status
     == :on_target(Estimate { mean: -2.0, half_width: 0.125 + 0.03125 })
 }
 
@@ -152,20 +164,20 @@ test "pairs never varied if either version didn't, or their differences didn't" 
   pairs =
     pairs_of(100, at => (9.0 + baseline_step * F64(at % 2), 9.0 + candidate_step * F64(at % 2)))
   options = Options { source: :simulation, goal: :absolute(1.0) }
-  status = assess_difference(pairs, options, ones, false).status
+  status = assess_difference(pairs, options, ones, early).status
   expect if has_varied { status is :on_target(_) } else { status == :held_back(:never_varied) }
-  expect assess_difference(pairs, Options { ..options, event_size: 0.0 }, ones, false).status
+  expect assess_difference(pairs, Options { ..options, event_size: 0.0 }, ones, early).status
     is :on_target(_)
 }
 
 test "a difference that's too large for a float meets no goal" {
   pairs = pairs_of(100, _ => (-F64.max_value(), F64.max_value()))
   options = Options { ..exact, goal: :absolute(F64.max_value()) }
-  expect assess_difference(pairs, options, ones, false).status is :held_back(:too_wide(_))
+  expect assess_difference(pairs, options, ones, early).status is :held_back(:too_wide(_))
 }
 
 fn ratio_status(pairs: [Pair], options: Options = exact) -> Status {
-  assess_ratio(pairs, options, ones, true).status
+  assess_ratio(pairs, options, ones, late).status
 }
 
 test "a ratio is that of the means, and not the mean of the pairs' ratios" {
@@ -176,7 +188,7 @@ test "a ratio is that of the means, and not the mean of the pairs' ratios" {
 test "over a constant baseline, a ratio's interval is the candidate's own, scaled" {
   values = List.filled_by(80, at => [12.0, 6.0, 12.0, 6.0, 14.0, 8.0, 14.0, 8.0][at % 8])
   options = Options { ..exact, min_readings: 80 }
-  expect assess(values, options).status is :held_back(:too_wide(alone))
+  expect assess(values, options, 1, early).status is :held_back(:too_wide(alone))
     and ratio_status(pairs_of(80, at => (4.0, values[at])), options) is :held_back(:too_wide(ratio))
     and ratio.mean == 2.5
     and ratio.half_width.is_near(alone.half_width / 4.0, 1e-12)
@@ -197,7 +209,7 @@ test "a warm-up in either version is trimmed from a ratio, even if readings are 
     (value + cold * cold_baseline, 2.0 * value + cold * cold_candidate)
   })
 
-  found = assess_ratio(pairs, exact, ones, false)
+  found = assess_ratio(pairs, exact, ones, early)
   expect found.tally.warm_up == 30
   expect found.status == :on_target(Estimate { mean: 2.0, half_width: 0.0 })
 }
@@ -213,7 +225,7 @@ test "a ratio needs both means above 0, once there are enough pairs to say so" {
 test "a ratio allows for the worst that each version's rounding could do" {
   options = Options { source: :timer(0.25), goal: :relative(0.1) }
   batches = PerVersion<Count> { baseline: 2, candidate: 8 }
-  expect assess_ratio(pairs_of(100, _ => (4.0, 3.0)), options, batches, false).status
+  expect assess_ratio(pairs_of(100, _ => (4.0, 3.0)), options, batches, early).status
       is :on_target(estimate)
     and estimate.high().is_near((3.0 + 0.03125) / (4.0 - 0.125), 1e-12)
 }

@@ -1,7 +1,7 @@
 // When readings that move may still settle, as a user sees it.
 import math { tau }
 import random
-import settle { Budget, Estimate, Options, Report, Sampler }
+import settle { Budget, Comparison, Estimate, Options, Report, Sampler }
 
 const loose = Options {
   source: :simulation,
@@ -110,6 +110,49 @@ test "a wave waits as long for its drift interval if marked readings came first"
     and estimate.covers_drift
     and (estimate.mean - 100.0339).abs() < 0.00005
     and (estimate.half_width - 1.0071).abs() < 0.00005
+}
+
+test "after a warm-up, exactly as much as is left of any one limit is enough, and less isn't" {
+  // At the look at 2,313 readings, all but the first count. Each has 3 repetitions and 1 second.
+  (budget, readings) = each(
+    (Budget { readings: 4625, seconds: 1e9 }, 2892),
+    (Budget { readings: 4626, seconds: 1e9 }, 3615),
+    (Budget { repetitions: 13_875, seconds: 1e9 }, 2892),
+    (Budget { repetitions: 13_876, seconds: 1e9 }, 3615),
+    (Budget { seconds: 4625.0 }, 2892),
+    (Budget { seconds: 4625.5 }, 3615),
+  )
+
+  options = Options { ..loose, first_batch: 3, budget }
+  report = run(options, at => if at == 0 { 1e6 } else { wave(at) }, extra_seconds: 1.0)
+  expect report.outcome is :settled(_)
+  expect (report.tally.readings, report.tally.warm_up) == (readings, 1)
+}
+
+test "a comparison's drift interval waits in the same way, and left-out pairs don't count" {
+  // Two pairs are left out, so there's a look after 4,630 readings, of which 4,626 count.
+  (budget, pairs) = each(
+    (Budget { readings: 9256, seconds: 1e9 }, 2894),
+    (Budget { readings: 9257, seconds: 1e9 }, 3617),
+    (Budget { repetitions: 27_768, seconds: 1e9 }, 2894),
+    (Budget { repetitions: 27_769, seconds: 1e9 }, 3617),
+    (Budget { seconds: 9256.0 }, 2894),
+    (Budget { seconds: 9256.5 }, 3617),
+  )
+
+  goal = each(settle.Goal.relative(0.05), :absolute(5.0))
+  var comparison =
+    Comparison.new(Options { ..loose, goal, event_size: 0.0, first_batch: 3, budget })
+  while comparison.next is :run(version, _) {
+    at = comparison.readings().size
+    value = if version is :baseline { 100.0 } else { wave(at / 2 - 2) }
+    comparison.record(3.0 * value, extra_seconds: 1.0, is_disturbed: at == 0)
+  }
+
+  expect comparison.next is :done(report)
+    and report.outcome is :settled(estimate)
+    and estimate.covers_drift
+    and report.pairs.readings == pairs
 }
 
 test "a drift interval at the budget's end is unconfirmed" {
