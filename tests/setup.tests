@@ -1,5 +1,5 @@
 // Batches that grow while most of their time is given as extra seconds, as a user sees them.
-import settle { Comparison, ComparisonReport, Options, Report, Sampler, Version }
+import settle { Budget, Comparison, ComparisonReport, Options, Report, Sampler, Version }
 
 const timer = Options { source: :timer(1e-6) }
 
@@ -56,4 +56,46 @@ test "nor is a pair" {
 test "a setup that's paid once doesn't end a run" {
   report = run(timer, (_, at) => if at == 0 { 16.0 } else { 0.0 }).report
   expect report.outcome is :settled(_) and (report.tally.readings, report.batch) == (131, 300_000)
+}
+
+// Each repetition has the same `setup`, so two readings show what any larger batch will take.
+test "a run only grows to a batch that fits, and only stops short of one that may not" (
+  setup: u16,
+  seconds: u8,
+) {
+  budget = Budget { seconds: 1.0 + F64(seconds) }
+  Run { batches, report } =
+    run(Options { ..timer, budget }, (count, _) => count * F64(setup) * 1e-6)
+  if batches.size > 2 and batches[batches.size - 2] < report.batch {
+    expect report.seconds <= budget.seconds + 1e-9
+  }
+
+  if report.outcome is :out_of_budget(_, :too_short) {
+    expect report.seconds + 10.0 * F64(report.batch) * (9e-9 + F64(setup) * 1e-6) >= budget.seconds
+  }
+}
+
+// One repetition's time, in tenths of a microsecond, and its setup in microseconds.
+data Work { cost: u8, setup: u16 }
+
+test "a comparison only grows to a pair that fits, for a short reading or to match sizes" (
+  works: settle.PerVersion<Work>,
+  seconds: u8,
+) {
+  budget = Budget { seconds: 1.0 + F64(seconds) }
+  var comparison = Comparison.new(Options { ..timer, budget }), spent = 0.0
+  while comparison.next is :run(version, batch) {
+    at = comparison.readings().size
+    work = works.of(version)
+    (total, extra) =
+      (F64(batch) * (1.0 + F64(work.cost)) * 1e-7, F64(batch) * F64(work.setup) * 1e-6)
+    spent += total + extra
+
+    // The order alternates, so this version had the other place in the last pair.
+    if at >= 4 and comparison.readings()[(at ^ 1) - 2].repetitions < batch {
+      expect spent <= budget.seconds + 1e-9
+    }
+
+    comparison.record(total, extra)
+  }
 }
