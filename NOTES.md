@@ -48,7 +48,7 @@
   `min_readings` counts from there.
 - A batch also grows until one tick of the timer is at most a tenth of the goal.
 - A run ends at once if the next batch won't fit in the repetitions that are left, or if a grown
-  batch is expected to outlast the seconds that are left. The last batch may still overrun them.
+  batch is expected to outlast the seconds that are left.
 - A run doesn't settle while the warm-up would take more than half of the undisturbed readings at its
   batch size.
 - If readings move and get no drift interval, the report says that they kept shifting or depended on
@@ -65,6 +65,7 @@
 - A disturbed reading is warm-up if a later reading is, since the warm-up has no gaps. Otherwise it's left
   over, even if it's the very first. The report counts it as disturbed either way.
 - If every reading since the batch grew was disturbed, there were too few readings, and not too short ones.
+- A disturbed reading can be the earlier of the two that give a version's rate of extra seconds.
 - One disturbed reading takes its whole pair out of every mean, and out of `min_readings` and the looks.
   Only the reading that was marked is counted as disturbed.
 - A row of disturbed pairs is counted through a fresh start, so the first pair at a new batch size can be

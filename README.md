@@ -69,6 +69,10 @@ work that takes more than about 0.2 s, or for a timer that's coarser than about 
 `measure` has no clock, so it never charges a simulation any seconds. To limit a simulation's time,
 use a `Sampler` and give `record` each batch's `extra_seconds`.
 
+A batch only grows if the next one, or the next pair, is expected to fit the seconds that are left. That
+includes extra seconds for each repetition, at the lower rate of that version's last two readings, or none
+if it has had only one. So a setup that's paid once doesn't end a run. The last batch can still overrun.
+
 ### Disturbed readings
 
 If you know that a batch was spoiled, say because another process took the core, record it with
@@ -260,7 +264,8 @@ For a run:
 - A marked reading grows no batch, starts nothing over, and doesn't count toward the looks.
 - It only gives up if the next batch doesn't fit the budget, and it names the first limit that's in
   the way: readings, then repetitions, then seconds. A batch that has to grow would be 2 to 10 times
-  as large. The choice of that factor is only tested.
+  as large. The choice of that factor is only tested, and so is that a grown batch is only asked for if
+  it's expected to fit the seconds.
 - Student's t is only ever worked out for the confidence that you asked for.
 
 For a comparison:

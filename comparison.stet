@@ -244,19 +244,26 @@ fn Pairing.grow_to(edit self, sizes: PerVersion<i128>) -> ComparisonStep {
 
   claim @allows(result)
 
-  last = pair_at(@readings, @discarded - 1)
   expected_seconds =
-    next_seconds(last.baseline, sizes.baseline) + next_seconds(last.candidate, sizes.candidate)
-
+    @next_seconds(@readings.size - 2, sizes) + @next_seconds(@readings.size - 1, sizes)
   if @limit_for_pair(sizes, expected_seconds) is some(limit) { return :done(@give_up(limit)) }
   @batches = PerVersion { baseline: Count(sizes.baseline), candidate: Count(sizes.candidate) }
   @request()
 }
 
-// How long the same work should take in a batch of `size`. A disturbed reading says nothing about
-// that.
-fn next_seconds(reading: Reading, size: i128) -> F64 {
-  if reading.is_disturbed { 0.0 } else { reading.total * (F64(size) / F64(reading.repetitions)) }
+// How long the version whose last reading is `at` should take in a pair of these sizes. A disturbed
+// reading says nothing about that.
+fn Pairing.next_seconds(self, at: Size, sizes: PerVersion<i128>) -> F64 {
+  require at < @readings.size
+
+  reading = @readings[at]
+  if reading.is_disturbed { return 0.0 }
+  size = F64(sizes.of(version_of(at)))
+
+  // The order alternates, so this version had the other place in the pair before.
+  earlier = if at % 2 == 0 { at - 1 } else { at - 3 }
+  reading.total * (size / F64(reading.repetitions))
+    + extra_rate(@readings, @extras, at, earlier) * size
 }
 
 // Decides what follows a whole number of pairs.

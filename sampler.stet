@@ -156,7 +156,13 @@ spec fn Progress.is_stopped_by(self, limit: Limit) -> Bool {
   budget = @options.budget
   (batch, expected_seconds) = if @readings.last() is some(last)
       and growth(last, @options) is some(factor) {
-    (@batch * factor, @seconds + last.total * F64(factor))
+    rate = if @readings.size < 2 {
+      0.0
+    } else {
+      min(@extra_each(@readings.size - 1), @extra_each(@readings.size - 2))
+    }
+
+    (@batch * factor, @seconds + (last.total + rate * F64(@batch)) * F64(factor))
   } else {
     (@batch, @seconds)
   }
@@ -170,6 +176,8 @@ spec fn Progress.is_stopped_by(self, limit: Limit) -> Bool {
     :seconds => has_readings and has_repetitions and not has_seconds
   }
 }
+
+spec fn Progress.extra_each(self, at: Int) -> F64 { @extras[at] / F64(@readings[at].repetitions) }
 
 pub fn Sampler.new(options: Options) -> Sampler {
   claim never panics
@@ -249,7 +257,6 @@ fn timed_seconds(total: F64, source: Source) -> F64 {
 // Adds a reading, after which the run has taken `seconds` in all.
 fn Progress.add(edit self, reading: Reading, extra_seconds: F64, seconds: F64) -> Step {
   proved require reading.repetitions == @batch and @can_afford(@batch)
-  proved require @options.source is :simulation or reading.total >= 0.0
 
   claim @allows(result)
 
@@ -267,7 +274,9 @@ fn Progress.add(edit self, reading: Reading, extra_seconds: F64, seconds: F64) -
   @discarded = @readings.size
   @usable = 0
   @looks = Looks.new(@options)
-  if @limit_for_growth(factor, reading.total) is some(limit) { return :done(@give_up(limit)) }
+  rate = extra_rate(@readings, @extras, @readings.size - 1, @readings.size - 2)
+  expected_seconds = (reading.total + rate * F64(@batch)) * F64(factor)
+  if @limit_for_growth(factor, expected_seconds) is some(limit) { return :done(@give_up(limit)) }
   @batch *= factor
   :run(@batch)
 }
@@ -296,14 +305,15 @@ fn Progress.limit_reached(self) -> Limit? {
   if @seconds < budget.seconds { none } else { :seconds }
 }
 
-// The limit, if any, that rules out a batch `factor` times as large as one that took `seconds`.
-fn Progress.limit_for_growth(self, factor: Count, seconds: F64) -> Limit? {
-  claim if result is none and seconds >= 0.0 { @seconds < @options.budget.seconds }
+// The limit, if any, that rules out a batch that's `factor` times as large.
+fn Progress.limit_for_growth(self, factor: Count, expected_seconds: F64) -> Limit? {
+  claim if result is none { @seconds < @options.budget.seconds }
 
   budget = @options.budget
   if @readings.size >= budget.readings { return :readings }
   if @batch > (budget.repetitions - @repetitions) / factor { return :repetitions }
-  if @seconds + seconds * F64(factor) < budget.seconds { none } else { :seconds }
+  has_seconds = @seconds < budget.seconds and @seconds + expected_seconds < budget.seconds
+  if has_seconds { none } else { :seconds }
 }
 
 fn Progress.give_up(self, limit: Limit) -> Report {

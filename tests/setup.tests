@@ -58,6 +58,34 @@ test "a setup that's paid once doesn't end a run" {
   expect report.outcome is :settled(_) and (report.tally.readings, report.batch) == (131, 300_000)
 }
 
+test "nor does one that's paid in any later batch, of a run or of a comparison" {
+  once = each(0..10)
+  expect run(timer, (_, at) => if at == once { 16.0 } else { 0.0 }).report.outcome is :settled(_)
+  expect compare(timer, _ => 9e-9, (_, at) => if at == once { 16.0 } else { 0.0 }).outcome
+    is :settled(_)
+}
+
+test "a version's rate comes from its own readings, even if it isn't the one that grows" {
+  // Two pairs take 22 s, and then a batch has to grow. Only a mark on the slow version's last
+  // reading keeps its 11 s out of what's expected.
+  (slow, marked, goes_on) = each<(Version, Int?, Bool)>(
+    (:baseline, none, false),
+    (:candidate, none, false),
+    (:baseline, 0, false),
+    (:baseline, 3, true),
+    (:candidate, 2, true),
+  )
+
+  report = compare(
+    timer,
+    version => if version == slow { 0.01 } else { 2e-5 },
+    (_, at) => if settle.version_of(at) == slow { 11.0 } else { 0.0 },
+    marked,
+  )
+
+  expect report.outcome is :out_of_budget(:seconds, _) and (report.readings() > 4) == goes_on
+}
+
 // Each repetition has the same `setup`, so two readings show what any larger batch will take.
 test "a run only grows to a batch that fits, and only stops short of one that may not" (
   setup: u16,
