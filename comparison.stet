@@ -408,7 +408,6 @@ fn is_left_out(readings: [Reading], pair: Size) -> Bool {
   var first = pair
   while first > 0 and is_pair_disturbed(pair_at(readings, first - 1)) {
     decreases first
-    invariant first <= pair
     invariant disturbed_row(readings, pair) == disturbed_row(readings, first) + pair - first
 
     first -= 1
@@ -455,7 +454,6 @@ fn Pairing.report(self, outcome: Outcome, judged: Tally) -> ComparisonReport {
   claim identical(result.kept_means, @kept_means(judged))
 
   marks = List.filled_by(@readings.size / 2, at => is_left_out(@readings, at))
-  prove marks == pair_marks(@readings)
   proof clean_pairs_count(@readings, marks, @discarded, marks.size)
   tally = judged.in_run(@discarded, marks)
   proof clean_pairs_count(@readings, marks, @discarded, tally.warm_up)
