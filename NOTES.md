@@ -68,10 +68,10 @@
 - A disturbed reading can be the earlier of the two that give a version's rate of extra seconds.
 - One disturbed reading takes its whole pair out of every mean, and out of `min_readings` and the looks.
   Only the reading that was marked is counted as disturbed.
-- A row of disturbed pairs is counted through a fresh start, so the first pair at a new batch size can be
-  left out for a mark that came before it.
 - If the other reading of that pair is unmarked and too short, it still grows its own batch and starts the
   comparison over. The disturbed one adds nothing to the time that the next pair is expected to take.
+- A row of disturbed pairs is counted through a fresh start, so the first pair at a new batch size can be
+  left out for a mark that came before it.
 
 ### Comparisons
 - If the seconds run out in mid-pair, the lone reading is left over, even if it was too short. It's in

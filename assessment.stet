@@ -35,8 +35,8 @@ type Status = on_target(Estimate) | shifting(Spread) | held_back(Obstacle)
 
 data Assessment { tally: Tally, status: Status }
 
-// The assessment of a run with no usable readings. The last of the `discarded` ones was too short,
-// and the rest of its `readings` were disturbed.
+// The assessment of a run with no usable readings. The last of the `discarded` ones made a batch
+// grow, and the rest of its `readings` were left out for marks.
 fn nothing_to_assess(discarded: Size, readings: Size) -> Assessment {
   obstacle: Obstacle = if discarded > 0 and discarded == readings {
     :too_short

@@ -360,6 +360,7 @@ fn Pairing.spending(self) -> Spending {
   claim result.is_left_of(@options.budget, @readings.size, @repetitions, @seconds)
 
   var seconds = List<F64>()
+  seconds.reserve(@usable)
   for pair in @discarded..@readings.size / 2 {
     if is_left_out(@readings, pair) { continue }
     seconds.push(@charge(2 * pair) + @charge(2 * pair + 1))

@@ -355,6 +355,7 @@ fn Progress.spending(self) -> Spending {
   claim result.is_left_of(@options.budget, @readings.size, @repetitions, @seconds)
 
   var seconds = List<F64>()
+  seconds.reserve(@usable)
   for at in @discarded..@readings.size {
     if @readings[at].is_disturbed { continue }
     seconds.push(timed_seconds(@readings[at].total, @options.source) + @extras[at])

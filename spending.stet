@@ -24,8 +24,8 @@ spec fn Spending.is_left_of(
     and identical(@seconds_left, budget.seconds - seconds)
 }
 
-// `count` is how many of them follow the warm-up. A stall or a cold start spends the budget,
-// but shows nothing of a trend.
+// `count` is how many usable readings, or pairs, follow the warm-up. A stall or a cold start spends
+// the budget, but shows nothing of a trend.
 fn Spending.allows_drift(self, count: Size) -> Bool {
   i128(count) * @readings_each >= @readings_left
     or i128(count) * @repetitions_each >= @repetitions_left
