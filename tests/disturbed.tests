@@ -1,26 +1,7 @@
 // Readings that are marked as disturbed, as a user sees them.
 import random
-import settle { Budget, Comparison, ComparisonReport, Estimate, Options, Report, Role, Sampler }
-
-const timer = Options { source: :timer(1e-6) }
-
-data Run { batches: List<Int>, report: Report }
-
-// `cost` gives the seconds of one repetition, from the reading's position.
-fn run(options: Options, marked: [Int], cost: fn(Int) -> F64) -> Run {
-  var sampler = Sampler.new(options), batches = List<Int>()
-  loop {
-    match sampler.next {
-      :run(repetitions) => {
-        at = batches.size
-        batches.push(repetitions)
-        sampler.record(cost(at) * F64(repetitions), is_disturbed: marked.has(at))
-        expect sampler.readings()[at].is_disturbed == marked.has(at)
-      }
-      :done(report) => return Run { batches, report }
-    }
-  }
-}
+import settle { Budget, Comparison, ComparisonReport, Estimate, Options, Role, Sampler }
+import ./helpers { Run, run_marked, timer }
 
 fn stall(at: Int) -> F64 {
   if at == 50 { 2.0 } else { 0.010 }
@@ -29,7 +10,7 @@ fn stall(at: Int) -> F64 {
 const ten_ms = Estimate { mean: 0.010, half_width: 1e-6 }
 
 test "a marked stall is left over, and the groups close up over it" {
-  report = run(timer, [50], stall).report
+  report = run_marked(timer, [50], stall).report
   expect (report.tally.role(50), report.tally.role(125)) == (some(:left_over), some(:kept))
   expect report.repetitions == 126 and report.seconds.is_near(3.25, 1e-12)
   expect "{report}" == """
@@ -40,7 +21,8 @@ test "a marked stall is left over, and the groups close up over it" {
 
 test "a marked reading doesn't grow the batch, however short it is" {
   marked = [50, 60, 70]
-  Run { batches, report } = run(timer, marked, at => if marked.has(at) { 0.0 } else { 0.010 })
+  Run { batches, report } =
+    run_marked(timer, marked, at => if marked.has(at) { 0.0 } else { 0.010 })
   expect batches == List.filled(128, 1) and report.outcome == :settled(ten_ms)
   expect "{report}".ends_with(" 3 left over. Batch size 1. 3 readings were disturbed.")
   expect report.disturbed == [50, 60, 70]
@@ -52,17 +34,17 @@ test "a marked reading is charged to each part of the budget" {
     (Budget { repetitions: 126 }, settle.Limit.repetitions),
   )
 
-  expect run(Options { ..timer, budget }, [50], stall).report.outcome
+  expect run_marked(Options { ..timer, budget }, [50], stall).report.outcome
     == :out_of_budget(limit, :unconfirmed(ten_ms))
 
-  report = run(Options { ..timer, budget: Budget { seconds: 2.0 } }, [50], stall).report
+  report = run_marked(Options { ..timer, budget: Budget { seconds: 2.0 } }, [50], stall).report
   expect report.tally.readings == 51 and report.rough_mean == 0.010
   expect report.outcome == :out_of_budget(:seconds, :too_few_readings)
 }
 
 test "a run whose readings are all marked has too few to judge" {
   options = Options { ..timer, budget: Budget { readings: 40 } }
-  Run { batches, report } = run(options, List.filled_by(40, at => at), _ => 0.010)
+  Run { batches, report } = run_marked(options, List.filled_by(40, at => at), _ => 0.010)
   expect batches.size == 40 and (report.tally.kept, report.tally.left_over) == (0, 40)
   expect report.rough_mean is none
   expect report.outcome == :out_of_budget(:readings, :too_few_readings)
@@ -81,24 +63,24 @@ test "a marked reading is refused like any other" {
 
 test "a marked reading is warm-up only if a later reading is" {
   // The warm-up is 30 unmarked readings.
-  report = run(timer, [0, 10, 32], at => if at < 22 { 0.030 } else { 0.010 }).report
+  report = run_marked(timer, [0, 10, 32], at => if at < 22 { 0.030 } else { 0.010 }).report
   expect report.tally.warm_up == 32 and report.disturbed == [0, 10, 32]
   expect [0, 10, 32, 33].map(at => report.tally.role(at) else panic("no role"))
     == [Role.warm_up, :warm_up, :left_over, :kept]
 
-  expect run(timer, [0], _ => 0.010).report.tally.role(0) == :left_over
+  expect run_marked(timer, [0], _ => 0.010).report.tally.role(0) == :left_over
 }
 
 test "a batch that has grown isn't called too short if all of its readings were marked" {
   options = Options { ..timer, budget: Budget { readings: 4 } }
-  Run { batches, report } = run(options, [0, 2, 3], _ => 0.0)
+  Run { batches, report } = run_marked(options, [0, 2, 3], _ => 0.0)
   expect batches == [1, 1, 10, 10] and (report.tally.warm_up, report.tally.left_over) == (2, 2)
   expect report.outcome == :out_of_budget(:readings, :too_few_readings)
 }
 
 test "a marked reading isn't the variety that a simulation needs" {
   options = Options { source: :simulation, budget: Budget { readings: 400 } }
-  expect run(options, [50], stall).report.outcome == :out_of_budget(:readings, :never_varied)
+  expect run_marked(options, [50], stall).report.outcome == :out_of_budget(:readings, :never_varied)
 }
 
 // The baseline takes 10 ms and the candidate 8 ms, except in the readings that have `odd_costs`.

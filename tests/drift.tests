@@ -1,23 +1,15 @@
 // When readings that move may still settle, as a user sees it.
 import math { tau }
 import random
-import settle { Budget, Comparison, Estimate, Options, Report, Sampler }
+import settle { Budget, Comparison, Estimate, Options, Report }
+import ./helpers { Batch, drive, headline, run, run_marked, simulation, timer }
 
-const loose = Options {
-  source: :simulation,
-  goal: :relative(0.05),
-  budget: Budget { readings: 4000 },
-}
+const loose = simulation(:relative(0.05), 4000)
 
-// `value` gives each reading from its position, and each batch takes `extra_seconds` besides.
-fn run(options: Options, value: fn(Int) -> F64, extra_seconds: F64 = 0.0) -> Report {
-  var sampler = Sampler.new(options)
-  loop {
-    match sampler.next {
-      :run(batch) => sampler.record(value(sampler.readings().size) * F64(batch), extra_seconds)
-      :done(report) => return report
-    }
-  }
+// Each batch has 3 repetitions, whose results `value` gives, and takes 1 second.
+fn run_spending(budget: Budget, value: fn(Int) -> F64) -> Report {
+  options = Options { ..loose, first_batch: 3, budget }
+  drive(options, (at, count) => Batch { total: value(at) * count, extra_seconds: 1.0 }).report
 }
 
 fn wave(at: Int) -> F64 { 100.0 + (tau * F64(at) / 1000.0).sin() }
@@ -26,8 +18,6 @@ fn wave(at: Int) -> F64 { 100.0 + (tau * F64(at) / 1000.0).sin() }
 fn steps(at: Int) -> F64 {
   if at / 4 % 2 == 0 { 99.0 } else { 101.0 }
 }
-
-fn headline(report: Report) -> Text { "{report}".lines()[0] }
 
 test "a wave inside the goal settles at the second look past half of the budget" {
   report = run(loose, wave)
@@ -65,33 +55,17 @@ test "exactly half of any one limit is enough, and less isn't" {
     (Budget { seconds: 4626.5 }, 3615),
   )
 
-  report = run(Options { ..loose, first_batch: 3, budget }, wave, extra_seconds: 1.0)
+  report = run_spending(budget, wave)
   expect report.outcome is :settled(_) and report.tally.readings == readings
-}
-
-// `is_marked` says which readings are disturbed, from their positions.
-fn run_marked(options: Options, is_marked: fn(Int) -> Bool, value: fn(Int) -> F64) -> Report {
-  var sampler = Sampler.new(options)
-  loop {
-    at = sampler.readings().size
-    match sampler.next {
-      :run(batch) => sampler.record(value(at) * F64(batch), is_disturbed: is_marked(at))
-      :done(report) => return report
-    }
-  }
 }
 
 test "a stall doesn't let a trend settle, whether it's marked or trimmed as warm-up" {
   (slow, seconds, is_marked, highest, readings) =
     each((50, 15.0, true, "16.4", 1228), (0, 16.0, false, "15.7", 1167))
 
-  report = run_marked(
-    Options { source: :timer(1e-6) },
-    at => is_marked and at == slow,
-    at => {
-      if at == slow { seconds } else { 0.010 * (1.0 + (F64(at) / 1500.0).powi(2)) }
-    },
-  )
+  report = run_marked(timer, if is_marked { [slow] } else { [] }, at => {
+    if at == slow { seconds } else { 0.010 * (1.0 + (F64(at) / 1500.0).powi(2)) }
+  }).report
 
   expect headline(report).starts_with(
     "Not settled: the readings kept shifting, between 10 ms and {highest} ms, "
@@ -104,7 +78,7 @@ test "a stall doesn't let a trend settle, whether it's marked or trimmed as warm
 test "a wave waits as long for its drift interval if marked readings came first" {
   marked = each(0, 2000)
   options = Options { ..loose, budget: Budget { readings: 4000 + marked } }
-  report = run_marked(options, at => at < marked, at => wave(at - marked))
+  report = run_marked(options, List.filled_by(marked, at => at), at => wave(at - marked)).report
   expect (report.tally.readings, report.tally.kept) == (marked + 2892, 2816)
   expect report.outcome is :settled(estimate)
     and estimate.covers_drift
@@ -123,8 +97,7 @@ test "after a warm-up, exactly as much as is left of any one limit is enough, an
     (Budget { seconds: 4625.5 }, 3615),
   )
 
-  options = Options { ..loose, first_batch: 3, budget }
-  report = run(options, at => if at == 0 { 1e6 } else { wave(at) }, extra_seconds: 1.0)
+  report = run_spending(budget, at => if at == 0 { 1e6 } else { wave(at) })
   expect report.outcome is :settled(_)
   expect (report.tally.readings, report.tally.warm_up) == (readings, 1)
 }

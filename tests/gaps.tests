@@ -1,6 +1,7 @@
 // Checks that arbitrary readings come to the same, with or without disturbed ones among them.
 import random
-import settle { Budget, Comparison, ComparisonReport, Options, Report, Role, Sampler }
+import settle { Budget, Comparison, ComparisonReport, Options, Report, Role }
+import ./helpers { Batch, drive }
 
 // The work starts at one level and jumps to another, so there are warm-ups and sudden speed-ups.
 data Setup {
@@ -42,20 +43,14 @@ fn schedule(stalls: [Stall]) -> List<F64?> {
   stalls.flat_map(stall => List<F64?>.filled(stall.wait % 32, none) + [some(F64(stall.total))])
 }
 
-fn run(setup: Setup, seed: Int, stalls: [F64?]) -> Report {
-  var sampler = Sampler.new(setup.options()), rng = random.new(seed), clean = 0
-  loop {
-    match sampler.next {
-      :run(_) if stalls.get(sampler.readings().size) is some(some(total)) => {
-        sampler.record(total, is_disturbed: true)
-      }
-      :run(repetitions) => {
-        sampler.record(F64(repetitions) * setup.cost(clean, edit rng), setup.extra_seconds(clean))
-        clean += 1
-      }
-      :done(report) => return report
-    }
-  }
+fn Setup.run(self, seed: Int, stalls: [F64?]) -> Report {
+  var rng = random.new(seed), clean = 0
+  drive(@options(), (at, count) => {
+    if stalls.get(at) is some(some(total)) { return Batch { total, is_disturbed: true } }
+    batch = Batch { total: count * @cost(clean, edit rng), extra_seconds: @extra_seconds(clean) }
+    clean += 1
+    batch
+  }).report
 }
 
 // The tally has to be the `plain` one, with the steps that have `stalls` put in.
@@ -88,7 +83,7 @@ test "disturbed readings change nothing in a run but its counts" (
   drawn: [Stall],
 ) {
   stalls = schedule(drawn)
-  (marked, plain) = (run(setup, seed, stalls), run(setup, seed, []))
+  (marked, plain) = (setup.run(seed, stalls), setup.run(seed, []))
   expect (marked.outcome, marked.rough_mean, marked.batch)
     == (plain.outcome, plain.rough_mean, plain.batch)
 

@@ -2,6 +2,7 @@
 // interface.
 import random
 import settle { Budget, Goal, Options, Reading, Report, Role, Sampler }
+import ./helpers { run }
 
 // Readings come in phases, so that there are warm-ups, jumps and sudden speed-ups.
 data Phase { readings: u8, level: u8, noise: u8 }
@@ -127,13 +128,9 @@ test "no options or finite readings cause a panic" (options: Options, totals: [F
 // The report of a run that sees all of these readings before it's judged.
 fn report_of(values: [F64], options: Options = Options { source: :simulation }) -> Report {
   count = settle.Count(values.size)
-  var used = 0
-  settle.measure(
+  run(
     Options { ..options, min_readings: count, budget: Budget { readings: count } },
-    _ => {
-      used += 1
-      values[used - 1]
-    },
+    at => values[at],
   )
 }
 

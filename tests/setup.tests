@@ -1,23 +1,11 @@
 // Batches that grow while most of their time is given as extra seconds, as a user sees them.
-import settle { Budget, Comparison, ComparisonReport, Options, Report, Sampler, Version }
-
-const timer = Options { source: :timer(1e-6) }
-
-data Run { batches: List<Int>, report: Report }
+import settle { Budget, Comparison, ComparisonReport, Options, Version }
+import ./helpers { Batch, Run, drive, timer }
 
 // Each repetition takes 9 ns. `extra` gives a batch's extra seconds, from its repetitions and its
 // position.
-fn run(options: Options, extra: fn(F64, Int) -> F64) -> Run {
-  var sampler = Sampler.new(options), batches = List<Int>()
-  loop {
-    match sampler.next {
-      :run(batch) => {
-        sampler.record(F64(batch) * 9e-9, extra(F64(batch), batches.size))
-        batches.push(batch)
-      }
-      :done(report) => return Run { batches, report }
-    }
-  }
+fn run_with_setup(options: Options, extra: fn(F64, Int) -> F64) -> Run {
+  drive(options, (at, count) => Batch { total: count * 9e-9, extra_seconds: extra(count, at) })
 }
 
 // The same for two versions, whose repetitions take `cost`. `marked` is a reading that's disturbed.
@@ -41,7 +29,7 @@ fn compare(
 
 test "a batch isn't grown to one whose setup would outlast the seconds" {
   (setup, seconds) = each((2.5e-3, 27.78), (0.5e-3, 5.56))
-  Run { batches, report } = run(timer, (count, _) => count * setup)
+  Run { batches, report } = run_with_setup(timer, (count, _) => count * setup)
   expect batches == [1, 10, 100, 1000, 10_000]
   expect report.outcome == :out_of_budget(:seconds, :too_short)
   expect report.seconds.is_near(seconds, 0.005)
@@ -54,13 +42,14 @@ test "nor is a pair" {
 }
 
 test "a setup that's paid once doesn't end a run" {
-  report = run(timer, (_, at) => if at == 0 { 16.0 } else { 0.0 }).report
+  report = run_with_setup(timer, (_, at) => if at == 0 { 16.0 } else { 0.0 }).report
   expect report.outcome is :settled(_) and (report.tally.readings, report.batch) == (131, 300_000)
 }
 
 test "nor does one that's paid in any later batch, of a run or of a comparison" {
   once = each(0..10)
-  expect run(timer, (_, at) => if at == once { 16.0 } else { 0.0 }).report.outcome is :settled(_)
+  expect run_with_setup(timer, (_, at) => if at == once { 16.0 } else { 0.0 }).report.outcome
+    is :settled(_)
   expect compare(timer, _ => 9e-9, (_, at) => if at == once { 16.0 } else { 0.0 }).outcome
     is :settled(_)
 }
@@ -93,7 +82,7 @@ test "a run only grows to a batch that fits, and only stops short of one that ma
 ) {
   budget = Budget { seconds: 1.0 + F64(seconds) }
   Run { batches, report } =
-    run(Options { ..timer, budget }, (count, _) => count * F64(setup) * 1e-6)
+    run_with_setup(Options { ..timer, budget }, (count, _) => count * F64(setup) * 1e-6)
   if batches.size > 2 and batches[batches.size - 2] < report.batch {
     expect report.seconds <= budget.seconds + 1e-9
   }

@@ -1,15 +1,7 @@
 // When a run stops, and what it says, as a user sees it.
 import random
-import settle { Budget, Estimate, Options, Report, Sampler }
-
-// Runs a simulation in which `value` gives each reading from its position.
-fn run(options: Options, value: fn(Int) -> F64) -> Report {
-  var at = -1
-  settle.measure(options, repetitions => {
-    at += 1
-    value(at) * F64(repetitions)
-  })
-}
+import settle { Budget, Estimate, Options, Sampler }
+import ./helpers { Jammed, jam, run, simulation }
 
 // These simulations have no rare events, so a constant can settle.
 fn with_budget(budget: Budget) -> Options {
@@ -17,9 +9,7 @@ fn with_budget(budget: Budget) -> Options {
 }
 
 // The options of a simulation that may have rare events of an unknown size.
-fn unsized(readings: settle.Count) -> Options {
-  Options { source: :simulation, goal: :absolute(0.5), budget: Budget { readings } }
-}
+fn unsized(readings: settle.Count) -> Options { simulation(:absolute(0.5), readings) }
 
 test "steady readings settle at the second look" {
   report = run(Options { ..with_budget(Budget {}), first_batch: 4 }, _ => -2.5)
@@ -274,10 +264,6 @@ test "the default budget ends a drift after a million readings" {
   expect report.outcome is :kept_shifting(:readings, _)
   expect (report.tally.readings, report.tally.warm_up) == (1_000_000, 500_000)
 }
-
-type Jammed {}
-
-fn jam() -> F64 { fail Jammed {} }
 
 test "a batch's own failure ends the run" {
   expect settle.measure(with_budget(Budget {}), _ => jam()) fails Jammed {}

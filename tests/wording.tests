@@ -1,18 +1,19 @@
 // What a report says when it's printed.
 import settle { Budget, Estimate, Options, Outcome, Report, Source }
+import ./helpers { headline, timer }
 
 // Returns the first line for a run of three readings of 2, if it had ended this way.
-fn headline(source: Source, outcome: Outcome) -> Text {
+fn headline_for(source: Source, outcome: Outcome) -> Text {
   report = settle.measure(Options { source, budget: Budget { readings: 3 } }, _ => 2.0)
-  "{Report { ..report, outcome }}".lines()[0]
+  headline(Report { ..report, outcome })
 }
 
 fn settled(source: Source, mean: F64, half_width: F64) -> Text {
-  headline(source, :settled(Estimate { mean, half_width }))
+  headline_for(source, :settled(Estimate { mean, half_width }))
 }
 
 test "a report says how the run ended, and what became of the readings" {
-  report = settle.measure(Options { source: :timer(1e-6) }, count => F64(count) * 2.5e-7)
+  report = settle.measure(timer, count => F64(count) * 2.5e-7)
   expect "{report}" == """
     Settled at 250 ± 0.12 ns.
     129 readings: 4 warm-up, 125 kept in 125 groups of 1, 0 left over. Batch size 8,000.
@@ -20,7 +21,7 @@ test "a report says how the run ended, and what became of the readings" {
 }
 
 test "a run that's too short to judge still gives a rough mean" {
-  expect "{settle.measure(Options { source: :timer(1e-6) }, _ => 40.0)}" == """
+  expect "{settle.measure(timer, _ => 40.0)}" == """
     Not settled: the budget of seconds ran out. There were too few readings to judge. Their rough mean is 40 s.
     1 reading: 0 warm-up, 0 kept, 1 left over. Batch size 1.
     """
@@ -57,13 +58,13 @@ test "each way of not settling is explained" {
     (:unconfirmed(estimate), "2 ± 0.5 is within the goal, but unconfirmed."),
   )
 
-  expect headline(:simulation, :out_of_budget(:readings, obstacle))
+  expect headline_for(:simulation, :out_of_budget(:readings, obstacle))
     == "Not settled: the budget of readings ran out. {words}"
 }
 
 test "the ends of a small shift are shown with enough digits to differ" {
   spread = settle.Spread { lowest: 1000.0123, highest: 1000.0456 }
-  expect headline(:simulation, :kept_shifting(:seconds, spread))
+  expect headline_for(:simulation, :kept_shifting(:seconds, spread))
     == "Not settled: the readings kept shifting, between 1000.012 and 1000.046, "
       + "until the budget of seconds ran out. Their rough mean is 2."
 }
@@ -77,18 +78,18 @@ test "a shift's rough mean has the same digits as its range" {
 
   report = settle.measure(Options { source, budget: Budget { readings: 3 } }, _ => 2.0)
   outcome = Outcome.kept_shifting(:seconds, settle.Spread { lowest, highest })
-  expect "{Report { ..report, outcome, rough_mean }}".lines()[0]
+  expect headline(Report { ..report, outcome, rough_mean })
     .ends_with("ran out. Their rough mean is {words}.")
 }
 
 test "the ends of the smallest shift differ too" {
   spread = settle.Spread { lowest: 0.3, highest: 0.1 + 0.2 }
-  expect headline(:simulation, :kept_shifting(:seconds, spread))
+  expect headline_for(:simulation, :kept_shifting(:seconds, spread))
     .contains("0.3 and 0.30000000000000004")
 }
 
 test "any numbers can be printed" (source: Source, outcome: Outcome) {
-  expect headline(source, outcome).starts_with("Settled") == (outcome is :settled(_))
+  expect headline_for(source, outcome).starts_with("Settled") == (outcome is :settled(_))
 }
 
 test "a printed interval is close to the report's" (mean: F64, width: F64) {

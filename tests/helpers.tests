@@ -1,0 +1,65 @@
+// What the tests of the public interface share. Readings and pairs are counted from 0.
+import settle { Budget, Goal, Options, Report, Sampler }
+
+pub const timer = Options { source: :timer(1e-6) }
+
+pub fn simulation(goal: Goal, readings: settle.Count) -> Options {
+  Options { source: :simulation, goal, budget: Budget { readings } }
+}
+
+// The first line of a printed report.
+pub fn headline<T: Shown>(report: T) -> Text { "{report}".lines()[0] }
+
+pub type Jammed {}
+
+// Work that fails.
+pub fn jam() -> F64 { fail Jammed {} }
+
+// What's given to `record` for one batch.
+pub data Batch { total: F64, extra_seconds: F64 = 0.0, is_disturbed: Bool = false }
+
+// `batches` has the repetitions that were asked for, in order.
+pub data Run { batches: List<Int>, report: Report }
+
+// Takes a `Sampler` to its end. `batch_at` is given the reading's position and its repetitions.
+pub fn drive(options: Options, batch_at: fn(Int, F64) -> Batch) -> Run {
+  var sampler = Sampler.new(options), batches = List<Int>()
+  loop {
+    match sampler.next {
+      :run(repetitions) => {
+        at = batches.size
+        batches.push(repetitions)
+        Batch { total, extra_seconds, is_disturbed } = batch_at(at, F64(repetitions))
+        sampler.record(total, extra_seconds, is_disturbed)
+        expect sampler.readings()[at].is_disturbed == is_disturbed
+      }
+      :done(report) => return Run { batches, report }
+    }
+  }
+}
+
+// `value` gives one repetition's result, from the reading's position.
+pub fn run(options: Options, value: fn(Int) -> F64) -> Report {
+  var at = -1
+  settle.measure(options, repetitions => {
+    at += 1
+    value(at) * F64(repetitions)
+  })
+}
+
+// The same, where the readings at the `marked` positions are disturbed.
+pub fn run_marked(options: Options, marked: [Int], value: fn(Int) -> F64) -> Run {
+  drive(options, (at, count) => Batch { total: value(at) * count, is_disturbed: marked.has(at) })
+}
+
+// Times work with a timer that rounds down to a microsecond. `cost` gives the seconds that each
+// repetition takes, from the reading's position.
+pub fn run_rounded(options: Options, cost: fn(Int) -> F64) -> Run {
+  var batches = List<Int>()
+  report = settle.measure(options, repetitions => {
+    batches.push(repetitions)
+    (cost(batches.size - 1) * F64(repetitions) * 1e6).floor() / 1e6
+  })
+
+  Run { batches, report }
+}
