@@ -1,31 +1,17 @@
 // When a comparison's two batch sizes may differ, as a user sees it.
-import settle { Budget, Comparison, ComparisonReport, Options, PerVersion, Version }
-
-const timer = Options { source: :timer(1e-6) }
-
-// `seconds` gives a batch's time, from its version, its repetitions and the reading's position.
-fn run(options: Options, seconds: fn(Version, F64, Int) -> F64) -> ComparisonReport {
-  var comparison = Comparison.new(options)
-  loop {
-    match comparison.next {
-      :run(version, repetitions) => {
-        comparison.record(seconds(version, F64(repetitions), comparison.readings().size))
-      }
-      :done(report) => return report
-    }
-  }
-}
+import settle { Budget, ComparisonReport, Options, PerVersion }
+import ./helpers { Batch, compare, drive_pairs, timer }
 
 // Each repetition always takes the same time.
-fn steady(options: Options, baseline: F64, candidate: F64) -> ComparisonReport {
-  run(options, (version, count, _) => count * PerVersion { baseline, candidate }.of(version))
+fn compare_steady(options: Options, baseline: F64, candidate: F64) -> ComparisonReport {
+  compare(options, _ => baseline, _ => candidate).report
 }
 
 test "a function with a fixed cost for each batch isn't slower than itself" {
   (tick, cold) = each((1e-9, 200.0), (1e-6, 300.0))
-  report = run(Options { source: :timer(tick) }, (_, count, at) => {
-    tick * (30.0 + 10.0 * count + if at == 0 { cold } else { 0.0 })
-  })
+  report = drive_pairs(Options { source: :timer(tick) }, (_, at, count) => {
+    Batch { total: tick * (30.0 + 10.0 * count + if at == 0 { cold } else { 0.0 }) }
+  }).report
 
   expect report.verdict() == :no_difference_shows
   expect report.batches.baseline == report.batches.candidate
@@ -33,14 +19,14 @@ test "a function with a fixed cost for each batch isn't slower than itself" {
 }
 
 test "versions within a factor of two settle with the larger batch size" {
-  report = steady(timer, 1.2e-3, 0.9e-3)
+  report = compare_steady(timer, 1.2e-3, 0.9e-3)
   expect report.batches == PerVersion { baseline: 3, candidate: 3 }
   expect report.outcome is :settled(estimate) and estimate.mean.is_near(0.75, 1e-12)
 }
 
 test "versions that are further apart keep their own batch sizes" {
   (baseline, candidate, pairs, batch) = each((1.9e-3, 0.9e-3, 126, 3), (2e-3, 3e-6, 128, 700))
-  report = steady(timer, baseline, candidate)
+  report = compare_steady(timer, baseline, candidate)
   expect report.verdict() == :lower and report.pairs.readings == pairs
   expect (report.batches.baseline, report.batches.candidate) == (1, batch)
 }
@@ -49,13 +35,13 @@ test "sizes are matched at the first look, even for means exactly twice apart, a
   goal = each(settle.Goal.relative(0.01), :absolute(1e-4))
   (short, long) = (F64(1).ldexp(-10), F64(1).ldexp(-9))
   (baseline, candidate) = each((short, long), (long, short))
-  report = steady(Options { ..timer, goal }, baseline, candidate)
+  report = compare_steady(Options { ..timer, goal }, baseline, candidate)
   expect report.batches == PerVersion { baseline: 3, candidate: 3 }
   expect (report.pairs.warm_up, report.pairs.kept) == (101, 125) and report.outcome is :settled(_)
 }
 
 test "a look that keeps no pairs matches no sizes" {
-  report = steady(Options { ..timer, min_readings: 1 }, 2e-3, 3e-6)
+  report = compare_steady(Options { ..timer, min_readings: 1 }, 2e-3, 3e-6)
   expect report.batches == PerVersion { baseline: 1, candidate: 700 }
 }
 
@@ -68,7 +54,7 @@ test "a matched pair has to fit the budget, like any that has grown" {
     (Budget { seconds: 0.3985 }, :seconds, 102),
   )
 
-  report = steady(Options { ..timer, budget }, 1.2e-3, 0.9e-3)
+  report = compare_steady(Options { ..timer, budget }, 1.2e-3, 0.9e-3)
   expect (report.pairs.readings, report.pairs.warm_up) == (pairs, 101)
   expect report.outcome
     == :out_of_budget(limit, if pairs == 101 { :too_short } else { :too_few_readings })
@@ -82,9 +68,10 @@ test "no fixed cost or cold start makes a function differ from itself" (
   is_ratio: Bool,
 ) {
   goal: settle.Goal = if is_ratio { :relative(0.01) } else { :absolute(1e-6) }
-  report = run(Options { ..timer, goal }, (_, count, at) => {
-    1e-6 * (F64(fixed) + (1.0 + F64(cost)) * count + 4.0 * F64(cold.get(at) else 0))
-  })
+  report = drive_pairs(Options { ..timer, goal }, (_, at, count) => {
+    ticks = F64(fixed) + (1.0 + F64(cost)) * count + 4.0 * F64(cold.get(at) else 0)
+    Batch { total: 1e-6 * ticks }
+  }).report
 
   expect report.verdict() == :no_difference_shows
 }

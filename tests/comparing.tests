@@ -1,38 +1,11 @@
 // How a comparison runs and ends, as a user sees it.
 import math { tau }
 import random
-import settle { Budget, Comparison, ComparisonReport, Estimate, Options, PerVersion, Version }
-
-const timer = Options { source: :timer(1e-6) }
-
-data Run { requests: List<(Version, Int)>, report: ComparisonReport }
-
-// `baseline` and `candidate` give one repetition's result, from the pair's position.
-fn run(options: Options, baseline: fn(Int) -> F64, candidate: fn(Int) -> F64) -> Run {
-  var comparison = Comparison.new(options), requests = List<(Version, Int)>()
-  loop {
-    match comparison.next {
-      :run(version, repetitions) => {
-        pair = requests.size / 2
-        requests.push((version, repetitions))
-        value = if version is :baseline { baseline(pair) } else { candidate(pair) }
-        comparison.record(value * F64(repetitions))
-      }
-      :done(report) => return Run { requests, report }
-    }
-  }
-}
-
-fn Run.batches(self, version: Version) -> List<Int> {
-  @requests.filter(request => request.0 == version).map(request => request.1)
-}
-
-fn is_about(estimate: Estimate, mean: F64, half_width: F64, tolerance: F64) -> Bool {
-  estimate.mean.is_near(mean, tolerance) and estimate.half_width.is_near(half_width, tolerance)
-}
+import settle { Budget, Comparison, ComparisonReport, Estimate, Options, PerVersion }
+import ./helpers { Jammed, PairedRun, compare, headline, is_about, jam, simulation, timer, weekly }
 
 test "the order alternates, and a faster candidate settles at its ratio" {
-  Run { requests, report } = run(timer, _ => 0.010, _ => 0.008)
+  PairedRun { requests, report } = compare(timer, _ => 0.010, _ => 0.008)
   expect requests[..6].map(request => request.0.name).join(" ")
     == "baseline candidate candidate baseline baseline candidate"
 
@@ -42,19 +15,19 @@ test "the order alternates, and a faster candidate settles at its ratio" {
 }
 
 test "an absolute goal gives a difference" {
-  report = run(Options { ..timer, goal: :absolute(1e-4) }, _ => 0.010, _ => 0.008).report
+  report = compare(Options { ..timer, goal: :absolute(1e-4) }, _ => 0.010, _ => 0.008).report
   expect report.outcome is :settled(estimate) and is_about(estimate, -0.002, 2e-6, 1e-12)
   expect not report.is_ratio and report.verdict() == :lower
 }
 
 test "each version has its own batch size" {
-  fast = run(timer, _ => 2e-3, _ => 3e-6)
+  fast = compare(timer, _ => 2e-3, _ => 3e-6)
   expect fast.batches(:candidate) == [1, 10, 100] + List.filled(125, 700)
   expect fast.batches(:baseline) == List.filled(128, 1)
   expect (fast.report.pairs.readings, fast.report.pairs.warm_up) == (128, 3)
   expect fast.report.outcome is :settled(estimate) and estimate.mean.is_near(0.0015, 1e-12)
 
-  slow = run(timer, _ => 3e-6, _ => 2e-3).report
+  slow = compare(timer, _ => 3e-6, _ => 2e-3).report
   expect slow.pairs == fast.report.pairs and slow.verdict() == :higher
   expect slow.batches == PerVersion { baseline: 700, candidate: 1 }
   expect slow.outcome is :settled(estimate) and estimate.mean.is_near(666.67, 0.005)
@@ -62,15 +35,18 @@ test "each version has its own batch size" {
 
 test "a late short reading starts both versions over, whether it's first in its pair or second" {
   cold = each(110, 111)
-  found = run(timer, _ => 0.002, pair => if pair < cold { 0.005 } else { 3e-5 })
+  found = compare(timer, _ => 0.002, pair => if pair < cold { 0.005 } else { 3e-5 })
   expect found.batches(:candidate)[cold..cold + 4] == [1, 10, 70, 70]
   expect (found.report.pairs.warm_up, found.report.pairs.kept) == (cold + 2, 125)
 }
 
 test "a warm-up in one version is trimmed from both" {
   goal = each(settle.Goal.relative(0.01), :absolute(1e-4))
-  report =
-    run(Options { ..timer, goal }, _ => 0.010, pair => if pair < 30 { 0.024 } else { 0.008 }).report
+  report = compare(
+    Options { ..timer, goal },
+    _ => 0.010,
+    pair => if pair < 30 { 0.024 } else { 0.008 },
+  ).report
 
   for reading in 0..60 { expect report.role(reading) == :warm_up }
   expect report.kept_means == PerVersion { baseline: 0.010, candidate: 0.008 }
@@ -84,20 +60,21 @@ test "a pair only starts if both batches fit, and it only settles with room for 
     (Budget { repetitions: 251 }, settle.Limit.repetitions),
   )
 
-  Run { requests, report } = run(Options { ..timer, budget }, _ => 0.010, _ => 0.008)
+  PairedRun { requests, report } = compare(Options { ..timer, budget }, _ => 0.010, _ => 0.008)
   expect requests.size == 250 and report.verdict() is none
   expect report.outcome is :out_of_budget(named, :unconfirmed(estimate))
     and named == limit
     and is_about(estimate, 0.8, 0.00018, 1e-7)
 
   roomy = Options { ..timer, budget: Budget { readings: 252, repetitions: 252 } }
-  expect run(roomy, _ => 0.010, _ => 0.008).report.verdict() == :lower
+  expect compare(roomy, _ => 0.010, _ => 0.008).report.verdict() == :lower
 }
 
 test "if the seconds run out in mid-pair, the lone reading is left over, even if it's too short" {
   (seconds, last) = each((0.185, 0.010), (0.18005, 0.0001))
   options = Options { ..timer, budget: Budget { seconds } }
-  Run { requests, report } = run(options, pair => if pair < 10 { 0.010 } else { last }, _ => 0.008)
+  PairedRun { requests, report } =
+    compare(options, pair => if pair < 10 { 0.010 } else { last }, _ => 0.008)
   expect requests.size == 21 and report.outcome == :out_of_budget(:seconds, :too_few_readings)
   expect report.has_lone_reading and report.pairs.left_over == 10
   expect (report.role(20), report.role(21), report.role(-1)) == (some(:left_over), none, none)
@@ -112,36 +89,31 @@ test "a grown pair has to fit the budget, and the first limit in its way is name
     each((3, 12, settle.Limit.readings), (4, 12, :repetitions), (4, 13, :seconds))
 
   options = Options { ..timer, budget: Budget { readings, repetitions, seconds: 2.0 } }
-  Run { requests, report } = run(options, _ => 1.0, _ => 0.0)
+  PairedRun { requests, report } = compare(options, _ => 1.0, _ => 0.0)
   expect requests.size == 2 and report.outcome == :out_of_budget(limit, :too_short)
 }
 
-fn simulation(goal: settle.Goal, readings: settle.Count) -> Options {
-  Options { source: :simulation, goal, budget: Budget { readings } }
-}
-
-fn weekly(pair: Int) -> F64 { F64(pair % 7) }
 fn raised_wave(pair: Int) -> F64 { weekly(pair) + 10.0 + (tau * F64(pair) / 1000.0).sin() }
 
 test "versions that vary alike never varied, unless an event's size is given" {
   options = simulation(:absolute(0.5), 4000)
-  expect run(options, weekly, weekly).report.outcome == :out_of_budget(:readings, :never_varied)
+  expect compare(options, weekly, weekly).report.outcome == :out_of_budget(:readings, :never_varied)
 
-  report = run(Options { ..options, event_size: 100.0 }, weekly, weekly).report
+  report = compare(Options { ..options, event_size: 100.0 }, weekly, weekly).report
   expect report.pairs.readings == 757 and report.verdict() == :no_difference_shows
   expect report.outcome is :settled(estimate) and is_about(estimate, 0.0, 0.3957, 0.00005)
 }
 
 test "a ratio needs means above 0" {
   options = simulation(:relative(0.01), 4000)
-  report = run(options, pair => weekly(pair) - 10.0, pair => weekly(pair) - 10.0).report
+  report = compare(options, pair => weekly(pair) - 10.0, pair => weekly(pair) - 10.0).report
   expect report.outcome == :out_of_budget(:readings, :mean_not_positive)
   expect report.rough_result is none
   expect headline(report).ends_with("out. A ratio needs means above 0, so use an absolute goal.")
 }
 
 test "a difference settles through a drift, once half of the budget's batches are spent" {
-  report = run(simulation(:absolute(5.0), 8000), weekly, raised_wave).report
+  report = compare(simulation(:absolute(5.0), 8000), weekly, raised_wave).report
   expect report.pairs.readings == 2892 and report.verdict() == :higher
   expect report.outcome is :settled(estimate)
     and estimate.covers_drift
@@ -158,7 +130,7 @@ test "an interval that touches a tie shows no difference" {
   )
 
   estimate = Estimate { mean: offset + if is_ratio { 1.0 } else { 0.0 }, half_width: 0.25 }
-  report = run(timer, _ => 0.010, _ => 0.008).report
+  report = compare(timer, _ => 0.010, _ => 0.008).report
   expect ComparisonReport { ..report, is_ratio, outcome: :settled(estimate) }.verdict() == verdict
 }
 
@@ -171,42 +143,40 @@ test "a comparison refuses what a single run does, and is charged for extra time
   expect comparison.readings().size == 1
 }
 
-fn headline(report: ComparisonReport) -> Text { "{report}".lines()[0] }
-
 test "a timed comparison prints its ratio or difference, and its verdict" {
-  expect "{run(timer, _ => 0.010, _ => 0.008).report}" == """
+  expect "{compare(timer, _ => 0.010, _ => 0.008).report}" == """
     Settled at a ratio of 0.8 ± 0.00018. The candidate is faster.
     125 pairs: 0 warm-up, 125 kept in 125 groups of 1, 0 left over. Batch sizes 1 and 1.
     """
 
-  expect "{run(timer, _ => 3e-6, _ => 2e-3).report}" == """
+  expect "{compare(timer, _ => 3e-6, _ => 2e-3).report}" == """
     Settled at a ratio of 666.67 ± 0.65. The candidate is slower.
     128 pairs: 3 warm-up, 125 kept in 125 groups of 1, 0 left over. Batch sizes 700 and 1.
     """
 
   absolute = Options { ..timer, goal: :absolute(1e-4) }
-  expect headline(run(absolute, _ => 0.010, _ => 0.008).report)
+  expect headline(compare(absolute, _ => 0.010, _ => 0.008).report)
     == "Settled at a difference of -2 ± 0.002 ms. The candidate is faster."
 
-  expect headline(run(absolute, _ => 0.010, _ => 0.010).report)
+  expect headline(compare(absolute, _ => 0.010, _ => 0.010).report)
     == "Settled at a difference of 0 ± 2 µs. No difference shows."
 }
 
 test "a simulated comparison says lower and higher, and whether it covers a drift" {
   sized = Options { ..simulation(:absolute(0.5), 4000), event_size: 100.0 }
-  expect headline(run(sized, weekly, weekly).report)
+  expect headline(compare(sized, weekly, weekly).report)
     == "Settled at a difference of 0 ± 0.4. No difference shows."
 
-  expect headline(run(sized, weekly, pair => weekly(pair) - 1.0).report)
+  expect headline(compare(sized, weekly, pair => weekly(pair) - 1.0).report)
     == "Settled at a difference of -1 ± 0.4. The candidate is lower."
 
-  expect headline(run(simulation(:absolute(5.0), 8000), weekly, raised_wave).report)
+  expect headline(compare(simulation(:absolute(5.0), 8000), weekly, raised_wave).report)
     == "Settled at a difference of 10 ± 1, which covers a drift. The candidate is higher."
 }
 
 test "a lone reading is in the printed report" {
   options = Options { ..timer, budget: Budget { seconds: 0.185 } }
-  expect "{run(options, _ => 0.010, _ => 0.008).report}" == """
+  expect "{compare(options, _ => 0.010, _ => 0.008).report}" == """
     Not settled: the budget of seconds ran out. There were too few readings to judge. Their rough ratio is 0.8.
     10 pairs: 0 warm-up, 0 kept, 10 left over. The last reading has no pair, and is left over by itself. Batch sizes 1 and 1.
     """
@@ -215,27 +185,27 @@ test "a lone reading is in the printed report" {
 test "an unsettled comparison says whether its figures are ratios or differences" {
   ratios = Options { ..timer, budget: Budget { readings: 251 } }
   differences = Options { ..ratios, goal: :absolute(1e-4) }
-  expect headline(run(ratios, _ => 0.010, _ => 0.008).report)
+  expect headline(compare(ratios, _ => 0.010, _ => 0.008).report)
     == "Not settled: the budget of readings ran out. "
       + "A ratio of 0.8 ± 0.00018 is within the goal, but unconfirmed."
 
-  spiked = run(differences, _ => 0.010, pair => if pair == 80 { 0.02 } else { 0.008 }).report
+  spiked = compare(differences, _ => 0.010, pair => if pair == 80 { 0.02 } else { 0.008 }).report
   expect headline(spiked)
     == "Not settled: the budget of readings ran out. "
       + "A difference of -1.9 ± 0.49 ms is wider than the goal."
 
-  expect headline(run(ratios, _ => 0.010, pair => 0.004 + F64(pair) * 1e-5).report)
+  expect headline(compare(ratios, _ => 0.010, pair => 0.004 + F64(pair) * 1e-5).report)
     == "Not settled: the readings kept shifting, between ratios of 0.463 and 0.523, "
       + "until the budget of readings ran out. Their rough ratio is 0.493."
 
-  expect headline(run(differences, _ => 0.010, pair => 0.004 + F64(pair) * 1e-5).report)
+  expect headline(compare(differences, _ => 0.010, pair => 0.004 + F64(pair) * 1e-5).report)
     == "Not settled: the readings kept shifting, between differences of -5.38 ms and -4.78 ms, "
       + "until the budget of readings ran out. Their rough difference is -5.07 ms."
 }
 
 test "one call does what the loop does" {
   report = settle.compare(timer, count => F64(count) * 2e-3, count => F64(count) * 3e-6)
-  expect report == run(timer, _ => 2e-3, _ => 3e-6).report
+  expect report == compare(timer, _ => 2e-3, _ => 3e-6).report
 }
 
 test "shared random numbers cancel the noise that they share" {
@@ -244,10 +214,6 @@ test "shared random numbers cancel the noise that they share" {
   report = settle.compare(options, _ => 100.0 + one.normal(), _ => 90.0 + 1.01 * other.normal())
   expect report.verdict() == :lower and report.pairs.readings <= 200
 }
-
-type Jammed {}
-
-fn jam() -> F64 { fail Jammed {} }
 
 test "either version's own failure ends the comparison" {
   expect settle.compare(timer, _ => jam(), _ => 1.0) fails Jammed {}

@@ -1,7 +1,7 @@
 // Readings that are marked as disturbed, as a user sees them.
 import random
 import settle { Budget, Comparison, ComparisonReport, Estimate, Options, Role, Sampler }
-import ./helpers { Run, run_marked, timer }
+import ./helpers { Batch, Run, drive_pairs, run_marked, timer }
 
 fn stall(at: Int) -> F64 {
   if at == 50 { 2.0 } else { 0.010 }
@@ -84,19 +84,12 @@ test "a marked reading isn't the variety that a simulation needs" {
 }
 
 // The baseline takes 10 ms and the candidate 8 ms, except in the readings that have `odd_costs`.
-fn compare(options: Options, marked: [Int], odd_costs: [(Int, F64)]) -> ComparisonReport {
-  var comparison = Comparison.new(options)
-  loop {
-    at = comparison.readings().size
-    match comparison.next {
-      :run(version, repetitions) => {
-        usual = if version is :baseline { 0.010 } else { 0.008 }
-        cost = odd_costs.first_where(odd => odd.0 == at)?.1 else usual
-        comparison.record(cost * F64(repetitions), is_disturbed: marked.has(at))
-      }
-      :done(report) => return report
-    }
-  }
+fn compare_marked(options: Options, marked: [Int], odd_costs: [(Int, F64)]) -> ComparisonReport {
+  drive_pairs(options, (version, at, count) => {
+    usual = if version is :baseline { 0.010 } else { 0.008 }
+    cost = odd_costs.first_where(odd => odd.0 == at)?.1 else usual
+    Batch { total: cost * count, is_disturbed: marked.has(at) }
+  }).report
 }
 
 test "the pair after an odd number of marked ones is left over too, and isn't counted as disturbed" {
@@ -106,7 +99,7 @@ test "the pair after an odd number of marked ones is left over too, and isn't co
     ([100, 102], "2 readings were"),
   )
 
-  report = compare(timer, marked, [(100, 1.0)])
+  report = compare_marked(timer, marked, [(100, 1.0)])
   expect left_over_pairs(report) == [50, 51]
   expect "{report}" == """
     Settled at a ratio of 0.8 ± 0.00018. The candidate is faster.
@@ -115,7 +108,7 @@ test "the pair after an odd number of marked ones is left over too, and isn't co
 }
 
 test "a pair that's left out for its order ends a row of marked ones" {
-  report = compare(timer, [100, 104], [(100, 1.0)])
+  report = compare_marked(timer, [100, 104], [(100, 1.0)])
   expect left_over_pairs(report) == [50, 51, 52, 53]
   expect report.pairs.readings == 129 and report.verdict() == :lower
 }
@@ -128,17 +121,11 @@ fn left_over_pairs(report: ComparisonReport) -> List<Int> {
 
 // The versions are equal, and the second batch of each pair runs 5% faster.
 fn compare_equals(marked_every: Int, seed: Int) -> ComparisonReport {
-  var comparison = Comparison.new(timer), rng = random.new(seed)
-  loop {
-    at = comparison.readings().size
-    match comparison.next {
-      :run(_, repetitions) => {
-        cost = 0.010 * (1.0 + 0.01 * rng.normal()) * if at % 2 == 1 { 0.95 } else { 1.0 }
-        comparison.record(cost * F64(repetitions), is_disturbed: at % marked_every == 0)
-      }
-      :done(report) => return report
-    }
-  }
+  var rng = random.new(seed)
+  drive_pairs(timer, (_, at, count) => {
+    cost = 0.010 * (1.0 + 0.01 * rng.normal()) * if at % 2 == 1 { 0.95 } else { 1.0 }
+    Batch { total: cost * count, is_disturbed: at % marked_every == 0 }
+  }).report
 }
 
 test "marks that keep step with the order don't make equal versions differ" {
@@ -153,7 +140,7 @@ test "a mark in every other pair leaves none to keep" {
 
 test "one marked reading takes its pair and the next with it, and grows no batch" {
   (marked, other) = each((100, 101), (101, 100), (102, 103), (103, 102))
-  report = compare(timer, [marked], [(marked, each(0.0, 1.0)), (other, 0.5)])
+  report = compare_marked(timer, [marked], [(marked, each(0.0, 1.0)), (other, 0.5)])
   expect report.role(marked) == :left_over and report.role(other) == :left_over
   expect report.disturbed == [marked] and report.verdict() == :lower
   expect report.kept_means == settle.PerVersion { baseline: 0.010, candidate: 0.008 }
@@ -165,21 +152,21 @@ test "one marked reading takes its pair and the next with it, and grows no batch
 test "a short reading grows its batch though the other of its pair is marked, however long that took" {
   // A second stall of 20 s wouldn't fit the budget. The baseline only grows at the first look.
   options = Options { ..timer, budget: Budget { seconds: 35.0 } }
-  report = compare(options, [0], [(0, each(0.0, 20.0)), (1, 0.0005)])
+  report = compare_marked(options, [0], [(0, each(0.0, 20.0)), (1, 0.0005)])
   expect report.batches == settle.PerVersion { baseline: 4, candidate: 4 }
   expect report.repetitions == 2 + 101 * (1 + 4) + 125 * (4 + 4)
   expect (report.pairs.warm_up, report.pairs.kept) == (102, 125) and report.verdict() == :lower
 }
 
 test "a short reading in a pair that's left out for its order still grows its batch" {
-  report = compare(timer, [0], [(2, 0.0005), (3, 0.0005)])
+  report = compare_marked(timer, [0], [(2, 0.0005), (3, 0.0005)])
   expect report.batches == settle.PerVersion { baseline: 4, candidate: 4 }
   expect (report.pairs.warm_up, report.pairs.kept, report.pairs.left_over) == (2, 125, 0)
 }
 
 test "a marked reading can use up the seconds, in mid-pair or at a pair's end" {
   marked = each(20, 21)
-  report = compare(timer, [marked], [(marked, 30.0)])
+  report = compare_marked(timer, [marked], [(marked, 30.0)])
   expect report.outcome == :out_of_budget(:seconds, :too_few_readings)
   expect report.readings() == marked + 1 and report.role(marked) == :left_over
   expect report.rough_result is some(ratio) and ratio.is_near(0.8, 1e-12)
@@ -188,7 +175,7 @@ test "a marked reading can use up the seconds, in mid-pair or at a pair's end" {
 
 test "a comparison with a mark in every pair has too few to judge" {
   options = Options { ..timer, budget: Budget { readings: 40 } }
-  report = compare(options, List.filled_by(20, pair => 2 * pair), [])
+  report = compare_marked(options, List.filled_by(20, pair => 2 * pair), [])
   expect report.outcome == :out_of_budget(:readings, :too_few_readings)
   expect report.pairs.left_over == 20 and report.rough_result is none and report.kept_means is none
 }

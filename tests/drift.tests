@@ -1,8 +1,8 @@
 // When readings that move may still settle, as a user sees it.
 import math { tau }
 import random
-import settle { Budget, Comparison, Estimate, Options, Report }
-import ./helpers { Batch, drive, headline, run, run_marked, simulation, timer }
+import settle { Budget, Estimate, Options, Report }
+import ./helpers { Batch, drive, drive_pairs, headline, run, run_marked, simulation, timer }
 
 const loose = simulation(:relative(0.05), 4000)
 
@@ -114,18 +114,14 @@ test "a comparison's drift interval waits in the same way, and left-out pairs do
   )
 
   goal = each(settle.Goal.relative(0.05), :absolute(5.0))
-  var comparison =
-    Comparison.new(Options { ..loose, goal, event_size: 0.0, first_batch: 3, budget })
-  while comparison.next is :run(version, _) {
-    at = comparison.readings().size
+  options = Options { ..loose, goal, event_size: 0.0, first_batch: 3, budget }
+  report = drive_pairs(options, (version, at, count) => {
     value = if version is :baseline { 100.0 } else { wave(at / 2 - 2) }
-    comparison.record(3.0 * value, extra_seconds: 1.0, is_disturbed: at == 0)
-  }
+    Batch { total: count * value, extra_seconds: 1.0, is_disturbed: at == 0 }
+  }).report
 
-  expect comparison.next is :done(report)
-    and report.outcome is :settled(estimate)
-    and estimate.covers_drift
-    and report.pairs.readings == pairs
+  expect report.outcome is :settled(estimate) and estimate.covers_drift
+  expect report.pairs.readings == pairs
 }
 
 test "a drift interval at the budget's end is unconfirmed" {

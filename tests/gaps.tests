@@ -1,7 +1,7 @@
 // Checks that arbitrary readings come to the same, with or without disturbed ones among them.
 import random
-import settle { Budget, Comparison, ComparisonReport, Options, Report, Role }
-import ./helpers { Batch, drive }
+import settle { Budget, ComparisonReport, Options, Report, Role }
+import ./helpers { Batch, drive, drive_pairs }
 
 // The work starts at one level and jumps to another, so there are warm-ups and sudden speed-ups.
 data Setup {
@@ -104,33 +104,25 @@ fn left_out(stalls: [F64?]) -> List<F64?> {
 
 // `place` is the reading that's marked in each disturbed pair. The others that are left out are
 // long enough.
-fn compare(setup: Setup, seed: Int, stalls: [F64?], place: Int) -> ComparisonReport {
-  var comparison = Comparison.new(setup.options()), rng = random.new(seed), clean = 0
+fn Setup.compare(self, seed: Int, stalls: [F64?], place: Int) -> ComparisonReport {
+  var rng = random.new(seed), clean = 0
   var costs = settle.PerVersion { baseline: 0.0, candidate: 0.0 }
   gaps = left_out(stalls)
-  loop {
-    at = comparison.readings().size
-    match comparison.next {
-      :run(_, _) if gaps.get(at / 2) is some(some(total)) => {
-        is_disturbed = at % 2 == place and stalls.get(at / 2) is some(some(_))
-        comparison.record(
-          if is_disturbed { total } else { 1e6 + total },
-          is_disturbed: is_disturbed,
-        )
-      }
-      :run(version, repetitions) => {
-        if at % 2 == 0 {
-          costs.baseline = setup.cost(clean, edit rng)
-          costs.candidate = setup.cost(clean / 2, edit rng)
-        }
-
-        extra_seconds = if at % 2 == 0 { 0.0 } else { setup.extra_seconds(clean) }
-        comparison.record(F64(repetitions) * costs.of(version), extra_seconds)
-        clean += at % 2
-      }
-      :done(report) => return report
+  drive_pairs(@options(), (version, at, count) => {
+    if gaps.get(at / 2) is some(some(total)) {
+      is_disturbed = at % 2 == place and stalls.get(at / 2) is some(some(_))
+      return Batch { total: if is_disturbed { total } else { 1e6 + total }, is_disturbed }
     }
-  }
+
+    if at % 2 == 0 {
+      costs.baseline = @cost(clean, edit rng)
+      costs.candidate = @cost(clean / 2, edit rng)
+    }
+
+    extra_seconds = if at % 2 == 0 { 0.0 } else { @extra_seconds(clean) }
+    clean += at % 2
+    Batch { total: count * costs.of(version), extra_seconds }
+  }).report
 }
 
 test "disturbed pairs change nothing in a comparison but its counts" (
@@ -139,7 +131,7 @@ test "disturbed pairs change nothing in a comparison but its counts" (
   drawn: [Stall],
 ) {
   (stalls, place) = (schedule(drawn), each(0, 1))
-  (marked, plain) = (compare(setup, seed, stalls, place), compare(setup, seed, [], place))
+  (marked, plain) = (setup.compare(seed, stalls, place), setup.compare(seed, [], place))
   expect (marked.outcome, marked.rough_result, marked.kept_means, marked.batches)
     == (plain.outcome, plain.rough_result, plain.kept_means, plain.batches)
 

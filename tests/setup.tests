@@ -1,6 +1,6 @@
 // Batches that grow while most of their time is given as extra seconds, as a user sees them.
 import settle { Budget, Comparison, ComparisonReport, Options, Version }
-import ./helpers { Batch, Run, drive, timer }
+import ./helpers { Batch, Run, drive, drive_pairs, timer }
 
 // Each repetition takes 9 ns. `extra` gives a batch's extra seconds, from its repetitions and its
 // position.
@@ -9,22 +9,19 @@ fn run_with_setup(options: Options, extra: fn(F64, Int) -> F64) -> Run {
 }
 
 // The same for two versions, whose repetitions take `cost`. `marked` is a reading that's disturbed.
-fn compare(
+fn compare_with_setup(
   options: Options,
   cost: fn(Version) -> F64,
   extra: fn(F64, Int) -> F64,
   marked: Int? = none,
 ) -> ComparisonReport {
-  var comparison = Comparison.new(options)
-  loop {
-    at = comparison.readings().size
-    match comparison.next {
-      :run(version, batch) => {
-        comparison.record(F64(batch) * cost(version), extra(F64(batch), at), marked == at)
-      }
-      :done(report) => return report
+  drive_pairs(options, (version, at, count) => {
+    Batch {
+      total: count * cost(version),
+      extra_seconds: extra(count, at),
+      is_disturbed: marked == at,
     }
-  }
+  }).report
 }
 
 test "a batch isn't grown to one whose setup would outlast the seconds" {
@@ -36,7 +33,7 @@ test "a batch isn't grown to one whose setup would outlast the seconds" {
 }
 
 test "nor is a pair" {
-  report = compare(timer, _ => 9e-9, (count, _) => count * 0.5e-3)
+  report = compare_with_setup(timer, _ => 9e-9, (count, _) => count * 0.5e-3)
   expect report.outcome == :out_of_budget(:seconds, :too_short)
   expect report.pairs.readings == 5 and report.seconds.is_near(11.11, 0.005)
 }
@@ -48,10 +45,9 @@ test "a setup that's paid once doesn't end a run" {
 
 test "nor does one that's paid in any later batch, of a run or of a comparison" {
   once = each(0..10)
-  expect run_with_setup(timer, (_, at) => if at == once { 16.0 } else { 0.0 }).report.outcome
-    is :settled(_)
-  expect compare(timer, _ => 9e-9, (_, at) => if at == once { 16.0 } else { 0.0 }).outcome
-    is :settled(_)
+  alone = run_with_setup(timer, (_, at) => if at == once { 16.0 } else { 0.0 }).report
+  paired = compare_with_setup(timer, _ => 9e-9, (_, at) => if at == once { 16.0 } else { 0.0 })
+  expect alone.outcome is :settled(_) and paired.outcome is :settled(_)
 }
 
 test "a version's rate comes from its own readings, even if it isn't the one that grows" {
@@ -65,7 +61,7 @@ test "a version's rate comes from its own readings, even if it isn't the one tha
     (:candidate, 2, true),
   )
 
-  report = compare(
+  report = compare_with_setup(
     timer,
     version => if version == slow { 0.01 } else { 2e-5 },
     (_, at) => if settle.version_of(at) == slow { 11.0 } else { 0.0 },

@@ -1,26 +1,8 @@
 // Ratios of simulations whose readings can be below 0, as a user sees them. The seeds of the counts
 // are fixed, so they never vary.
 import random
-import settle { Budget, Comparison, ComparisonReport, Options }
-
-fn simulation(readings: settle.Count) -> Options {
-  Options { source: :simulation, goal: :relative(0.05), budget: Budget { readings } }
-}
-
-// `draw` gives the baseline's and the candidate's readings, from the pair's position.
-fn run(options: Options, draw: fn(Int) -> (F64, F64)) -> ComparisonReport {
-  var comparison = Comparison.new(options), drawn = (0.0, 0.0)
-  loop {
-    count = comparison.readings().size
-    match comparison.next {
-      :run(version, _) => {
-        if count % 2 == 0 { drawn = draw(count / 2) }
-        comparison.record(if version is :baseline { drawn.0 } else { drawn.1 })
-      }
-      :done(report) => return report
-    }
-  }
-}
+import settle { Budget, ComparisonReport, Options }
+import ./helpers { compare_draws, run, simulation }
 
 fn needs_means_above_0(report: ComparisonReport) -> Bool {
   report.outcome is :out_of_budget(_, :mean_not_positive)
@@ -29,7 +11,7 @@ fn needs_means_above_0(report: ComparisonReport) -> Bool {
 // The versions share a noisy profit, and the candidate makes 1.5 times as much of it.
 fn compare_profits(mean: F64, seed: Int) -> ComparisonReport {
   var rng = random.new(seed)
-  run(simulation(20_000), _ => {
+  compare_draws(simulation(:relative(0.05), 20_000), _ => {
     profit = mean + 100.0 * rng.normal()
     (profit, 1.5 * profit + 0.1 * rng.normal())
   })
@@ -52,10 +34,10 @@ test "a mean that's really below 0 seldom gets a verdict, in either version or b
   set_time_limit(120s)
   (baseline, candidate) = each((-5.0, -5.0), (-5.0, 500.0), (500.0, -5.0))
   stickiness = each(0.0, 0.5, 0.9)
-  options = Options { ..simulation(2000), goal: :relative(2.0) }
+  options = simulation(:relative(2.0), 2000)
   verdicts = List.filled_by(200, seed => {
     var rng = random.new(seed), shared = rng.normal()
-    run(options, _ => {
+    compare_draws(options, _ => {
       shared = stickiness * shared + (1.0 - stickiness * stickiness).sqrt() * rng.normal()
       (baseline + 100.0 * shared, 1.5 * (candidate + 100.0 * shared) + 0.1 * rng.normal())
     }).verdict()
@@ -68,12 +50,7 @@ test "a mean that's really below 0 seldom gets a verdict, in either version or b
 // an ordinary interval around them all.
 fn is_shown_above_0(values: [F64], options: Options) -> Bool? {
   count = settle.Count(values.size)
-  var used = 0
-  report = settle.measure(Options { ..options, budget: Budget { readings: count } }, _ => {
-    used += 1
-    values[used - 1]
-  })
-
+  report = run(Options { ..options, budget: Budget { readings: count } }, at => values[at])
   :out_of_budget(_, :too_wide(own) | :unconfirmed(own)) = report.outcome else return none
   if own.covers_drift or report.tally.kept < count { return none }
   values.all(value => value >= 0.0) or own.low() > 0.0
@@ -87,7 +64,7 @@ test "a ratio is refused just when a version's own run would leave its sign in d
 ) {
   confidence = each(0.5, 0.95, 0.999)
   options = Options {
-    ..simulation(256),
+    ..simulation(:relative(0.05), 256),
     min_readings: 128,
     confidence,
     event_size: F64(event_size),
@@ -99,7 +76,7 @@ test "a ratio is refused just when a version's own run would leave its sign in d
     (F64(baseline) + shared, F64(candidate) + shared + rng.normal())
   })
 
-  report = run(options, pair => pairs[pair])
+  report = compare_draws(options, pair => pairs[pair])
   if report.pairs.kept == 128
       and is_shown_above_0(pairs.map(pair => pair.0), options) is some(one)
       and is_shown_above_0(pairs.map(pair => pair.1), options) is some(other) {
@@ -108,13 +85,17 @@ test "a ratio is refused just when a version's own run would leave its sign in d
 }
 
 // These are judged once, when the budget ends.
-const at_400_pairs = Options { ..simulation(800), min_readings: 400, event_size: 0.0 }
+const at_400_pairs = Options {
+  ..simulation(:relative(0.05), 800),
+  min_readings: 400,
+  event_size: 0.0,
+}
 
 test "a steep change of speed in both versions hides the sign, if a kept reading is below 0" {
   (climb, lowest, is_refused) =
     each((0.01, -0.001, true), (0.01, -0.0, false), (0.001, -0.001, false))
 
-  report = run(at_400_pairs, pair => {
+  report = compare_draws(at_400_pairs, pair => {
     cost = if pair == 200 { lowest } else { (climb * F64(pair)).exp() }
     (cost, 2.0 * cost)
   })
@@ -127,7 +108,7 @@ test "a steep change of speed in both versions hides the sign, if a kept reading
 }
 
 test "a reading below 0 in the warm-up casts no doubt on the sign" {
-  report = run(at_400_pairs, pair => {
+  report = compare_draws(at_400_pairs, pair => {
     cost = (0.01 * F64(pair)).exp()
     (if pair == 0 { -1e6 } else { cost }, 2.0 * cost)
   })

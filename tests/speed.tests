@@ -2,7 +2,8 @@
 // vary.
 import math { tau }
 import random
-import settle { Comparison, ComparisonReport, Options }
+import settle { ComparisonReport, Options }
+import ./helpers { Batch, drive_pairs, timer }
 
 type Speed = wave | climb | fall | fade | cold_start | step_down
 
@@ -24,25 +25,16 @@ data Machine { speed: Speed, noise: F64 = 0.01, second: F64 = 0.95, stalls: F64 
 
 // The baseline takes 10 ms, and the candidate `ratio` times that, and `cold` times more at first.
 fn Machine.compare(self, ratio: F64, seed: Int, cold: F64 = 1.0) -> ComparisonReport {
-  var comparison = Comparison.new(Options { source: :timer(1e-6) }), rng = random.new(seed)
-  loop {
-    n = comparison.readings().size
-    match comparison.next {
-      :run(version, repetitions) => {
-        cost = if version is :baseline { 1.0 } else if n < 60 { ratio * cold } else { ratio }
-        factor = @speed.factor(F64(n)) * (1.0 + @noise * rng.normal())
-          * if n % 2 == 1 { @second } else { 1.0 }
+  var rng = random.new(seed)
+  drive_pairs(timer, (version, n, count) => {
+    cost = if version is :baseline { 1.0 } else if n < 60 { ratio * cold } else { ratio }
+    factor = @speed.factor(F64(n)) * (1.0 + @noise * rng.normal())
+      * if n % 2 == 1 { @second } else { 1.0 }
 
-        total = F64(repetitions) * 0.01 * cost * factor
-        if @stalls > 0.0 and rng.chance(@stalls) {
-          comparison.record(total + 0.05, is_disturbed: true)
-        } else {
-          comparison.record(total)
-        }
-      }
-      :done(report) => return report
-    }
-  }
+    total = count * 0.01 * cost * factor
+    is_disturbed = @stalls > 0.0 and rng.chance(@stalls)
+    Batch { total: if is_disturbed { total + 0.05 } else { total }, is_disturbed }
+  }).report
 }
 
 fn holds(report: ComparisonReport, ratio: F64) -> Bool {

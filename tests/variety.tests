@@ -1,51 +1,36 @@
 // Simulations whose versions differ only by a fixed amount or factor, as a user sees them.
 import random
-import settle { Budget, Comparison, ComparisonReport, Goal, Options, Outcome }
+import settle { Goal, Options, Outcome }
+import ./helpers { compare_draws, simulation, weekly }
 
 const never_varied = Outcome.out_of_budget(:readings, :never_varied)
 
-fn simulation(goal: Goal, readings: settle.Count = 4000) -> Options {
-  Options { source: :simulation, goal, budget: Budget { readings } }
-}
-
-// `draw` gives the baseline's and the candidate's readings, from the pair's position.
-fn run(options: Options, draw: fn(Int) -> (F64, F64)) -> ComparisonReport {
-  var comparison = Comparison.new(options), drawn = (0.0, 0.0)
-  loop {
-    count = comparison.readings().size
-    match comparison.next {
-      :run(version, _) => {
-        if count % 2 == 0 { drawn = draw(count / 2) }
-        comparison.record(if version is :baseline { drawn.0 } else { drawn.1 })
-      }
-      :done(report) => return report
-    }
-  }
-}
-
-fn weekly(pair: Int) -> F64 { F64(1 + pair % 7) }
-fn scaled(pair: Int) -> (F64, F64) { (weekly(pair), 1.1 * weekly(pair)) }
+fn daily_cost(pair: Int) -> F64 { 1.0 + weekly(pair) }
+fn scaled(pair: Int) -> (F64, F64) { (daily_cost(pair), 1.1 * daily_cost(pair)) }
 
 test "versions that differ by a fixed factor never varied, unless an event's size is given" {
-  expect run(simulation(:relative(0.01)), scaled).outcome == never_varied
+  expect compare_draws(simulation(:relative(0.01), 4000), scaled).outcome == never_varied
 
   // These differences really move, and every other obstacle comes first.
-  expect run(simulation(:absolute(0.5)), scaled).outcome
+  expect compare_draws(simulation(:absolute(0.5), 4000), scaled).outcome
     == :out_of_budget(:readings, :still_correlated)
 
-  report = run(Options { ..simulation(:relative(0.01)), event_size: 0.0 }, scaled)
+  report = compare_draws(Options { ..simulation(:relative(0.01), 4000), event_size: 0.0 }, scaled)
   expect report.pairs.readings == 125
   expect report.outcome is :settled(estimate) and estimate.mean.is_near(1.1, 1e-12)
 }
 
 test "versions that differ by a fixed amount never varied, however the sums round" {
-  report = run(simulation(:absolute(0.5)), pair => (weekly(pair) / 10.0, weekly(pair) / 10.0 + 0.3))
+  report = compare_draws(
+    simulation(:absolute(0.5), 4000),
+    pair => (daily_cost(pair) / 10.0, daily_cost(pair) / 10.0 + 0.3),
+  )
   expect report.outcome == never_varied
 }
 
 test "a fixed amount or factor counts with either goal" {
   (factor, amount) = each((1.0, 0.3), (1.1, 0.0))
-  report = run(simulation(each(Goal.absolute(0.5), :relative(0.5))), pair => {
+  report = compare_draws(simulation(each(Goal.absolute(0.5), :relative(0.5)), 4000), pair => {
     cost = F64(1 + pair % 2) / 10.0
     (cost, cost * factor + amount)
   })
@@ -57,7 +42,7 @@ test "a candidate isn't called higher before the baseline's rare loss has come" 
   set_time_limit(120s)
   for seed in 0..200 {
     var rng = random.new(seed)
-    report = run(simulation(:absolute(0.5), 8000), _ => {
+    report = compare_draws(simulation(:absolute(0.5), 8000), _ => {
       cost = 5.0 + 10.0 * rng.float()
       (cost + if rng.chance(0.002) { 1000.0 } else { 0.0 }, cost + 0.3)
     })
@@ -73,7 +58,7 @@ test "a fixed amount or factor holds to within a part in 10^12 of the largest ke
 
   // Each baseline comes twice, with an error to either side.
   largest = max(6.0, (6.0 * factor + amount).abs())
-  report = run(simulation(:absolute(10.0 * unit), 400), pair => {
+  report = compare_draws(simulation(:absolute(10.0 * unit), 400), pair => {
     baseline = F64(pair / 2 % 2 * 6)
     error = share * largest * if pair % 2 == 0 { 1.0 } else { -1.0 }
     (baseline * unit, (baseline * factor + amount + error) * unit)
@@ -83,8 +68,8 @@ test "a fixed amount or factor holds to within a part in 10^12 of the largest ke
 }
 
 test "versions that only parted in the warm-up never varied" {
-  report =
-    run(simulation(:relative(0.01)), pair => if pair < 4 { (1.0, 900.0) } else { scaled(pair) })
+  options = simulation(:relative(0.01), 4000)
+  report = compare_draws(options, pair => if pair < 4 { (1.0, 900.0) } else { scaled(pair) })
   expect report.outcome == never_varied
 }
 
@@ -93,7 +78,7 @@ test "rounding isn't reported as a shift, a correlation or a long warm-up" {
   start = each(0.0, 1e5)  // Readings that fall from this are rounded less and less.
   for seed in 0..50 {
     var rng = random.new(seed)
-    report = run(simulation(goal, 1000), pair => {
+    report = compare_draws(simulation(goal, 1000), pair => {
       cost = 5.0 + 10.0 * rng.normal() + start / F64(pair + 1)
       (cost, cost * factor + amount)
     })
@@ -104,13 +89,14 @@ test "rounding isn't reported as a shift, a correlation or a long warm-up" {
 
 test "a real shift or a long warm-up, and too few pairs, still come before never varied" {
   options = simulation(:absolute(0.5), 400)
-  expect run(options, pair => (F64(pair), 1.1 * F64(pair))).outcome is :kept_shifting(_, _)
-  expect run(
+  expect compare_draws(options, pair => (F64(pair), 1.1 * F64(pair))).outcome
+    is :kept_shifting(_, _)
+  expect compare_draws(
     options,
-    pair => (weekly(pair), weekly(pair) + if pair < 90 { 9.0 } else { 4.0 }),
+    pair => (daily_cost(pair), daily_cost(pair) + if pair < 90 { 9.0 } else { 4.0 }),
   ).outcome == :out_of_budget(:readings, :long_warm_up)
 
-  falling = run(Options { ..options, min_readings: 1000 }, pair => {
+  falling = compare_draws(Options { ..options, min_readings: 1000 }, pair => {
     cost = 1e5 / F64(pair + 1)
     (cost, cost + 0.3)
   })
@@ -129,7 +115,7 @@ test "no fixed amount or factor gives an interval" (
   var rng = random.new(seed)
   unit = F64(10).powi(power)
   goal: Goal = if is_ratio { :relative(1e6) } else { :absolute(1e9 * unit) }
-  report = run(simulation(goal, 400), _ => {
+  report = compare_draws(simulation(goal, 400), _ => {
     cost = F64(rng.choice(costs) else 1) / 7.0 * unit
     (cost, if is_factor { cost * (F64(change) / 30.0) } else { cost + F64(change) / 30.0 * unit })
   })
