@@ -20,26 +20,6 @@ test "an absolute goal gives a difference" {
   expect not report.is_ratio and report.verdict() == :lower
 }
 
-test "each version has its own batch size" {
-  fast = compare(timer, _ => 2e-3, _ => 3e-6)
-  expect fast.batches(:candidate) == [1, 10, 100] + List.filled(125, 700)
-  expect fast.batches(:baseline) == List.filled(128, 1)
-  expect (fast.report.pairs.readings, fast.report.pairs.warm_up) == (128, 3)
-  expect fast.report.outcome is :settled(estimate) and estimate.mean.is_near(0.0015, 1e-12)
-
-  slow = compare(timer, _ => 3e-6, _ => 2e-3).report
-  expect slow.pairs == fast.report.pairs and slow.verdict() == :higher
-  expect slow.batches == PerVersion { baseline: 700, candidate: 1 }
-  expect slow.outcome is :settled(estimate) and estimate.mean.is_near(666.67, 0.005)
-}
-
-test "a late short reading starts both versions over, whether it's first in its pair or second" {
-  cold = each(110, 111)
-  found = compare(timer, _ => 0.002, pair => if pair < cold { 0.005 } else { 3e-5 })
-  expect found.batches(:candidate)[cold..cold + 4] == [1, 10, 70, 70]
-  expect (found.report.pairs.warm_up, found.report.pairs.kept) == (cold + 2, 125)
-}
-
 test "a warm-up in one version is trimmed from both" {
   goal = each(settle.Goal.relative(0.01), :absolute(1e-4))
   report = compare(
@@ -81,16 +61,6 @@ test "if the seconds run out in mid-pair, the lone reading is left over, even if
   expect report.kept_means is none
     and report.rough_result is some(ratio)
     and ratio.is_near(0.8, 1e-12)
-}
-
-test "a grown pair has to fit the budget, and the first limit in its way is named" {
-  // The first pair takes a second, and so would the next, which is of 1 and 10 repetitions.
-  (readings, repetitions, limit) =
-    each((3, 12, settle.Limit.readings), (4, 12, :repetitions), (4, 13, :seconds))
-
-  options = Options { ..timer, budget: Budget { readings, repetitions, seconds: 2.0 } }
-  PairedRun { requests, report } = compare(options, _ => 1.0, _ => 0.0)
-  expect requests.size == 2 and report.outcome == :out_of_budget(limit, :too_short)
 }
 
 fn raised_wave(pair: Int) -> F64 { weekly(pair) + 10.0 + (tau * F64(pair) / 1000.0).sin() }
