@@ -2,7 +2,10 @@
 import math { tau }
 import random
 import settle { Budget, Estimate, Options, Report }
-import ./helpers { Batch, drive, drive_pairs, headline, run, run_marked, simulation, timer }
+import ./helpers {
+  Batch, compare, drive, drive_pairs, headline, is_about, run, run_marked, simulation, timer,
+  weekly,
+}
 
 const loose = simulation(:relative(0.05), 4000)
 
@@ -30,6 +33,19 @@ test "a wave inside the goal settles at the second look past half of the budget"
     Settled at 100 ± 1, which covers a drift.
     2,892 readings: 0 warm-up, 2,816 kept in 22 groups of 128, 76 left over. Batch size 1.
     """
+}
+
+fn raised_wave(pair: Int) -> F64 { weekly(pair) + 10.0 + (tau * F64(pair) / 1000.0).sin() }
+
+test "a difference settles through a drift, once half of the budget's batches are spent" {
+  report = compare(simulation(:absolute(5.0), 8000), weekly, raised_wave).report
+  expect report.pairs.readings == 2892 and report.verdict() == :higher
+  expect report.outcome is :settled(estimate)
+    and estimate.covers_drift
+    and is_about(estimate, 10.0339, 1.0071, 0.00005)
+
+  expect headline(report)
+    == "Settled at a difference of 10 ± 1, which covers a drift. The candidate is higher."
 }
 
 test "a wave that's wider than the goal keeps shifting" {

@@ -9,6 +9,11 @@ pub fn simulation(goal: Goal, readings: settle.Count) -> Options {
   Options { source: :simulation, goal, budget: Budget { readings } }
 }
 
+// A simulation that has no rare events, so a constant can settle.
+pub fn without_events(budget: Budget) -> Options {
+  Options { source: :simulation, event_size: 0.0, budget }
+}
+
 // Repeats 0 to 6.
 pub fn weekly(at: Int) -> F64 { F64(at % 7) }
 

@@ -2,10 +2,18 @@
 // are fixed, so they never vary.
 import random
 import settle { Budget, ComparisonReport, Options }
-import ./helpers { compare_draws, run, simulation }
+import ./helpers { compare, compare_draws, headline, run, simulation, weekly }
 
 fn needs_means_above_0(report: ComparisonReport) -> Bool {
   report.outcome is :out_of_budget(_, :mean_not_positive)
+}
+
+test "a ratio needs means above 0" {
+  options = simulation(:relative(0.01), 4000)
+  report = compare(options, pair => weekly(pair) - 10.0, pair => weekly(pair) - 10.0).report
+  expect report.outcome == :out_of_budget(:readings, :mean_not_positive)
+  expect report.rough_result is none
+  expect headline(report).ends_with("out. A ratio needs means above 0, so use an absolute goal.")
 }
 
 // The versions share a noisy profit, and the candidate makes 1.5 times as much of it.

@@ -1,12 +1,21 @@
 // Simulations whose versions differ only by a fixed amount or factor, as a user sees them.
 import random
 import settle { Goal, Options, Outcome }
-import ./helpers { compare_draws, simulation, weekly }
+import ./helpers { compare, compare_draws, is_about, simulation, weekly }
 
 const never_varied = Outcome.out_of_budget(:readings, :never_varied)
 
 fn daily_cost(pair: Int) -> F64 { 1.0 + weekly(pair) }
 fn scaled(pair: Int) -> (F64, F64) { (daily_cost(pair), 1.1 * daily_cost(pair)) }
+
+test "versions that vary alike never varied, unless an event's size is given" {
+  options = simulation(:absolute(0.5), 4000)
+  expect compare(options, weekly, weekly).report.outcome == never_varied
+
+  report = compare(Options { ..options, event_size: 100.0 }, weekly, weekly).report
+  expect report.pairs.readings == 757 and report.verdict() == :no_difference_shows
+  expect report.outcome is :settled(estimate) and is_about(estimate, 0.0, 0.3957, 0.00005)
+}
 
 test "versions that differ by a fixed factor never varied, unless an event's size is given" {
   expect compare_draws(simulation(:relative(0.01), 4000), scaled).outcome == never_varied

@@ -1,6 +1,6 @@
 // What a report says when it's printed.
 import settle { Budget, Estimate, Options, Outcome, Report, Source }
-import ./helpers { headline, timer }
+import ./helpers { compare, headline, simulation, timer, weekly }
 
 // Returns the first line for a run of three readings of 2, if it had ended this way.
 fn headline_for(source: Source, outcome: Outcome) -> Text {
@@ -98,4 +98,61 @@ test "a printed interval is close to the report's" (mean: F64, width: F64) {
   words = settled(:simulation, mean, half_width).trim_suffix(".").words().list()
   expect words[2].to_float() is some(printed) and (printed - mean).abs() <= 0.1 * half_width
   expect words[4].to_float() is some(reach) and (reach - half_width).abs() <= 0.1 * half_width
+}
+
+test "a timed comparison prints its ratio or difference, and its verdict" {
+  expect "{compare(timer, _ => 0.010, _ => 0.008).report}" == """
+    Settled at a ratio of 0.8 ± 0.00018. The candidate is faster.
+    125 pairs: 0 warm-up, 125 kept in 125 groups of 1, 0 left over. Batch sizes 1 and 1.
+    """
+
+  expect "{compare(timer, _ => 3e-6, _ => 2e-3).report}" == """
+    Settled at a ratio of 666.67 ± 0.65. The candidate is slower.
+    128 pairs: 3 warm-up, 125 kept in 125 groups of 1, 0 left over. Batch sizes 700 and 1.
+    """
+
+  absolute = Options { ..timer, goal: :absolute(1e-4) }
+  expect headline(compare(absolute, _ => 0.010, _ => 0.008).report)
+    == "Settled at a difference of -2 ± 0.002 ms. The candidate is faster."
+
+  expect headline(compare(absolute, _ => 0.010, _ => 0.010).report)
+    == "Settled at a difference of 0 ± 2 µs. No difference shows."
+}
+
+test "a simulated comparison says lower, and not faster" {
+  sized = Options { ..simulation(:absolute(0.5), 4000), event_size: 100.0 }
+  expect headline(compare(sized, weekly, weekly).report)
+    == "Settled at a difference of 0 ± 0.4. No difference shows."
+
+  expect headline(compare(sized, weekly, pair => weekly(pair) - 1.0).report)
+    == "Settled at a difference of -1 ± 0.4. The candidate is lower."
+}
+
+test "a lone reading is in the printed report" {
+  options = Options { ..timer, budget: Budget { seconds: 0.185 } }
+  expect "{compare(options, _ => 0.010, _ => 0.008).report}" == """
+    Not settled: the budget of seconds ran out. There were too few readings to judge. Their rough ratio is 0.8.
+    10 pairs: 0 warm-up, 0 kept, 10 left over. The last reading has no pair, and is left over by itself. Batch sizes 1 and 1.
+    """
+}
+
+test "an unsettled comparison says whether its figures are ratios or differences" {
+  ratios = Options { ..timer, budget: Budget { readings: 251 } }
+  differences = Options { ..ratios, goal: :absolute(1e-4) }
+  expect headline(compare(ratios, _ => 0.010, _ => 0.008).report)
+    == "Not settled: the budget of readings ran out. "
+      + "A ratio of 0.8 ± 0.00018 is within the goal, but unconfirmed."
+
+  spiked = compare(differences, _ => 0.010, pair => if pair == 80 { 0.02 } else { 0.008 }).report
+  expect headline(spiked)
+    == "Not settled: the budget of readings ran out. "
+      + "A difference of -1.9 ± 0.49 ms is wider than the goal."
+
+  expect headline(compare(ratios, _ => 0.010, pair => 0.004 + F64(pair) * 1e-5).report)
+    == "Not settled: the readings kept shifting, between ratios of 0.463 and 0.523, "
+      + "until the budget of readings ran out. Their rough ratio is 0.493."
+
+  expect headline(compare(differences, _ => 0.010, pair => 0.004 + F64(pair) * 1e-5).report)
+    == "Not settled: the readings kept shifting, between differences of -5.38 ms and -4.78 ms, "
+      + "until the budget of readings ran out. Their rough difference is -5.07 ms."
 }
