@@ -1,7 +1,7 @@
 // How a comparison runs and settles, as a user sees it.
 import random
-import settle { ComparisonReport, Estimate, Options, PerVersion }
-import ./helpers { PairedRun, compare, is_about, simulation, timer }
+import settle { Budget, ComparisonReport, Estimate, Options, PerVersion }
+import ./helpers { PairedRun, compare, is_about, simulation, timer, without_events }
 
 test "the order alternates, and a faster candidate settles at its ratio" {
   PairedRun { requests, report } = compare(timer, _ => 0.010, _ => 0.008)
@@ -31,6 +31,30 @@ test "a warm-up in one version is trimmed from both" {
   expect report.kept_means == PerVersion { baseline: 0.010, candidate: 0.008 }
   expect report.outcome is :settled(estimate)
     and estimate.mean.is_near(if report.is_ratio { 0.8 } else { -0.002 }, 1e-12)
+}
+
+test "a candidate's slow start is trimmed from a ratio, with half as much again" {
+  (slow, pairs, warm_up) = each((31, 197, 48), (90, 387, 135))
+  report = compare(timer, _ => 0.010, pair => if pair < slow { 0.009 } else { 0.004 }).report
+  expect report.outcome is :settled(estimate) and estimate.mean.is_near(0.4, 1e-12)
+  expect (report.pairs.readings, report.pairs.warm_up) == (pairs, warm_up)
+}
+
+test "a warm-up that takes more than half of the pairs holds a ratio back" {
+  options = Options { ..timer, budget: Budget { readings: 400 } }
+  report = compare(options, _ => 0.010, pair => if pair < 90 { 0.009 } else { 0.004 }).report
+  expect report.outcome == :out_of_budget(:readings, :long_warm_up)
+}
+
+test "a ratio's interval is at the confidence that was asked for" {
+  (confidence, half_width) = each((0.5, 0.0394), (0.95, 0.1200), (0.99, 0.1641))
+  options = Options { ..without_events(Budget { readings: 160 }), min_readings: 80, confidence }
+  values = [12.0, 6.0, 12.0, 6.0, 14.0, 8.0, 14.0, 8.0]
+  report = compare(options, _ => 4.0, pair => values[pair % 8]).report
+  expect (report.pairs.groups, report.pairs.group_size) == (20, 4)
+  expect report.outcome is :out_of_budget(:readings, :too_wide(estimate))
+    and estimate.mean == 2.5
+    and estimate.half_width.is_near(half_width, 0.00005)
 }
 
 test "an interval that touches a tie shows no difference" {

@@ -71,6 +71,14 @@ test "a marked reading is warm-up only if a later reading is" {
   expect run_marked(timer, [0], _ => 0.010).report.tally.role(0) == :left_over
 }
 
+test "the printed report counts marked readings as disturbed, even if they're warm-up" {
+  report = run_marked(timer, [0, 10, 32], at => if at < 22 { 0.030 } else { 0.010 }).report
+  expect "{report}" == """
+    Settled at 10 ± 0.001 ms.
+    160 readings: 32 warm-up, 127 kept in 127 groups of 1, 1 left over. Batch size 1. 3 readings were disturbed.
+    """
+}
+
 test "a batch that has grown isn't called too short if all of its readings were marked" {
   options = Options { ..timer, budget: Budget { readings: 4 } }
   Run { batches, report } = run_marked(options, [0, 2, 3], _ => 0.0)

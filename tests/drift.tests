@@ -75,12 +75,15 @@ test "exactly half of any one limit is enough, and less isn't" {
   expect report.outcome is :settled(_) and report.tally.readings == readings
 }
 
+// Work that keeps slowing down.
+fn trend(at: Int) -> F64 { 0.010 * (1.0 + (F64(at) / 1500.0).powi(2)) }
+
 test "a stall doesn't let a trend settle, whether it's marked or trimmed as warm-up" {
   (slow, seconds, is_marked, highest, readings) =
     each((50, 15.0, true, "16.4", 1228), (0, 16.0, false, "15.7", 1167))
 
   report = run_marked(timer, if is_marked { [slow] } else { [] }, at => {
-    if at == slow { seconds } else { 0.010 * (1.0 + (F64(at) / 1500.0).powi(2)) }
+    if at == slow { seconds } else { trend(at) }
   }).report
 
   expect headline(report).starts_with(
@@ -89,6 +92,22 @@ test "a stall doesn't let a trend settle, whether it's marked or trimmed as warm
   )
 
   expect report.tally.readings == readings
+}
+
+// README.md gives this as a limit.
+test "only a stall that spends nearly all of the seconds lets a trend have a drift interval" {
+  shifting = run_marked(timer, [50], at => if at == 50 { 27.0 } else { trend(at) }).report
+  expect shifting.tally.readings == 298
+  expect headline(shifting).starts_with(
+    "Not settled: the readings kept shifting, between 10 ms and 10.38 ms, "
+      + "until the budget of seconds ran out."
+  )
+
+  covered = run_marked(timer, [50], at => if at == 50 { 29.0 } else { trend(at) }).report
+  expect covered.tally.readings == 101
+  expect covered.outcome is :out_of_budget(:seconds, :unconfirmed(estimate))
+    and estimate.covers_drift
+    and is_about(estimate, 0.010015, 0.000029, 5e-7)
 }
 
 test "a wave waits as long for its drift interval if marked readings came first" {

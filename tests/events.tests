@@ -1,6 +1,8 @@
 // Rare events, and readings that never varied, as a user sees them.
 import settle { Budget, Options }
-import ./helpers { run, run_rounded, simulation, timer, without_events }
+import ./helpers {
+  compare, compare_draws, is_about, run, run_rounded, simulation, timer, weekly, without_events,
+}
 
 // The options of a simulation that may have rare events of an unknown size.
 fn unsized(readings: settle.Count) -> Options { simulation(:absolute(0.5), readings) }
@@ -112,4 +114,21 @@ test "a timer needs no event size, and ignores one" {
   report = run_rounded(each(timer, Options { ..timer, event_size: 1.0 }), _ => 0.002).report
   expect report.tally.readings == 125
   expect report.outcome == :settled(settle.Estimate { mean: 0.002, half_width: 1e-6 })
+}
+
+const batches_of_ten = Options { source: :simulation, first_batch: 10, event_size: 100.0 }
+
+test "a difference allows for an event's size divided by the batch" {
+  report = compare(Options { ..batches_of_ten, goal: :absolute(0.5) }, weekly, weekly).report
+  expect report.pairs.readings == 125
+  expect report.outcome is :settled(estimate) and is_about(estimate, 0.0, 0.2397, 0.00005)
+}
+
+test "a ratio allows for an event's size divided by the batch, and so does each version's sign" {
+  report = compare_draws(Options { ..batches_of_ten, goal: :relative(0.5) }, pair => {
+    if pair % 2 == 0 { (-1.0, -2.0) } else { (3.0, 6.0) }
+  })
+
+  expect report.pairs.readings == 125 and report.verdict() == :higher
+  expect report.outcome is :settled(estimate) and is_about(estimate, 2.0, 0.4871, 0.00005)
 }

@@ -1,6 +1,6 @@
 // How batches grow, in a run and in a comparison, as a user sees it.
 import settle { Budget, Comparison, ComparisonReport, Options, PerVersion, Sampler, Version }
-import ./helpers { Batch, PairedRun, Run, compare, drive, drive_pairs, run_rounded, timer }
+import ./helpers { Batch, PairedRun, Run, compare, drive, drive_pairs, run, run_rounded, timer }
 
 // A reading that's too short grows its batch.
 
@@ -58,6 +58,25 @@ test "a late short reading starts both versions over, whether it's first in its 
   expect (found.report.pairs.warm_up, found.report.pairs.kept) == (cold + 2, 125)
 }
 
+// The look at 387 readings is on target, and the short reading comes before the next.
+fn cold_then_short(at: Int) -> F64 {
+  if at == 450 { 0.0 } else if at < 110 { 0.009 } else { 0.004 }
+}
+
+test "a run that starts over after a good look needs two more" {
+  report = run(timer, cold_then_short)
+  expect report.outcome is :settled(estimate) and estimate.mean.is_near(0.004, 1e-12)
+  expect (report.tally.readings, report.tally.warm_up, report.tally.kept) == (576, 451, 125)
+  expect report.batch == 10
+}
+
+test "a comparison that starts over after a good look needs two more" {
+  report = compare(timer, pair => if pair == 450 { 0.0 } else { 0.004 }, cold_then_short).report
+  expect report.outcome is :settled(estimate) and estimate.mean.is_near(1.0, 1e-12)
+  expect (report.pairs.readings, report.pairs.warm_up, report.pairs.kept) == (576, 451, 125)
+  expect report.batches == PerVersion { baseline: 10, candidate: 10 }
+}
+
 // A comparison's two sizes are matched, unless its means are far apart.
 
 // Each repetition always takes the same time.
@@ -96,6 +115,13 @@ test "sizes are matched at the first look, even for means exactly twice apart, a
   report = compare_steady(Options { ..timer, goal }, baseline, candidate)
   expect report.batches == PerVersion { baseline: 3, candidate: 3 }
   expect (report.pairs.warm_up, report.pairs.kept) == (101, 125) and report.outcome is :settled(_)
+}
+
+test "sizes are matched at a later look, once the kept means are within a factor of two" {
+  report = compare(timer, pair => if pair < 110 { 1.9e-3 } else { 1.2e-3 }, _ => 0.9e-3).report
+  expect report.outcome is :settled(estimate) and estimate.mean.is_near(0.75, 1e-12)
+  expect (report.pairs.readings, report.pairs.warm_up, report.pairs.kept) == (283, 158, 125)
+  expect report.batches == PerVersion { baseline: 3, candidate: 3 }
 }
 
 test "a look that keeps no pairs matches no sizes" {

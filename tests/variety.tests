@@ -96,6 +96,18 @@ test "rounding isn't reported as a shift, a correlation or a long warm-up" {
   }
 }
 
+fn falling(pair: Int) -> (F64, F64) {
+  cost = 1e5 / F64(pair + 1)
+  (cost, cost + 0.3)
+}
+
+test "rounding only counts as never varying if there's no event size" {
+  options = simulation(:absolute(0.5), 1000)
+  expect compare_draws(options, falling).outcome == never_varied
+  expect compare_draws(Options { ..options, event_size: 1.0 }, falling).outcome
+    == :out_of_budget(:readings, :long_warm_up)
+}
+
 test "a real shift or a long warm-up, and too few pairs, still come before never varied" {
   options = simulation(:absolute(0.5), 400)
   expect compare_draws(options, pair => (F64(pair), 1.1 * F64(pair))).outcome
@@ -105,12 +117,8 @@ test "a real shift or a long warm-up, and too few pairs, still come before never
     pair => (daily_cost(pair), daily_cost(pair) + if pair < 90 { 9.0 } else { 4.0 }),
   ).outcome == :out_of_budget(:readings, :long_warm_up)
 
-  falling = compare_draws(Options { ..options, min_readings: 1000 }, pair => {
-    cost = 1e5 / F64(pair + 1)
-    (cost, cost + 0.3)
-  })
-
-  expect falling.outcome == :out_of_budget(:readings, :too_few_readings)
+  expect compare_draws(Options { ..options, min_readings: 1000 }, falling).outcome
+    == :out_of_budget(:readings, :too_few_readings)
 }
 
 test "no fixed amount or factor gives an interval" (
