@@ -21,13 +21,14 @@ pub type Spread = groups.Spread
 
 // What stood between the readings and a settled estimate.
 pub type Obstacle =
-  | too_short              // The batches were still too short for the timer.
+  | too_short              // A batch still had to grow, for the timer or to match the other's size.
   | too_few_readings       // There were fewer than the minimum, or too few to make and test groups.
   | long_warm_up           // The warm-up took more than half of the readings.
   | still_correlated       // Even the largest groups didn't look independent.
   | zero_mean              // The mean is exactly 0, so a relative goal allows no interval.
   | mean_not_positive      // A comparison's goal is relative, and a mean isn't surely above 0.
-  | never_varied           // With no `event_size`, the kept readings or pairs were all alike.
+  | never_varied           // With no `event_size`, the kept readings were all the same, or a
+                           // comparison's versions differed only by a fixed amount or factor.
   | too_wide(Estimate)     // The interval is sound, but wider than the goal.
   | unconfirmed(Estimate)  // The interval is within the goal, but had yet to be confirmed.
 
@@ -56,13 +57,8 @@ spec fn is_success(estimate: Estimate, tally: Tally, options: Options) -> Bool {
   is_success_with(0, estimate, tally, options)
 }
 
-// The same, where some of the left-over readings were `disturbed`.
-spec fn is_success_with(
-  disturbed: Int,
-  estimate: Estimate,
-  tally: Tally,
-  options: Options,
-) -> Bool {
+// The same, where some of the left-over readings or pairs were `left_out` for marks.
+spec fn is_success_with(left_out: Int, estimate: Estimate, tally: Tally, options: Options) -> Bool {
   is_within_goal = match options.goal {
     :relative(share) => estimate.mean != 0.0 and estimate.half_width <= share * estimate.mean.abs()
     :absolute(amount) => estimate.half_width <= amount
@@ -72,7 +68,7 @@ spec fn is_success_with(
     and estimate.half_width.is_finite()
     and tally.groups >= options.min_groups
     and tally.group_size >= 1
-    and tally.left_over - disturbed < tally.group_size
+    and tally.left_over - left_out < tally.group_size
 }
 
 // The rule that a drift interval has to meet. `values` are those that follow the warm-up.
@@ -119,35 +115,36 @@ fn assess(values: [F64], options: Options, batch: Count, spending: Spending) -> 
   Assessment { tally: tally_of(values.size, start.size, merged.count, merged.size), status }
 }
 
-// What the groups come to, after `count` readings in all. `judged` widens an estimate for what the
-// groups can't show, and compares it with the goal.
+// What the groups come to, after `count` readings in all. `judge_estimate` widens an estimate for
+// what the groups can't show, and compares it with the goal.
 fn status_of(
   merged: groups.Groups,
   is_warm: Bool,
   count: Size,
   options: Options,
   may_drift: Bool,
-  judged: pure fn(Estimate) -> Status,
+  judge_estimate: pure fn(Estimate) -> Status,
 ) -> Status {
   may_cover_drift =
     may_drift and is_warm and count >= options.min_readings and merged.size >= smallest_drift_group
 
   match merged.finding {
-    :shifting | :correlated if may_cover_drift and cover_drift(merged, judged) is some(estimate) =>
-      :on_target(estimate)
+    :shifting | :correlated
+      if may_cover_drift and cover_drift(merged, judge_estimate) is some(estimate) =>
+        :on_target(estimate)
     :shifting => :shifting(merged.spread)
     :too_few => :held_back(:too_few_readings)
     :correlated => :held_back(:still_correlated)
     :independent(_) if count < options.min_readings => :held_back(:too_few_readings)
     :independent(_) if not is_warm => :held_back(:long_warm_up)
-    :independent(half_width) => judged(Estimate { mean: merged.mean, half_width })
+    :independent(half_width) => judge_estimate(Estimate { mean: merged.mean, half_width })
   }
 }
 
 // Returns the groups' drift interval, if it's on target.
-fn cover_drift(merged: groups.Groups, judged: pure fn(Estimate) -> Status) -> Estimate? {
+fn cover_drift(merged: groups.Groups, judge_estimate: pure fn(Estimate) -> Status) -> Estimate? {
   spread = merged.spread
-  :on_target(estimate) = judged(drift_estimate(merged.mean, spread)) else return none
+  :on_target(estimate) = judge_estimate(drift_estimate(merged.mean, spread)) else return none
 
   // This should always be true, but the prover can't follow the rounding.
   if estimate.low() <= spread.lowest and spread.highest <= estimate.high() {

@@ -19,7 +19,7 @@ type Pairing {
   seconds: F64 = 0.0,
   // The pairs up to the last that made a batch grow. They're all warm-up.
   discarded: Size = 0,
-  // How many of the pairs since those aren't left out for a mark. Only these are judged.
+  // How many of the pairs since those are usable.
   usable: Size = 0,
   looks: Looks,
 }
@@ -27,7 +27,7 @@ type Pairing {
   claim @repetitions == @readings.sum(reading => reading.repetitions)
   claim 0 <= @repetitions <= @options.budget.repetitions
   claim 2 * @discarded <= @readings.size <= @options.budget.readings
-  claim @usable == clean_pairs(@readings, @discarded, @readings.size / 2).size
+  claim @usable == usable_pairs(@readings, @discarded, @readings.size / 2).size
   claim @looks.next >= @options.min_readings + if @looks.was_on_target { 1 } else { 0 }
   claim every at in 2 * @discarded..@readings.size {
     @readings[at].repetitions == @batches.of(version_of(at))
@@ -64,7 +64,7 @@ spec fn Pairing.can_finish_pair(self) -> Bool {
 }
 
 spec fn Pairing.is_counted_in(self, report: ComparisonReport) -> Bool {
-  report.pairs.skips(pair_marks(@readings))
+  report.pairs.skips(left_out_pairs(@readings))
     and report.pairs.readings == @readings.size / 2
     and lists_disturbed(report.disturbed, @readings)
     and report.has_lone_reading == (@readings.size % 2 == 1)
@@ -77,7 +77,7 @@ spec fn Pairing.is_counted_in(self, report: ComparisonReport) -> Bool {
 }
 
 spec fn Pairing.justifies(self, report: ComparisonReport) -> Bool {
-  rest = @clean_from(report.pairs.warm_up)
+  rest = @usable_from(report.pairs.warm_up)
   @is_counted_in(report)
     and if report.has_lone_reading {
       not @seconds < @options.budget.seconds
@@ -86,8 +86,8 @@ spec fn Pairing.justifies(self, report: ComparisonReport) -> Bool {
     and @supports_interval(report.outcome, report.pairs, rest)
     and match report.outcome {
       :settled(estimate) => {
-        disturbed = report.pairs.readings - report.pairs.warm_up - rest.size
-        is_success_with(disturbed, estimate, report.pairs, @options)
+        left_out = report.pairs.readings - report.pairs.warm_up - rest.size
+        is_success_with(left_out, estimate, report.pairs, @options)
           and @can_finish_pair()
           and @usable > @options.min_readings
           and has_fair_batches(report)
@@ -106,8 +106,8 @@ spec fn has_fair_batches(report: ComparisonReport) -> Bool {
       and (means.baseline > 2.0 * means.candidate or means.candidate > 2.0 * means.baseline))
 }
 
-spec fn Pairing.clean_from(self, first: Int) -> [Pair] {
-  clean_pairs(@readings, first, @readings.size / 2)
+spec fn Pairing.usable_from(self, first: Int) -> [Pair] {
+  usable_pairs(@readings, first, @readings.size / 2)
 }
 
 spec fn Pairing.supports_interval(self, outcome: Outcome, tally: Tally, rest: [Pair]) -> Bool {
@@ -121,7 +121,7 @@ spec fn Pairing.supports_interval(self, outcome: Outcome, tally: Tally, rest: [P
 // the warm-up.
 spec fn Pairing.supports(self, estimate: Estimate, tally: Tally, rest: [Pair]) -> Bool {
   tally.kept <= rest.size
-    and have_a_scale(rest[..tally.kept], @options)
+    and pairs_give_a_scale(rest[..tally.kept], @options)
     and if estimate.covers_drift {
       @has_waited(rest.size) and holds_every_pair(estimate, tally, rest, @options)
     }
@@ -130,7 +130,7 @@ spec fn Pairing.supports(self, estimate: Estimate, tally: Tally, rest: [Pair]) -
 // Whether the last `count` usable pairs have spent as much of some limit as is left of it.
 spec fn Pairing.has_waited(self, count: Int) -> Bool {
   budget = @options.budget
-  seconds = @clean_seconds(@readings.size / 2)
+  seconds = @usable_seconds(@readings.size / 2)
   0 <= count <= seconds.size
     and (2 * count >= budget.readings - @readings.size
       or count * (@batches.baseline + @batches.candidate) >= budget.repetitions - @repetitions
@@ -320,7 +320,7 @@ fn Pairing.limit_for_pair(self, sizes: PerVersion<i128>, expected_seconds: F64) 
 
 fn Pairing.give_up(self, limit: Limit) -> ComparisonReport {
   claim @is_counted_in(result)
-  claim @supports_interval(result.outcome, result.pairs, @clean_from(result.pairs.warm_up))
+  claim @supports_interval(result.outcome, result.pairs, @usable_from(result.pairs.warm_up))
   claim if @usable == 0 { result.pairs.kept == 0 }
   claim result.outcome is :kept_shifting(named, _) | :out_of_budget(named, _) and named == limit
   claim (result.outcome is :out_of_budget(_, :too_short))
@@ -336,7 +336,7 @@ fn Pairing.assessment(self) -> Assessment {
   claim if result.status is :on_target(estimate) { is_success(estimate, result.tally, @options) }
   claim if result.status is :on_target(estimate)
       | :held_back(:too_wide(estimate) | :unconfirmed(estimate)) {
-    @supports(estimate, result.tally, @clean_from(@discarded)[result.tally.warm_up..])
+    @supports(estimate, result.tally, @usable_from(@discarded)[result.tally.warm_up..])
   }
 
   claim (result.status is :held_back(:too_short))
@@ -354,7 +354,7 @@ fn Pairing.assessment(self) -> Assessment {
 }
 
 fn Pairing.spending(self) -> Spending {
-  claim identical(result.seconds, @clean_seconds(@readings.size / 2))
+  claim identical(result.seconds, @usable_seconds(@readings.size / 2))
   claim result.readings_each == 2
   claim result.repetitions_each == @batches.baseline + @batches.candidate
   claim result.is_left_of(@options.budget, @readings.size, @repetitions, @seconds)
@@ -421,7 +421,7 @@ fn is_left_out(readings: [Reading], pair: Size) -> Bool {
 fn Pairing.pairs_from(self, first: Size) -> List<Pair> {
   require first <= @readings.size / 2
 
-  claim identical(result, @clean_from(first))
+  claim identical(result, @usable_from(first))
 
   var pairs = List<Pair>()
   pairs.reserve(@readings.size / 2 - first)
@@ -437,28 +437,31 @@ fn Pairing.pairs_from(self, first: Size) -> List<Pair> {
   pairs
 }
 
-// Each version's mean over the pairs that `judged` keeps, of the usable ones that it counts.
-fn Pairing.kept_means(self, judged: Tally) -> Pair? {
-  proved require judged.readings == @usable
+// Each version's mean over the pairs that are kept.
+fn Pairing.kept_means(self, usable_tally: Tally) -> Pair? {
+  proved require usable_tally.readings == @usable
 
-  if judged.kept == 0 { return none }
-  means_of(@pairs_from(@discarded)[judged.warm_up..][..judged.kept])
+  if usable_tally.kept == 0 { return none }
+  means_of(@pairs_from(@discarded)[usable_tally.warm_up..][..usable_tally.kept])
 }
 
-// `judged` is the tally of the usable pairs.
-fn Pairing.report(self, outcome: Outcome, judged: Tally) -> ComparisonReport {
-  proved require judged.readings == @usable
+fn Pairing.report(self, outcome: Outcome, usable_tally: Tally) -> ComparisonReport {
+  proved require usable_tally.readings == @usable
 
   claim @is_counted_in(result) and identical(result.outcome, outcome)
-  claim result.pairs.groups == judged.groups and result.pairs.group_size == judged.group_size
-  claim identical(@clean_from(result.pairs.warm_up), @clean_from(@discarded)[judged.warm_up..])
-  claim identical(result.kept_means, @kept_means(judged))
+  claim result.pairs.groups == usable_tally.groups
+    and result.pairs.group_size == usable_tally.group_size
+  claim identical(
+    @usable_from(result.pairs.warm_up),
+    @usable_from(@discarded)[usable_tally.warm_up..],
+  )
+  claim identical(result.kept_means, @kept_means(usable_tally))
 
-  marks = List.filled_by(@readings.size / 2, at => is_left_out(@readings, at))
-  proof clean_pairs_count(@readings, marks, @discarded, marks.size)
-  tally = judged.in_run(@discarded, marks)
-  proof clean_pairs_count(@readings, marks, @discarded, tally.warm_up)
-  proof clean_pairs_split(@readings, @discarded, tally.warm_up, marks.size)
+  left_out = List.filled_by(@readings.size / 2, at => is_left_out(@readings, at))
+  proof usable_pairs_count(@readings, left_out, @discarded, left_out.size)
+  tally = usable_tally.in_run(@discarded, left_out)
+  proof usable_pairs_count(@readings, left_out, @discarded, tally.warm_up)
+  proof usable_pairs_split(@readings, @discarded, tally.warm_up, left_out.size)
   is_ratio = @options.goal is :relative(_)
   ComparisonReport {
     outcome,
@@ -468,7 +471,7 @@ fn Pairing.report(self, outcome: Outcome, judged: Tally) -> ComparisonReport {
     disturbed: disturbed_positions(@readings),
     source: @options.source,
     rough_result: rough_result_of(@pairs_from(tally.warm_up), is_ratio),
-    kept_means: @kept_means(judged),
+    kept_means: @kept_means(usable_tally),
     batches: @batches,
     repetitions: @repetitions,
     seconds: @seconds,

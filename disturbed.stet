@@ -1,17 +1,17 @@
 // What's left of a run once its disturbed readings are set aside, for claims to speak of.
 part of settle
 
-// The results per repetition of the readings that weren't disturbed.
-spec fn clean_values(readings: [Reading]) -> [F64] {
+// The results per repetition of the usable readings.
+spec fn usable_values(readings: [Reading]) -> [F64] {
   readings.filter(reading => not reading.is_disturbed).map(reading => reading.per_repetition())
 }
 
-proof fn clean_values_join(first: [Reading], second: [Reading]) {
-  claim identical(clean_values(first + second), clean_values(first) + clean_values(second))
+proof fn usable_values_join(first: [Reading], second: [Reading]) {
+  claim identical(usable_values(first + second), usable_values(first) + usable_values(second))
 }
 
-proof fn clean_values_count(readings: [Reading]) {
-  claim clean_values(readings).size == unmarked(marks_of(readings))
+proof fn usable_values_count(readings: [Reading]) {
+  claim usable_values(readings).size == count_usable(left_out_readings(readings))
 }
 
 // What a reading was charged, if each has these `extras` in seconds.
@@ -20,16 +20,16 @@ spec fn seconds_of(readings: [Reading], extras: [F64], source: Source, at: Int) 
   (if source is :timer(_) { reading.total } else { 0.0 }) + (extras.get(at) else 0.0)
 }
 
-// The seconds of each undisturbed reading since the run started over, up to `end`.
-spec fn Progress.clean_seconds(self, end: Int) -> [F64] {
+// The seconds of each usable reading since the run started over, up to `end`.
+spec fn Progress.usable_seconds(self, end: Int) -> [F64] {
   decreases end
 
   claim if @discarded <= end <= @readings.size {
-    result.size == clean_values(@readings[@discarded..end]).size
+    result.size == usable_values(@readings[@discarded..end]).size
   }
 
   if end <= @discarded or end > @readings.size { return [] }
-  earlier = @clean_seconds(end - 1)
+  earlier = @usable_seconds(end - 1)
   if @readings[end - 1].is_disturbed { return earlier }
   earlier + [seconds_of(@readings, @extras, @options.source, end - 1)]
 }
@@ -41,7 +41,9 @@ spec fn are_alike(one: Reading, other: Reading) -> Bool {
     and (one.is_disturbed or identical(one.total, other.total))
 }
 
-spec fn marks_of(readings: [Reading]) -> [Bool] { readings.map(reading => reading.is_disturbed) }
+spec fn left_out_readings(readings: [Reading]) -> [Bool] {
+  readings.map(reading => reading.is_disturbed)
+}
 
 // How many pairs in a row have a disturbed reading, counting back from the one before `end`.
 spec fn disturbed_row(readings: [Reading], end: Int) -> Int {
@@ -63,12 +65,12 @@ spec fn is_gap(readings: [Reading], pair: Int) -> Bool {
 }
 
 // Whether each pair is left out for a mark.
-spec fn pair_marks(readings: [Reading]) -> [Bool] {
+spec fn left_out_pairs(readings: [Reading]) -> [Bool] {
   range_list(0, readings.size / 2).map(pair => is_gap(readings, pair))
 }
 
-// The results per repetition of the pairs from `first` up to `end` that aren't left out for a mark.
-spec fn clean_pairs(readings: [Reading], first: Int, end: Int) -> [Pair] {
+// The results per repetition of the usable pairs from `first` up to `end`.
+spec fn usable_pairs(readings: [Reading], first: Int, end: Int) -> [Pair] {
   decreases end
 
   claim result.size <= max(end, 0)
@@ -78,7 +80,7 @@ spec fn clean_pairs(readings: [Reading], first: Int, end: Int) -> [Pair] {
   }
 
   if end <= max(first, 0) or end > readings.size / 2 { return [] }
-  earlier = clean_pairs(readings, first, end - 1)
+  earlier = usable_pairs(readings, first, end - 1)
   if is_gap(readings, end - 1) { return earlier }
   (one, other) = (readings[2 * end - 2], readings[2 * end - 1])
   (baseline, candidate) = if end % 2 == 1 { (one, other) } else { (other, one) }
@@ -87,52 +89,52 @@ spec fn clean_pairs(readings: [Reading], first: Int, end: Int) -> [Pair] {
 }
 
 // The seconds of each of those pairs since the comparison started over, up to `end`.
-spec fn Pairing.clean_seconds(self, end: Int) -> [F64] {
+spec fn Pairing.usable_seconds(self, end: Int) -> [F64] {
   decreases end
 
-  claim result.size == clean_pairs(@readings, @discarded, end).size
+  claim result.size == usable_pairs(@readings, @discarded, end).size
 
   if end <= @discarded or end > @readings.size / 2 { return [] }
-  earlier = @clean_seconds(end - 1)
+  earlier = @usable_seconds(end - 1)
   if is_gap(@readings, end - 1) { return earlier }
   one = seconds_of(@readings, @extras, @options.source, 2 * end - 2)
   earlier + [one + seconds_of(@readings, @extras, @options.source, 2 * end - 1)]
 }
 
-proof fn clean_pairs_split(readings: [Reading], first: Int, middle: Int, end: Int) {
+proof fn usable_pairs_split(readings: [Reading], first: Int, middle: Int, end: Int) {
   require 0 <= first <= middle <= end <= readings.size / 2
 
   decreases end
 
   claim identical(
-    clean_pairs(readings, first, end),
-    clean_pairs(readings, first, middle) + clean_pairs(readings, middle, end),
+    usable_pairs(readings, first, end),
+    usable_pairs(readings, first, middle) + usable_pairs(readings, middle, end),
   )
 
-  if middle < end { clean_pairs_split(readings, first, middle, end - 1) }
+  if middle < end { usable_pairs_split(readings, first, middle, end - 1) }
 }
 
-proof fn clean_pairs_count(readings: [Reading], marks: [Bool], first: Int, end: Int) {
-  require 0 <= first <= end <= readings.size / 2 and marks == pair_marks(readings)
+proof fn usable_pairs_count(readings: [Reading], left_out: [Bool], first: Int, end: Int) {
+  require 0 <= first <= end <= readings.size / 2 and left_out == left_out_pairs(readings)
 
   decreases end
 
-  claim clean_pairs(readings, first, end).size == unmarked(marks[first..end])
+  claim usable_pairs(readings, first, end).size == count_usable(left_out[first..end])
 
-  if first < end { clean_pairs_count(readings, marks, first, end - 1) }
+  if first < end { usable_pairs_count(readings, left_out, first, end - 1) }
 }
 
-// Only the undisturbed readings before `end` make a difference to the clean pairs.
-proof fn clean_pairs_agree(one: [Reading], other: [Reading], first: Int, end: Int) {
+// Only the undisturbed readings before `end` make a difference to the usable pairs.
+proof fn usable_pairs_agree(one: [Reading], other: [Reading], first: Int, end: Int) {
   require 2 * end <= min(one.size, other.size)
   require every at in 0..2 * end { are_alike(one[at], other[at]) }
 
   decreases end
 
-  claim identical(clean_pairs(one, first, end), clean_pairs(other, first, end))
+  claim identical(usable_pairs(one, first, end), usable_pairs(other, first, end))
   claim disturbed_row(one, end) == disturbed_row(other, end)
 
-  if end > 0 { clean_pairs_agree(one, other, first, end - 1) }
+  if end > 0 { usable_pairs_agree(one, other, first, end - 1) }
 }
 
 pub proof fn a_disturbed_reading_is_never_kept(sampler: Sampler, at: Size) {
@@ -185,16 +187,16 @@ spec fn are_extras_alike(readings: [Reading], one: [F64], other: [F64]) -> Bool 
   }
 }
 
-proof fn clean_values_agree(one: [Reading], other: [Reading]) {
+proof fn usable_values_agree(one: [Reading], other: [Reading]) {
   require are_all_alike(one, other)
 
   decreases one.size
 
-  claim identical(clean_values(one), clean_values(other))
+  claim identical(usable_values(one), usable_values(other))
 
   if not one.is_empty() {
     last = one.size - 1
-    clean_values_agree(one[..last], other[..last])
+    usable_values_agree(one[..last], other[..last])
   }
 }
 
@@ -209,20 +211,20 @@ pub proof fn a_disturbed_total_moves_no_estimate(one: Progress, other: Progress)
 
   claim identical(one.assessment(), other.assessment())
 
-  clean_values_agree(one.readings[one.discarded..], other.readings[other.discarded..])
-  clean_seconds_agree(one, other, one.readings.size)
+  usable_values_agree(one.readings[one.discarded..], other.readings[other.discarded..])
+  usable_seconds_agree(one, other, one.readings.size)
 }
 
-proof fn clean_seconds_agree(one: Progress, other: Progress, end: Int) {
+proof fn usable_seconds_agree(one: Progress, other: Progress, end: Int) {
   require are_all_alike(one.readings, other.readings) and one.discarded == other.discarded
   require identical(one.options, other.options)
   require are_extras_alike(one.readings, one.extras, other.extras)
 
   decreases end
 
-  claim identical(one.clean_seconds(end), other.clean_seconds(end))
+  claim identical(one.usable_seconds(end), other.usable_seconds(end))
 
-  if end > 0 { clean_seconds_agree(one, other, end - 1) }
+  if end > 0 { usable_seconds_agree(one, other, end - 1) }
 }
 
 pub proof fn a_disturbed_pair_moves_no_estimate(one: Pairing, other: Pairing) {
@@ -234,7 +236,7 @@ pub proof fn a_disturbed_pair_moves_no_estimate(one: Pairing, other: Pairing) {
 
   claim identical(one.assessment(), other.assessment())
 
-  clean_pairs_agree(one.readings, other.readings, one.discarded, one.readings.size / 2)
+  usable_pairs_agree(one.readings, other.readings, one.discarded, one.readings.size / 2)
   pair_seconds_agree(one, other, one.readings.size / 2)
 }
 
@@ -246,10 +248,10 @@ proof fn pair_seconds_agree(one: Pairing, other: Pairing, end: Int) {
 
   decreases end
 
-  claim identical(one.clean_seconds(end), other.clean_seconds(end))
+  claim identical(one.usable_seconds(end), other.usable_seconds(end))
 
   if end > 0 {
     pair_seconds_agree(one, other, end - 1)
-    clean_pairs_agree(one.readings, other.readings, 0, end - 1)
+    usable_pairs_agree(one.readings, other.readings, 0, end - 1)
   }
 }

@@ -41,7 +41,7 @@ spec fn is_sound(found: Assessment, pairs: [Pair], options: Options) -> Bool {
 
 // Whether anything says how far out a result of the kept pairs may be: a timer's tick, the size of
 // an event, or that they varied.
-spec fn have_a_scale(kept: [Pair], options: Options) -> Bool {
+spec fn pairs_give_a_scale(kept: [Pair], options: Options) -> Bool {
   options.source is :timer(_) or options.event_size is not none or have_varied(kept)
 }
 
@@ -69,7 +69,7 @@ fn assess_difference(
 
   claim is_sound(result, pairs, options)
   claim if result.status is :on_target(_) | :held_back(:too_wide(_)) {
-    have_a_scale(pairs[result.tally.warm_up..][..result.tally.kept], options)
+    pairs_give_a_scale(pairs[result.tally.warm_up..][..result.tally.kept], options)
   }
 
   claim if result.status is :on_target(estimate) and estimate.covers_drift {

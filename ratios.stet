@@ -28,7 +28,7 @@ fn assess_ratio(
 
   claim is_sound(result, pairs, options)
   claim if result.status is :on_target(_) | :held_back(:too_wide(_)) {
-    have_a_scale(pairs[result.tally.warm_up..][..result.tally.kept], options)
+    pairs_give_a_scale(pairs[result.tally.warm_up..][..result.tally.kept], options)
   }
 
   claim if result.status is :on_target(estimate) and estimate.covers_drift {

@@ -24,7 +24,7 @@ pub data Report {
   // The readings that were marked as disturbed, in order, counting from 0.
   disturbed: List<Size>,
   source: Source,
-  // The mean of whatever undisturbed readings came after the warm-up, for a run that ended with no
+  // The mean of whatever usable readings came after the warm-up, for a run that ended with no
   // estimate. Nothing is known about how far out it is.
   rough_mean: F64?,
   // The repetitions in each kept reading.

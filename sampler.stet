@@ -54,7 +54,7 @@ type Progress {
   seconds: F64 = 0.0,
   // The readings up to the last that was too short for the timer. They're all warm-up.
   discarded: Size = 0,
-  // How many of the readings since those weren't disturbed. Only these are judged.
+  // How many of the readings since those are usable.
   usable: Size = 0,
   looks: Looks,
 }
@@ -62,7 +62,7 @@ type Progress {
   claim @repetitions == @readings.sum(reading => reading.repetitions)
   claim 0 <= @repetitions <= @options.budget.repetitions
   claim @discarded <= @readings.size <= @options.budget.readings
-  claim @usable == clean_values(@readings[@discarded..]).size
+  claim @usable == usable_values(@readings[@discarded..]).size
   claim @looks.next >= @options.min_readings + if @looks.was_on_target { 1 } else { 0 }
   claim every at in @discarded..@readings.size {
     @readings[at].repetitions == @batch
@@ -84,20 +84,20 @@ spec fn Progress.can_afford(self, batch: Int) -> Bool {
 }
 
 spec fn Progress.is_counted_in(self, report: Report) -> Bool {
-  report.tally.skips(marks_of(@readings))
+  report.tally.skips(left_out_readings(@readings))
     and lists_disturbed(report.disturbed, @readings)
     and report.repetitions == @repetitions
     and identical(report.seconds, @seconds)
     and identical(report.source, @options.source)
     and report.tally.warm_up >= @discarded
     and report.batch == @batch
-    and (report.rough_mean is none) == clean_values(@readings[report.tally.warm_up..]).is_empty()
+    and (report.rough_mean is none) == usable_values(@readings[report.tally.warm_up..]).is_empty()
 }
 
 spec fn Progress.justifies(self, report: Report) -> Bool {
   @is_counted_in(report) and {
     tally = report.tally
-    rest = clean_values(@readings[tally.warm_up..])
+    rest = usable_values(@readings[tally.warm_up..])
     @supports_interval(report.outcome, tally, rest) and match report.outcome {
       :settled(estimate) => {
         is_success_with(tally.readings - tally.warm_up - rest.size, estimate, tally, @options)
@@ -121,22 +121,22 @@ spec fn Progress.supports_interval(self, outcome: Outcome, tally: Tally, rest: [
   }
 }
 
-// The rules that any interval has to meet, settled or not. `rest` has the undisturbed values that
+// The rules that any interval has to meet, settled or not. `rest` has the usable values that
 // follow the warm-up.
 spec fn Progress.supports(self, estimate: Estimate, tally: Tally, rest: [F64]) -> Bool {
   @usable >= @options.min_readings
     and tally.groups >= @options.min_groups
     and tally.kept <= rest.size
-    and has_a_scale(rest[..tally.kept], @options)
+    and values_give_a_scale(rest[..tally.kept], @options)
     and if estimate.covers_drift {
       @has_waited(rest.size) and holds_every_group(estimate, tally, rest)
     }
 }
 
-// Whether the last `count` undisturbed readings have spent as much of some limit as is left of it.
+// Whether the last `count` usable readings have spent as much of some limit as is left of it.
 spec fn Progress.has_waited(self, count: Int) -> Bool {
   budget = @options.budget
-  seconds = @clean_seconds(@readings.size)
+  seconds = @usable_seconds(@readings.size)
   0 <= count <= seconds.size
     and (count >= budget.readings - @readings.size
       or count * @batch >= budget.repetitions - @repetitions
@@ -145,7 +145,7 @@ spec fn Progress.has_waited(self, count: Int) -> Bool {
 
 // Whether anything says how far out the mean may be: a timer's tick, the size of an event, or a
 // difference between kept readings.
-spec fn has_a_scale(kept: [F64], options: Options) -> Bool {
+spec fn values_give_a_scale(kept: [F64], options: Options) -> Bool {
   options.source is :timer(_)
     or options.event_size is not none
     or any at in 0..kept.size { kept[at] != kept[0] }
@@ -260,7 +260,7 @@ fn Progress.add(edit self, reading: Reading, extra_seconds: F64, seconds: F64) -
 
   claim @allows(result)
 
-  proof clean_values_join(@readings[@discarded..], [reading])
+  proof usable_values_join(@readings[@discarded..], [reading])
   @readings.push(reading)
   @extras.push(extra_seconds)
   @repetitions += reading.repetitions
@@ -321,7 +321,7 @@ fn Progress.give_up(self, limit: Limit) -> Report {
   claim @supports_interval(
     result.outcome,
     result.tally,
-    clean_values(@readings[result.tally.warm_up..]),
+    usable_values(@readings[result.tally.warm_up..]),
   )
   claim result.outcome is :kept_shifting(named, _) | :out_of_budget(named, _) and named == limit
   claim (result.outcome is :out_of_budget(_, :too_short))
@@ -337,7 +337,11 @@ fn Progress.assessment(self) -> Assessment {
   claim if result.status is :on_target(estimate) { is_success(estimate, result.tally, @options) }
   claim if result.status is :on_target(estimate)
       | :held_back(:too_wide(estimate) | :unconfirmed(estimate)) {
-    @supports(estimate, result.tally, clean_values(@readings[@discarded..])[result.tally.warm_up..])
+    @supports(
+      estimate,
+      result.tally,
+      usable_values(@readings[@discarded..])[result.tally.warm_up..],
+    )
   }
 
   claim (result.status is :held_back(:too_short))
@@ -350,7 +354,7 @@ fn Progress.assessment(self) -> Assessment {
 }
 
 fn Progress.spending(self) -> Spending {
-  claim identical(result.seconds, @clean_seconds(@readings.size))
+  claim identical(result.seconds, @usable_seconds(@readings.size))
   claim result.readings_each == 1 and result.repetitions_each == @batch
   claim result.is_left_of(@options.budget, @readings.size, @repetitions, @seconds)
 
@@ -376,27 +380,27 @@ fn Progress.spending(self) -> Spending {
 fn Progress.values_from(self, first: Size) -> List<F64> {
   require first <= @readings.size
 
-  claim identical(result, clean_values(@readings[first..]))
+  claim identical(result, usable_values(@readings[first..]))
 
   @readings[first..].filter_map(reading => {
     if reading.is_disturbed { none } else { some(reading.per_repetition()) }
   })
 }
 
-// `judged` is the tally of the usable readings.
-fn Progress.report(self, outcome: Outcome, judged: Tally) -> Report {
-  proved require judged.readings == @usable
+fn Progress.report(self, outcome: Outcome, usable_tally: Tally) -> Report {
+  proved require usable_tally.readings == @usable
 
   claim @is_counted_in(result) and identical(result.outcome, outcome)
-  claim result.tally.groups == judged.groups and result.tally.group_size == judged.group_size
+  claim result.tally.groups == usable_tally.groups
+    and result.tally.group_size == usable_tally.group_size
   claim identical(
-    clean_values(@readings[result.tally.warm_up..]),
-    clean_values(@readings[@discarded..])[judged.warm_up..],
+    usable_values(@readings[result.tally.warm_up..]),
+    usable_values(@readings[@discarded..])[usable_tally.warm_up..],
   )
 
-  tally = judged.in_run(@discarded, @readings.map(reading => reading.is_disturbed))
+  tally = usable_tally.in_run(@discarded, @readings.map(reading => reading.is_disturbed))
   spec trimmed = @readings[@discarded..tally.warm_up]
-  proof clean_values_count(trimmed)
+  proof usable_values_count(trimmed)
   values = @values_from(tally.warm_up)
   rough_mean = if values.is_empty() { none } else { some(series.summarize(values).mean) }
   Report {

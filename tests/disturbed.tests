@@ -62,7 +62,7 @@ test "a marked reading is refused like any other" {
 }
 
 test "a marked reading is warm-up only if a later reading is" {
-  // The warm-up is 30 unmarked readings.
+  // The warm-up is 30 usable readings.
   report = run_marked(timer, [0, 10, 32], at => if at < 22 { 0.030 } else { 0.010 }).report
   expect report.tally.warm_up == 32 and report.disturbed == [0, 10, 32]
   expect [0, 10, 32, 33].map(at => report.tally.role(at) else panic("no role"))

@@ -22,7 +22,7 @@ fn steps(at: Int) -> F64 {
   if at / 4 % 2 == 0 { 99.0 } else { 101.0 }
 }
 
-test "a wave inside the goal settles at the second look past half of the budget" {
+test "a wave inside the goal settles at the second look after it has spent as much as is left" {
   report = run(loose, wave)
   expect report.outcome is :settled(estimate)
     and estimate.covers_drift
@@ -37,7 +37,7 @@ test "a wave inside the goal settles at the second look past half of the budget"
 
 fn raised_wave(pair: Int) -> F64 { weekly(pair) + 10.0 + (tau * F64(pair) / 1000.0).sin() }
 
-test "a difference settles through a drift, once half of the budget's batches are spent" {
+test "a difference settles through a drift, once its pairs have spent as much as is left" {
   report = compare(simulation(:absolute(5.0), 8000), weekly, raised_wave).report
   expect report.pairs.readings == 2892 and report.verdict() == :higher
   expect report.outcome is :settled(estimate)
@@ -60,7 +60,7 @@ test "a trend inside the goal keeps shifting, since its warm-up never ends" {
       + "until the budget of readings ran out. Their rough mean is 100.3."
 }
 
-test "exactly half of any one limit is enough, and less isn't" {
+test "spending exactly as much as is left of any one limit is enough for a drift, and less isn't" {
   // The looks are at 2,313, 2,892 and 3,615 readings, each of 3 repetitions and 1 second.
   (budget, readings) = each(
     (Budget { readings: 4626, seconds: 1e9 }, 2892),
@@ -121,7 +121,7 @@ test "a wave waits as long for its drift interval if marked readings came first"
     and (estimate.half_width - 1.0071).abs() < 0.00005
 }
 
-test "after a warm-up, exactly as much as is left of any one limit is enough, and less isn't" {
+test "a drift's wait leaves out what the warm-up spent, of any one limit" {
   // At the look at 2,313 readings, all but the first count. Each has 3 repetitions and 1 second.
   (budget, readings) = each(
     (Budget { readings: 4625, seconds: 1e9 }, 2892),
@@ -137,7 +137,7 @@ test "after a warm-up, exactly as much as is left of any one limit is enough, an
   expect (report.tally.readings, report.tally.warm_up) == (readings, 1)
 }
 
-test "a comparison's drift interval waits in the same way, and left-out pairs don't count" {
+test "a comparison's drift interval waits until its usable pairs have spent as much as is left" {
   // Two pairs are left out, so there's a look after 4,630 readings, of which 4,626 count.
   (budget, pairs) = each(
     (Budget { readings: 9256, seconds: 1e9 }, 2894),

@@ -44,28 +44,28 @@ fn schedule(stalls: [Stall]) -> List<F64?> {
 }
 
 fn Setup.run(self, seed: Int, stalls: [F64?]) -> Report {
-  var rng = random.new(seed), clean = 0
+  var rng = random.new(seed), usable = 0
   drive(@options(), (at, count) => {
     if stalls.get(at) is some(some(total)) { return Batch { total, is_disturbed: true } }
-    batch = Batch { total: count * @cost(clean, edit rng), extra_seconds: @extra_seconds(clean) }
-    clean += 1
+    batch = Batch { total: count * @cost(usable, edit rng), extra_seconds: @extra_seconds(usable) }
+    usable += 1
     batch
   }).report
 }
 
 // The tally has to be the `plain` one, with the steps that have `stalls` put in.
 fn check_tally(tally: settle.Tally, plain: settle.Tally, stalls: [F64?]) {
-  var roles = List<Role>(), clean = 0
+  var roles = List<Role>(), usable = 0
   for at in 0..tally.readings {
     if stalls.get(at) is some(some(_)) {
-      roles.push(if clean < plain.warm_up { :warm_up } else { :left_over })
+      roles.push(if usable < plain.warm_up { :warm_up } else { :left_over })
     } else {
-      roles.push(plain.role(clean) else panic("too many readings"))
-      clean += 1
+      roles.push(plain.role(usable) else panic("too many readings"))
+      usable += 1
     }
   }
 
-  expect clean == plain.readings
+  expect usable == plain.readings
   expect List.filled_by(tally.readings, at => tally.role(at) else panic("no role")) == roles
   expect Role.all.map(role => roles.count(each_role => each_role == role))
     == [tally.warm_up, tally.kept, tally.left_over]
@@ -105,7 +105,7 @@ fn left_out(stalls: [F64?]) -> List<F64?> {
 // `place` is the reading that's marked in each disturbed pair. The others that are left out are
 // long enough.
 fn Setup.compare(self, seed: Int, stalls: [F64?], place: Int) -> ComparisonReport {
-  var rng = random.new(seed), clean = 0
+  var rng = random.new(seed), usable = 0
   var costs = settle.PerVersion { baseline: 0.0, candidate: 0.0 }
   gaps = left_out(stalls)
   drive_pairs(@options(), (version, at, count) => {
@@ -115,12 +115,12 @@ fn Setup.compare(self, seed: Int, stalls: [F64?], place: Int) -> ComparisonRepor
     }
 
     if at % 2 == 0 {
-      costs.baseline = @cost(clean, edit rng)
-      costs.candidate = @cost(clean / 2, edit rng)
+      costs.baseline = @cost(usable, edit rng)
+      costs.candidate = @cost(usable / 2, edit rng)
     }
 
-    extra_seconds = if at % 2 == 0 { 0.0 } else { @extra_seconds(clean) }
-    clean += at % 2
+    extra_seconds = if at % 2 == 0 { 0.0 } else { @extra_seconds(usable) }
+    usable += at % 2
     Batch { total: count * costs.of(version), extra_seconds }
   }).report
 }

@@ -107,13 +107,13 @@ test "every run keeps the rules" (setup: Setup, phases: [Phase], last: Phase, se
 }
 
 test "no options or finite readings cause a panic" (options: Options, totals: [F64], seed: Int) {
-  usable = totals.filter(total => total.is_finite()).map(total => {
+  valid = totals.filter(total => total.is_finite()).map(total => {
     if options.source is :timer(_) { total.abs() } else { total }
   })
 
   var sampler = Sampler.new(options), rng = random.new(seed)
   for _ in 0..300 {
-    if sampler.next is :run(_) { sampler.record(rng.choice(usable) else 1.0) }
+    if sampler.next is :run(_) { sampler.record(rng.choice(valid) else 1.0) }
   }
 
   if sampler.next is :done(report) {
