@@ -38,19 +38,6 @@ fn growth(reading: Reading, options: Options) -> Int? {
   (2.0 * shortfall).ceil().to_int_clamped(2, max_growth)
 }
 
-// The extra seconds to expect of each repetition, from one version's `last` reading and the one
-// before. That's `earlier`, which is below 0 if there was none. The lower rate is used, so that a
-// setup that's paid once doesn't end a run.
-fn extra_rate(readings: [Reading], extras: [F64], last: Size, earlier: Int) -> F64 {
-  require earlier < last < readings.size and readings.size == extras.size
-
-  if earlier < 0 { return 0.0 }
-  min(
-    extras[last] / F64(readings[last].repetitions),
-    extras[earlier] / F64(readings[earlier].repetitions),
-  )
-}
-
 // How far the timer's ticks can put one repetition's time out. Averaging may not reduce it, since
 // every reading can be rounded the same way.
 fn rounding_error(batch: Count, options: Options) -> F64 {

@@ -9,38 +9,31 @@ pub type Comparison { progress: Pairing, pub readonly next: ComparisonStep }
   claim @progress.allows(@next)
 
 type Pairing {
-  options: Options,
+  // Its readings are in the order that they were run. If they're odd in number, a pair is under
+  // way.
+  ledger: Ledger,
   batches: Batches,
-  // These are in the order that they were run. If they're odd in number, a pair is under way.
-  readings: List<Reading> = [],
-  // The `extra_seconds` of each reading.
-  extras: List<F64> = [],
-  repetitions: Int = 0,
-  seconds: F64 = 0.0,
   // The pairs up to the last that made a batch grow. They're all warm-up.
   discarded: Size = 0,
   // How many of the pairs since those are usable.
   usable: Size = 0,
   looks: Looks,
 }
-  claim @extras.size == @readings.size
-  claim @repetitions == @readings.sum(reading => reading.repetitions)
-  claim 0 <= @repetitions <= @options.budget.repetitions
-  claim 2 * @discarded <= @readings.size <= @options.budget.readings
-  claim @usable == usable_pairs(@readings, @discarded, @readings.size / 2).size
-  claim @looks.next >= @options.min_readings + if @looks.was_on_target { 1 } else { 0 }
-  claim every at in 2 * @discarded..@readings.size {
-    @readings[at].repetitions == @batches.of(version_of(at))
+  claim 2 * @discarded <= @ledger.readings.size
+  claim @usable == usable_pairs(@ledger.readings, @discarded, @ledger.readings.size / 2).size
+  claim @looks.next >= @ledger.options.min_readings + if @looks.was_on_target { 1 } else { 0 }
+  claim every at in 2 * @discarded..@ledger.readings.size {
+    @ledger.readings[at].repetitions == @batches.of(version_of(at))
   }
 
-  claim every at in 2 * @discarded..@readings.size / 2 * 2 {
-    @readings[at].is_disturbed or dwarfs_resolution(@readings[at], @options)
+  claim every at in 2 * @discarded..@ledger.readings.size / 2 * 2 {
+    @ledger.readings[at].is_disturbed or dwarfs_resolution(@ledger.readings[at], @ledger.options)
   }
 
 spec fn Pairing.allows(self, step: ComparisonStep) -> Bool {
   match step {
     :run(version, batch) => {
-      version == version_of(@readings.size)
+      version == version_of(@ledger.readings.size)
         and batch == @batches.of(version)
         and @can_finish_pair()
         and @usable < @looks.next
@@ -51,27 +44,27 @@ spec fn Pairing.allows(self, step: ComparisonStep) -> Bool {
 
 // Whether the budget has room for the rest of the pair that's under way, or else for a whole one.
 spec fn Pairing.can_finish_pair(self) -> Bool {
-  budget = @options.budget
-  (readings, repetitions) = if @readings.size % 2 == 0 {
+  budget = @ledger.options.budget
+  (readings, repetitions) = if @ledger.readings.size % 2 == 0 {
     (2, @batches.baseline + @batches.candidate)
   } else {
-    (1, @batches.of(version_of(@readings.size)))
+    (1, @batches.of(version_of(@ledger.readings.size)))
   }
 
-  @readings.size + readings <= budget.readings
-    and @repetitions + repetitions <= budget.repetitions
-    and @seconds < budget.seconds
+  @ledger.readings.size + readings <= budget.readings
+    and @ledger.repetitions + repetitions <= budget.repetitions
+    and @ledger.seconds < budget.seconds
 }
 
 spec fn Pairing.is_counted_in(self, report: ComparisonReport) -> Bool {
-  report.pairs.skips(left_out_pairs(@readings))
-    and report.pairs.readings == @readings.size / 2
-    and lists_disturbed(report.disturbed, @readings)
-    and report.has_lone_reading == (@readings.size % 2 == 1)
-    and report.repetitions == @repetitions
-    and identical(report.seconds, @seconds)
-    and identical(report.source, @options.source)
-    and report.is_ratio == (@options.goal is :relative(_))
+  report.pairs.skips(left_out_pairs(@ledger.readings))
+    and report.pairs.readings == @ledger.readings.size / 2
+    and lists_disturbed(report.disturbed, @ledger.readings)
+    and report.has_lone_reading == (@ledger.readings.size % 2 == 1)
+    and report.repetitions == @ledger.repetitions
+    and identical(report.seconds, @ledger.seconds)
+    and identical(report.source, @ledger.options.source)
+    and report.is_ratio == (@ledger.options.goal is :relative(_))
     and report.pairs.warm_up >= @discarded
     and report.batches == @batches
 }
@@ -80,16 +73,16 @@ spec fn Pairing.justifies(self, report: ComparisonReport) -> Bool {
   rest = @usable_from(report.pairs.warm_up)
   @is_counted_in(report)
     and if report.has_lone_reading {
-      not @seconds < @options.budget.seconds
+      not @ledger.seconds < @ledger.options.budget.seconds
         and report.outcome is :kept_shifting(:seconds, _) | :out_of_budget(:seconds, _)
     }
     and @supports_interval(report.outcome, report.pairs, rest)
     and match report.outcome {
       :settled(estimate) => {
         left_out = report.pairs.readings - report.pairs.warm_up - rest.size
-        is_success_with(left_out, estimate, report.pairs, @options)
+        is_success_with(left_out, estimate, report.pairs, @ledger.options)
           and @can_finish_pair()
-          and @usable > @options.min_readings
+          and @usable > @ledger.options.min_readings
           and has_fair_batches(report)
       }
       // This may be because larger batches are needed, and wouldn't fit.
@@ -107,7 +100,7 @@ spec fn has_fair_batches(report: ComparisonReport) -> Bool {
 }
 
 spec fn Pairing.usable_from(self, first: Int) -> [Pair] {
-  usable_pairs(@readings, first, @readings.size / 2)
+  usable_pairs(@ledger.readings, first, @ledger.readings.size / 2)
 }
 
 spec fn Pairing.supports_interval(self, outcome: Outcome, tally: Tally, rest: [Pair]) -> Bool {
@@ -121,20 +114,21 @@ spec fn Pairing.supports_interval(self, outcome: Outcome, tally: Tally, rest: [P
 // the warm-up.
 spec fn Pairing.supports(self, estimate: Estimate, tally: Tally, rest: [Pair]) -> Bool {
   tally.kept <= rest.size
-    and pairs_give_a_scale(rest[..tally.kept], @options)
+    and pairs_give_a_scale(rest[..tally.kept], @ledger.options)
     and if estimate.covers_drift {
-      @has_waited(rest.size) and holds_every_pair(estimate, tally, rest, @options)
+      @has_waited(rest.size) and holds_every_pair(estimate, tally, rest, @ledger.options)
     }
 }
 
 // Whether the last `count` usable pairs have spent as much of some limit as is left of it.
 spec fn Pairing.has_waited(self, count: Int) -> Bool {
-  budget = @options.budget
-  seconds = @usable_seconds(@readings.size / 2)
+  budget = @ledger.options.budget
+  seconds = @usable_seconds(@ledger.readings.size / 2)
   0 <= count <= seconds.size
-    and (2 * count >= budget.readings - @readings.size
-      or count * (@batches.baseline + @batches.candidate) >= budget.repetitions - @repetitions
-      or add_up(seconds[seconds.size - count..]) >= budget.seconds - @seconds)
+    and (2 * count >= budget.readings - @ledger.readings.size
+      or count * (@batches.baseline + @batches.candidate)
+        >= budget.repetitions - @ledger.repetitions
+      or add_up(seconds[seconds.size - count..]) >= budget.seconds - @ledger.seconds)
 }
 
 // The version that a comparison's reading is of, counting from 0. The order alternates from pair to
@@ -147,17 +141,17 @@ pub fn version_of(reading: Size) -> Version {
 
 pub fn Comparison.new(options: Options) -> Comparison {
   claim never panics
-  claim result.readings().is_empty() and identical(result.progress.options, options)
-  claim result.progress.seconds == 0.0
+  claim result.readings().is_empty() and identical(result.progress.ledger.options, options)
+  claim result.progress.ledger.seconds == 0.0
 
   batches = PerVersion { baseline: options.first_batch, candidate: options.first_batch }
-  var progress = Pairing { options, batches, looks: Looks.new(options) }
+  var progress = Pairing { ledger: Ledger { options }, batches, looks: Looks.new(options) }
   next = progress.decide()
   Comparison { progress, next }
 }
 
 // Every reading so far, in order. `version_of` says whose each is, and a report what became of it.
-pub fn Comparison.readings(self) -> [Reading] { @progress.readings }
+pub fn Comparison.readings(self) -> [Reading] { @progress.ledger.readings }
 
 // Records the result of the batch that `next` asked for, as `Sampler.record` does. If a reading
 // `is_disturbed`, the other one of its pair isn't kept either. Nor is the pair that follows an odd
@@ -168,7 +162,7 @@ pub fn Comparison.record(
   extra_seconds: F64 = 0.0,
   is_disturbed: Bool = false,
 ) fails Refusal {
-  spec is_timed = (old @progress).options.source is :timer(_)
+  spec is_timed = (old @progress).ledger.options.source is :timer(_)
 
   claim fails
     == (old @next is :done(_)
@@ -179,17 +173,13 @@ pub fn Comparison.record(
 
   claim never panics
   claim if fails { identical(self, old self) }
-  claim identical(@progress.options, old @progress.options)
+  claim identical(@progress.ledger.options, old @progress.ledger.options)
   claim if succeeds and old @next is :run(_, repetitions) {
-    identical(
-      @progress.readings,
-      old @progress.readings + [Reading { repetitions, total, is_disturbed }],
+    @progress.ledger.follows(
+      old @progress.ledger,
+      Reading { repetitions, total, is_disturbed },
+      extra_seconds,
     )
-      and identical(@progress.extras, old @progress.extras + [extra_seconds])
-      and identical(
-        @progress.seconds,
-        old @progress.seconds + (if is_timed { total } else { 0.0 }) + extra_seconds,
-      )
   }
 
   // A disturbed reading brings no look nearer, and its own version's batch doesn't grow.
@@ -199,38 +189,39 @@ pub fn Comparison.record(
   }
 
   :run(_, repetitions) = @next else fail :already_done
-  seconds = seconds_after(@progress.seconds, total, extra_seconds, @progress.options.source)
-  @next = @progress.add(Reading { repetitions, total, is_disturbed }, extra_seconds, seconds)
+  entry = Entry { reading: Reading { repetitions, total, is_disturbed }, extra_seconds }
+  entry.check(@progress.ledger.options.source)
+  @next = @progress.add(entry)
 }
 
-// Adds a reading, after which the comparison has taken `seconds` in all.
-fn Pairing.add(edit self, reading: Reading, extra_seconds: F64, seconds: F64) -> ComparisonStep {
-  proved require reading.repetitions == @batches.of(version_of(@readings.size))
+fn Pairing.add(edit self, entry: Entry) -> ComparisonStep {
+  proved require entry.reading.repetitions == @batches.of(version_of(@ledger.readings.size))
   proved require @can_finish_pair() and @usable < @looks.next
 
   claim @allows(result)
 
-  @readings.push(reading)
-  @extras.push(extra_seconds)
-  @repetitions += reading.repetitions
-  @seconds = seconds
-  if @readings.size % 2 == 1 {
-    return if @seconds < @options.budget.seconds { @request() } else { :done(@give_up(:seconds)) }
+  @ledger.add(entry)
+  if @ledger.readings.size % 2 == 1 {
+    return if @ledger.seconds < @ledger.options.budget.seconds {
+      @request()
+    } else {
+      :done(@give_up(:seconds))
+    }
   }
 
-  last = pair_at(@readings, @readings.size / 2 - 1)
+  last = pair_at(@ledger.readings, @ledger.readings.size / 2 - 1)
   factors = PerVersion<Count> {
-    baseline: growth(last.baseline, @options) else 1,
-    candidate: growth(last.candidate, @options) else 1,
+    baseline: growth(last.baseline, @ledger.options) else 1,
+    candidate: growth(last.candidate, @ledger.options) else 1,
   }
 
   if factors.baseline == 1 and factors.candidate == 1 {
-    if not is_left_out(@readings, @readings.size / 2 - 1) { @usable += 1 }
+    if not is_left_out(@ledger.readings, @ledger.readings.size / 2 - 1) { @usable += 1 }
     return @decide()
   }
 
   // As in a single run, a short reading starts everything over, however late it comes.
-  (@discarded, @usable, @looks) = (@readings.size / 2, 0, Looks.new(@options))
+  (@discarded, @usable, @looks) = (@ledger.readings.size / 2, 0, Looks.new(@ledger.options))
   @grow_to(PerVersion {
     baseline: i128(@batches.baseline) * factors.baseline,
     candidate: i128(@batches.candidate) * factors.candidate,
@@ -239,13 +230,13 @@ fn Pairing.add(edit self, reading: Reading, extra_seconds: F64, seconds: F64) ->
 
 // Starts over with a pair of these sizes, unless it wouldn't fit the budget.
 fn Pairing.grow_to(edit self, sizes: PerVersion<i128>) -> ComparisonStep {
-  proved require @readings.size == 2 * @discarded and @discarded > 0
+  proved require @ledger.readings.size == 2 * @discarded and @discarded > 0
   proved require sizes.baseline >= 1 and sizes.candidate >= 1
 
   claim @allows(result)
 
-  expected_seconds =
-    @next_seconds(@readings.size - 2, sizes) + @next_seconds(@readings.size - 1, sizes)
+  expected_seconds = @next_seconds(@ledger.readings.size - 2, sizes)
+    + @next_seconds(@ledger.readings.size - 1, sizes)
   if @limit_for_pair(sizes, expected_seconds) is some(limit) { return :done(@give_up(limit)) }
   @batches = PerVersion { baseline: Count(sizes.baseline), candidate: Count(sizes.candidate) }
   @request()
@@ -254,21 +245,24 @@ fn Pairing.grow_to(edit self, sizes: PerVersion<i128>) -> ComparisonStep {
 // How long the version whose last reading is `at` should take in a pair of these sizes. A disturbed
 // reading says nothing about that.
 fn Pairing.next_seconds(self, at: Size, sizes: PerVersion<i128>) -> F64 {
-  require at < @readings.size
+  require at < @ledger.readings.size
 
-  reading = @readings[at]
+  reading = @ledger.readings[at]
   if reading.is_disturbed { return 0.0 }
   size = F64(sizes.of(version_of(at)))
-
-  // The order alternates, so this version had the other place in the pair before.
-  earlier = if at % 2 == 0 { at - 1 } else { at - 3 }
   reading.total * (size / F64(reading.repetitions))
-    + extra_rate(@readings, @extras, at, earlier) * size
+    + @ledger.extra_rate(at, earlier_of_its_version(at)) * size
+}
+
+// The order alternates, so a reading's version had the other place in the pair before.
+fn earlier_of_its_version(reading: Size) -> Size? {
+  if reading < 2 { return none }
+  if reading % 2 == 0 { reading - 1 } else { reading - 3 }
 }
 
 // Decides what follows a whole number of pairs.
 fn Pairing.decide(edit self) -> ComparisonStep {
-  proved require @readings.size % 2 == 0
+  proved require @ledger.readings.size % 2 == 0
 
   claim if old @usable < old @looks.next { identical(self, old self) }
   claim @allows(result)
@@ -283,7 +277,7 @@ fn Pairing.decide(edit self) -> ComparisonStep {
       and @kept_means(tally) is some(means)
       and not are_far_apart(means) {
     larger = max(@batches.baseline, @batches.candidate)
-    (@discarded, @usable, @looks) = (@readings.size / 2, 0, Looks.new(@options))
+    (@discarded, @usable, @looks) = (@ledger.readings.size / 2, 0, Looks.new(@ledger.options))
     return @grow_to(PerVersion { baseline: larger, candidate: larger })
   }
 
@@ -297,7 +291,7 @@ fn are_far_apart(means: Pair) -> Bool {
 }
 
 fn Pairing.request(self) -> ComparisonStep {
-  version = version_of(@readings.size)
+  version = version_of(@ledger.readings.size)
   :run(version, @batches.of(version))
 }
 
@@ -305,16 +299,21 @@ fn Pairing.request(self) -> ComparisonStep {
 fn Pairing.limit_for_pair(self, sizes: PerVersion<i128>, expected_seconds: F64) -> Limit? {
   proved require sizes.baseline >= 1
 
-  claim (result is some(:readings)) == (@readings.size + 2 > @options.budget.readings)
+  claim (result is some(:readings)) == (@ledger.readings.size + 2 > @ledger.options.budget.readings)
   claim if result is not some(:readings) {
     (result is some(:repetitions))
-      == (@repetitions + sizes.baseline + sizes.candidate > @options.budget.repetitions)
+      == (@ledger.repetitions + sizes.baseline + sizes.candidate
+        > @ledger.options.budget.repetitions)
   }
 
-  budget = @options.budget
-  if @readings.size > budget.readings - 2 { return :readings }
-  if sizes.candidate > budget.repetitions - @repetitions - sizes.baseline { return :repetitions }
-  has_seconds = @seconds < budget.seconds and @seconds + expected_seconds < budget.seconds
+  budget = @ledger.options.budget
+  if @ledger.readings.size > budget.readings - 2 { return :readings }
+  if sizes.candidate > budget.repetitions - @ledger.repetitions - sizes.baseline {
+    return :repetitions
+  }
+
+  has_seconds =
+    @ledger.seconds < budget.seconds and @ledger.seconds + expected_seconds < budget.seconds
   if has_seconds { none } else { :seconds }
 }
 
@@ -324,7 +323,7 @@ fn Pairing.give_up(self, limit: Limit) -> ComparisonReport {
   claim if @usable == 0 { result.pairs.kept == 0 }
   claim result.outcome is :kept_shifting(named, _) | :out_of_budget(named, _) and named == limit
   claim (result.outcome is :out_of_budget(_, :too_short))
-    == (0 < @discarded and @discarded == @readings.size / 2)
+    == (0 < @discarded and @discarded == @ledger.readings.size / 2)
 
   Assessment { tally, status } = @assessment()
   @report(status.outcome_at(limit), tally)
@@ -333,55 +332,55 @@ fn Pairing.give_up(self, limit: Limit) -> ComparisonReport {
 // Judges the usable pairs, and counts only those.
 fn Pairing.assessment(self) -> Assessment {
   claim result.tally.readings == @usable
-  claim if result.status is :on_target(estimate) { is_success(estimate, result.tally, @options) }
+  claim if result.status is :on_target(estimate) {
+    is_success(estimate, result.tally, @ledger.options)
+  }
+
   claim if result.status is :on_target(estimate)
       | :held_back(:too_wide(estimate) | :unconfirmed(estimate)) {
     @supports(estimate, result.tally, @usable_from(@discarded)[result.tally.warm_up..])
   }
 
   claim (result.status is :held_back(:too_short))
-    == (0 < @discarded and @discarded == @readings.size / 2)
+    == (0 < @discarded and @discarded == @ledger.readings.size / 2)
 
   pairs = @pairs_from(@discarded)
-  if pairs.is_empty() { return nothing_to_assess(@discarded, @readings.size / 2) }
-
-  found = match @options.goal {
-    :relative(_) => assess_ratio(pairs, @options, @batches, @spending())
-    :absolute(_) => assess_difference(pairs, @options, @batches, @spending())
+  if pairs.is_empty() {
+    return nothing_to_assess(@discarded, @ledger.readings.size / 2)
   }
 
-  Assessment { tally: found.tally, status: without_rounding(found, pairs, @options) }
+  found = match @ledger.options.goal {
+    :relative(_) => assess_ratio(pairs, @ledger.options, @batches, @spending())
+    :absolute(_) => assess_difference(pairs, @ledger.options, @batches, @spending())
+  }
+
+  Assessment { tally: found.tally, status: without_rounding(found, pairs, @ledger.options) }
 }
 
 fn Pairing.spending(self) -> Spending {
-  claim identical(result.seconds, @usable_seconds(@readings.size / 2))
+  claim identical(result.seconds, @usable_seconds(@ledger.readings.size / 2))
   claim result.readings_each == 2
   claim result.repetitions_each == @batches.baseline + @batches.candidate
-  claim result.is_left_of(@options.budget, @readings.size, @repetitions, @seconds)
+  claim result.is_left_of(
+    @ledger.options.budget, @ledger.readings.size, @ledger.repetitions, @ledger.seconds,
+  )
 
   var seconds = List<F64>()
   seconds.reserve(@usable)
-  for pair in @discarded..@readings.size / 2 {
-    if is_left_out(@readings, pair) { continue }
-    seconds.push(@charge(2 * pair) + @charge(2 * pair + 1))
+  for pair in @discarded..@ledger.readings.size / 2 {
+    if is_left_out(@ledger.readings, pair) { continue }
+    seconds.push(@ledger.charge(2 * pair) + @ledger.charge(2 * pair + 1))
   }
 
-  budget = @options.budget
+  budget = @ledger.options.budget
   Spending {
     readings_each: 2,
     repetitions_each: u64(@batches.baseline) + u64(@batches.candidate),
     seconds,
-    readings_left: budget.readings - @readings.size,
-    repetitions_left: budget.repetitions - @repetitions,
-    seconds_left: budget.seconds - @seconds,
+    readings_left: budget.readings - @ledger.readings.size,
+    repetitions_left: budget.repetitions - @ledger.repetitions,
+    seconds_left: budget.seconds - @ledger.seconds,
   }
-}
-
-// The seconds that one reading was charged.
-fn Pairing.charge(self, at: Size) -> F64 {
-  require at < @readings.size
-
-  timed_seconds(@readings[at].total, @options.source) + @extras[at]
 }
 
 fn pair_at(readings: [Reading], pair: Size) -> PerVersion<Reading> {
@@ -419,15 +418,15 @@ fn is_left_out(readings: [Reading], pair: Size) -> Bool {
 
 // A pair that's left out has no values here, so it can't reach any of the statistics.
 fn Pairing.pairs_from(self, first: Size) -> List<Pair> {
-  require first <= @readings.size / 2
+  require first <= @ledger.readings.size / 2
 
   claim identical(result, @usable_from(first))
 
   var pairs = List<Pair>()
-  pairs.reserve(@readings.size / 2 - first)
-  for at in first..@readings.size / 2 {
-    if is_left_out(@readings, at) { continue }
-    pair = pair_at(@readings, at)
+  pairs.reserve(@ledger.readings.size / 2 - first)
+  for at in first..@ledger.readings.size / 2 {
+    if is_left_out(@ledger.readings, at) { continue }
+    pair = pair_at(@ledger.readings, at)
     pairs.push(PerVersion {
       baseline: pair.baseline.per_repetition(),
       candidate: pair.candidate.per_repetition(),
@@ -457,24 +456,24 @@ fn Pairing.report(self, outcome: Outcome, usable_tally: Tally) -> ComparisonRepo
   )
   claim identical(result.kept_means, @kept_means(usable_tally))
 
-  left_out = List.filled_by(@readings.size / 2, at => is_left_out(@readings, at))
-  proof usable_pairs_count(@readings, left_out, @discarded, left_out.size)
+  left_out = List.filled_by(@ledger.readings.size / 2, at => is_left_out(@ledger.readings, at))
+  proof usable_pairs_count(@ledger.readings, left_out, @discarded, left_out.size)
   tally = usable_tally.in_run(@discarded, left_out)
-  proof usable_pairs_count(@readings, left_out, @discarded, tally.warm_up)
-  proof usable_pairs_split(@readings, @discarded, tally.warm_up, left_out.size)
-  is_ratio = @options.goal is :relative(_)
+  proof usable_pairs_count(@ledger.readings, left_out, @discarded, tally.warm_up)
+  proof usable_pairs_split(@ledger.readings, @discarded, tally.warm_up, left_out.size)
+  is_ratio = @ledger.options.goal is :relative(_)
   ComparisonReport {
     outcome,
     is_ratio,
     pairs: tally,
-    has_lone_reading: @readings.size % 2 == 1,
-    disturbed: disturbed_positions(@readings),
-    source: @options.source,
+    has_lone_reading: @ledger.readings.size % 2 == 1,
+    disturbed: disturbed_positions(@ledger.readings),
+    source: @ledger.options.source,
     rough_result: rough_result_of(@pairs_from(tally.warm_up), is_ratio),
     kept_means: @kept_means(usable_tally),
     batches: @batches,
-    repetitions: @repetitions,
-    seconds: @seconds,
+    repetitions: @ledger.repetitions,
+    seconds: @ledger.seconds,
   }
 }
 
@@ -516,7 +515,7 @@ pub fn compare<E>(
 
   var comparison = Comparison.new(options)
   loop {
-    decreases comparison.progress.options.budget.readings - comparison.readings().size
+    decreases comparison.progress.ledger.options.budget.readings - comparison.readings().size
     invariant call_batch.calls.size == comparison.readings().size
     invariant every reading in comparison.readings() { not reading.is_disturbed }
 

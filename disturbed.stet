@@ -24,14 +24,14 @@ spec fn seconds_of(readings: [Reading], extras: [F64], source: Source, at: Int) 
 spec fn Progress.usable_seconds(self, end: Int) -> [F64] {
   decreases end
 
-  claim if @discarded <= end <= @readings.size {
-    result.size == usable_values(@readings[@discarded..end]).size
+  claim if @discarded <= end <= @ledger.readings.size {
+    result.size == usable_values(@ledger.readings[@discarded..end]).size
   }
 
-  if end <= @discarded or end > @readings.size { return [] }
+  if end <= @discarded or end > @ledger.readings.size { return [] }
   earlier = @usable_seconds(end - 1)
-  if @readings[end - 1].is_disturbed { return earlier }
-  earlier + [seconds_of(@readings, @extras, @options.source, end - 1)]
+  if @ledger.readings[end - 1].is_disturbed { return earlier }
+  earlier + [seconds_of(@ledger.readings, @ledger.extras, @ledger.options.source, end - 1)]
 }
 
 // Whether two readings are the same, but for a disturbed one's total.
@@ -92,13 +92,14 @@ spec fn usable_pairs(readings: [Reading], first: Int, end: Int) -> [Pair] {
 spec fn Pairing.usable_seconds(self, end: Int) -> [F64] {
   decreases end
 
-  claim result.size == usable_pairs(@readings, @discarded, end).size
+  claim result.size == usable_pairs(@ledger.readings, @discarded, end).size
 
-  if end <= @discarded or end > @readings.size / 2 { return [] }
+  if end <= @discarded or end > @ledger.readings.size / 2 { return [] }
   earlier = @usable_seconds(end - 1)
-  if is_gap(@readings, end - 1) { return earlier }
-  one = seconds_of(@readings, @extras, @options.source, 2 * end - 2)
-  earlier + [one + seconds_of(@readings, @extras, @options.source, 2 * end - 1)]
+  if is_gap(@ledger.readings, end - 1) { return earlier }
+  one = seconds_of(@ledger.readings, @ledger.extras, @ledger.options.source, 2 * end - 2)
+  earlier
+    + [one + seconds_of(@ledger.readings, @ledger.extras, @ledger.options.source, 2 * end - 1)]
 }
 
 proof fn usable_pairs_split(readings: [Reading], first: Int, middle: Int, end: Int) {
@@ -203,22 +204,27 @@ proof fn usable_values_agree(one: [Reading], other: [Reading]) {
 // Runs that only differ in their disturbed readings' totals, and have spent as long, are judged
 // alike.
 pub proof fn a_disturbed_total_moves_no_estimate(one: Progress, other: Progress) {
-  require are_all_alike(one.readings, other.readings)
-  require identical(one.options, other.options) and identical(one.seconds, other.seconds)
-  require are_extras_alike(one.readings, one.extras, other.extras)
-  require (one.batch, one.repetitions, one.discarded)
-    == (other.batch, other.repetitions, other.discarded)
+  require are_all_alike(one.ledger.readings, other.ledger.readings)
+  require identical(one.ledger.options, other.ledger.options)
+    and identical(one.ledger.seconds, other.ledger.seconds)
+  require are_extras_alike(one.ledger.readings, one.ledger.extras, other.ledger.extras)
+  require (one.batch, one.ledger.repetitions, one.discarded)
+    == (other.batch, other.ledger.repetitions, other.discarded)
 
   claim identical(one.assessment(), other.assessment())
 
-  usable_values_agree(one.readings[one.discarded..], other.readings[other.discarded..])
-  usable_seconds_agree(one, other, one.readings.size)
+  usable_values_agree(
+    one.ledger.readings[one.discarded..],
+    other.ledger.readings[other.discarded..],
+  )
+  usable_seconds_agree(one, other, one.ledger.readings.size)
 }
 
 proof fn usable_seconds_agree(one: Progress, other: Progress, end: Int) {
-  require are_all_alike(one.readings, other.readings) and one.discarded == other.discarded
-  require identical(one.options, other.options)
-  require are_extras_alike(one.readings, one.extras, other.extras)
+  require are_all_alike(one.ledger.readings, other.ledger.readings)
+    and one.discarded == other.discarded
+  require identical(one.ledger.options, other.ledger.options)
+  require are_extras_alike(one.ledger.readings, one.ledger.extras, other.ledger.extras)
 
   decreases end
 
@@ -228,23 +234,30 @@ proof fn usable_seconds_agree(one: Progress, other: Progress, end: Int) {
 }
 
 pub proof fn a_disturbed_pair_moves_no_estimate(one: Pairing, other: Pairing) {
-  require are_all_alike(one.readings, other.readings)
-  require identical(one.options, other.options) and identical(one.seconds, other.seconds)
-  require are_extras_alike(one.readings, one.extras, other.extras)
-  require (one.batches, one.repetitions, one.discarded)
-    == (other.batches, other.repetitions, other.discarded)
+  require are_all_alike(one.ledger.readings, other.ledger.readings)
+  require identical(one.ledger.options, other.ledger.options)
+    and identical(one.ledger.seconds, other.ledger.seconds)
+  require are_extras_alike(one.ledger.readings, one.ledger.extras, other.ledger.extras)
+  require (one.batches, one.ledger.repetitions, one.discarded)
+    == (other.batches, other.ledger.repetitions, other.discarded)
 
   claim identical(one.assessment(), other.assessment())
 
-  usable_pairs_agree(one.readings, other.readings, one.discarded, one.readings.size / 2)
-  pair_seconds_agree(one, other, one.readings.size / 2)
+  usable_pairs_agree(
+    one.ledger.readings,
+    other.ledger.readings,
+    one.discarded,
+    one.ledger.readings.size / 2,
+  )
+  pair_seconds_agree(one, other, one.ledger.readings.size / 2)
 }
 
 proof fn pair_seconds_agree(one: Pairing, other: Pairing, end: Int) {
-  require are_all_alike(one.readings, other.readings) and one.discarded == other.discarded
-  require identical(one.options, other.options)
-  require are_extras_alike(one.readings, one.extras, other.extras)
-  require 2 * end <= one.readings.size
+  require are_all_alike(one.ledger.readings, other.ledger.readings)
+    and one.discarded == other.discarded
+  require identical(one.ledger.options, other.ledger.options)
+  require are_extras_alike(one.ledger.readings, one.ledger.extras, other.ledger.extras)
+  require 2 * end <= one.ledger.readings.size
 
   decreases end
 
@@ -252,6 +265,6 @@ proof fn pair_seconds_agree(one: Pairing, other: Pairing, end: Int) {
 
   if end > 0 {
     pair_seconds_agree(one, other, end - 1)
-    usable_pairs_agree(one.readings, other.readings, 0, end - 1)
+    usable_pairs_agree(one.ledger.readings, other.ledger.readings, 0, end - 1)
   }
 }

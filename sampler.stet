@@ -1,11 +1,6 @@
 // Asks for batches, and decides when to stop.
 part of settle
 
-// The result of one batch, added up over its repetitions.
-pub data Reading { repetitions: Count, total: F64, is_disturbed: Bool = false }
-
-pub fn Reading.per_repetition(self) -> F64 { @total / F64(@repetitions) }
-
 // Whether `positions` has each disturbed reading once, in order, and no others.
 spec fn lists_disturbed(positions: [Size], readings: [Reading]) -> Bool {
   positions.size == readings.count(reading => reading.is_disturbed)
@@ -27,46 +22,26 @@ fn disturbed_positions(readings: [Reading]) -> List<Size> {
 // `:run` holds the number of repetitions to run next.
 pub type Step = run(Count) | done(Report)
 
-// Why a reading was refused.
-pub type Refusal = already_done | not_finite | negative_time
-
-Refusal is Shown {
-  fn text(self) -> Text {
-    match self {
-      :already_done => "the run has already ended"
-      :not_finite => "a reading has to be a finite number"
-      :negative_time => "a time can't be negative"
-    }
-  }
-}
-
 // One run. Do what `next` says, and pass each batch's result to `record`.
 pub type Sampler { progress: Progress, pub readonly next: Step }
   claim @progress.allows(@next)
 
 type Progress {
-  options: Options,
+  ledger: Ledger,
   batch: Count,
-  readings: List<Reading> = [],
-  // The `extra_seconds` of each reading.
-  extras: List<F64> = [],
-  repetitions: Int = 0,
-  seconds: F64 = 0.0,
   // The readings up to the last that was too short for the timer. They're all warm-up.
   discarded: Size = 0,
   // How many of the readings since those are usable.
   usable: Size = 0,
   looks: Looks,
 }
-  claim @extras.size == @readings.size
-  claim @repetitions == @readings.sum(reading => reading.repetitions)
-  claim 0 <= @repetitions <= @options.budget.repetitions
-  claim @discarded <= @readings.size <= @options.budget.readings
-  claim @usable == usable_values(@readings[@discarded..]).size
-  claim @looks.next >= @options.min_readings + if @looks.was_on_target { 1 } else { 0 }
-  claim every at in @discarded..@readings.size {
-    @readings[at].repetitions == @batch
-      and (@readings[at].is_disturbed or dwarfs_resolution(@readings[at], @options))
+  claim @discarded <= @ledger.readings.size
+  claim @usable == usable_values(@ledger.readings[@discarded..]).size
+  claim @looks.next >= @ledger.options.min_readings + if @looks.was_on_target { 1 } else { 0 }
+  claim every at in @discarded..@ledger.readings.size {
+    @ledger.readings[at].repetitions == @batch
+      and (@ledger.readings[at].is_disturbed
+        or dwarfs_resolution(@ledger.readings[at], @ledger.options))
   }
 
 spec fn Progress.allows(self, step: Step) -> Bool {
@@ -77,32 +52,38 @@ spec fn Progress.allows(self, step: Step) -> Bool {
 }
 
 spec fn Progress.can_afford(self, batch: Int) -> Bool {
-  budget = @options.budget
-  @readings.size < budget.readings
-    and @repetitions + batch <= budget.repetitions
-    and @seconds < budget.seconds
+  budget = @ledger.options.budget
+  @ledger.readings.size < budget.readings
+    and @ledger.repetitions + batch <= budget.repetitions
+    and @ledger.seconds < budget.seconds
 }
 
 spec fn Progress.is_counted_in(self, report: Report) -> Bool {
-  report.tally.skips(left_out_readings(@readings))
-    and lists_disturbed(report.disturbed, @readings)
-    and report.repetitions == @repetitions
-    and identical(report.seconds, @seconds)
-    and identical(report.source, @options.source)
+  report.tally.skips(left_out_readings(@ledger.readings))
+    and lists_disturbed(report.disturbed, @ledger.readings)
+    and report.repetitions == @ledger.repetitions
+    and identical(report.seconds, @ledger.seconds)
+    and identical(report.source, @ledger.options.source)
     and report.tally.warm_up >= @discarded
     and report.batch == @batch
-    and (report.rough_mean is none) == usable_values(@readings[report.tally.warm_up..]).is_empty()
+    and (report.rough_mean is none)
+      == usable_values(@ledger.readings[report.tally.warm_up..]).is_empty()
 }
 
 spec fn Progress.justifies(self, report: Report) -> Bool {
   @is_counted_in(report) and {
     tally = report.tally
-    rest = usable_values(@readings[tally.warm_up..])
+    rest = usable_values(@ledger.readings[tally.warm_up..])
     @supports_interval(report.outcome, tally, rest) and match report.outcome {
       :settled(estimate) => {
-        is_success_with(tally.readings - tally.warm_up - rest.size, estimate, tally, @options)
+        is_success_with(
+          tally.readings - tally.warm_up - rest.size,
+          estimate,
+          tally,
+          @ledger.options,
+        )
           and @can_afford(@batch)
-          and @usable > @options.min_readings
+          and @usable > @ledger.options.min_readings
           and @usable - rest.size <= @usable / 2
       }
       // This may be because a larger batch is needed, and wouldn't fit.
@@ -124,10 +105,10 @@ spec fn Progress.supports_interval(self, outcome: Outcome, tally: Tally, rest: [
 // The rules that any interval has to meet, settled or not. `rest` has the usable values that
 // follow the warm-up.
 spec fn Progress.supports(self, estimate: Estimate, tally: Tally, rest: [F64]) -> Bool {
-  @usable >= @options.min_readings
-    and tally.groups >= @options.min_groups
+  @usable >= @ledger.options.min_readings
+    and tally.groups >= @ledger.options.min_groups
     and tally.kept <= rest.size
-    and values_give_a_scale(rest[..tally.kept], @options)
+    and values_give_a_scale(rest[..tally.kept], @ledger.options)
     and if estimate.covers_drift {
       @has_waited(rest.size) and holds_every_group(estimate, tally, rest)
     }
@@ -135,12 +116,12 @@ spec fn Progress.supports(self, estimate: Estimate, tally: Tally, rest: [F64]) -
 
 // Whether the last `count` usable readings have spent as much of some limit as is left of it.
 spec fn Progress.has_waited(self, count: Int) -> Bool {
-  budget = @options.budget
-  seconds = @usable_seconds(@readings.size)
+  budget = @ledger.options.budget
+  seconds = @usable_seconds(@ledger.readings.size)
   0 <= count <= seconds.size
-    and (count >= budget.readings - @readings.size
-      or count * @batch >= budget.repetitions - @repetitions
-      or add_up(seconds[seconds.size - count..]) >= budget.seconds - @seconds)
+    and (count >= budget.readings - @ledger.readings.size
+      or count * @batch >= budget.repetitions - @ledger.repetitions
+      or add_up(seconds[seconds.size - count..]) >= budget.seconds - @ledger.seconds)
 }
 
 // Whether anything says how far out the mean may be: a timer's tick, the size of an event, or a
@@ -153,23 +134,23 @@ spec fn values_give_a_scale(kept: [F64], options: Options) -> Bool {
 
 // Whether `limit` rules out the next batch, and no limit that's named before it does.
 spec fn Progress.is_stopped_by(self, limit: Limit) -> Bool {
-  budget = @options.budget
-  (batch, expected_seconds) = if @readings.last() is some(last)
-      and growth(last, @options) is some(factor) {
-    rate = if @readings.size < 2 {
+  budget = @ledger.options.budget
+  (batch, expected_seconds) = if @ledger.readings.last() is some(last)
+      and growth(last, @ledger.options) is some(factor) {
+    rate = if @ledger.readings.size < 2 {
       0.0
     } else {
-      min(@extra_each(@readings.size - 1), @extra_each(@readings.size - 2))
+      min(@extra_each(@ledger.readings.size - 1), @extra_each(@ledger.readings.size - 2))
     }
 
-    (@batch * factor, @seconds + (last.total + rate * F64(@batch)) * F64(factor))
+    (@batch * factor, @ledger.seconds + (last.total + rate * F64(@batch)) * F64(factor))
   } else {
-    (@batch, @seconds)
+    (@batch, @ledger.seconds)
   }
 
-  has_readings = @readings.size < budget.readings
-  has_repetitions = @repetitions + batch <= budget.repetitions
-  has_seconds = @seconds < budget.seconds and expected_seconds < budget.seconds
+  has_readings = @ledger.readings.size < budget.readings
+  has_repetitions = @ledger.repetitions + batch <= budget.repetitions
+  has_seconds = @ledger.seconds < budget.seconds and expected_seconds < budget.seconds
   match limit {
     :readings => not has_readings
     :repetitions => has_readings and not has_repetitions
@@ -177,20 +158,27 @@ spec fn Progress.is_stopped_by(self, limit: Limit) -> Bool {
   }
 }
 
-spec fn Progress.extra_each(self, at: Int) -> F64 { @extras[at] / F64(@readings[at].repetitions) }
+spec fn Progress.extra_each(self, at: Int) -> F64 {
+  @ledger.extras[at] / F64(@ledger.readings[at].repetitions)
+}
 
 pub fn Sampler.new(options: Options) -> Sampler {
   claim never panics
-  claim result.readings().is_empty() and identical(result.progress.options, options)
-  claim result.progress.seconds == 0.0 and result.progress.batch == options.first_batch
+  claim result.readings().is_empty() and identical(result.progress.ledger.options, options)
+  claim result.progress.ledger.seconds == 0.0 and result.progress.batch == options.first_batch
 
-  var progress = Progress { options, batch: options.first_batch, looks: Looks.new(options) }
+  var progress = Progress {
+    ledger: Ledger { options },
+    batch: options.first_batch,
+    looks: Looks.new(options),
+  }
+
   next = progress.decide()
   Sampler { progress, next }
 }
 
 // Every reading so far, in order. A report's tally says what became of each.
-pub fn Sampler.readings(self) -> [Reading] { @progress.readings }
+pub fn Sampler.readings(self) -> [Reading] { @progress.ledger.readings }
 
 // Records the result of the batch that `next` asked for, added up over its repetitions. A timer's
 // reading is charged to the budget's seconds. So is `extra_seconds`, which is for any other time
@@ -200,7 +188,7 @@ pub fn Sampler.readings(self) -> [Reading] { @progress.readings }
 // cause that you saw, and never for its size, since that would hide real rare events.
 pub fn Sampler.record(edit self, total: F64, extra_seconds: F64 = 0.0, is_disturbed: Bool = false)
     fails Refusal {
-  spec is_timed = (old @progress).options.source is :timer(_)
+  spec is_timed = (old @progress).ledger.options.source is :timer(_)
 
   claim fails
     == (old @next is :done(_)
@@ -211,17 +199,13 @@ pub fn Sampler.record(edit self, total: F64, extra_seconds: F64 = 0.0, is_distur
 
   claim never panics
   claim if fails { identical(self, old self) }
-  claim identical(@progress.options, old @progress.options)
+  claim identical(@progress.ledger.options, old @progress.ledger.options)
   claim if succeeds and old @next is :run(repetitions) {
-    identical(
-      @progress.readings,
-      old @progress.readings + [Reading { repetitions, total, is_disturbed }],
+    @progress.ledger.follows(
+      old @progress.ledger,
+      Reading { repetitions, total, is_disturbed },
+      extra_seconds,
     )
-      and identical(@progress.extras, old @progress.extras + [extra_seconds])
-      and identical(
-        @progress.seconds,
-        old @progress.seconds + (if is_timed { total } else { 0.0 }) + extra_seconds,
-      )
   }
 
   // A disturbed reading brings no look nearer, grows no batch, and starts nothing over.
@@ -233,48 +217,34 @@ pub fn Sampler.record(edit self, total: F64, extra_seconds: F64 = 0.0, is_distur
 
   // Every interval is worked out for the confidence that was asked for.
   claim before student.critical_value(confidence, _) {
-    identical(confidence, old @progress.options.confidence)
+    identical(confidence, old @progress.ledger.options.confidence)
   }
 
   :run(repetitions) = @next else fail :already_done
-  seconds = seconds_after(@progress.seconds, total, extra_seconds, @progress.options.source)
-  @next = @progress.add(Reading { repetitions, total, is_disturbed }, extra_seconds, seconds)
+  entry = Entry { reading: Reading { repetitions, total, is_disturbed }, extra_seconds }
+  entry.check(@progress.ledger.options.source)
+  @next = @progress.add(entry)
 }
 
-// The seconds that a run has `spent` once it's charged for a batch, unless that batch is refused.
-fn seconds_after(spent: F64, total: F64, extra_seconds: F64, source: Source) -> F64 fails Refusal {
-  if not total.is_finite() or not extra_seconds.is_finite() { fail :not_finite }
-  timed = timed_seconds(total, source)
-  if timed < 0.0 or extra_seconds < 0.0 { fail :negative_time }
-  spent + timed + extra_seconds
-}
-
-// A simulation's total isn't a time.
-fn timed_seconds(total: F64, source: Source) -> F64 {
-  if source is :timer(_) { total } else { 0.0 }
-}
-
-// Adds a reading, after which the run has taken `seconds` in all.
-fn Progress.add(edit self, reading: Reading, extra_seconds: F64, seconds: F64) -> Step {
-  proved require reading.repetitions == @batch and @can_afford(@batch)
+fn Progress.add(edit self, entry: Entry) -> Step {
+  proved require entry.reading.repetitions == @batch and @can_afford(@batch)
 
   claim @allows(result)
 
-  proof usable_values_join(@readings[@discarded..], [reading])
-  @readings.push(reading)
-  @extras.push(extra_seconds)
-  @repetitions += reading.repetitions
-  @seconds = seconds
-  factor = growth(reading, @options) else {
+  reading = entry.reading
+  proof usable_values_join(@ledger.readings[@discarded..], [reading])
+  @ledger.add(entry)
+  factor = growth(reading, @ledger.options) else {
     if not reading.is_disturbed { @usable += 1 }
     return @decide()
   }
 
   // Even after many long readings, a short one means that the work has sped up, so start over.
-  @discarded = @readings.size
+  @discarded = @ledger.readings.size
   @usable = 0
-  @looks = Looks.new(@options)
-  rate = extra_rate(@readings, @extras, @readings.size - 1, @readings.size - 2)
+  @looks = Looks.new(@ledger.options)
+  last = @ledger.readings.size - 1
+  rate = @ledger.extra_rate(last, Size.of(last - 1))
   expected_seconds = (reading.total + rate * F64(@batch)) * F64(factor)
   if @limit_for_growth(factor, expected_seconds) is some(limit) { return :done(@give_up(limit)) }
   @batch *= factor
@@ -282,8 +252,8 @@ fn Progress.add(edit self, reading: Reading, extra_seconds: F64, seconds: F64) -
 }
 
 fn Progress.decide(edit self) -> Step {
-  proved require if @readings.last() is some(last) {
-    last.is_disturbed or dwarfs_resolution(last, @options)
+  proved require if @ledger.readings.last() is some(last) {
+    last.is_disturbed or dwarfs_resolution(last, @ledger.options)
   }
 
   claim identical(self, Progress { ..old self, looks: @looks })
@@ -299,20 +269,21 @@ fn Progress.decide(edit self) -> Step {
 }
 
 fn Progress.limit_reached(self) -> Limit? {
-  budget = @options.budget
-  if @readings.size >= budget.readings { return :readings }
-  if @batch > budget.repetitions - @repetitions { return :repetitions }
-  if @seconds < budget.seconds { none } else { :seconds }
+  budget = @ledger.options.budget
+  if @ledger.readings.size >= budget.readings { return :readings }
+  if @batch > budget.repetitions - @ledger.repetitions { return :repetitions }
+  if @ledger.seconds < budget.seconds { none } else { :seconds }
 }
 
 // The limit, if any, that rules out a batch that's `factor` times as large.
 fn Progress.limit_for_growth(self, factor: Count, expected_seconds: F64) -> Limit? {
-  claim if result is none { @seconds < @options.budget.seconds }
+  claim if result is none { @ledger.seconds < @ledger.options.budget.seconds }
 
-  budget = @options.budget
-  if @readings.size >= budget.readings { return :readings }
-  if @batch > (budget.repetitions - @repetitions) / factor { return :repetitions }
-  has_seconds = @seconds < budget.seconds and @seconds + expected_seconds < budget.seconds
+  budget = @ledger.options.budget
+  if @ledger.readings.size >= budget.readings { return :readings }
+  if @batch > (budget.repetitions - @ledger.repetitions) / factor { return :repetitions }
+  has_seconds =
+    @ledger.seconds < budget.seconds and @ledger.seconds + expected_seconds < budget.seconds
   if has_seconds { none } else { :seconds }
 }
 
@@ -321,11 +292,11 @@ fn Progress.give_up(self, limit: Limit) -> Report {
   claim @supports_interval(
     result.outcome,
     result.tally,
-    usable_values(@readings[result.tally.warm_up..]),
+    usable_values(@ledger.readings[result.tally.warm_up..]),
   )
   claim result.outcome is :kept_shifting(named, _) | :out_of_budget(named, _) and named == limit
   claim (result.outcome is :out_of_budget(_, :too_short))
-    == (0 < @discarded and @discarded == @readings.size)
+    == (0 < @discarded and @discarded == @ledger.readings.size)
 
   Assessment { tally, status } = @assessment()
   @report(status.outcome_at(limit), tally)
@@ -334,55 +305,60 @@ fn Progress.give_up(self, limit: Limit) -> Report {
 // Judges the usable readings, and counts only those.
 fn Progress.assessment(self) -> Assessment {
   claim result.tally.readings == @usable and result.tally.warm_up <= @usable / 2
-  claim if result.status is :on_target(estimate) { is_success(estimate, result.tally, @options) }
+  claim if result.status is :on_target(estimate) {
+    is_success(estimate, result.tally, @ledger.options)
+  }
+
   claim if result.status is :on_target(estimate)
       | :held_back(:too_wide(estimate) | :unconfirmed(estimate)) {
     @supports(
       estimate,
       result.tally,
-      usable_values(@readings[@discarded..])[result.tally.warm_up..],
+      usable_values(@ledger.readings[@discarded..])[result.tally.warm_up..],
     )
   }
 
   claim (result.status is :held_back(:too_short))
-    == (0 < @discarded and @discarded == @readings.size)
+    == (0 < @discarded and @discarded == @ledger.readings.size)
 
   values = @values_from(@discarded)
-  if values.is_empty() { return nothing_to_assess(@discarded, @readings.size) }
+  if values.is_empty() { return nothing_to_assess(@discarded, @ledger.readings.size) }
 
-  assess(values, @options, @batch, @spending())
+  assess(values, @ledger.options, @batch, @spending())
 }
 
 fn Progress.spending(self) -> Spending {
-  claim identical(result.seconds, @usable_seconds(@readings.size))
+  claim identical(result.seconds, @usable_seconds(@ledger.readings.size))
   claim result.readings_each == 1 and result.repetitions_each == @batch
-  claim result.is_left_of(@options.budget, @readings.size, @repetitions, @seconds)
+  claim result.is_left_of(
+    @ledger.options.budget, @ledger.readings.size, @ledger.repetitions, @ledger.seconds,
+  )
 
   var seconds = List<F64>()
   seconds.reserve(@usable)
-  for at in @discarded..@readings.size {
-    if @readings[at].is_disturbed { continue }
-    seconds.push(timed_seconds(@readings[at].total, @options.source) + @extras[at])
+  for at in @discarded..@ledger.readings.size {
+    if @ledger.readings[at].is_disturbed { continue }
+    seconds.push(@ledger.charge(at))
   }
 
-  budget = @options.budget
+  budget = @ledger.options.budget
   Spending {
     readings_each: 1,
     repetitions_each: u64(@batch),
     seconds,
-    readings_left: budget.readings - @readings.size,
-    repetitions_left: budget.repetitions - @repetitions,
-    seconds_left: budget.seconds - @seconds,
+    readings_left: budget.readings - @ledger.readings.size,
+    repetitions_left: budget.repetitions - @ledger.repetitions,
+    seconds_left: budget.seconds - @ledger.seconds,
   }
 }
 
 // A disturbed reading has no value here, so it can't reach any of the statistics.
 fn Progress.values_from(self, first: Size) -> List<F64> {
-  require first <= @readings.size
+  require first <= @ledger.readings.size
 
-  claim identical(result, usable_values(@readings[first..]))
+  claim identical(result, usable_values(@ledger.readings[first..]))
 
-  @readings[first..].filter_map(reading => {
+  @ledger.readings[first..].filter_map(reading => {
     if reading.is_disturbed { none } else { some(reading.per_repetition()) }
   })
 }
@@ -394,24 +370,24 @@ fn Progress.report(self, outcome: Outcome, usable_tally: Tally) -> Report {
   claim result.tally.groups == usable_tally.groups
     and result.tally.group_size == usable_tally.group_size
   claim identical(
-    usable_values(@readings[result.tally.warm_up..]),
-    usable_values(@readings[@discarded..])[usable_tally.warm_up..],
+    usable_values(@ledger.readings[result.tally.warm_up..]),
+    usable_values(@ledger.readings[@discarded..])[usable_tally.warm_up..],
   )
 
-  tally = usable_tally.in_run(@discarded, @readings.map(reading => reading.is_disturbed))
-  spec trimmed = @readings[@discarded..tally.warm_up]
+  tally = usable_tally.in_run(@discarded, @ledger.readings.map(reading => reading.is_disturbed))
+  spec trimmed = @ledger.readings[@discarded..tally.warm_up]
   proof usable_values_count(trimmed)
   values = @values_from(tally.warm_up)
   rough_mean = if values.is_empty() { none } else { some(series.summarize(values).mean) }
   Report {
     outcome,
     tally,
-    disturbed: disturbed_positions(@readings),
-    source: @options.source,
+    disturbed: disturbed_positions(@ledger.readings),
+    source: @ledger.options.source,
     rough_mean,
     batch: @batch,
-    repetitions: @repetitions,
-    seconds: @seconds,
+    repetitions: @ledger.repetitions,
+    seconds: @ledger.seconds,
   }
 }
 
@@ -444,7 +420,7 @@ pub fn measure<E>(options: Options, run_batch: fn(Int) -> F64 fails E) -> Report
 
   var sampler = Sampler.new(options)
   loop {
-    decreases sampler.progress.options.budget.readings - sampler.readings().size
+    decreases sampler.progress.ledger.options.budget.readings - sampler.readings().size
     invariant call_batch.calls.size == sampler.readings().size
     invariant every reading in sampler.readings() { not reading.is_disturbed }
 

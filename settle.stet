@@ -11,7 +11,7 @@
 
 pub module
 
-part options, tally, batch, assessment, looks, spending, report, wording, sampler
+part options, ledger, tally, batch, assessment, looks, spending, report, wording, sampler
 part pairs, ratios, variety, verdict, comparison, disturbed
 
 import ./stats/groups
