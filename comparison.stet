@@ -123,7 +123,7 @@ spec fn Pairing.supports(self, estimate: Estimate, tally: Tally, rest: [Pair]) -
 // Whether the last `count` usable pairs have spent as much of some limit as is left of it.
 spec fn Pairing.has_waited(self, count: Int) -> Bool {
   budget = @ledger.options.budget
-  seconds = @usable_seconds(@ledger.readings.size / 2)
+  seconds = @ledger.usable_pair_seconds(@discarded, @ledger.readings.size / 2)
   0 <= count <= seconds.size
     and (2 * count >= budget.readings - @ledger.readings.size
       or count * (@batches.baseline + @batches.candidate)
@@ -202,11 +202,7 @@ fn Pairing.add(edit self, entry: Entry) -> ComparisonStep {
 
   @ledger.add(entry)
   if @ledger.readings.size % 2 == 1 {
-    return if @ledger.seconds < @ledger.options.budget.seconds {
-      @request()
-    } else {
-      :done(@give_up(:seconds))
-    }
+    return if @ledger.has_seconds() { @request() } else { :done(@give_up(:seconds)) }
   }
 
   last = pair_at(@ledger.readings, @ledger.readings.size / 2 - 1)
@@ -223,28 +219,29 @@ fn Pairing.add(edit self, entry: Entry) -> ComparisonStep {
   // As in a single run, a short reading starts everything over, however late it comes.
   (@discarded, @usable, @looks) = (@ledger.readings.size / 2, 0, Looks.new(@ledger.options))
   @grow_to(PerVersion {
-    baseline: i128(@batches.baseline) * factors.baseline,
-    candidate: i128(@batches.candidate) * factors.candidate,
+    baseline: Wanted(@batches.baseline) * factors.baseline,
+    candidate: Wanted(@batches.candidate) * factors.candidate,
   })
 }
 
 // Starts over with a pair of these sizes, unless it wouldn't fit the budget.
-fn Pairing.grow_to(edit self, sizes: PerVersion<i128>) -> ComparisonStep {
+fn Pairing.grow_to(edit self, sizes: PerVersion<Wanted>) -> ComparisonStep {
   proved require @ledger.readings.size == 2 * @discarded and @discarded > 0
   proved require sizes.baseline >= 1 and sizes.candidate >= 1
 
   claim @allows(result)
 
-  expected_seconds = @next_seconds(@ledger.readings.size - 2, sizes)
+  seconds = @next_seconds(@ledger.readings.size - 2, sizes)
     + @next_seconds(@ledger.readings.size - 1, sizes)
-  if @limit_for_pair(sizes, expected_seconds) is some(limit) { return :done(@give_up(limit)) }
+  cost = Cost { readings: 2, repetitions: sizes.baseline + sizes.candidate, seconds }
+  if @ledger.limit_against(cost) is some(limit) { return :done(@give_up(limit)) }
   @batches = PerVersion { baseline: Count(sizes.baseline), candidate: Count(sizes.candidate) }
   @request()
 }
 
 // How long the version whose last reading is `at` should take in a pair of these sizes. A disturbed
 // reading says nothing about that.
-fn Pairing.next_seconds(self, at: Size, sizes: PerVersion<i128>) -> F64 {
+fn Pairing.next_seconds(self, at: Size, sizes: PerVersion<Wanted>) -> F64 {
   require at < @ledger.readings.size
 
   reading = @ledger.readings[at]
@@ -268,8 +265,8 @@ fn Pairing.decide(edit self) -> ComparisonStep {
   claim @allows(result)
 
   // The budget is tested first, so a comparison only settles with room for another pair.
-  unchanged = PerVersion<i128> { baseline: @batches.baseline, candidate: @batches.candidate }
-  if @limit_for_pair(unchanged, 0.0) is some(limit) { return :done(@give_up(limit)) }
+  cost = Cost { readings: 2, repetitions: Wanted(@batches.baseline) + @batches.candidate }
+  if @ledger.limit_against(cost) is some(limit) { return :done(@give_up(limit)) }
   if @usable < @looks.next { return @request() }
 
   Assessment { tally, status } = @assessment()
@@ -293,28 +290,6 @@ fn are_far_apart(means: Pair) -> Bool {
 fn Pairing.request(self) -> ComparisonStep {
   version = version_of(@ledger.readings.size)
   :run(version, @batches.of(version))
-}
-
-// The limit, if any, that rules out a pair of these sizes.
-fn Pairing.limit_for_pair(self, sizes: PerVersion<i128>, expected_seconds: F64) -> Limit? {
-  proved require sizes.baseline >= 1
-
-  claim (result is some(:readings)) == (@ledger.readings.size + 2 > @ledger.options.budget.readings)
-  claim if result is not some(:readings) {
-    (result is some(:repetitions))
-      == (@ledger.repetitions + sizes.baseline + sizes.candidate
-        > @ledger.options.budget.repetitions)
-  }
-
-  budget = @ledger.options.budget
-  if @ledger.readings.size > budget.readings - 2 { return :readings }
-  if sizes.candidate > budget.repetitions - @ledger.repetitions - sizes.baseline {
-    return :repetitions
-  }
-
-  has_seconds =
-    @ledger.seconds < budget.seconds and @ledger.seconds + expected_seconds < budget.seconds
-  if has_seconds { none } else { :seconds }
 }
 
 fn Pairing.give_up(self, limit: Limit) -> ComparisonReport {
@@ -349,38 +324,29 @@ fn Pairing.assessment(self) -> Assessment {
     return nothing_to_assess(@discarded, @ledger.readings.size / 2)
   }
 
+  repetitions_each = u64(@batches.baseline) + u64(@batches.candidate)
+  spending = @ledger.spending(2, repetitions_each, @ledger.pair_charges_from(@discarded))
   found = match @ledger.options.goal {
-    :relative(_) => assess_ratio(pairs, @ledger.options, @batches, @spending())
-    :absolute(_) => assess_difference(pairs, @ledger.options, @batches, @spending())
+    :relative(_) => assess_ratio(pairs, @ledger.options, @batches, spending)
+    :absolute(_) => assess_difference(pairs, @ledger.options, @batches, spending)
   }
 
   Assessment { tally: found.tally, status: without_rounding(found, pairs, @ledger.options) }
 }
 
-fn Pairing.spending(self) -> Spending {
-  claim identical(result.seconds, @usable_seconds(@ledger.readings.size / 2))
-  claim result.readings_each == 2
-  claim result.repetitions_each == @batches.baseline + @batches.candidate
-  claim result.is_left_of(
-    @ledger.options.budget, @ledger.readings.size, @ledger.repetitions, @ledger.seconds,
-  )
+// The seconds that each usable pair from `first` on was charged.
+fn Ledger.pair_charges_from(self, first: Size) -> List<F64> {
+  require first <= @readings.size / 2
 
-  var seconds = List<F64>()
-  seconds.reserve(@usable)
-  for pair in @discarded..@ledger.readings.size / 2 {
-    if is_left_out(@ledger.readings, pair) { continue }
-    seconds.push(@ledger.charge(2 * pair) + @ledger.charge(2 * pair + 1))
+  claim identical(result, @usable_pair_seconds(first, @readings.size / 2))
+
+  var charges = List<F64>()
+  charges.reserve(@readings.size / 2 - first)
+  for pair in first..@readings.size / 2 {
+    if not is_left_out(@readings, pair) { charges.push(@charge(2 * pair) + @charge(2 * pair + 1)) }
   }
 
-  budget = @ledger.options.budget
-  Spending {
-    readings_each: 2,
-    repetitions_each: u64(@batches.baseline) + u64(@batches.candidate),
-    seconds,
-    readings_left: budget.readings - @ledger.readings.size,
-    repetitions_left: budget.repetitions - @ledger.repetitions,
-    seconds_left: budget.seconds - @ledger.seconds,
-  }
+  charges
 }
 
 fn pair_at(readings: [Reading], pair: Size) -> PerVersion<Reading> {

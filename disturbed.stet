@@ -14,24 +14,24 @@ proof fn usable_values_count(readings: [Reading]) {
   claim usable_values(readings).size == count_usable(left_out_readings(readings))
 }
 
-// What a reading was charged, if each has these `extras` in seconds.
-spec fn seconds_of(readings: [Reading], extras: [F64], source: Source, at: Int) -> F64 {
-  reading = readings.get(at) else return 0.0
-  (if source is :timer(_) { reading.total } else { 0.0 }) + (extras.get(at) else 0.0)
+// What a reading was charged.
+spec fn Ledger.seconds_of(self, at: Int) -> F64 {
+  reading = @readings.get(at) else return 0.0
+  (if @options.source is :timer(_) { reading.total } else { 0.0 }) + (@extras.get(at) else 0.0)
 }
 
-// The seconds of each usable reading since the run started over, up to `end`.
-spec fn Progress.usable_seconds(self, end: Int) -> [F64] {
+// The seconds of each usable reading from `first` up to `end`.
+spec fn Ledger.usable_seconds(self, first: Size, end: Int) -> [F64] {
   decreases end
 
-  claim if @discarded <= end <= @ledger.readings.size {
-    result.size == usable_values(@ledger.readings[@discarded..end]).size
+  claim if first <= end <= @readings.size {
+    result.size == usable_values(@readings[first..end]).size
   }
 
-  if end <= @discarded or end > @ledger.readings.size { return [] }
-  earlier = @usable_seconds(end - 1)
-  if @ledger.readings[end - 1].is_disturbed { return earlier }
-  earlier + [seconds_of(@ledger.readings, @ledger.extras, @ledger.options.source, end - 1)]
+  if end <= first or end > @readings.size { return [] }
+  earlier = @usable_seconds(first, end - 1)
+  if @readings[end - 1].is_disturbed { return earlier }
+  earlier + [@seconds_of(end - 1)]
 }
 
 // Whether two readings are the same, but for a disturbed one's total.
@@ -88,18 +88,16 @@ spec fn usable_pairs(readings: [Reading], first: Int, end: Int) -> [Pair] {
     + [PerVersion { baseline: baseline.per_repetition(), candidate: candidate.per_repetition() }]
 }
 
-// The seconds of each of those pairs since the comparison started over, up to `end`.
-spec fn Pairing.usable_seconds(self, end: Int) -> [F64] {
+// The seconds of each usable pair from `first` up to `end`.
+spec fn Ledger.usable_pair_seconds(self, first: Size, end: Int) -> [F64] {
   decreases end
 
-  claim result.size == usable_pairs(@ledger.readings, @discarded, end).size
+  claim result.size == usable_pairs(@readings, first, end).size
 
-  if end <= @discarded or end > @ledger.readings.size / 2 { return [] }
-  earlier = @usable_seconds(end - 1)
-  if is_gap(@ledger.readings, end - 1) { return earlier }
-  one = seconds_of(@ledger.readings, @ledger.extras, @ledger.options.source, 2 * end - 2)
-  earlier
-    + [one + seconds_of(@ledger.readings, @ledger.extras, @ledger.options.source, 2 * end - 1)]
+  if end <= first or end > @readings.size / 2 { return [] }
+  earlier = @usable_pair_seconds(first, end - 1)
+  if is_gap(@readings, end - 1) { return earlier }
+  earlier + [@seconds_of(2 * end - 2) + @seconds_of(2 * end - 1)]
 }
 
 proof fn usable_pairs_split(readings: [Reading], first: Int, middle: Int, end: Int) {
@@ -181,11 +179,16 @@ spec fn are_all_alike(one: [Reading], other: [Reading]) -> Bool {
   one.size == other.size and every at in 0..one.size { are_alike(one[at], other[at]) }
 }
 
-// Whether the undisturbed `readings` have the same extra seconds in both lists.
-spec fn are_extras_alike(readings: [Reading], one: [F64], other: [F64]) -> Bool {
-  every at, reading in readings {
-    reading.is_disturbed or identical(one.get(at), other.get(at))
-  }
+// Whether two ledgers only differ in their disturbed readings' totals and extra seconds, and have
+// spent as much.
+spec fn Ledger.is_like(self, other: Ledger) -> Bool {
+  are_all_alike(@readings, other.readings)
+    and identical(@options, other.options)
+    and identical(@seconds, other.seconds)
+    and @repetitions == other.repetitions
+    and every at, reading in @readings {
+      reading.is_disturbed or identical(@extras.get(at), other.extras.get(at))
+    }
 }
 
 proof fn usable_values_agree(one: [Reading], other: [Reading]) {
@@ -204,67 +207,46 @@ proof fn usable_values_agree(one: [Reading], other: [Reading]) {
 // Runs that only differ in their disturbed readings' totals, and have spent as long, are judged
 // alike.
 pub proof fn a_disturbed_total_moves_no_estimate(one: Progress, other: Progress) {
-  require are_all_alike(one.ledger.readings, other.ledger.readings)
-  require identical(one.ledger.options, other.ledger.options)
-    and identical(one.ledger.seconds, other.ledger.seconds)
-  require are_extras_alike(one.ledger.readings, one.ledger.extras, other.ledger.extras)
-  require (one.batch, one.ledger.repetitions, one.discarded)
-    == (other.batch, other.ledger.repetitions, other.discarded)
+  require one.ledger.is_like(other.ledger)
+  require (one.batch, one.discarded) == (other.batch, other.discarded)
 
   claim identical(one.assessment(), other.assessment())
 
-  usable_values_agree(
-    one.ledger.readings[one.discarded..],
-    other.ledger.readings[other.discarded..],
-  )
-  usable_seconds_agree(one, other, one.ledger.readings.size)
+  first = one.discarded
+  usable_values_agree(one.ledger.readings[first..], other.ledger.readings[first..])
+  usable_seconds_agree(one.ledger, other.ledger, first, one.ledger.readings.size)
 }
 
-proof fn usable_seconds_agree(one: Progress, other: Progress, end: Int) {
-  require are_all_alike(one.ledger.readings, other.ledger.readings)
-    and one.discarded == other.discarded
-  require identical(one.ledger.options, other.ledger.options)
-  require are_extras_alike(one.ledger.readings, one.ledger.extras, other.ledger.extras)
+proof fn usable_seconds_agree(one: Ledger, other: Ledger, first: Size, end: Int) {
+  require one.is_like(other)
 
   decreases end
 
-  claim identical(one.usable_seconds(end), other.usable_seconds(end))
+  claim identical(one.usable_seconds(first, end), other.usable_seconds(first, end))
 
-  if end > 0 { usable_seconds_agree(one, other, end - 1) }
+  if end > 0 { usable_seconds_agree(one, other, first, end - 1) }
 }
 
 pub proof fn a_disturbed_pair_moves_no_estimate(one: Pairing, other: Pairing) {
-  require are_all_alike(one.ledger.readings, other.ledger.readings)
-  require identical(one.ledger.options, other.ledger.options)
-    and identical(one.ledger.seconds, other.ledger.seconds)
-  require are_extras_alike(one.ledger.readings, one.ledger.extras, other.ledger.extras)
-  require (one.batches, one.ledger.repetitions, one.discarded)
-    == (other.batches, other.ledger.repetitions, other.discarded)
+  require one.ledger.is_like(other.ledger)
+  require (one.batches, one.discarded) == (other.batches, other.discarded)
 
   claim identical(one.assessment(), other.assessment())
 
-  usable_pairs_agree(
-    one.ledger.readings,
-    other.ledger.readings,
-    one.discarded,
-    one.ledger.readings.size / 2,
-  )
-  pair_seconds_agree(one, other, one.ledger.readings.size / 2)
+  (first, end) = (one.discarded, one.ledger.readings.size / 2)
+  usable_pairs_agree(one.ledger.readings, other.ledger.readings, first, end)
+  pair_seconds_agree(one.ledger, other.ledger, first, end)
 }
 
-proof fn pair_seconds_agree(one: Pairing, other: Pairing, end: Int) {
-  require are_all_alike(one.ledger.readings, other.ledger.readings)
-    and one.discarded == other.discarded
-  require identical(one.ledger.options, other.ledger.options)
-  require are_extras_alike(one.ledger.readings, one.ledger.extras, other.ledger.extras)
-  require 2 * end <= one.ledger.readings.size
+proof fn pair_seconds_agree(one: Ledger, other: Ledger, first: Size, end: Int) {
+  require one.is_like(other) and 2 * end <= one.readings.size
 
   decreases end
 
-  claim identical(one.usable_seconds(end), other.usable_seconds(end))
+  claim identical(one.usable_pair_seconds(first, end), other.usable_pair_seconds(first, end))
 
   if end > 0 {
-    pair_seconds_agree(one, other, end - 1)
-    usable_pairs_agree(one.ledger.readings, other.ledger.readings, 0, end - 1)
+    pair_seconds_agree(one, other, first, end - 1)
+    usable_pairs_agree(one.readings, other.readings, 0, end - 1)
   }
 }

@@ -92,3 +92,28 @@ fn Ledger.extra_rate(self, last: Size, earlier: Size?) -> F64 {
   at = earlier else return 0.0
   min(@entry(last).extra_per_repetition(), @entry(at).extra_per_repetition())
 }
+
+// The repetitions of a batch or a pair that's yet to be held against the budget. Growing a batch,
+// or adding two, can pass the largest Int, and then the budget has to refuse it without overflow.
+type Wanted = i128
+
+// What the next batch or pair would spend. Its `seconds` are only expected of one that has grown.
+data Cost { readings: u8, repetitions: Wanted, seconds: F64 = 0.0 }
+
+// The first limit that rules out this cost, if any does.
+fn Ledger.limit_against(self, cost: Cost) -> Limit? {
+  claim (result is some(:readings)) == (@readings.size + cost.readings > @options.budget.readings)
+  claim if result is not some(:readings) {
+    (result is some(:repetitions))
+      == (@repetitions + cost.repetitions > @options.budget.repetitions)
+  }
+
+  claim if result is none { @seconds < @options.budget.seconds }
+
+  budget = @options.budget
+  if cost.readings > budget.readings - @readings.size { return :readings }
+  if cost.repetitions > budget.repetitions - @repetitions { return :repetitions }
+  if @has_seconds() and @seconds + cost.seconds < budget.seconds { none } else { :seconds }
+}
+
+fn Ledger.has_seconds(self) -> Bool { @seconds < @options.budget.seconds }

@@ -117,7 +117,7 @@ spec fn Progress.supports(self, estimate: Estimate, tally: Tally, rest: [F64]) -
 // Whether the last `count` usable readings have spent as much of some limit as is left of it.
 spec fn Progress.has_waited(self, count: Int) -> Bool {
   budget = @ledger.options.budget
-  seconds = @usable_seconds(@ledger.readings.size)
+  seconds = @ledger.usable_seconds(@discarded, @ledger.readings.size)
   0 <= count <= seconds.size
     and (count >= budget.readings - @ledger.readings.size
       or count * @batch >= budget.repetitions - @ledger.repetitions
@@ -245,8 +245,9 @@ fn Progress.add(edit self, entry: Entry) -> Step {
   @looks = Looks.new(@ledger.options)
   last = @ledger.readings.size - 1
   rate = @ledger.extra_rate(last, Size.of(last - 1))
-  expected_seconds = (reading.total + rate * F64(@batch)) * F64(factor)
-  if @limit_for_growth(factor, expected_seconds) is some(limit) { return :done(@give_up(limit)) }
+  seconds = (reading.total + rate * F64(@batch)) * F64(factor)
+  cost = Cost { readings: 1, repetitions: Wanted(@batch) * factor, seconds }
+  if @ledger.limit_against(cost) is some(limit) { return :done(@give_up(limit)) }
   @batch *= factor
   :run(@batch)
 }
@@ -260,31 +261,13 @@ fn Progress.decide(edit self) -> Step {
   claim @allows(result)
 
   // The budget is tested first, so a run that has used it up can't settle.
-  if @limit_reached() is some(limit) { return :done(@give_up(limit)) }
+  cost = Cost { readings: 1, repetitions: @batch }
+  if @ledger.limit_against(cost) is some(limit) { return :done(@give_up(limit)) }
   if @usable < @looks.next { return :run(@batch) }
 
   Assessment { tally, status } = @assessment()
   estimate = @looks.confirm(@usable, status) else return :run(@batch)
   :done(@report(:settled(estimate), tally))
-}
-
-fn Progress.limit_reached(self) -> Limit? {
-  budget = @ledger.options.budget
-  if @ledger.readings.size >= budget.readings { return :readings }
-  if @batch > budget.repetitions - @ledger.repetitions { return :repetitions }
-  if @ledger.seconds < budget.seconds { none } else { :seconds }
-}
-
-// The limit, if any, that rules out a batch that's `factor` times as large.
-fn Progress.limit_for_growth(self, factor: Count, expected_seconds: F64) -> Limit? {
-  claim if result is none { @ledger.seconds < @ledger.options.budget.seconds }
-
-  budget = @ledger.options.budget
-  if @ledger.readings.size >= budget.readings { return :readings }
-  if @batch > (budget.repetitions - @ledger.repetitions) / factor { return :repetitions }
-  has_seconds =
-    @ledger.seconds < budget.seconds and @ledger.seconds + expected_seconds < budget.seconds
-  if has_seconds { none } else { :seconds }
 }
 
 fn Progress.give_up(self, limit: Limit) -> Report {
@@ -324,32 +307,23 @@ fn Progress.assessment(self) -> Assessment {
   values = @values_from(@discarded)
   if values.is_empty() { return nothing_to_assess(@discarded, @ledger.readings.size) }
 
-  assess(values, @ledger.options, @batch, @spending())
+  spending = @ledger.spending(1, u64(@batch), @ledger.charges_from(@discarded))
+  assess(values, @ledger.options, @batch, spending)
 }
 
-fn Progress.spending(self) -> Spending {
-  claim identical(result.seconds, @usable_seconds(@ledger.readings.size))
-  claim result.readings_each == 1 and result.repetitions_each == @batch
-  claim result.is_left_of(
-    @ledger.options.budget, @ledger.readings.size, @ledger.repetitions, @ledger.seconds,
-  )
+// The seconds that each usable reading from `first` on was charged.
+fn Ledger.charges_from(self, first: Size) -> List<F64> {
+  require first <= @readings.size
 
-  var seconds = List<F64>()
-  seconds.reserve(@usable)
-  for at in @discarded..@ledger.readings.size {
-    if @ledger.readings[at].is_disturbed { continue }
-    seconds.push(@ledger.charge(at))
+  claim identical(result, @usable_seconds(first, @readings.size))
+
+  var charges = List<F64>()
+  charges.reserve(@readings.size - first)
+  for at in first..@readings.size {
+    if not @readings[at].is_disturbed { charges.push(@charge(at)) }
   }
 
-  budget = @ledger.options.budget
-  Spending {
-    readings_each: 1,
-    repetitions_each: u64(@batch),
-    seconds,
-    readings_left: budget.readings - @ledger.readings.size,
-    repetitions_left: budget.repetitions - @ledger.repetitions,
-    seconds_left: budget.seconds - @ledger.seconds,
-  }
+  charges
 }
 
 // A disturbed reading has no value here, so it can't reach any of the statistics.

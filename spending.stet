@@ -24,6 +24,28 @@ spec fn Spending.is_left_of(
     and identical(@seconds_left, budget.seconds - seconds)
 }
 
+// `seconds` has the charge for each usable reading, or pair.
+fn Ledger.spending(
+  self,
+  readings_each: u8,
+  repetitions_each: u64,
+  take seconds: List<F64>,
+) -> Spending {
+  claim identical(result.seconds, seconds)
+  claim result.readings_each == readings_each and result.repetitions_each == repetitions_each
+  claim result.is_left_of(@options.budget, @readings.size, @repetitions, @seconds)
+
+  budget = @options.budget
+  Spending {
+    readings_each,
+    repetitions_each,
+    seconds,
+    readings_left: budget.readings - @readings.size,
+    repetitions_left: budget.repetitions - @repetitions,
+    seconds_left: budget.seconds - @seconds,
+  }
+}
+
 // `count` is how many usable readings, or pairs, follow the warm-up. A stall or a cold start spends
 // the budget, but shows nothing of a trend.
 fn Spending.allows_drift(self, count: Size) -> Bool {
