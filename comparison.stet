@@ -13,20 +13,17 @@ type Pairing {
   // way.
   ledger: Ledger,
   batches: Batches,
-  // The pairs up to the last that made a batch grow. They're all warm-up.
-  discarded: Size = 0,
-  // How many of the pairs since those are usable.
-  usable: Size = 0,
-  looks: Looks,
+  attempt: Attempt,
 }
-  claim 2 * @discarded <= @ledger.readings.size
-  claim @usable == usable_pairs(@ledger.readings, @discarded, @ledger.readings.size / 2).size
-  claim @looks.next >= @ledger.options.min_readings + if @looks.was_on_target { 1 } else { 0 }
-  claim every at in 2 * @discarded..@ledger.readings.size {
+  claim 2 * @attempt.discarded <= @ledger.readings.size
+  claim @attempt.usable
+    == usable_pairs(@ledger.readings, @attempt.discarded, @ledger.readings.size / 2).size
+  claim @attempt.waits_for(@ledger.options.min_readings)
+  claim every at in 2 * @attempt.discarded..@ledger.readings.size {
     @ledger.readings[at].repetitions == @batches.of(version_of(at))
   }
 
-  claim every at in 2 * @discarded..@ledger.readings.size / 2 * 2 {
+  claim every at in 2 * @attempt.discarded..@ledger.readings.size / 2 * 2 {
     @ledger.readings[at].is_disturbed or dwarfs_resolution(@ledger.readings[at], @ledger.options)
   }
 
@@ -36,7 +33,7 @@ spec fn Pairing.allows(self, step: ComparisonStep) -> Bool {
       version == version_of(@ledger.readings.size)
         and batch == @batches.of(version)
         and @can_finish_pair()
-        and @usable < @looks.next
+        and @attempt.usable < @attempt.next_look
     }
     :done(report) => @justifies(report)
   }
@@ -65,7 +62,7 @@ spec fn Pairing.is_counted_in(self, report: ComparisonReport) -> Bool {
     and identical(report.seconds, @ledger.seconds)
     and identical(report.source, @ledger.options.source)
     and report.is_ratio == (@ledger.options.goal is :relative(_))
-    and report.pairs.warm_up >= @discarded
+    and report.pairs.warm_up >= @attempt.discarded
     and report.batches == @batches
 }
 
@@ -82,7 +79,7 @@ spec fn Pairing.justifies(self, report: ComparisonReport) -> Bool {
         left_out = report.pairs.readings - report.pairs.warm_up - rest.size
         is_success_with(left_out, estimate, report.pairs, @ledger.options)
           and @can_finish_pair()
-          and @usable > @ledger.options.min_readings
+          and @attempt.usable > @ledger.options.min_readings
           and has_fair_batches(report)
       }
       // This may be because larger batches are needed, and wouldn't fit.
@@ -123,7 +120,7 @@ spec fn Pairing.supports(self, estimate: Estimate, tally: Tally, rest: [Pair]) -
 // Whether the last `count` usable pairs have spent as much of some limit as is left of it.
 spec fn Pairing.has_waited(self, count: Int) -> Bool {
   budget = @ledger.options.budget
-  seconds = @ledger.usable_pair_seconds(@discarded, @ledger.readings.size / 2)
+  seconds = @ledger.usable_pair_seconds(@attempt.discarded, @ledger.readings.size / 2)
   0 <= count <= seconds.size
     and (2 * count >= budget.readings - @ledger.readings.size
       or count * (@batches.baseline + @batches.candidate)
@@ -145,7 +142,7 @@ pub fn Comparison.new(options: Options) -> Comparison {
   claim result.progress.ledger.seconds == 0.0
 
   batches = PerVersion { baseline: options.first_batch, candidate: options.first_batch }
-  var progress = Pairing { ledger: Ledger { options }, batches, looks: Looks.new(options) }
+  var progress = Pairing { ledger: Ledger { options }, batches, attempt: Attempt.new(options) }
   next = progress.decide()
   Comparison { progress, next }
 }
@@ -184,7 +181,7 @@ pub fn Comparison.record(
 
   // A disturbed reading brings no look nearer, and its own version's batch doesn't grow.
   claim if is_disturbed and old @next is :run(version, _) {
-    @progress.usable <= old @progress.usable
+    @progress.attempt.usable <= old @progress.attempt.usable
       and @progress.batches.of(version) == (old @progress.batches).of(version)
   }
 
@@ -196,7 +193,7 @@ pub fn Comparison.record(
 
 fn Pairing.add(edit self, entry: Entry) -> ComparisonStep {
   proved require entry.reading.repetitions == @batches.of(version_of(@ledger.readings.size))
-  proved require @can_finish_pair() and @usable < @looks.next
+  proved require @can_finish_pair() and @attempt.usable < @attempt.next_look
 
   claim @allows(result)
 
@@ -205,86 +202,51 @@ fn Pairing.add(edit self, entry: Entry) -> ComparisonStep {
     return if @ledger.has_seconds() { @request() } else { :done(@give_up(:seconds)) }
   }
 
-  last = pair_at(@ledger.readings, @ledger.readings.size / 2 - 1)
-  factors = PerVersion<Count> {
-    baseline: growth(last.baseline, @ledger.options) else 1,
-    candidate: growth(last.candidate, @ledger.options) else 1,
-  }
-
-  if factors.baseline == 1 and factors.candidate == 1 {
-    if not is_left_out(@ledger.readings, @ledger.readings.size / 2 - 1) { @usable += 1 }
-    return @decide()
-  }
-
   // As in a single run, a short reading starts everything over, however late it comes.
-  (@discarded, @usable, @looks) = (@ledger.readings.size / 2, 0, Looks.new(@ledger.options))
-  @grow_to(PerVersion {
-    baseline: Wanted(@batches.baseline) * factors.baseline,
-    candidate: Wanted(@batches.candidate) * factors.candidate,
-  })
+  last = @ledger.readings.size / 2 - 1
+  if grown_sizes(pair_at(@ledger.readings, last), @batches, @ledger.options) is some(sizes) {
+    @attempt.start_over(@ledger.readings.size / 2, @ledger.options)
+    return @grow_to(sizes)
+  }
+
+  if not is_left_out(@ledger.readings, last) { @attempt.usable += 1 }
+  @decide()
 }
 
-// Starts over with a pair of these sizes, unless it wouldn't fit the budget.
+// Asks for a pair of these sizes, unless it wouldn't fit the budget. Every pair so far has to be
+// discarded already, since it has the old sizes.
 fn Pairing.grow_to(edit self, sizes: PerVersion<Wanted>) -> ComparisonStep {
-  proved require @ledger.readings.size == 2 * @discarded and @discarded > 0
+  proved require @ledger.readings.size == 2 * @attempt.discarded and @attempt.discarded > 0
   proved require sizes.baseline >= 1 and sizes.candidate >= 1
 
   claim @allows(result)
 
-  seconds = @next_seconds(@ledger.readings.size - 2, sizes)
-    + @next_seconds(@ledger.readings.size - 1, sizes)
-  cost = Cost { readings: 2, repetitions: sizes.baseline + sizes.candidate, seconds }
+  cost = @ledger.cost_of_grown_pair(sizes)
   if @ledger.limit_against(cost) is some(limit) { return :done(@give_up(limit)) }
   @batches = PerVersion { baseline: Count(sizes.baseline), candidate: Count(sizes.candidate) }
   @request()
-}
-
-// How long the version whose last reading is `at` should take in a pair of these sizes. A disturbed
-// reading says nothing about that.
-fn Pairing.next_seconds(self, at: Size, sizes: PerVersion<Wanted>) -> F64 {
-  require at < @ledger.readings.size
-
-  reading = @ledger.readings[at]
-  if reading.is_disturbed { return 0.0 }
-  size = F64(sizes.of(version_of(at)))
-  reading.total * (size / F64(reading.repetitions))
-    + @ledger.extra_rate(at, earlier_of_its_version(at)) * size
-}
-
-// The order alternates, so a reading's version had the other place in the pair before.
-fn earlier_of_its_version(reading: Size) -> Size? {
-  if reading < 2 { return none }
-  if reading % 2 == 0 { reading - 1 } else { reading - 3 }
 }
 
 // Decides what follows a whole number of pairs.
 fn Pairing.decide(edit self) -> ComparisonStep {
   proved require @ledger.readings.size % 2 == 0
 
-  claim if old @usable < old @looks.next { identical(self, old self) }
+  claim if old @attempt.usable < old @attempt.next_look { identical(self, old self) }
   claim @allows(result)
 
   // The budget is tested first, so a comparison only settles with room for another pair.
   cost = Cost { readings: 2, repetitions: Wanted(@batches.baseline) + @batches.candidate }
   if @ledger.limit_against(cost) is some(limit) { return :done(@give_up(limit)) }
-  if @usable < @looks.next { return @request() }
+  if not @attempt.is_look_due() { return @request() }
 
   Assessment { tally, status } = @assessment()
-  if @batches.baseline != @batches.candidate
-      and @kept_means(tally) is some(means)
-      and not are_far_apart(means) {
-    larger = max(@batches.baseline, @batches.candidate)
-    (@discarded, @usable, @looks) = (@ledger.readings.size / 2, 0, Looks.new(@ledger.options))
-    return @grow_to(PerVersion { baseline: larger, candidate: larger })
+  if @matched_sizes(tally) is some(sizes) {
+    @attempt.start_over(@ledger.readings.size / 2, @ledger.options)
+    return @grow_to(sizes)
   }
 
-  estimate = @looks.confirm(@usable, status) else return @request()
+  estimate = @attempt.confirm(status) else return @request()
   :done(@report(:settled(estimate), tally))
-}
-
-// Closer means need the same batch size, or a batch's fixed cost could decide the verdict.
-fn are_far_apart(means: Pair) -> Bool {
-  means.baseline > 2.0 * means.candidate or means.candidate > 2.0 * means.baseline
 }
 
 fn Pairing.request(self) -> ComparisonStep {
@@ -295,10 +257,10 @@ fn Pairing.request(self) -> ComparisonStep {
 fn Pairing.give_up(self, limit: Limit) -> ComparisonReport {
   claim @is_counted_in(result)
   claim @supports_interval(result.outcome, result.pairs, @usable_from(result.pairs.warm_up))
-  claim if @usable == 0 { result.pairs.kept == 0 }
+  claim if @attempt.usable == 0 { result.pairs.kept == 0 }
   claim result.outcome is :kept_shifting(named, _) | :out_of_budget(named, _) and named == limit
   claim (result.outcome is :out_of_budget(_, :too_short))
-    == (0 < @discarded and @discarded == @ledger.readings.size / 2)
+    == (0 < @attempt.discarded and @attempt.discarded == @ledger.readings.size / 2)
 
   Assessment { tally, status } = @assessment()
   @report(status.outcome_at(limit), tally)
@@ -306,26 +268,26 @@ fn Pairing.give_up(self, limit: Limit) -> ComparisonReport {
 
 // Judges the usable pairs, and counts only those.
 fn Pairing.assessment(self) -> Assessment {
-  claim result.tally.readings == @usable
+  claim result.tally.readings == @attempt.usable
   claim if result.status is :on_target(estimate) {
     is_success(estimate, result.tally, @ledger.options)
   }
 
   claim if result.status is :on_target(estimate)
       | :held_back(:too_wide(estimate) | :unconfirmed(estimate)) {
-    @supports(estimate, result.tally, @usable_from(@discarded)[result.tally.warm_up..])
+    @supports(estimate, result.tally, @usable_from(@attempt.discarded)[result.tally.warm_up..])
   }
 
   claim (result.status is :held_back(:too_short))
-    == (0 < @discarded and @discarded == @ledger.readings.size / 2)
+    == (0 < @attempt.discarded and @attempt.discarded == @ledger.readings.size / 2)
 
-  pairs = @pairs_from(@discarded)
+  pairs = @pairs_from(@attempt.discarded)
   if pairs.is_empty() {
-    return nothing_to_assess(@discarded, @ledger.readings.size / 2)
+    return nothing_to_assess(@attempt.discarded, @ledger.readings.size / 2)
   }
 
   repetitions_each = u64(@batches.baseline) + u64(@batches.candidate)
-  spending = @ledger.spending(2, repetitions_each, @ledger.pair_charges_from(@discarded))
+  spending = @ledger.spending(2, repetitions_each, @ledger.pair_charges_from(@attempt.discarded))
   found = match @ledger.options.goal {
     :relative(_) => assess_ratio(pairs, @ledger.options, @batches, spending)
     :absolute(_) => assess_difference(pairs, @ledger.options, @batches, spending)
@@ -404,29 +366,29 @@ fn Pairing.pairs_from(self, first: Size) -> List<Pair> {
 
 // Each version's mean over the pairs that are kept.
 fn Pairing.kept_means(self, usable_tally: Tally) -> Pair? {
-  proved require usable_tally.readings == @usable
+  proved require usable_tally.readings == @attempt.usable
 
   if usable_tally.kept == 0 { return none }
-  means_of(@pairs_from(@discarded)[usable_tally.warm_up..][..usable_tally.kept])
+  means_of(@pairs_from(@attempt.discarded)[usable_tally.warm_up..][..usable_tally.kept])
 }
 
 fn Pairing.report(self, outcome: Outcome, usable_tally: Tally) -> ComparisonReport {
-  proved require usable_tally.readings == @usable
+  proved require usable_tally.readings == @attempt.usable
 
   claim @is_counted_in(result) and identical(result.outcome, outcome)
   claim result.pairs.groups == usable_tally.groups
     and result.pairs.group_size == usable_tally.group_size
   claim identical(
     @usable_from(result.pairs.warm_up),
-    @usable_from(@discarded)[usable_tally.warm_up..],
+    @usable_from(@attempt.discarded)[usable_tally.warm_up..],
   )
   claim identical(result.kept_means, @kept_means(usable_tally))
 
   left_out = List.filled_by(@ledger.readings.size / 2, at => is_left_out(@ledger.readings, at))
-  proof usable_pairs_count(@ledger.readings, left_out, @discarded, left_out.size)
-  tally = usable_tally.in_run(@discarded, left_out)
-  proof usable_pairs_count(@ledger.readings, left_out, @discarded, tally.warm_up)
-  proof usable_pairs_split(@ledger.readings, @discarded, tally.warm_up, left_out.size)
+  proof usable_pairs_count(@ledger.readings, left_out, @attempt.discarded, left_out.size)
+  tally = usable_tally.in_run(@attempt.discarded, left_out)
+  proof usable_pairs_count(@ledger.readings, left_out, @attempt.discarded, tally.warm_up)
+  proof usable_pairs_split(@ledger.readings, @attempt.discarded, tally.warm_up, left_out.size)
   is_ratio = @ledger.options.goal is :relative(_)
   ComparisonReport {
     outcome,

@@ -208,11 +208,11 @@ proof fn usable_values_agree(one: [Reading], other: [Reading]) {
 // alike.
 pub proof fn a_disturbed_total_moves_no_estimate(one: Progress, other: Progress) {
   require one.ledger.is_like(other.ledger)
-  require (one.batch, one.discarded) == (other.batch, other.discarded)
+  require (one.batch, one.attempt.discarded) == (other.batch, other.attempt.discarded)
 
   claim identical(one.assessment(), other.assessment())
 
-  first = one.discarded
+  first = one.attempt.discarded
   usable_values_agree(one.ledger.readings[first..], other.ledger.readings[first..])
   usable_seconds_agree(one.ledger, other.ledger, first, one.ledger.readings.size)
 }
@@ -229,11 +229,11 @@ proof fn usable_seconds_agree(one: Ledger, other: Ledger, first: Size, end: Int)
 
 pub proof fn a_disturbed_pair_moves_no_estimate(one: Pairing, other: Pairing) {
   require one.ledger.is_like(other.ledger)
-  require (one.batches, one.discarded) == (other.batches, other.discarded)
+  require (one.batches, one.attempt.discarded) == (other.batches, other.attempt.discarded)
 
   claim identical(one.assessment(), other.assessment())
 
-  (first, end) = (one.discarded, one.ledger.readings.size / 2)
+  (first, end) = (one.attempt.discarded, one.ledger.readings.size / 2)
   usable_pairs_agree(one.ledger.readings, other.ledger.readings, first, end)
   pair_seconds_agree(one.ledger, other.ledger, first, end)
 }

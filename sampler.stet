@@ -26,19 +26,11 @@ pub type Step = run(Count) | done(Report)
 pub type Sampler { progress: Progress, pub readonly next: Step }
   claim @progress.allows(@next)
 
-type Progress {
-  ledger: Ledger,
-  batch: Count,
-  // The readings up to the last that was too short for the timer. They're all warm-up.
-  discarded: Size = 0,
-  // How many of the readings since those are usable.
-  usable: Size = 0,
-  looks: Looks,
-}
-  claim @discarded <= @ledger.readings.size
-  claim @usable == usable_values(@ledger.readings[@discarded..]).size
-  claim @looks.next >= @ledger.options.min_readings + if @looks.was_on_target { 1 } else { 0 }
-  claim every at in @discarded..@ledger.readings.size {
+type Progress { ledger: Ledger, batch: Count, attempt: Attempt }
+  claim @attempt.discarded <= @ledger.readings.size
+  claim @attempt.usable == usable_values(@ledger.readings[@attempt.discarded..]).size
+  claim @attempt.waits_for(@ledger.options.min_readings)
+  claim every at in @attempt.discarded..@ledger.readings.size {
     @ledger.readings[at].repetitions == @batch
       and (@ledger.readings[at].is_disturbed
         or dwarfs_resolution(@ledger.readings[at], @ledger.options))
@@ -64,7 +56,7 @@ spec fn Progress.is_counted_in(self, report: Report) -> Bool {
     and report.repetitions == @ledger.repetitions
     and identical(report.seconds, @ledger.seconds)
     and identical(report.source, @ledger.options.source)
-    and report.tally.warm_up >= @discarded
+    and report.tally.warm_up >= @attempt.discarded
     and report.batch == @batch
     and (report.rough_mean is none)
       == usable_values(@ledger.readings[report.tally.warm_up..]).is_empty()
@@ -83,8 +75,8 @@ spec fn Progress.justifies(self, report: Report) -> Bool {
           @ledger.options,
         )
           and @can_afford(@batch)
-          and @usable > @ledger.options.min_readings
-          and @usable - rest.size <= @usable / 2
+          and @attempt.usable > @ledger.options.min_readings
+          and @attempt.usable - rest.size <= @attempt.usable / 2
       }
       // This may be because a larger batch is needed, and wouldn't fit.
       :out_of_budget(limit, :too_short) => tally.kept == 0 and @is_stopped_by(limit)
@@ -105,7 +97,7 @@ spec fn Progress.supports_interval(self, outcome: Outcome, tally: Tally, rest: [
 // The rules that any interval has to meet, settled or not. `rest` has the usable values that
 // follow the warm-up.
 spec fn Progress.supports(self, estimate: Estimate, tally: Tally, rest: [F64]) -> Bool {
-  @usable >= @ledger.options.min_readings
+  @attempt.usable >= @ledger.options.min_readings
     and tally.groups >= @ledger.options.min_groups
     and tally.kept <= rest.size
     and values_give_a_scale(rest[..tally.kept], @ledger.options)
@@ -117,7 +109,7 @@ spec fn Progress.supports(self, estimate: Estimate, tally: Tally, rest: [F64]) -
 // Whether the last `count` usable readings have spent as much of some limit as is left of it.
 spec fn Progress.has_waited(self, count: Int) -> Bool {
   budget = @ledger.options.budget
-  seconds = @ledger.usable_seconds(@discarded, @ledger.readings.size)
+  seconds = @ledger.usable_seconds(@attempt.discarded, @ledger.readings.size)
   0 <= count <= seconds.size
     and (count >= budget.readings - @ledger.readings.size
       or count * @batch >= budget.repetitions - @ledger.repetitions
@@ -170,7 +162,7 @@ pub fn Sampler.new(options: Options) -> Sampler {
   var progress = Progress {
     ledger: Ledger { options },
     batch: options.first_batch,
-    looks: Looks.new(options),
+    attempt: Attempt.new(options),
   }
 
   next = progress.decide()
@@ -210,9 +202,9 @@ pub fn Sampler.record(edit self, total: F64, extra_seconds: F64 = 0.0, is_distur
 
   // A disturbed reading brings no look nearer, grows no batch, and starts nothing over.
   claim if is_disturbed {
-    @progress.usable == old @progress.usable
+    @progress.attempt.usable == old @progress.attempt.usable
       and @progress.batch == old @progress.batch
-      and @progress.discarded == old @progress.discarded
+      and @progress.attempt.discarded == old @progress.attempt.discarded
   }
 
   // Every interval is worked out for the confidence that was asked for.
@@ -232,17 +224,15 @@ fn Progress.add(edit self, entry: Entry) -> Step {
   claim @allows(result)
 
   reading = entry.reading
-  proof usable_values_join(@ledger.readings[@discarded..], [reading])
+  proof usable_values_join(@ledger.readings[@attempt.discarded..], [reading])
   @ledger.add(entry)
   factor = growth(reading, @ledger.options) else {
-    if not reading.is_disturbed { @usable += 1 }
+    if not reading.is_disturbed { @attempt.usable += 1 }
     return @decide()
   }
 
   // Even after many long readings, a short one means that the work has sped up, so start over.
-  @discarded = @ledger.readings.size
-  @usable = 0
-  @looks = Looks.new(@ledger.options)
+  @attempt.start_over(@ledger.readings.size, @ledger.options)
   last = @ledger.readings.size - 1
   rate = @ledger.extra_rate(last, Size.of(last - 1))
   seconds = (reading.total + rate * F64(@batch)) * F64(factor)
@@ -257,16 +247,17 @@ fn Progress.decide(edit self) -> Step {
     last.is_disturbed or dwarfs_resolution(last, @ledger.options)
   }
 
-  claim identical(self, Progress { ..old self, looks: @looks })
+  claim identical(self, Progress { ..old self, attempt: @attempt })
+  claim @attempt.discarded == old @attempt.discarded and @attempt.usable == old @attempt.usable
   claim @allows(result)
 
   // The budget is tested first, so a run that has used it up can't settle.
   cost = Cost { readings: 1, repetitions: @batch }
   if @ledger.limit_against(cost) is some(limit) { return :done(@give_up(limit)) }
-  if @usable < @looks.next { return :run(@batch) }
+  if not @attempt.is_look_due() { return :run(@batch) }
 
   Assessment { tally, status } = @assessment()
-  estimate = @looks.confirm(@usable, status) else return :run(@batch)
+  estimate = @attempt.confirm(status) else return :run(@batch)
   :done(@report(:settled(estimate), tally))
 }
 
@@ -279,7 +270,7 @@ fn Progress.give_up(self, limit: Limit) -> Report {
   )
   claim result.outcome is :kept_shifting(named, _) | :out_of_budget(named, _) and named == limit
   claim (result.outcome is :out_of_budget(_, :too_short))
-    == (0 < @discarded and @discarded == @ledger.readings.size)
+    == (0 < @attempt.discarded and @attempt.discarded == @ledger.readings.size)
 
   Assessment { tally, status } = @assessment()
   @report(status.outcome_at(limit), tally)
@@ -287,7 +278,7 @@ fn Progress.give_up(self, limit: Limit) -> Report {
 
 // Judges the usable readings, and counts only those.
 fn Progress.assessment(self) -> Assessment {
-  claim result.tally.readings == @usable and result.tally.warm_up <= @usable / 2
+  claim result.tally.readings == @attempt.usable and result.tally.warm_up <= @attempt.usable / 2
   claim if result.status is :on_target(estimate) {
     is_success(estimate, result.tally, @ledger.options)
   }
@@ -297,17 +288,19 @@ fn Progress.assessment(self) -> Assessment {
     @supports(
       estimate,
       result.tally,
-      usable_values(@ledger.readings[@discarded..])[result.tally.warm_up..],
+      usable_values(@ledger.readings[@attempt.discarded..])[result.tally.warm_up..],
     )
   }
 
   claim (result.status is :held_back(:too_short))
-    == (0 < @discarded and @discarded == @ledger.readings.size)
+    == (0 < @attempt.discarded and @attempt.discarded == @ledger.readings.size)
 
-  values = @values_from(@discarded)
-  if values.is_empty() { return nothing_to_assess(@discarded, @ledger.readings.size) }
+  values = @values_from(@attempt.discarded)
+  if values.is_empty() {
+    return nothing_to_assess(@attempt.discarded, @ledger.readings.size)
+  }
 
-  spending = @ledger.spending(1, u64(@batch), @ledger.charges_from(@discarded))
+  spending = @ledger.spending(1, u64(@batch), @ledger.charges_from(@attempt.discarded))
   assess(values, @ledger.options, @batch, spending)
 }
 
@@ -338,18 +331,19 @@ fn Progress.values_from(self, first: Size) -> List<F64> {
 }
 
 fn Progress.report(self, outcome: Outcome, usable_tally: Tally) -> Report {
-  proved require usable_tally.readings == @usable
+  proved require usable_tally.readings == @attempt.usable
 
   claim @is_counted_in(result) and identical(result.outcome, outcome)
   claim result.tally.groups == usable_tally.groups
     and result.tally.group_size == usable_tally.group_size
   claim identical(
     usable_values(@ledger.readings[result.tally.warm_up..]),
-    usable_values(@ledger.readings[@discarded..])[usable_tally.warm_up..],
+    usable_values(@ledger.readings[@attempt.discarded..])[usable_tally.warm_up..],
   )
 
-  tally = usable_tally.in_run(@discarded, @ledger.readings.map(reading => reading.is_disturbed))
-  spec trimmed = @ledger.readings[@discarded..tally.warm_up]
+  tally =
+    usable_tally.in_run(@attempt.discarded, @ledger.readings.map(reading => reading.is_disturbed))
+  spec trimmed = @ledger.readings[@attempt.discarded..tally.warm_up]
   proof usable_values_count(trimmed)
   values = @values_from(tally.warm_up)
   rough_mean = if values.is_empty() { none } else { some(series.summarize(values).mean) }

@@ -11,8 +11,8 @@
 
 pub module
 
-part options, ledger, tally, batch, assessment, looks, spending, report, wording, sampler
-part pairs, ratios, variety, verdict, comparison, disturbed
+part options, ledger, tally, batch, assessment, attempt, spending, report, wording, sampler
+part pairs, ratios, variety, verdict, pair_sizes, comparison, disturbed
 
 import ./stats/groups
 import ./stats/series
