@@ -117,17 +117,6 @@ spec fn Pairing.supports(self, estimate: Estimate, tally: Tally, rest: [Pair]) -
     }
 }
 
-// Whether the last `count` usable pairs have spent as much of some limit as is left of it.
-spec fn Pairing.has_waited(self, count: Int) -> Bool {
-  budget = @ledger.options.budget
-  seconds = @ledger.usable_pair_seconds(@attempt.discarded, @ledger.readings.size / 2)
-  0 <= count <= seconds.size
-    and (2 * count >= budget.readings - @ledger.readings.size
-      or count * (@batches.baseline + @batches.candidate)
-        >= budget.repetitions - @ledger.repetitions
-      or add_up(seconds[seconds.size - count..]) >= budget.seconds - @ledger.seconds)
-}
-
 // The version that a comparison's reading is of, counting from 0. The order alternates from pair to
 // pair, so that neither version gains from going first, or from a steady change of speed.
 pub fn version_of(reading: Size) -> Version {
@@ -281,7 +270,7 @@ fn Pairing.assessment(self) -> Assessment {
   claim (result.status is :held_back(:too_short))
     == (0 < @attempt.discarded and @attempt.discarded == @ledger.readings.size / 2)
 
-  pairs = @pairs_from(@attempt.discarded)
+  pairs = @ledger.pairs_from(@attempt.discarded)
   if pairs.is_empty() {
     return nothing_to_assess(@attempt.discarded, @ledger.readings.size / 2)
   }
@@ -296,21 +285,6 @@ fn Pairing.assessment(self) -> Assessment {
   Assessment { tally: found.tally, status: without_rounding(found, pairs, @ledger.options) }
 }
 
-// The seconds that each usable pair from `first` on was charged.
-fn Ledger.pair_charges_from(self, first: Size) -> List<F64> {
-  require first <= @readings.size / 2
-
-  claim identical(result, @usable_pair_seconds(first, @readings.size / 2))
-
-  var charges = List<F64>()
-  charges.reserve(@readings.size / 2 - first)
-  for pair in first..@readings.size / 2 {
-    if not is_left_out(@readings, pair) { charges.push(@charge(2 * pair) + @charge(2 * pair + 1)) }
-  }
-
-  charges
-}
-
 fn pair_at(readings: [Reading], pair: Size) -> PerVersion<Reading> {
   require pair < readings.size / 2
 
@@ -321,55 +295,12 @@ fn pair_at(readings: [Reading], pair: Size) -> PerVersion<Reading> {
   }
 }
 
-// A pair is never split, so one disturbed reading is enough.
-fn is_pair_disturbed(pair: PerVersion<Reading>) -> Bool {
-  pair.baseline.is_disturbed or pair.candidate.is_disturbed
-}
-
-// Pairs are left out for marks in twos, so that neither version goes first more often in the rest.
-fn is_left_out(readings: [Reading], pair: Size) -> Bool {
-  require pair < readings.size / 2
-
-  claim result == is_gap(readings, pair)
-
-  if is_pair_disturbed(pair_at(readings, pair)) { return true }
-  var first = pair
-  while first > 0 and is_pair_disturbed(pair_at(readings, first - 1)) {
-    decreases first
-    invariant disturbed_row(readings, pair) == disturbed_row(readings, first) + pair - first
-
-    first -= 1
-  }
-
-  (pair - first) % 2 == 1
-}
-
-// A pair that's left out has no values here, so it can't reach any of the statistics.
-fn Pairing.pairs_from(self, first: Size) -> List<Pair> {
-  require first <= @ledger.readings.size / 2
-
-  claim identical(result, @usable_from(first))
-
-  var pairs = List<Pair>()
-  pairs.reserve(@ledger.readings.size / 2 - first)
-  for at in first..@ledger.readings.size / 2 {
-    if is_left_out(@ledger.readings, at) { continue }
-    pair = pair_at(@ledger.readings, at)
-    pairs.push(PerVersion {
-      baseline: pair.baseline.per_repetition(),
-      candidate: pair.candidate.per_repetition(),
-    })
-  }
-
-  pairs
-}
-
 // Each version's mean over the pairs that are kept.
 fn Pairing.kept_means(self, usable_tally: Tally) -> Pair? {
   proved require usable_tally.readings == @attempt.usable
 
   if usable_tally.kept == 0 { return none }
-  means_of(@pairs_from(@attempt.discarded)[usable_tally.warm_up..][..usable_tally.kept])
+  means_of(@ledger.pairs_from(@attempt.discarded)[usable_tally.warm_up..][..usable_tally.kept])
 }
 
 fn Pairing.report(self, outcome: Outcome, usable_tally: Tally) -> ComparisonReport {
@@ -397,7 +328,7 @@ fn Pairing.report(self, outcome: Outcome, usable_tally: Tally) -> ComparisonRepo
     has_lone_reading: @ledger.readings.size % 2 == 1,
     disturbed: disturbed_positions(@ledger.readings),
     source: @ledger.options.source,
-    rough_result: rough_result_of(@pairs_from(tally.warm_up), is_ratio),
+    rough_result: rough_result_of(@ledger.pairs_from(tally.warm_up), is_ratio),
     kept_means: @kept_means(usable_tally),
     batches: @batches,
     repetitions: @ledger.repetitions,

@@ -1,24 +1,6 @@
 // Asks for batches, and decides when to stop.
 part of settle
 
-// Whether `positions` has each disturbed reading once, in order, and no others.
-spec fn lists_disturbed(positions: [Size], readings: [Reading]) -> Bool {
-  positions.size == readings.count(reading => reading.is_disturbed)
-    and (every at in positions { at < readings.size and readings[at].is_disturbed })
-    and every at in 1..positions.size { positions[at - 1] < positions[at] }
-}
-
-fn disturbed_positions(readings: [Reading]) -> List<Size> {
-  claim lists_disturbed(result, readings)
-
-  var positions = List<Size>()
-  for at, reading in readings {
-    if reading.is_disturbed { positions.push(at) }
-  }
-
-  positions
-}
-
 // `:run` holds the number of repetitions to run next.
 pub type Step = run(Count) | done(Report)
 
@@ -104,16 +86,6 @@ spec fn Progress.supports(self, estimate: Estimate, tally: Tally, rest: [F64]) -
     and if estimate.covers_drift {
       @has_waited(rest.size) and holds_every_group(estimate, tally, rest)
     }
-}
-
-// Whether the last `count` usable readings have spent as much of some limit as is left of it.
-spec fn Progress.has_waited(self, count: Int) -> Bool {
-  budget = @ledger.options.budget
-  seconds = @ledger.usable_seconds(@attempt.discarded, @ledger.readings.size)
-  0 <= count <= seconds.size
-    and (count >= budget.readings - @ledger.readings.size
-      or count * @batch >= budget.repetitions - @ledger.repetitions
-      or add_up(seconds[seconds.size - count..]) >= budget.seconds - @ledger.seconds)
 }
 
 // Whether anything says how far out the mean may be: a timer's tick, the size of an event, or a
@@ -295,39 +267,13 @@ fn Progress.assessment(self) -> Assessment {
   claim (result.status is :held_back(:too_short))
     == (0 < @attempt.discarded and @attempt.discarded == @ledger.readings.size)
 
-  values = @values_from(@attempt.discarded)
+  values = @ledger.values_from(@attempt.discarded)
   if values.is_empty() {
     return nothing_to_assess(@attempt.discarded, @ledger.readings.size)
   }
 
   spending = @ledger.spending(1, u64(@batch), @ledger.charges_from(@attempt.discarded))
   assess(values, @ledger.options, @batch, spending)
-}
-
-// The seconds that each usable reading from `first` on was charged.
-fn Ledger.charges_from(self, first: Size) -> List<F64> {
-  require first <= @readings.size
-
-  claim identical(result, @usable_seconds(first, @readings.size))
-
-  var charges = List<F64>()
-  charges.reserve(@readings.size - first)
-  for at in first..@readings.size {
-    if not @readings[at].is_disturbed { charges.push(@charge(at)) }
-  }
-
-  charges
-}
-
-// A disturbed reading has no value here, so it can't reach any of the statistics.
-fn Progress.values_from(self, first: Size) -> List<F64> {
-  require first <= @ledger.readings.size
-
-  claim identical(result, usable_values(@ledger.readings[first..]))
-
-  @ledger.readings[first..].filter_map(reading => {
-    if reading.is_disturbed { none } else { some(reading.per_repetition()) }
-  })
 }
 
 fn Progress.report(self, outcome: Outcome, usable_tally: Tally) -> Report {
@@ -345,7 +291,7 @@ fn Progress.report(self, outcome: Outcome, usable_tally: Tally) -> Report {
     usable_tally.in_run(@attempt.discarded, @ledger.readings.map(reading => reading.is_disturbed))
   spec trimmed = @ledger.readings[@attempt.discarded..tally.warm_up]
   proof usable_values_count(trimmed)
-  values = @values_from(tally.warm_up)
+  values = @ledger.values_from(tally.warm_up)
   rough_mean = if values.is_empty() { none } else { some(series.summarize(values).mean) }
   Report {
     outcome,
