@@ -64,13 +64,13 @@ fn is_left_out(readings: [Reading], pair: Size) -> Bool {
 
 // A pair that's left out has no values here, so it can't reach any of the statistics.
 fn Ledger.pairs_from(self, first: Size) -> List<Pair> {
-  require first <= @readings.size / 2
+  require first <= @pair_count()
 
   claim identical(result, usable_pairs(@readings, first, @readings.size / 2))
 
   var pairs = List<Pair>()
-  pairs.reserve(@readings.size / 2 - first)
-  for at in first..@readings.size / 2 {
+  pairs.reserve(@pair_count() - first)
+  for at in first..@pair_count() {
     if is_left_out(@readings, at) { continue }
     pair = pair_at(@readings, at)
     pairs.push(PerVersion {
@@ -84,13 +84,13 @@ fn Ledger.pairs_from(self, first: Size) -> List<Pair> {
 
 // The seconds that each usable pair from `first` on was charged.
 fn Ledger.pair_charges_from(self, first: Size) -> List<F64> {
-  require first <= @readings.size / 2
+  require first <= @pair_count()
 
   claim identical(result, @usable_pair_seconds(first, @readings.size / 2))
 
   var charges = List<F64>()
-  charges.reserve(@readings.size / 2 - first)
-  for pair in first..@readings.size / 2 {
+  charges.reserve(@pair_count() - first)
+  for pair in first..@pair_count() {
     if not is_left_out(@readings, pair) { charges.push(@charge(2 * pair) + @charge(2 * pair + 1)) }
   }
 

@@ -1,4 +1,4 @@
-// Judges a comparison's pairs by their differences.
+// Puts a comparison's readings in pairs, and judges those by their differences.
 part of settle
 
 pub type Version = baseline | candidate
@@ -20,6 +20,27 @@ type Pair = PerVersion<F64>
 
 // The repetitions in a batch of each version.
 type Batches = PerVersion<Count>
+
+// The version that a comparison's reading is of, counting from 0. The order alternates from pair to
+// pair, so that neither version gains from going first, or from a steady change of speed.
+pub fn version_of(reading: Size) -> Version {
+  claim (result is :baseline) == (reading % 2 == reading / 2 % 2)
+
+  if reading % 4 is 0 | 3 { :baseline } else { :candidate }
+}
+
+fn pair_at(readings: [Reading], pair: Size) -> PerVersion<Reading> {
+  require pair < readings.size / 2
+
+  (first, second) = (readings[2 * pair], readings[2 * pair + 1])
+  match version_of(2 * pair) {
+    :baseline => PerVersion { baseline: first, candidate: second }
+    :candidate => PerVersion { baseline: second, candidate: first }
+  }
+}
+
+// How many whole pairs there are.
+fn Ledger.pair_count(self) -> Size { @readings.size / 2 }
 
 // The statistics need finite values, so a difference that overflows is the largest one. No interval
 // that keeps such a pair is finite.

@@ -12,11 +12,11 @@
 pub module
 
 part options, ledger, tally, batch, assessment, attempt, spending, report, wording, sampler
-part pairs, ratios, variety, verdict, pair_sizes, comparison, disturbed
+part pairs, ratios, variety, verdict, pair_sizes, pairing, comparison, disturbed
 
 // The rules that claims hold the code to are written apart from it, so that one slip can't change
 // both.
-part rules/disturbed, rules/spending, proofs/disturbed
+part rules/comparison, rules/disturbed, rules/spending, proofs/disturbed
 
 import ./stats/groups
 import ./stats/series

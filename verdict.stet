@@ -72,3 +72,51 @@ pub proof fn a_pair_is_never_split(report: ComparisonReport, pair: Size) {
 
   claim report.role(2 * pair) == report.role(2 * pair + 1)
 }
+
+// `usable_tally` counts the usable pairs since the comparison last started over.
+fn Pairing.report(self, outcome: Outcome, usable_tally: Tally) -> ComparisonReport {
+  proved require usable_tally.readings == @attempt.usable
+
+  claim @is_counted_in(result) and identical(result.outcome, outcome)
+  claim result.pairs.groups == usable_tally.groups
+    and result.pairs.group_size == usable_tally.group_size
+  claim identical(
+    @usable_from(result.pairs.warm_up),
+    @usable_from(@attempt.discarded)[usable_tally.warm_up..],
+  )
+  claim identical(result.kept_means, @kept_means(usable_tally))
+
+  left_out = List.filled_by(@ledger.pair_count(), at => is_left_out(@ledger.readings, at))
+  proof usable_pairs_count(@ledger.readings, left_out, @attempt.discarded, left_out.size)
+  tally = usable_tally.in_run(@attempt.discarded, left_out)
+  proof usable_pairs_count(@ledger.readings, left_out, @attempt.discarded, tally.warm_up)
+  proof usable_pairs_split(@ledger.readings, @attempt.discarded, tally.warm_up, left_out.size)
+  is_ratio = @ledger.options.goal is :relative(_)
+  ComparisonReport {
+    outcome,
+    is_ratio,
+    pairs: tally,
+    has_lone_reading: @ledger.readings.size % 2 == 1,
+    disturbed: disturbed_positions(@ledger.readings),
+    source: @ledger.options.source,
+    rough_result: rough_result_of(@ledger.pairs_from(tally.warm_up), is_ratio),
+    kept_means: @kept_means(usable_tally),
+    batches: @batches,
+    repetitions: @ledger.repetitions,
+    seconds: @ledger.seconds,
+  }
+}
+
+// Each version's mean over the pairs that are kept.
+fn Pairing.kept_means(self, usable_tally: Tally) -> Pair? {
+  proved require usable_tally.readings == @attempt.usable
+
+  if usable_tally.kept == 0 { return none }
+  means_of(@ledger.pairs_from(@attempt.discarded)[usable_tally.warm_up..][..usable_tally.kept])
+}
+
+fn rough_result_of(pairs: [Pair], is_ratio: Bool) -> F64? {
+  if pairs.is_empty() { return none }
+  means = means_of(pairs)
+  if is_ratio { ratio_of(means) } else { means.candidate - means.baseline }
+}
