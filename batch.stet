@@ -38,6 +38,17 @@ fn growth(reading: Reading, options: Options) -> Int? {
   (2.0 * shortfall).ceil().to_int_clamped(2, max_growth)
 }
 
+// What a batch that's `factor` times as large as the last one should spend.
+fn Ledger.cost_of_grown_batch(self, factor: Count) -> Cost {
+  require not @readings.is_empty()
+
+  last = @readings.size - 1
+  Reading { repetitions, total, .. } = @readings[last]
+  earlier: Size? = if last > 0 { last - 1 } else { none }
+  seconds = (total + @extra_rate(last, earlier) * F64(repetitions)) * F64(factor)
+  Cost { readings: 1, repetitions: Wanted(repetitions) * factor, seconds }
+}
+
 // How far the timer's ticks can put one repetition's time out. Averaging may not reduce it, since
 // every reading can be rounded the same way.
 fn rounding_error(batch: Count, options: Options) -> F64 {

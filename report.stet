@@ -33,3 +33,33 @@ pub data Report {
   repetitions: Int,
   seconds: F64,
 }
+
+// `usable_tally` counts the usable readings since the run last started over.
+fn Progress.report(self, outcome: Outcome, usable_tally: Tally) -> Report {
+  proved require usable_tally.readings == @attempt.usable
+
+  claim @is_counted_in(result) and identical(result.outcome, outcome)
+  claim result.tally.groups == usable_tally.groups
+    and result.tally.group_size == usable_tally.group_size
+  claim identical(
+    usable_values(@ledger.readings[result.tally.warm_up..]),
+    usable_values(@ledger.readings[@attempt.discarded..])[usable_tally.warm_up..],
+  )
+
+  tally =
+    usable_tally.in_run(@attempt.discarded, @ledger.readings.map(reading => reading.is_disturbed))
+  spec trimmed = @ledger.readings[@attempt.discarded..tally.warm_up]
+  proof usable_values_count(trimmed)
+  values = @ledger.values_from(tally.warm_up)
+  rough_mean = if values.is_empty() { none } else { some(series.summarize(values).mean) }
+  Report {
+    outcome,
+    tally,
+    disturbed: disturbed_positions(@ledger.readings),
+    source: @ledger.options.source,
+    rough_mean,
+    batch: @batch,
+    repetitions: @ledger.repetitions,
+    seconds: @ledger.seconds,
+  }
+}

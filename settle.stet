@@ -11,12 +11,16 @@
 
 pub module
 
-part options, ledger, tally, batch, assessment, attempt, spending, report, wording, sampler
-part pairs, ratios, variety, verdict, pair_sizes, pairing, comparison, disturbed
+// What a run and a comparison share.
+part options, ledger, attempt, batch, disturbed, tally, spending, assessment, wording
 
-// The rules that claims hold the code to are written apart from it, so that one slip can't change
-// both.
-part rules/comparison, rules/disturbed, rules/spending, proofs/disturbed
+// A run, and then a comparison.
+part sampler, progress, report
+part comparison, pairing, pair_sizes, pairs, ratios, variety, verdict
+
+// The larger rules that claims hold the code to. They're written apart from that code,
+// so that one slip can't change both.
+part rules/run, rules/comparison, rules/disturbed, rules/spending, proofs/disturbed
 
 import ./stats/groups
 import ./stats/series
