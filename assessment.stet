@@ -1,9 +1,6 @@
 // Judges the readings so far.
 part of settle
 
-// Smaller groups can't be tested for independence, and can't stand for a drift either.
-const smallest_drift_group = 4
-
 // The mean result of one repetition, and an interval around it.
 pub data Estimate {
   mean: F64,
@@ -36,20 +33,15 @@ type Status = on_target(Estimate) | shifting(Spread) | held_back(Obstacle)
 
 data Assessment { tally: Tally, status: Status }
 
+fn held_back_by(obstacle: Obstacle, tally: Tally) -> Assessment {
+  Assessment { tally, status: :held_back(obstacle) }
+}
+
 // The assessment of a run with no usable readings. The last of the `discarded` ones made a batch
 // grow, and the rest of its `readings` were left out for marks.
 fn nothing_to_assess(discarded: Size, readings: Size) -> Assessment {
-  obstacle: Obstacle = if discarded > 0 and discarded == readings {
-    :too_short
-  } else {
-    :too_few_readings
-  }
-
-  Assessment { tally: tally_of(0, 0), status: :held_back(obstacle) }
-}
-
-fn too_few_to_group(readings: Size, trimmed: Size) -> Assessment {
-  Assessment { tally: tally_of(readings, trimmed), status: :held_back(:too_few_readings) }
+  has_just_grown = discarded > 0 and discarded == readings
+  held_back_by(if has_just_grown { :too_short } else { :too_few_readings }, tally_of(0, 0))
 }
 
 // The rule that a settled run has to meet. It's written apart from the code that decides.
@@ -102,66 +94,10 @@ fn assess(values: [F64], options: Options, batch: Count, spending: Spending) -> 
       and holds_every_group(estimate, result.tally, values[result.tally.warm_up..])
   }
 
-  start = warm_up.find(values)
-  merged = groups.merge(values[start.size..], options.min_groups, options.confidence)
-    else return too_few_to_group(values.size, start.size)
-
-  kept = values[start.size..start.size + merged.count * merged.size]
-  may_drift = spending.allows_drift(values.size - start.size)
-  status = status_of(merged, start.is_over, values.size, options, may_drift, estimate => {
-    judge(estimate, kept, batch, options)
-  })
-
-  Assessment { tally: tally_of(values.size, start.size, merged.count, merged.size), status }
-}
-
-// What the groups come to, after `count` readings in all. `judge_estimate` widens an estimate for
-// what the groups can't show, and compares it with the goal.
-fn status_of(
-  merged: groups.Groups,
-  is_warm: Bool,
-  count: Size,
-  options: Options,
-  may_drift: Bool,
-  judge_estimate: pure fn(Estimate) -> Status,
-) -> Status {
-  may_cover_drift =
-    may_drift and is_warm and count >= options.min_readings and merged.size >= smallest_drift_group
-
-  match merged.finding {
-    :shifting | :correlated
-      if may_cover_drift and cover_drift(merged, judge_estimate) is some(estimate) =>
-        :on_target(estimate)
-    :shifting => :shifting(merged.spread)
-    :too_few => :held_back(:too_few_readings)
-    :correlated => :held_back(:still_correlated)
-    :independent(_) if count < options.min_readings => :held_back(:too_few_readings)
-    :independent(_) if not is_warm => :held_back(:long_warm_up)
-    :independent(half_width) => judge_estimate(Estimate { mean: merged.mean, half_width })
-  }
-}
-
-// Returns the groups' drift interval, if it's on target.
-fn cover_drift(merged: groups.Groups, judge_estimate: pure fn(Estimate) -> Status) -> Estimate? {
-  spread = merged.spread
-  :on_target(estimate) = judge_estimate(drift_estimate(merged.mean, spread)) else return none
-
-  // This should always be true, but the prover can't follow the rounding.
-  if estimate.low() <= spread.lowest and spread.highest <= estimate.high() {
-    estimate
-  } else {
-    none
-  }
-}
-
-// The interval around `mean` that reaches the farthest group's mean.
-fn drift_estimate(mean: F64, spread: Spread) -> Estimate {
-  reach = max(mean - spread.lowest, spread.highest - mean)
-
-  // A distance that was rounded down can leave that group just outside.
-  is_short = mean - reach > spread.lowest or mean + reach < spread.highest
-  half_width = if is_short { reach.nextafter(F64.infinity()) } else { reach }
-  Estimate { mean, half_width, covers_drift: true }
+  found = examine(values, options)
+  kept = values[found.tally.warm_up..][..found.tally.kept]
+  status = found.status(options, spending, estimate => judge(estimate, kept, batch, options))
+  Assessment { tally: found.tally, status }
 }
 
 // Widens an estimate of the `kept` values for what they can't show, and compares it with the goal.

@@ -125,10 +125,8 @@ fn Pairing.assessment(self) -> Assessment {
 
   repetitions_each = u64(@batches.baseline) + u64(@batches.candidate)
   spending = @ledger.spending(2, repetitions_each, @ledger.pair_charges_from(@attempt.discarded))
-  found = match @ledger.options.goal {
+  match @ledger.options.goal {
     :relative(_) => assess_ratio(pairs, @ledger.options, @batches, spending)
     :absolute(_) => assess_difference(pairs, @ledger.options, @batches, spending)
   }
-
-  Assessment { tally: found.tally, status: without_rounding(found, pairs, @ledger.options) }
 }

@@ -98,18 +98,8 @@ fn assess_difference(
       and holds_every_group(estimate, result.tally, differences(pairs[result.tally.warm_up..]))
   }
 
-  values = differences(pairs)
-  start = warm_up.find(values)
-  merged = groups.merge(values[start.size..], options.min_groups, options.confidence)
-    else return too_few_to_group(pairs.size, start.size)
-
-  kept = pairs[start.size..start.size + merged.count * merged.size]
-  may_drift = spending.allows_drift(pairs.size - start.size)
-  status = status_of(merged, start.is_over, pairs.size, options, may_drift, estimate => {
-    judge_pairs(estimate, difference_margin(kept, batches, options), kept, options)
-  })
-
-  Assessment { tally: tally_of(pairs.size, start.size, merged.count, merged.size), status }
+  found = examine(differences(pairs), options)
+  judge_pairs(found, pairs, options, spending, kept => difference_margin(kept, batches, options))
 }
 
 // What a difference has to allow for both timers' rounding, and for missed events.
@@ -122,8 +112,30 @@ fn difference_margin(kept: [Pair], batches: Batches, options: Options) -> F64 {
     + rare_event_error(differences(kept), batches.baseline, options)
 }
 
-// Widens an estimate of the `kept` pairs by `margin`, and compares it with the goal.
-fn judge_pairs(estimate: Estimate, margin: F64, kept: [Pair], options: Options) -> Status {
-  if options.needs_variety() and never_varied(kept) { return :held_back(:never_varied) }
-  against_goal(estimate.widened(margin), options.goal)
+// What the findings about `pairs` come to, with either goal. `margin` says how much wider an
+// interval of the kept pairs has to be, for what their groups can't show.
+fn judge_pairs(
+  found: Findings,
+  pairs: [Pair],
+  options: Options,
+  spending: Spending,
+  margin: pure fn([Pair]) -> F64,
+) -> Assessment {
+  require found.tally.readings == pairs.size
+
+  tally = found.tally
+  kept = pairs[tally.warm_up..][..tally.kept]
+
+  // The tests can find movement in the rounding of floats, which mustn't hide that nothing varied.
+  if options.needs_variety() and is_only_rounding(found, pairs, options.goal) {
+    is_too_few = pairs.size < options.min_readings
+    return held_back_by(if is_too_few { :too_few_readings } else { :never_varied }, tally)
+  }
+
+  status = found.status(options, spending, estimate => {
+    if options.needs_variety() and never_varied(kept) { return :held_back(:never_varied) }
+    against_goal(estimate.widened(margin(kept)), options.goal)
+  })
+
+  Assessment { tally, status }
 }

@@ -39,48 +39,64 @@ fn assess_ratio(
   start = ratio_warm_up(pairs, batches, options)
   rest = pairs[start.size..]
   merged = groups.merge(residuals(rest, means_of(rest)), options.min_groups, options.confidence)
-    else return too_few_to_group(pairs.size, start.size)
+    else return held_back_by(:too_few_readings, tally_of(pairs.size, start.size))
 
   tally = tally_of(pairs.size, start.size, merged.count, merged.size)
   kept = rest[..tally.kept]
   means = means_of(kept)
-  are_signs_sure = is_sign_sure(baselines(kept), means.baseline, batches.baseline, options)
-    and is_sign_sure(candidates(kept), means.candidate, batches.candidate, options)
-
-  ratio = (if are_signs_sure { ratio_of(means) } else { none }) else {
+  if not has_sure_ratio(kept, means, batches, options) {
     is_too_few = merged.finding is :too_few or pairs.size < options.min_readings
-    obstacle: Obstacle = if is_too_few { :too_few_readings } else { :mean_not_positive }
-    return Assessment { tally, status: :held_back(obstacle) }
+    return held_back_by(if is_too_few { :too_few_readings } else { :mean_not_positive }, tally)
   }
 
-  // Only groups that move are described by their ratios.
-  (spread, has_every_ratio) = if merged.finding is :shifting | :correlated {
-    ratio_spread(kept, merged.size, merged.count, ratio)
-  } else {
-    (Spread { lowest: ratio, highest: ratio }, false)
-  }
+  pattern = ratio_pattern(merged, kept, means, batches, options)
+  found = Findings { tally, is_warm: start.is_over, pattern }
+  judge_pairs(found, pairs, options, spending, _ => ratio_margin(kept, means, batches, options))
+}
 
-  // A change of speed leaves a trace in the residuals, which the tests see if there's no noise. If
-  // it's no larger than the rounding, the interval covers it anyway.
-  is_flat = has_every_ratio
-    and merged.size >= smallest_drift_group
-    and max(spread.highest - ratio, ratio - spread.lowest) <= ratio * blur(means, batches, options)
+// Whether the `kept` pairs' means have a ratio, with no doubt about either one's sign.
+fn has_sure_ratio(kept: [Pair], means: Pair, batches: Batches, options: Options) -> Bool {
+  require kept.size >= options.min_groups
+
+  is_sign_sure(baselines(kept), means.baseline, batches.baseline, options)
+    and is_sign_sure(candidates(kept), means.candidate, batches.candidate, options)
+    and ratio_of(means) is not none
+}
+
+// How the ratio of the `kept` pairs' `means` behaves, given what was found in the `merged` groups
+// of their residuals.
+fn ratio_pattern(
+  merged: groups.Groups,
+  kept: [Pair],
+  means: Pair,
+  batches: Batches,
+  options: Options,
+) -> Pattern {
+  require kept.size == merged.size * merged.count and kept.size >= options.min_groups
+
+  if merged.finding is :too_few { return :untested }
+  ratio = quotient_of(means)
+  if merged.finding is :shifting | :correlated {
+    (spread, has_every_group) = ratio_spread(kept, merged.size, merged.count, ratio)
+    is_shift = merged.finding is :shifting
+    movement = Movement { is_shift, mean: ratio, spread, has_every_group }
+    if not is_flat(movement, merged.size, blur(means, batches, options)) {
+      return :moving(movement)
+    }
+  }
 
   // The residuals that chose the groups won't do for the interval, since left-over pairs had a part
   // in their means.
-  finding: groups.Finding = if merged.finding is :independent(_) or is_flat {
-    :independent(ratio * ratio_error(kept, means, merged.size, options))
-  } else {
-    merged.finding
-  }
+  half_width = ratio * ratio_error(kept, means, merged.size, options)
+  :steady(Estimate { mean: ratio, half_width })
+}
 
-  ratios = groups.Groups { ..merged, mean: ratio, spread, finding }
-  may_drift = has_every_ratio and spending.allows_drift(rest.size)
-  status = status_of(ratios, start.is_over, pairs.size, options, may_drift, estimate => {
-    judge_pairs(estimate, ratio_margin(kept, means, batches, options), kept, options)
-  })
-
-  Assessment { tally, status }
+// A change of speed leaves a trace in the residuals, which the tests see if there's no noise. If
+// every group's ratio is within the `share` that rounding can move it, the interval covers that
+// anyway.
+fn is_flat(ratios: Movement, group_size: Size, share: F64) -> Bool {
+  reach = max(ratios.spread.highest - ratios.mean, ratios.mean - ratios.spread.lowest)
+  ratios.has_every_group and group_size >= smallest_drift_group and reach <= ratios.mean * share
 }
 
 fn means_of(pairs: [Pair]) -> Pair {

@@ -12,7 +12,7 @@
 pub module
 
 // What a run and a comparison share.
-part options, ledger, attempt, batch, disturbed, tally, spending, assessment, wording
+part options, ledger, attempt, batch, disturbed, tally, spending, findings, assessment, wording
 
 // A run, and then a comparison.
 part sampler, progress, report

@@ -64,27 +64,24 @@ fn never_varied(kept: [Pair]) -> Bool {
     or has_fixed_factor(kept)
 }
 
-// The tests of a result that's fixed can still find a shift, a correlation or a long warm-up in how
-// its floats were rounded. This gives such `pairs` the status that exact ones would get.
-fn without_rounding(found: Assessment, pairs: [Pair], options: Options) -> Status {
+// Whether the pairs never varied, and the shift, correlation or long warm-up that was `found` is
+// only in how their fixed ratio or difference was rounded.
+fn is_only_rounding(found: Findings, pairs: [Pair], goal: Goal) -> Bool {
   require found.tally.readings == pairs.size
 
-  Assessment { tally, status } = found
-  if not options.needs_variety() { return status }
-  rest = pairs[tally.warm_up..]
-  moved = match status {
-    :shifting(_) | :held_back(:still_correlated) => rest
-    :held_back(:long_warm_up) => pairs
-    else => return status
+  rest = pairs[found.tally.warm_up..]
+  moved = match found.pattern {
+    :moving(_) => rest
+    :steady(_) if not found.is_warm => pairs
+    :steady(_) | :untested => return false
   }
 
-  is_fixed = match options.goal {
+  is_fixed = match goal {
     :relative(_) => has_fixed_factor(moved)
     :absolute(_) => has_fixed_amount(moved)
   }
 
-  if not is_fixed or not never_varied(rest[..tally.kept]) { return status }
-  :held_back(if pairs.size < options.min_readings { :too_few_readings } else { :never_varied })
+  is_fixed and never_varied(rest[..found.tally.kept])
 }
 
 // Whether each candidate is its baseline plus the same amount, to within a `float_noise` of the
