@@ -100,11 +100,16 @@ pub fn measure<E>(options: Options, run_batch: fn(Int) -> F64 fails E) -> Report
   }
 
   var sampler = Sampler.new(options)
+
+  // A proof about a caller, such as `replay`, can match this with its own count of the batches.
+  spec var batches = 0
   loop {
     decreases sampler.progress.ledger.options.budget.readings - sampler.readings().size
+    invariant batches == sampler.readings().size
     invariant call_batch.calls.size == sampler.readings().size
     invariant every reading in sampler.readings() { not reading.is_disturbed }
 
+    spec batches += 1
     match sampler.next {
       :run(repetitions) => sampler.record(call_batch(repetitions, run_batch))
       :done(report) => return report
