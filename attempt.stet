@@ -18,6 +18,7 @@ fn Attempt.start_over(edit self, discarded: Size, options: Options) {
   self = Attempt { ..Attempt.new(options), discarded }
 }
 
+// Whether the first look waits for this many readings, and one that could settle for more.
 spec fn Attempt.waits_for(self, min_readings: Int) -> Bool {
   @next_look >= min_readings + if @was_on_target { 1 } else { 0 }
 }

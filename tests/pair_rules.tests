@@ -30,19 +30,20 @@ fn Setup.options(self) -> Options {
   }
 }
 
-data Batch { version: Version, reading: Reading }
+// A reading as the user gave it.
+data Given { version: Version, reading: Reading }
 
-fn mean_of(batches: [Batch], version: Version) -> F64 {
+fn mean_of(batches: [Given], version: Version) -> F64 {
   own = batches.filter(batch => batch.version == version)
   own.map(batch => batch.reading.per_repetition()).sum() / F64(own.size)
 }
 
-fn result_of(batches: [Batch], is_ratio: Bool) -> F64 {
+fn result_of(batches: [Given], is_ratio: Bool) -> F64 {
   (baseline, candidate) = (mean_of(batches, :baseline), mean_of(batches, :candidate))
   if is_ratio { candidate / baseline } else { candidate - baseline }
 }
 
-fn check_report(report: ComparisonReport, given: [Batch], options: Options) {
+fn check_report(report: ComparisonReport, given: [Given], options: Options) {
   pairs = report.pairs
   expect List.filled_by(report.readings(), at => report.role(at) else panic("no role"))
     == List.filled(2 * pairs.warm_up, Role.warm_up)
@@ -71,7 +72,7 @@ fn check_report(report: ComparisonReport, given: [Batch], options: Options) {
 test "every comparison keeps the rules" (setup: Setup, baseline: Work, candidate: Work, seed: Int) {
   options = setup.options()
   var comparison = Comparison.new(options), rng = random.new(seed)
-  var given = List<Batch>(), spent = 0, seconds = 0.0
+  var given = List<Given>(), spent = 0, seconds = 0.0
   while comparison.next is :run(version, repetitions) {
     spent += repetitions
     expect given.size < options.budget.readings and spent <= options.budget.repetitions
@@ -82,7 +83,7 @@ test "every comparison keeps the rules" (setup: Setup, baseline: Work, candidate
     level = if given.size < work.jump_at { work.first } else { work.then }
     total = F64(repetitions) * (F64(level) + F64(work.noise) * rng.float())
     if setup.is_timed { seconds += total }
-    given.push(Batch { version, reading: Reading { repetitions, total } })
+    given.push(Given { version, reading: Reading { repetitions, total } })
     comparison.record(total)
   }
 
@@ -125,13 +126,13 @@ test "a drift interval reaches the farthest group's ratio or difference" (
 ) {
   goal: settle.Goal = if is_ratio { :relative(1.0) } else { :absolute(1000.0) }
   options = Options { source: :simulation, goal, budget: Budget { readings: 1200 } }
-  var comparison = Comparison.new(options), rng = random.new(seed), given = List<Batch>()
+  var comparison = Comparison.new(options), rng = random.new(seed), given = List<Given>()
   while comparison.next is :run(version, repetitions) {
     n = F64(given.size)
     wave = (1.0 + F64(height)) * (tau * n / (200.0 + F64(period))).sin()
     total =
       (400.0 + rng.float() + if version is :candidate { wave } else { 0.0 }) * (1.0 + n / 500.0)
-    given.push(Batch { version, reading: Reading { repetitions, total } })
+    given.push(Given { version, reading: Reading { repetitions, total } })
     comparison.record(total)
   }
 
