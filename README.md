@@ -287,7 +287,8 @@ These are the other known limits.
 
 **The budget and the warm-up**
 - The last batch can overrun the budget's seconds, since its time is only known afterward.
-- A marked reading still spends the seconds, so a long stall can end a run.
+- A marked reading still spends the seconds, so a long stall can end a run, or shorten the wait for a drift
+  interval.
 - A warm-up of small spikes is mostly kept, a jump in the left-over readings can be ignored, and one late short
   reading throws away the run so far.
 
